@@ -1,0 +1,28 @@
+test "items and pairs are counted once for each basket" {
+  var tally = Tally.new()
+  tally.add([2, 0, 2, 2])
+  tally.add([0, 1, 2])
+  expect tally.baskets == 2
+  expect tally.count(0) == 2 and tally.count(1) == 1 and tally.count(2) == 2
+  expect tally.together(0, 2) == 2 and tally.together(2, 0) == 2 and tally.together(1, 2) == 1
+  expect tally.together(2, 2) == 2
+  expect tally.count(9) == 0 and tally.together(0, 9) == 0 and tally.together(9, 0) == 0
+}
+
+test "a basket is refused unless it's held, even if all of its pairs are" {
+  var tally = Tally.new()
+  for (first, second) in [(0, 1), (1, 2), (0, 2)] { tally.add([first, second]) }
+  before = tally
+  expect not tally.remove([0, 1, 2]) and not tally.remove([0])
+  expect tally == before
+}
+
+type SmallId = Int where 0 <= it <= 5
+
+test "removing every basket leaves no entry behind" (baskets: List<List<SmallId>>) {
+  var tally = Tally.new()
+  for basket in baskets { tally.add(basket.map(id => Id(id))) }
+  for basket in baskets { expect tally.remove(basket.reversed().map(id => Id(id))) }
+  expect tally.baskets == 0 and tally.copies.is_empty()
+  expect tally.rows.all(row => row == Row {})
+}
