@@ -1,0 +1,58 @@
+fn score(together: Size, first: Size, second: Size, baskets: Size) -> F64 {
+  of_counts(Counts { together, first, second, baskets }, Settings { min_together: 1 })
+}
+
+test "a case that was worked out by hand" {
+  // Chance predicts 20 * 50 / 100 = 10 meetings, so 5 are beyond it. The correlation is
+  // 500 / sqrt(20 * 80 * 50 * 50) = 0.25, and 5 / (5 + 5) of it is kept.
+  expect score(15, 20, 50, 100) == 0.125
+}
+
+test "a pair counts from the minimum on" {
+  counts = Counts { together: 3, first: 3, second: 3, baskets: 9 }
+  expect of_counts(counts, Settings { min_together: 4 }) == 0.0
+  expect of_counts(counts, Settings { min_together: 3, shrinkage: 0 }) == 1.0
+}
+
+test "meeting no more often than chance is no similarity" {
+  expect score(10, 20, 50, 100) == 0.0 and score(9, 20, 50, 100) == 0.0
+  expect score(20, 20, 100, 100) == 0.0 and score(100, 100, 100, 100) == 0.0
+  expect score(0, 0, 0, 0) == 0.0
+}
+
+test "a real companion beats a popular item that's seen with the item more often" {
+  expect score(20, 100, 50, 1000) > 5.0 * score(97, 100, 950, 1000)
+}
+
+test "a steady companion beats a perfect match that happened once" {
+  expect score(30, 100, 60, 1000) > score(1, 1, 1, 1000)
+}
+
+test "being left out of one basket together is a coincidence too" {
+  expect score(999, 999, 999, 1000) == score(1, 1, 1, 1000)
+}
+
+// The baskets that hold both items, just one of them, or neither. Four of these add up to a Size.
+type Cell = Int where 0 <= it <= 1 << 54
+
+test "a similarity is symmetric, and from 0 to 1" (
+  both: Cell,
+  only_first: Cell,
+  only_second: Cell,
+  neither: Cell,
+  settings: Settings,
+) {
+  first = both + only_first
+  second = both + only_second
+  baskets = first + only_second + neither
+  forward = of_counts(Counts { together: both, first, second, baskets }, settings)
+  backward = of_counts(Counts { together: both, first: second, second: first, baskets }, settings)
+  expect forward == backward and 0.0 <= forward <= 1.0
+}
+
+test "more of the same evidence raises a similarity" {
+  times = each(1..50)
+  more = times + 1
+  expect score(3 * more, 4 * more, 5 * more, 20 * more)
+    > score(3 * times, 4 * times, 5 * times, 20 * times)
+}
