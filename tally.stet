@@ -25,6 +25,10 @@ pub fn Tally.together(self, first: Id, second: Id) -> Size {
   row.partners.get(second) else 0
 }
 
+// The other items that share a basket with this one, and how many baskets each shares. The item has
+// to have been in a basket.
+pub fn Tally.partners(self, id: Id) -> read Map<Id, Size> { @rows[id].partners }
+
 // Adds a basket, whose ids may come in any order and be repeated.
 pub fn Tally.add(edit self, ids: [Id]) {
   basket = canonical(ids)

@@ -4,6 +4,7 @@
 
 pub module
 
+import sorted
 import ./catalog { Catalog, Id }
 import ./similarity
 import ./tally { Tally }
@@ -18,6 +19,14 @@ pub type Recommender<Item: Key + Ordered + Copy + Owned> {
   catalog: Catalog<Item>,
   tally: Tally,
 }
+
+// An item to add to a basket. Its score is the sum of its supports' similarities. It has at least
+// one support, and the strongest comes first.
+pub data Suggestion<Item: Owned> { item: Item, score: F64, supports: List<Support<Item>> }
+
+// An item in the basket that's similar to a suggested one. In the counts, this item is the first,
+// and the suggested item is the second.
+pub data Support<Item: Owned> { item: Item, similarity: F64, counts: Counts }
 
 // The basket was never added, or has been removed as many times as it was added.
 pub data UnknownBasket {}
@@ -79,4 +88,64 @@ pub fn Recommender.counts(self, first: Item, second: Item) -> Counts {
 // fewer times than the minimum, or no more often than chance predicts.
 pub fn Recommender.similarity(self, first: Item, second: Item) -> F64 {
   similarity.of_counts(@counts(first, second), @settings)
+}
+
+// Returns up to `limit` items to add to a basket, with the best first. Ties go in the items' own
+// order. The basket needn't have been added, and may have items that have never been seen.
+pub fn Recommender.recommend(self, basket: [Item], limit: Size = 10) -> List<Suggestion<Item>> {
+  // Sorting fixes the order in which floats are added up, and so which scores tie.
+  chosen = Set.of(basket.sorted().filter_map(item => @catalog.id_of(item)))
+  scores = @scores(chosen).entry_list()
+  best = sorted.smallest(scores, limit, (a, b) => {
+    if a.value == b.value { @item(a.key) < @item(b.key) } else { a.value > b.value }
+  })
+
+  best.map(entry => Suggestion {
+    item: @item(entry.key),
+    score: entry.value,
+    supports: @supports(chosen, entry.key),
+  })
+}
+
+// Scores each item that isn't chosen, and is similar to one that is.
+fn Recommender.scores(self, chosen: Set<Id>) -> Map<Id, F64> {
+  var scores = Map<Id, F64>()
+  for id in chosen {
+    for partner, together in @tally.partners(id) {
+      strength = similarity.of_counts(@pair_counts(id, partner, together), @settings)
+      if strength > 0.0 and not chosen.has(partner) {
+        scores.get_or_insert(partner, 0.0) += strength
+      }
+    }
+  }
+
+  scores
+}
+
+// Explains a score. It's a second pass, so that only the winners' supports are built.
+fn Recommender.supports(self, chosen: Set<Id>, suggested: Id) -> List<Support<Item>> {
+  var supports = List<Support<Item>>()
+  for id in chosen {
+    counts = @pair_counts(id, suggested, @tally.together(id, suggested))
+    strength = similarity.of_counts(counts, @settings)
+    if strength > 0.0 {
+      supports.push(Support { item: @item(id), similarity: strength, counts })
+    }
+  }
+
+  supports.sort_by(support => -support.similarity)
+  supports
+}
+
+fn Recommender.pair_counts(self, first: Id, second: Id, together: Size) -> Counts {
+  Counts {
+    together,
+    first: @tally.count(first),
+    second: @tally.count(second),
+    baskets: @tally.baskets,
+  }
+}
+
+fn Recommender.item(self, id: Id) -> read Item {
+  @catalog.item_of(id) else panic("an id that has counts belongs to an item")
 }

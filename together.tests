@@ -55,3 +55,75 @@ test "a similarity follows the baskets and the settings" {
   shop.settings.min_together = 3
   expect shop.similarity("tea", "milk") == 0.0
 }
+
+fn suggested(shop: Recommender<Text>, words: Str, limit: Size = 10) -> Text {
+  shop.recommend(basket(words), limit).map(suggestion => suggestion.item).join(" ")
+}
+
+// Everyone takes a bag, and pasta has met soap just once.
+fn grocer() -> Recommender<Text> {
+  shop_of([
+    "bag pasta sauce cheese",
+    "bag pasta sauce cheese",
+    "bag pasta sauce soap",
+    "bag wine cheese",
+    "bag wine cheese",
+    "bag tea milk",
+    "bag tea milk",
+    "bag tea",
+    "bag milk",
+    "bag",
+  ])
+}
+
+test "companions are suggested, but not the bag or the coincidence" {
+  expect suggested(grocer(), "pasta") == "sauce cheese"
+  expect suggested(grocer(), "bag") == ""
+}
+
+test "a suggestion has its supports, strongest first, with their counts" {
+  shop = grocer()
+  [_, cheese] = shop.recommend(basket("pasta tea wine"))[..2] else panic("there are two")
+  by_wine = shop.similarity("wine", "cheese")
+  by_pasta = shop.similarity("pasta", "cheese")
+  expect cheese.item == "cheese" and cheese.score == by_pasta + by_wine
+  expect cheese.supports == [
+    Support {
+      item: "wine",
+      similarity: by_wine,
+      counts: Counts { together: 2, first: 2, second: 4, baskets: 10 },
+    },
+    Support {
+      item: "pasta",
+      similarity: by_pasta,
+      counts: Counts { together: 2, first: 3, second: 4, baskets: 10 },
+    },
+  ]
+}
+
+test "nothing that's in the basket is suggested" {
+  expect suggested(grocer(), "pasta sauce") == "cheese"
+  expect suggested(grocer(), "pasta sauce cheese wine") == ""
+}
+
+test "a pair below the minimum adds nothing, even to an item that's suggested anyway" {
+  var shop = grocer()
+  expect shop.recommend(basket("pasta soap")) == shop.recommend(basket("pasta"))
+  shop.settings.min_together = 1
+  expect shop.recommend(basket("pasta soap"))[0].supports.map(it => it.item) == ["pasta", "soap"]
+  shop.settings.min_together = 3
+  expect suggested(shop, "pasta") == "sauce"
+}
+
+test "repeats and unknown items in the basket change nothing" {
+  shop = grocer()
+  expect shop.recommend(basket("wine caviar pasta wine")) == shop.recommend(basket("pasta wine"))
+  expect suggested(shop, "caviar") == "" and suggested(shop, "") == ""
+  expect suggested(shop_of([]), "pasta") == ""
+}
+
+test "the limit keeps the best, and ties go in the items' order" {
+  shop = shop_of(["tea z m a", "tea z m a", "soap"])
+  expect suggested(shop, "tea", 0) == "" and suggested(shop, "tea", 2) == "a m"
+  expect suggested(shop, "tea", 1 << 56) == "a m z"
+}
