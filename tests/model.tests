@@ -1,0 +1,146 @@
+// Compares the package with a model that keeps a plain list of baskets, and recounts it for every
+// question.
+
+import random
+import together { Counts, Recommender, Settings, Suggestion, UnknownBasket }
+
+// With so few items, baskets often overlap, and items often leave and come back.
+const item_count = 6
+
+type Model { settings: Settings, baskets: List<Set<Int>> = [] }
+
+fn Model.add(edit self, basket: [Int]) {
+  if basket.size > 0 { @baskets.push(Set.of(basket)) }
+}
+
+fn Model.remove(edit self, basket: [Int]) -> Bool {
+  if basket.size == 0 { return true }
+  at = @baskets.find(Set.of(basket)) else return false
+  _ = @baskets.remove(at)
+  true
+}
+
+fn Model.counts(self, a: Int, b: Int) -> Counts {
+  Counts {
+    together: @baskets.count(held => held.has(a) and held.has(b)),
+    first: @baskets.count(held => held.has(a)),
+    second: @baskets.count(held => held.has(b)),
+    baskets: @baskets.size,
+  }
+}
+
+// The textbook phi coefficient of a two by two table, discounted by the meetings beyond chance.
+fn Model.similarity(self, a: Int, b: Int) -> F64 {
+  both = @baskets.count(held => held.has(a) and held.has(b))
+  only_a = @baskets.count(held => held.has(a) and not held.has(b))
+  only_b = @baskets.count(held => held.has(b) and not held.has(a))
+  neither = @baskets.count(held => not held.has(a) and not held.has(b))
+  if both < @settings.min_together or both * neither <= only_a * only_b { return 0.0 }
+  margins = (both + only_a) * (both + only_b) * (neither + only_a) * (neither + only_b)
+  phi = F64(both * neither - only_a * only_b) / F64(margins).sqrt()
+  beyond_chance = F64(both) - F64((both + only_a) * (both + only_b)) / F64(@baskets.size)
+  phi / (1.0 + F64(@settings.shrinkage) / beyond_chance)
+}
+
+fn Model.supporters(self, basket: [Int], item: Int) -> List<Int> {
+  if basket.has(item) { return [] }
+  Set.of(basket).keys().filter(chosen => @similarity(chosen, item) > 0.0).sorted()
+}
+
+// The model rounds in other places than the package does.
+fn is_close(a: F64, b: F64) -> Bool { (a - b).abs() <= 1e-12 * b }
+
+fn expect_same_counts(real: Recommender<Int>, model: Model) {
+  for a in 0..item_count {
+    for b in 0..item_count {
+      expect real.counts(a, b) == model.counts(a, b)
+      expect is_close(real.similarity(a, b), model.similarity(a, b))
+    }
+  }
+}
+
+fn expect_explained(suggestion: Suggestion<Int>, model: Model, basket: [Int]) {
+  supports = suggestion.supports
+  expect supports.map(support => support.item).sorted() == model.supporters(basket, suggestion.item)
+  expect supports.map(support => (-support.similarity, support.item)).is_sorted()
+  var total = 0.0
+  for support in supports {
+    expect support.counts == model.counts(support.item, suggestion.item)
+    expect is_close(support.similarity, model.similarity(support.item, suggestion.item))
+    total += support.similarity
+  }
+
+  expect is_close(suggestion.score, total)
+}
+
+// Returns how many suggestions were compared.
+fn expect_same_suggestions(real: Recommender<Int>, model: Model, basket: [Int]) -> Int {
+  all = real.recommend(basket, item_count)
+  supported = List
+    .filled_by(item_count, item => item)
+    .filter(item => { not model.supporters(basket, item).is_empty() })
+
+  expect all.map(suggestion => suggestion.item).sorted() == supported
+  expect all.map(suggestion => (-suggestion.score, suggestion.item)).is_sorted()
+  for suggestion in all { expect_explained(suggestion, model, basket) }
+  for limit in 0..all.size { expect real.recommend(basket, limit) == all[..limit] }
+
+  // Another history that leads to the same baskets gives the same answer, to the last bit.
+  var fresh = Recommender<Int>.new(model.settings)
+  for held in reverse model.baskets { fresh.add(held.keys().reversed()) }
+  expect fresh.recommend(basket.reversed(), item_count) == all
+  all.size
+}
+
+type Step = add(List<u8>) | remove(List<u8>) | remove_held(u8) | recommend(List<u8>)
+
+fn items_of(picks: [u8]) -> List<Int> { picks.map(pick => Int(pick) % item_count) }
+
+// Takes each step in both, and returns how many suggestions were compared.
+fn compare(settings: Settings, steps: [Step]) -> Int {
+  var real = Recommender<Int>.new(settings), model = Model { settings }, compared = 0
+  for step in steps {
+    match step {
+      :add(picks) => {
+        real.add(items_of(picks))
+        model.add(items_of(picks))
+      }
+      :remove(picks) => if model.remove(items_of(picks)) {
+        real.remove(items_of(picks))
+      } else {
+        expect real.remove(items_of(picks)) fails UnknownBasket {}
+      }
+      :remove_held(pick) => if model.baskets.size > 0 {
+        held = model.baskets.remove(Int(pick) % model.baskets.size)
+        real.remove(held.keys().reversed())
+      }
+      :recommend(picks) => compared += expect_same_suggestions(real, model, items_of(picks))
+    }
+
+    expect_same_counts(real, model)
+  }
+
+  compared
+}
+
+type SmallMinimum = Int where 1 <= it <= 3
+
+test "it agrees with the model" (minimum: SmallMinimum, shrinkage: u8, steps: List<Step>) {
+  _ = compare(Settings { min_together: minimum, shrinkage }, steps)
+}
+
+// Generated runs are short, and few of their pairs get past the minimum.
+test "it agrees with the model over a long run" {
+  var rng = random.new(7)
+  steps = List.filled_by(600, _ => {
+    picks = List.filled_by(rng.below(6), _ => u8(rng.below(item_count)))
+    match rng.below(8) {
+      0..=2 => Step.add(picks)
+      3 => Step.remove(picks)
+      4 | 5 => Step.remove_held(u8(rng.below(256)))
+      else => Step.recommend(picks)
+    }
+  })
+
+  expect compare(Settings { min_together: each(1, 2, 3) }, steps) >= 50
+}
