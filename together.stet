@@ -20,8 +20,8 @@ pub type Recommender<Item: Key + Ordered + Copy + Owned> {
   tally: Tally,
 }
 
-// An item to add to a basket. Its score is the sum of its supports' similarities. It has at least
-// one support, and the strongest comes first.
+// An item to add to a basket. It has at least one support, and the strongest comes first. Its score
+// is the square root of the sum of the squares of their similarities.
 pub data Suggestion<Item: Owned> { item: Item, score: F64, supports: List<Support<Item>> }
 
 // An item in the basket that's similar to a suggested one. In the counts, this item is the first,
@@ -107,18 +107,21 @@ pub fn Recommender.recommend(self, basket: [Item], limit: Size = 10) -> List<Sug
   })
 }
 
-// Scores each item that isn't chosen, and is similar to one that is.
+// Scores each item that isn't chosen, and is similar to one that is. A popular item has met nearly
+// everything, and is slightly similar to much of it by luck. In a plain sum, that would add up to
+// first place for a large basket, so the similarities are squared.
 fn Recommender.scores(self, chosen: Set<Id>) -> Map<Id, F64> {
   var scores = Map<Id, F64>()
   for id in chosen {
     for partner, together in @tally.partners(id) {
       strength = similarity.of_counts(@pair_counts(id, partner, together), @settings)
       if strength > 0.0 and not chosen.has(partner) {
-        scores.get_or_insert(partner, 0.0) += strength
+        scores.get_or_insert(partner, 0.0) += strength * strength
       }
     }
   }
 
+  for _, edit score in scores { score = score.sqrt() }
   scores
 }
 

@@ -86,7 +86,8 @@ test "a suggestion has its supports, strongest first, with their counts" {
   [_, cheese] = shop.recommend(basket("pasta tea wine"))[..2] else panic("there are two")
   by_wine = shop.similarity("wine", "cheese")
   by_pasta = shop.similarity("pasta", "cheese")
-  expect cheese.item == "cheese" and cheese.score == by_pasta + by_wine
+  expect cheese.item == "cheese"
+  expect cheese.score == (by_pasta * by_pasta + by_wine * by_wine).sqrt()
   expect cheese.supports == [
     Support {
       item: "wine",

@@ -63,14 +63,14 @@ fn expect_explained(suggestion: Suggestion<Int>, model: Model, basket: [Int]) {
   supports = suggestion.supports
   expect supports.map(support => support.item).sorted() == model.supporters(basket, suggestion.item)
   expect supports.map(support => (-support.similarity, support.item)).is_sorted()
-  var total = 0.0
+  var squares = 0.0
   for support in supports {
     expect support.counts == model.counts(support.item, suggestion.item)
     expect is_close(support.similarity, model.similarity(support.item, suggestion.item))
-    total += support.similarity
+    squares += support.similarity.powi(2)
   }
 
-  expect is_close(suggestion.score, total)
+  expect is_close(suggestion.score, squares.sqrt())
 }
 
 // Returns how many suggestions were compared.
