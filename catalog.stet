@@ -2,14 +2,28 @@
 
 pub type Id = Size
 
-// `items` is indexed by id, and has none at each id in `vacant`.
 pub type Catalog<Item: Key + Copy + Owned> {
   ids: Map<Item, Id>,
   items: List<Item?>,
   vacant: List<Id>,
 }
+  // `ids` and `items` are each other's inverse, so no two items share an id.
+  claim every item, id in @ids { id < @items.size and @items[id] == item }
+  claim every id, slot in @items {
+    if slot is some(item) { @ids.get(item) == id }
+  }
 
-pub fn Catalog.new() -> Catalog<Item> { Catalog { ids: Map(), items: [], vacant: [] } }
+  // A vacant id has no item, and is listed once.
+  claim every id in @vacant { id < @items.size and @items[id] is none }
+  claim every i in 0..@vacant.size {
+    every j in 0..i { @vacant[i] != @vacant[j] }
+  }
+
+pub fn Catalog.new() -> Catalog<Item> {
+  claim every item: Item { result.id_of(item) is none }
+
+  Catalog { ids: Map(), items: [], vacant: [] }
+}
 
 pub fn Catalog.id_of(self, item: Item) -> Id? { @ids.get(item) }
 
@@ -17,6 +31,14 @@ pub fn Catalog.item_of(self, id: Id) -> read Item? { try try @items.get(id) }
 
 // Returns the item's id, after giving it one if it has none.
 pub fn Catalog.register(edit self, item: Item) -> Id {
+  claim @id_of(item) == result
+  claim (old self).id_of(item) == result
+    or ((old self).id_of(item) is none and (old self).item_of(result) is none)
+  claim every other: Item { other == item or @id_of(other) == (old self).id_of(other) }
+  claim every other: Id {
+    other == result or @item_of(other) == (old self).item_of(other)
+  }
+
   if @ids.get(item) is some(known) { return known }
   id = @vacant.pop() else {
     @items.push(none)
@@ -30,6 +52,12 @@ pub fn Catalog.register(edit self, item: Item) -> Id {
 
 // Forgets the item that has this id, if any does, so that the id can go to another.
 pub fn Catalog.release(edit self, id: Id) {
+  claim every item: Item {
+    @id_of(item) == if (old self).id_of(item) == id { none } else { (old self).id_of(item) }
+  }
+
+  claim every other: Id { other == id or @item_of(other) == (old self).item_of(other) }
+
   edit slot = @items.get(id) else return
   item = slot.take() else return
   @ids.swap_remove(item)
