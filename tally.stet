@@ -12,8 +12,19 @@ pub type Tally {
   copies: Map<List<Id>, Size> = Map(),
   pub readonly baskets: Size = 0,
 }
+  // Every count is what a recount of the held baskets would give.
+  claim every first: Id, second: Id {
+    stored(@rows, first, second) == recount(@copies, first, second)
+  }
+  claim @baskets == @copies.values().sum()
+  claim every _, count in @copies { count > 0 }
 
-pub fn Tally.new() -> Tally { Tally {} }
+pub fn Tally.new() -> Tally {
+  claim result.baskets == 0
+  claim every first: Id, second: Id { result.together(first, second) == 0 }
+
+  Tally {}
+}
 
 // The number of baskets that hold the item.
 pub fn Tally.count(self, id: Id) -> Size { @rows.get(id)?.baskets else 0 }
@@ -31,8 +42,18 @@ pub fn Tally.partners(self, id: Id) -> read Map<Id, Size> { @rows[id].partners }
 
 // Adds a basket, whose ids may come in any order and be repeated.
 pub fn Tally.add(edit self, ids: [Id]) {
+  claim @baskets == old @baskets + 1
+  claim every first: Id, second: Id {
+    @together(first, second) == (old self).together(first, second) + meetings(ids, first, second)
+  }
+
   basket = canonical(ids)
-  for id in basket {
+  for at, id in basket {
+    invariant every first: Id, second: Id {
+      stored(@rows, first, second)
+        == stored(old @rows, first, second) + Int(basket[..at].has(first) and basket.has(second))
+    }
+
     @rows.grow_to(id + 1, Row {})
     @rows[id].add(id, basket)
   }
@@ -43,24 +64,63 @@ pub fn Tally.add(edit self, ids: [Id]) {
 
 // Removes one copy of a basket. If none is held, it changes nothing and returns false.
 pub fn Tally.remove(edit self, ids: [Id]) -> Bool {
+  claim if result { @baskets == old @baskets - 1 } else { identical(self, old self) }
+  claim if result {
+    every first: Id, second: Id {
+      @together(first, second) == (old self).together(first, second) - meetings(ids, first, second)
+    }
+  }
+
   basket = canonical(ids)
   if not @copies.has(basket) { return false }
-  for id in basket { @rows[id].remove(id, basket) }
+  for at, id in basket {
+    invariant every first: Id, second: Id {
+      stored(@rows, first, second)
+        == stored(old @rows, first, second) - Int(basket[..at].has(first) and basket.has(second))
+    }
+
+    @rows[id].remove(id, basket)
+  }
+
   decrement(edit @copies, basket)
   @baskets -= 1
   true
 }
 
 fn Row.add(edit self, own_id: Id, basket: [Id]) {
+  proved require is_ascending(basket)
+  claim @baskets == old @baskets + 1
+  claim every other: Id {
+    count_in(@partners, other)
+      == count_in(old @partners, other) + Int(other != own_id and basket.has(other))
+  }
+
   @baskets += 1
-  for id in basket {
+  for at, id in basket {
+    invariant every other: Id {
+      count_in(@partners, other)
+        == count_in(old @partners, other) + Int(other != own_id and basket[..at].has(other))
+    }
+
     if id != own_id { @partners.get_or_insert(id, 0) += 1 }
   }
 }
 
 fn Row.remove(edit self, own_id: Id, basket: [Id]) {
+  proved require is_ascending(basket)
+  claim @baskets == old @baskets - 1
+  claim every other: Id {
+    count_in(@partners, other)
+      == count_in(old @partners, other) - Int(other != own_id and basket.has(other))
+  }
+
   @baskets -= 1
-  for id in basket {
+  for at, id in basket {
+    invariant every other: Id {
+      count_in(@partners, other)
+        == count_in(old @partners, other) - Int(other != own_id and basket[..at].has(other))
+    }
+
     if id != own_id { decrement(edit @partners, id) }
   }
 
@@ -70,6 +130,9 @@ fn Row.remove(edit self, own_id: Id, basket: [Id]) {
 
 // The one spelling that all baskets with these ids share.
 fn canonical(ids: [Id]) -> List<Id> {
+  claim is_ascending(result)
+  claim every id: Id { result.has(id) == ids.has(id) }
+
   var basket = ids.sorted()
   basket.dedup()
   basket
@@ -80,4 +143,29 @@ fn decrement<K: Key + Owned>(edit counts: Map<K, Size>, key: K) {
   edit count = counts[key]
   count -= 1
   if count == 0 { counts.swap_remove(key) }
+}
+
+// The claims are written in terms of these definitions, which are never compiled.
+
+// What one basket adds to a pair's count, however often it repeats the items.
+spec fn meetings(basket: [Id], first: Id, second: Id) -> Int {
+  if basket.has(first) and basket.has(second) { 1 } else { 0 }
+}
+
+spec fn recount(copies: Map<List<Id>, Size>, first: Id, second: Id) -> Int {
+  copies.entry_list()
+    .sum(held => if held.key.has(first) and held.key.has(second) { held.value } else { 0 })
+}
+
+spec fn stored(rows: [Row], first: Id, second: Id) -> Int {
+  if first >= rows.size { return 0 }
+  if first == second { rows[first].baskets } else { count_in(rows[first].partners, second) }
+}
+
+spec fn count_in(partners: Map<Id, Size>, id: Id) -> Int { partners.get(id) else 0 }
+
+spec fn is_ascending(ids: [Id]) -> Bool {
+  every i in 0..ids.size {
+    every j in 0..i { ids[j] < ids[i] }
+  }
 }
