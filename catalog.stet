@@ -29,6 +29,36 @@ pub fn Catalog.id_of(self, item: Item) -> Id? { @ids.get(item) }
 
 pub fn Catalog.item_of(self, id: Id) -> read Item? { try try @items.get(id) }
 
+// Returns the id of each item, or none if any of them lacks one.
+pub fn Catalog.ids_of(self, items: [Item]) -> List<Id>? {
+  claim (result is none) == items.any(item => @id_of(item) is none)
+  claim if result is some(ids) { @are_ids_of(ids, items) }
+
+  var ids = List<Id>()
+  for at, item in items {
+    invariant @are_ids_of(ids, items[..at])
+
+    ids.push(try @id_of(item))
+  }
+
+  ids
+}
+
+// Returns the id of each item, after giving one to those that have none.
+pub fn Catalog.register_all(edit self, items: [Item]) -> List<Id> {
+  claim @are_ids_of(result, items)
+  claim @extends(old self)
+
+  var ids = List<Id>()
+  for at, item in items {
+    invariant @are_ids_of(ids, items[..at]) and @extends(old self)
+
+    ids.push(@register(item))
+  }
+
+  ids
+}
+
 // Returns the item's id, after giving it one if it has none.
 pub fn Catalog.register(edit self, item: Item) -> Id {
   claim @id_of(item) == result
@@ -62,4 +92,29 @@ pub fn Catalog.release(edit self, id: Id) {
   item = slot.take() else return
   @ids.swap_remove(item)
   @vacant.push(id)
+}
+
+// The claims are written in terms of these definitions, which are never compiled.
+
+pub spec fn Catalog.are_ids_of(self, ids: [Id], items: [Item]) -> Bool {
+  ids.size == items.size and every at, item in items { @id_of(item) == ids[at] }
+}
+
+// Every item has kept its id, so any new item has an id that was free.
+pub spec fn Catalog.extends(self, before: Catalog<Item>) -> Bool {
+  every item: Item {
+    if before.id_of(item) is some(id) { @id_of(item) == id }
+  }
+}
+
+// A list of ids stands for exactly the items that it was made from.
+pub proof fn same_members<Item: Key + Copy + Owned>(
+  catalog: Catalog<Item>,
+  ids: [Id],
+  items: [Item],
+) {
+  require catalog.are_ids_of(ids, items)
+  claim every item: Item {
+    items.has(item) == (catalog.id_of(item) is some(id) and ids.has(id))
+  }
 }

@@ -40,6 +40,13 @@ pub fn Tally.together(self, first: Id, second: Id) -> Size {
 // to have been in a basket.
 pub fn Tally.partners(self, id: Id) -> read Map<Id, Size> { @rows[id].partners }
 
+// A pair is in no more baskets than either of its items.
+pub proof fn pairs_need_items(tally: Tally) {
+  claim every first: Id, second: Id {
+    tally.together(first, second) <= min(tally.count(first), tally.count(second))
+  }
+}
+
 // Adds a basket, whose ids may come in any order and be repeated.
 pub fn Tally.add(edit self, ids: [Id]) {
   claim @baskets == old @baskets + 1

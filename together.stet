@@ -19,6 +19,10 @@ pub type Recommender<Item: Key + Ordered + Copy + Owned> {
   catalog: Catalog<Item>,
   tally: Tally,
 }
+  // An id that's free has no counts for its next item to inherit.
+  claim every id: Id {
+    if @catalog.item_of(id) is none { @tally.count(id) == 0 }
+  }
 
 // An item to add to a basket. It has at least one support, and the strongest comes first. Its score
 // is the square root of the sum of the squares of their similarities.
@@ -36,25 +40,80 @@ UnknownBasket is Shown {
 }
 
 pub fn Recommender.new(settings: Settings = Settings {}) -> Recommender<Item> {
+  claim result.settings == settings and result.basket_count() == 0
+  claim every first: Item, second: Item { result.count_together(first, second) == 0 }
+
   Recommender { settings, catalog: Catalog.new(), tally: Tally.new() }
 }
 
 // Counts a basket. An empty one is ignored. The time and the memory that this takes grow with the
 // square of the basket's size.
 pub fn Recommender.add(edit self, basket: [Item]) {
+  claim @basket_count() == (old self).basket_count() + Int(basket.size > 0)
+  claim every first: Item, second: Item {
+    @count_together(first, second)
+      == (old self).count_together(first, second) + Int(basket.has(first) and basket.has(second))
+  }
+
   if basket.is_empty() { return }
-  var ids = List<Id>()
-  for item in basket { ids.push(@catalog.register(item)) }
+  ids = @catalog.register_all(basket)
+  proof catalog.same_members(@catalog, ids, basket)
+  proof tally.pairs_need_items(@tally)
+  prove every item: Item {
+    if (old @catalog).id_of(item) is none and @catalog.id_of(item) is some(id) {
+      (old @catalog).item_of(id) is none and @tally.count(id) == 0
+    }
+  }
+
+  prove every first: Item, second: Item {
+    pair_count(@catalog, @tally, first, second) == pair_count(old @catalog, @tally, first, second)
+  }
+
   @tally.add(ids)
 }
 
 // Undoes one `add` of a basket with the same items. If it fails, nothing has changed.
 pub fn Recommender.remove(edit self, basket: [Item]) fails UnknownBasket {
+  claim if fails { identical(self, old self) }
+  claim if succeeds {
+    @basket_count() == (old self).basket_count() - Int(basket.size > 0)
+  }
+
+  claim if succeeds {
+    every first: Item, second: Item {
+      @count_together(first, second)
+        == (old self).count_together(first, second) - Int(basket.has(first) and basket.has(second))
+    }
+  }
+
   if basket.is_empty() { return }
-  ids = basket.filter_map(item => @catalog.id_of(item))
-  if ids.size < basket.size or not @tally.remove(ids) { fail UnknownBasket {} }
+  ids = @catalog.ids_of(basket) else fail UnknownBasket {}
+  proof catalog.same_members(@catalog, ids, basket)
+  if not @tally.remove(ids) { fail UnknownBasket {} }
+  proof tally.pairs_need_items(@tally)
+  prove every first: Item, second: Item {
+    pair_count(@catalog, @tally, first, second)
+      == pair_count(@catalog, old @tally, first, second)
+        - Int(basket.has(first) and basket.has(second))
+  }
+
   for id in ids {
+    invariant every item: Item {
+      @catalog.id_of(item) == (old @catalog).id_of(item)
+        or (@catalog.id_of(item) is none
+          and (old @catalog).id_of(item) is some(gone)
+          and @tally.count(gone) == 0)
+    }
+
+    invariant every other: Id {
+      if @catalog.item_of(other) is none { @tally.count(other) == 0 }
+    }
+
     if @tally.count(id) == 0 { @catalog.release(id) }
+  }
+
+  prove every first: Item, second: Item {
+    pair_count(@catalog, @tally, first, second) == pair_count(old @catalog, @tally, first, second)
   }
 }
 
@@ -63,6 +122,8 @@ pub fn Recommender.basket_count(self) -> Size { @tally.baskets }
 
 // The number of baskets that hold the item.
 pub fn Recommender.count(self, item: Item) -> Size {
+  claim result == @count_together(item, item)
+
   id = @catalog.id_of(item) else return 0
   @tally.count(id)
 }
@@ -151,4 +212,16 @@ fn Recommender.pair_counts(self, first: Id, second: Id, together: Size) -> Count
 
 fn Recommender.item(self, id: Id) -> read Item {
   @catalog.item_of(id) else panic("an id that has counts belongs to an item")
+}
+
+// `count_together` for the middle of a change, when the two halves don't make a valid Recommender.
+spec fn pair_count<Item: Key + Copy + Owned>(
+  names: Catalog<Item>,
+  counted: Tally,
+  first: Item,
+  second: Item,
+) -> Int {
+  first_id = names.id_of(first) else return 0
+  second_id = names.id_of(second) else return 0
+  counted.together(first_id, second_id)
 }
