@@ -19,6 +19,8 @@ pub data Settings {
 // coefficient), shrunk toward 0 when few baskets bear it out. Unlike the cosine or a plain count,
 // the correlation gives an item nothing for being popular.
 internal fn of_counts(counts: Counts, settings: Settings) -> F64 {
+  claim if result > 0.0 { is_evidence(counts, settings) }
+
   if counts.together < settings.min_together { return 0.0 }
 
   // This is exact, so that rounding can't make a pair that meets only by chance look related.
@@ -37,3 +39,9 @@ internal fn of_counts(counts: Counts, settings: Settings) -> F64 {
 
 // The variance of whether a basket holds the item, times the square of the number of baskets.
 fn spread(count: Size, baskets: Size) -> F64 { F64(i128(count) * (baskets - count)) }
+
+// Whether a pair has met the minimum number of times, and more often than chance predicts.
+internal spec fn is_evidence(counts: Counts, settings: Settings) -> Bool {
+  counts.together >= settings.min_together
+    and counts.together * counts.baskets > counts.first * counts.second
+}

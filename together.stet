@@ -4,7 +4,6 @@
 
 pub module
 
-import sorted
 import ./catalog { Catalog, Id }
 import ./similarity
 import ./tally { Tally }
@@ -154,24 +153,47 @@ pub fn Recommender.similarity(self, first: Item, second: Item) -> F64 {
 // Returns up to `limit` items to add to a basket, with the best first. Ties go in the items' own
 // order. The basket needn't have been added, and may have items that have never been seen.
 pub fn Recommender.recommend(self, basket: [Item], limit: Size = 10) -> List<Suggestion<Item>> {
-  // Sorting fixes the order in which floats are added up, and so which scores tie.
-  chosen = Set.of(basket.sorted().filter_map(item => @catalog.id_of(item)))
-  scores = @scores(chosen).entry_list()
-  best = sorted.smallest(scores, limit, (a, b) => {
-    if a.value == b.value { @item(a.key) < @item(b.key) } else { a.value > b.value }
-  })
+  claim result.size <= limit
+  claim every suggestion in result { not basket.has(suggestion.item) }
+  claim every suggestion in result { suggestion.supports.size > 0 }
+  claim every suggestion in result {
+    every support in suggestion.supports {
+      basket.has(support.item) and support.counts == @counts(support.item, suggestion.item)
+    }
+  }
 
-  best.map(entry => Suggestion {
-    item: @item(entry.key),
-    score: entry.value,
-    supports: @supports(chosen, entry.key),
+  // Neither a rare coincidence nor mere popularity ever supports a suggestion.
+  claim every suggestion in result {
+    every support in suggestion.supports {
+      @count_together(support.item, suggestion.item) >= @settings.min_together
+        and @is_beyond_chance(support.item, suggestion.item)
+    }
+  }
+
+  chosen = @known_ids(basket)
+  @best(@scores(chosen), limit).map(candidate => Suggestion {
+    item: @item(candidate.id),
+    score: candidate.score,
+    supports: @supports(chosen, candidate.id),
   })
+}
+
+// The ids are in the items' order. That fixes the order in which floats are added up, and so which
+// scores tie.
+fn Recommender.known_ids(self, basket: [Item]) -> Set<Id> {
+  claim every item: Item {
+    if @catalog.id_of(item) is some(id) { result.has(id) == basket.has(item) }
+  }
+
+  Set.of(basket.sorted().filter_map(item => @catalog.id_of(item)))
 }
 
 // Scores each item that isn't chosen, and is similar to one that is. A popular item has met nearly
 // everything, and is slightly similar to much of it by luck. In a plain sum, that would add up to
 // first place for a large basket, so the similarities are squared.
 fn Recommender.scores(self, chosen: Set<Id>) -> Map<Id, F64> {
+  claim every id, _ in result { not chosen.has(id) and @is_supported(chosen, id) }
+
   var scores = Map<Id, F64>()
   for id in chosen {
     for partner, together in @tally.partners(id) {
@@ -186,8 +208,43 @@ fn Recommender.scores(self, chosen: Set<Id>) -> Map<Id, F64> {
   scores
 }
 
+type Candidate { id: Id, score: F64 }
+
+// Returns the best few candidates, in order, without sorting the rest.
+fn Recommender.best(self, scores: Map<Id, F64>, limit: Size) -> List<Candidate> {
+  claim result.size == min(limit, scores.size)
+  claim every candidate in result { scores.has(candidate.id) }
+
+  // The worst of those that are kept is at the top of the heap.
+  var kept = Heap<Candidate>()
+  for id, score in scores {
+    candidate = Candidate { id, score }
+    if kept.size < limit {
+      kept.push(candidate, (a, b) => @outranks(b, a))
+    } else if kept.peek() is some(worst) and @outranks(candidate, worst) {
+      kept.replace_first(candidate, (a, b) => @outranks(b, a))
+    }
+  }
+
+  var best = kept.into_list()
+  best.sort_with((a, b) => @outranks(a, b))
+  best
+}
+
+fn Recommender.outranks(self, a: Candidate, b: Candidate) -> Bool {
+  if a.score == b.score { @item(a.id) < @item(b.id) } else { a.score > b.score }
+}
+
 // Explains a score. It's a second pass, so that only the winners' supports are built.
 fn Recommender.supports(self, chosen: Set<Id>, suggested: Id) -> List<Support<Item>> {
+  claim if @is_supported(chosen, suggested) { result.size > 0 }
+  claim every support in result {
+    @catalog.id_of(support.item) is some(id)
+      and chosen.has(id)
+      and support.counts == @pair_counts(id, suggested, @tally.together(id, suggested))
+      and similarity.is_evidence(support.counts, @settings)
+  }
+
   var supports = List<Support<Item>>()
   for id in chosen {
     counts = @pair_counts(id, suggested, @tally.together(id, suggested))
@@ -224,4 +281,16 @@ spec fn pair_count<Item: Key + Copy + Owned>(
   first_id = names.id_of(first) else return 0
   second_id = names.id_of(second) else return 0
   counted.together(first_id, second_id)
+}
+
+// Whether the second item is in a larger share of the first one's baskets than of all baskets.
+pub spec fn Recommender.is_beyond_chance(self, first: Item, second: Item) -> Bool {
+  @count_together(first, second) * @basket_count() > @count(second) * @count(first)
+}
+
+spec fn Recommender.is_supported(self, chosen: Set<Id>, suggested: Id) -> Bool {
+  any id in chosen {
+    similarity.of_counts(@pair_counts(id, suggested, @tally.together(id, suggested)), @settings)
+      > 0.0
+  }
 }
