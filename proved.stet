@@ -2,12 +2,11 @@
 
 import ./together { Recommender }
 
-// Removing a basket puts every count back as it was before the basket was added.
+// A basket that was just added can be removed, and that puts every count back as it was.
 pub fn add_then_remove(edit shop: Recommender<Int>, basket: [Int]) {
-  claim if succeeds {
-    every first: Int, second: Int {
-      shop.counts(first, second) == (old shop).counts(first, second)
-    }
+  claim succeeds
+  claim every first: Int, second: Int {
+    shop.counts(first, second) == (old shop).counts(first, second)
   }
 
   shop.add(basket)

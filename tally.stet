@@ -17,10 +17,11 @@ pub type Tally {
     stored(@rows, first, second) == recount(@copies, first, second)
   }
   claim @baskets == @copies.values().sum()
-  claim every _, count in @copies { count > 0 }
+  claim every basket, count in @copies { count > 0 and is_ascending(basket) }
 
 pub fn Tally.new() -> Tally {
   claim result.baskets == 0
+  claim every other: List<Id> { result.times_held(other) == 0 }
   claim every first: Id, second: Id { result.together(first, second) == 0 }
 
   Tally {}
@@ -50,11 +51,19 @@ pub proof fn pairs_need_items(tally: Tally) {
 // Adds a basket, whose ids may come in any order and be repeated.
 pub fn Tally.add(edit self, ids: [Id]) {
   claim @baskets == old @baskets + 1
+  claim every other: List<Id> {
+    @times_held(other) == (old self).times_held(other) + Int(have_same_items(ids, other))
+  }
+
   claim every first: Id, second: Id {
     @together(first, second) == (old self).together(first, second) + meetings(ids, first, second)
   }
 
   basket = canonical(ids)
+  prove every other: List<Id> {
+    have_same_items(basket, other) == have_same_items(ids, other)
+  }
+
   for at, id in basket {
     invariant every first: Id, second: Id {
       stored(@rows, first, second)
@@ -71,6 +80,13 @@ pub fn Tally.add(edit self, ids: [Id]) {
 
 // Removes one copy of a basket. If none is held, it changes nothing and returns false.
 pub fn Tally.remove(edit self, ids: [Id]) -> Bool {
+  claim result == ((old self).times_held(ids) > 0)
+  claim if result {
+    every other: List<Id> {
+      @times_held(other) == (old self).times_held(other) - Int(have_same_items(ids, other))
+    }
+  }
+
   claim if result { @baskets == old @baskets - 1 } else { identical(self, old self) }
   claim if result {
     every first: Id, second: Id {
@@ -79,6 +95,16 @@ pub fn Tally.remove(edit self, ids: [Id]) -> Bool {
   }
 
   basket = canonical(ids)
+  prove every other: List<Id> {
+    have_same_items(basket, other) == have_same_items(ids, other)
+  }
+
+  prove every held, _ in @copies {
+    if have_same_items(held, ids) { held == basket }
+  } by {
+    if have_same_items(held, ids) { same_members_sorted(held, basket, (a, b) => a < b) }
+  }
+
   if not @copies.has(basket) { return false }
   for at, id in basket {
     invariant every first: Id, second: Id {
@@ -153,6 +179,21 @@ fn decrement<K: Key + Owned>(edit counts: Map<K, Size>, key: K) {
 }
 
 // The claims are written in terms of these definitions, which are never compiled.
+
+pub spec fn Tally.times_held(self, ids: [Id]) -> Int {
+  @copies.entry_list().sum(held => if have_same_items(held.key, ids) { held.value } else { 0 })
+}
+
+pub spec fn have_same_items<T: Equal>(a: [T], b: [T]) -> Bool {
+  opaque
+  (every item in a { b.has(item) }) and every item in b { a.has(item) }
+}
+
+// A basket is held no more often than any of its items.
+pub proof fn baskets_need_items(tally: Tally, ids: [Id]) {
+  claim tally.times_held(ids) >= 0
+  claim every id in ids { tally.times_held(ids) <= tally.count(id) }
+}
 
 // What one basket adds to a pair's count, however often it repeats the items.
 spec fn meetings(basket: [Id], first: Id, second: Id) -> Int {

@@ -6,7 +6,7 @@ pub module
 
 import ./catalog { Catalog, Id }
 import ./similarity
-import ./tally { Tally }
+import ./tally { Tally, have_same_items }
 
 pub type Counts = similarity.Counts
 pub type Minimum = similarity.Minimum
@@ -40,6 +40,7 @@ UnknownBasket is Shown {
 
 pub fn Recommender.new(settings: Settings = Settings {}) -> Recommender<Item> {
   claim result.settings == settings and result.basket_count() == 0
+  claim every other: List<Item> { result.times_held(other) == 0 }
   claim every first: Item, second: Item { result.count_together(first, second) == 0 }
 
   Recommender { settings, catalog: Catalog.new(), tally: Tally.new() }
@@ -49,6 +50,11 @@ pub fn Recommender.new(settings: Settings = Settings {}) -> Recommender<Item> {
 // square of the basket's size.
 pub fn Recommender.add(edit self, basket: [Item]) {
   claim @basket_count() == (old self).basket_count() + Int(basket.size > 0)
+  claim every other: List<Item> {
+    @times_held(other)
+      == (old self).times_held(other) + Int(basket.size > 0 and have_same_items(basket, other))
+  }
+
   claim every first: Item, second: Item {
     @count_together(first, second)
       == (old self).count_together(first, second) + Int(basket.has(first) and basket.has(second))
@@ -68,12 +74,37 @@ pub fn Recommender.add(edit self, basket: [Item]) {
     pair_count(@catalog, @tally, first, second) == pair_count(old @catalog, @tally, first, second)
   }
 
+  prove every other: List<Item> {
+    held_count(@catalog, @tally, other) == held_count(old @catalog, @tally, other)
+  } by {
+    idle_items_hold_nothing(old @catalog, @catalog, @tally, other)
+  }
+
+  prove every id in ids { @catalog.item_of(id) is not none }
+  prove every id: Id {
+    if @catalog.item_of(id) is none { (old @catalog).item_of(id) is none }
+  }
+
   @tally.add(ids)
+  prove every other: List<Item> {
+    held_count(@catalog, @tally, other)
+      == held_count(@catalog, old @tally, other) + Int(have_same_items(basket, other))
+  } by {
+    same_baskets(@catalog, ids, basket, other)
+  }
 }
 
 // Undoes one `add` of a basket with the same items. If it fails, nothing has changed.
 pub fn Recommender.remove(edit self, basket: [Item]) fails UnknownBasket {
+  claim succeeds == (basket.size == 0 or (old self).times_held(basket) > 0)
   claim if fails { identical(self, old self) }
+  claim if succeeds {
+    every other: List<Item> {
+      @times_held(other)
+        == (old self).times_held(other) - Int(basket.size > 0 and have_same_items(basket, other))
+    }
+  }
+
   claim if succeeds {
     @basket_count() == (old self).basket_count() - Int(basket.size > 0)
   }
@@ -88,7 +119,15 @@ pub fn Recommender.remove(edit self, basket: [Item]) fails UnknownBasket {
   if basket.is_empty() { return }
   ids = @catalog.ids_of(basket) else fail UnknownBasket {}
   proof catalog.same_members(@catalog, ids, basket)
+  prove ids == ids_for(@catalog, basket)
   if not @tally.remove(ids) { fail UnknownBasket {} }
+  prove every other: List<Item> {
+    held_count(@catalog, @tally, other)
+      == held_count(@catalog, old @tally, other) - Int(have_same_items(basket, other))
+  } by {
+    same_baskets(@catalog, ids, basket, other)
+  }
+
   proof tally.pairs_need_items(@tally)
   prove every first: Item, second: Item {
     pair_count(@catalog, @tally, first, second)
@@ -109,6 +148,12 @@ pub fn Recommender.remove(edit self, basket: [Item]) fails UnknownBasket {
     }
 
     if @tally.count(id) == 0 { @catalog.release(id) }
+  }
+
+  prove every other: List<Item> {
+    held_count(@catalog, @tally, other) == held_count(old @catalog, @tally, other)
+  } by {
+    idle_items_hold_nothing(@catalog, old @catalog, @tally, other)
   }
 
   prove every first: Item, second: Item {
@@ -293,4 +338,60 @@ spec fn Recommender.is_supported(self, chosen: Set<Id>, suggested: Id) -> Bool {
     similarity.of_counts(@pair_counts(id, suggested, @tally.together(id, suggested)), @settings)
       > 0.0
   }
+}
+
+// How many of the held baskets have exactly these items.
+pub spec fn Recommender.times_held(self, basket: [Item]) -> Int {
+  claim result >= 0 by { tally.baskets_need_items(@tally, ids_for(@catalog, basket)) }
+
+  held_count(@catalog, @tally, basket)
+}
+
+spec fn held_count<Item: Key + Copy + Owned>(
+  names: Catalog<Item>,
+  counted: Tally,
+  basket: [Item],
+) -> Int {
+  if knows_all(names, basket) { counted.times_held(ids_for(names, basket)) } else { 0 }
+}
+
+spec fn knows_all<Item: Key + Copy + Owned>(names: Catalog<Item>, basket: [Item]) -> Bool {
+  every item in basket { names.id_of(item) is not none }
+}
+
+spec fn ids_for<Item: Key + Copy + Owned>(names: Catalog<Item>, basket: [Item]) -> List<Id> {
+  basket.map(item => names.id_of(item) else 0)
+}
+
+// Two baskets have the same items just when they have the same ids.
+proof fn same_baskets<Item: Key + Copy + Owned>(
+  names: Catalog<Item>,
+  ids: [Id],
+  basket: [Item],
+  other: [Item],
+) {
+  require names.are_ids_of(ids, basket)
+  claim have_same_items(basket, other)
+    == (knows_all(names, other) and have_same_items(ids, ids_for(names, other)))
+
+  catalog.same_members(names, ids, basket)
+  if knows_all(names, other) { catalog.same_members(names, ids_for(names, other), other) }
+}
+
+// Knowing more items makes no difference to which baskets are held, if those items have no counts.
+proof fn idle_items_hold_nothing<Item: Key + Copy + Owned>(
+  fewer: Catalog<Item>,
+  more: Catalog<Item>,
+  counted: Tally,
+  basket: [Item],
+) {
+  require more.extends(fewer)
+  require every item: Item {
+    if fewer.id_of(item) is none and more.id_of(item) is some(id) { counted.count(id) == 0 }
+  }
+
+  claim held_count(fewer, counted, basket) == held_count(more, counted, basket)
+
+  tally.baskets_need_items(counted, ids_for(more, basket))
+  if knows_all(fewer, basket) { prove ids_for(fewer, basket) == ids_for(more, basket) }
 }
