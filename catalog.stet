@@ -48,10 +48,12 @@ pub fn Catalog.ids_of(self, items: [Item]) -> List<Id>? {
 pub fn Catalog.register_all(edit self, items: [Item]) -> List<Id> {
   claim @are_ids_of(result, items)
   claim @extends(old self)
+  claim every id: Id { result.has(id) or @item_of(id) == (old self).item_of(id) }
 
   var ids = List<Id>()
   for at, item in items {
     invariant @are_ids_of(ids, items[..at]) and @extends(old self)
+    invariant every id: Id { ids.has(id) or @item_of(id) == (old self).item_of(id) }
 
     ids.push(@register(item))
   }
@@ -82,6 +84,7 @@ pub fn Catalog.register(edit self, item: Item) -> Id {
 
 // Forgets the item that has this id, if any does, so that the id can go to another.
 pub fn Catalog.release(edit self, id: Id) {
+  claim @item_of(id) is none
   claim every item: Item {
     @id_of(item) == if (old self).id_of(item) == id { none } else { (old self).id_of(item) }
   }

@@ -12,3 +12,12 @@ pub fn add_then_remove(edit shop: Recommender<Int>, basket: [Int]) {
   shop.add(basket)
   shop.remove(basket)
 }
+
+// An item that everyone takes is never suggested.
+pub proof fn staples_are_left_out(shop: Recommender<Int>, basket: [Int], limit: Size) {
+  claim every suggestion in shop.recommend(basket, limit) {
+    shop.count(suggestion.item) < shop.basket_count()
+  } by {
+    together.counts_are_consistent(shop, suggestion.supports[0].item, suggestion.item)
+  }
+}

@@ -18,10 +18,8 @@ pub type Recommender<Item: Key + Ordered + Copy + Owned> {
   catalog: Catalog<Item>,
   tally: Tally,
 }
-  // An id that's free has no counts for its next item to inherit.
-  claim every id: Id {
-    if @catalog.item_of(id) is none { @tally.count(id) == 0 }
-  }
+  // An item has an id just while it's in a basket, so a free id has no counts to pass on.
+  claim every id: Id { (@catalog.item_of(id) is none) == (@tally.count(id) == 0) }
 
 // An item to add to a basket. It has at least one support, and the strongest comes first. Its score
 // is the square root of the sum of the squares of their similarities.
@@ -135,7 +133,11 @@ pub fn Recommender.remove(edit self, basket: [Item]) fails UnknownBasket {
         - Int(basket.has(first) and basket.has(second))
   }
 
-  for id in ids {
+  for at, id in ids {
+    invariant every other: Id {
+      if @tally.count(other) == 0 and @catalog.item_of(other) is not none { ids[at..].has(other) }
+    }
+
     invariant every item: Item {
       @catalog.id_of(item) == (old @catalog).id_of(item)
         or (@catalog.id_of(item) is none
@@ -394,4 +396,15 @@ proof fn idle_items_hold_nothing<Item: Key + Copy + Owned>(
 
   tally.baskets_need_items(counted, ids_for(more, basket))
   if knows_all(fewer, basket) { prove ids_for(fewer, basket) == ids_for(more, basket) }
+}
+
+// A pair is in no more baskets than its first item is.
+internal proof fn counts_are_consistent<Item: Key + Ordered + Copy + Owned>(
+  shop: Recommender<Item>,
+  first: Item,
+  second: Item,
+) {
+  claim shop.count_together(first, second) <= shop.count(first)
+
+  tally.pairs_need_items(shop.tally)
 }
