@@ -35,11 +35,7 @@ pub fn Catalog.ids_of(self, items: [Item]) -> List<Id>? {
   claim if result is some(ids) { @are_ids_of(ids, items) }
 
   var ids = List<Id>()
-  for at, item in items {
-    invariant @are_ids_of(ids, items[..at])
-
-    ids.push(try @id_of(item))
-  }
+  for item in items { ids.push(try @id_of(item)) }
 
   ids
 }
@@ -51,12 +47,7 @@ pub fn Catalog.register_all(edit self, items: [Item]) -> List<Id> {
   claim every id: Id { result.has(id) or @item_of(id) == (old self).item_of(id) }
 
   var ids = List<Id>()
-  for at, item in items {
-    invariant @are_ids_of(ids, items[..at]) and @extends(old self)
-    invariant every id: Id { ids.has(id) or @item_of(id) == (old self).item_of(id) }
-
-    ids.push(@register(item))
-  }
+  for item in items { ids.push(@register(item)) }
 
   ids
 }

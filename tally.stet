@@ -148,12 +148,7 @@ fn Row.remove(edit self, own_id: Id, basket: [Id]) {
   }
 
   @baskets -= 1
-  for at, id in basket {
-    invariant every other: Id {
-      count_in(@partners, other)
-        == count_in(old @partners, other) - Int(other != own_id and basket[..at].has(other))
-    }
-
+  for id in basket {
     if id != own_id { decrement(edit @partners, id) }
   }
 

@@ -79,9 +79,6 @@ pub fn Recommender.add(edit self, basket: [Item]) {
   }
 
   prove every id in ids { @catalog.item_of(id) is not none }
-  prove every id: Id {
-    if @catalog.item_of(id) is none { (old @catalog).item_of(id) is none }
-  }
 
   @tally.add(ids)
   prove every other: List<Item> {
@@ -375,9 +372,6 @@ proof fn same_baskets<Item: Key + Copy + Owned>(
   require names.are_ids_of(ids, basket)
   claim have_same_items(basket, other)
     == (knows_all(names, other) and have_same_items(ids, ids_for(names, other)))
-
-  catalog.same_members(names, ids, basket)
-  if knows_all(names, other) { catalog.same_members(names, ids_for(names, other), other) }
 }
 
 // Knowing more items makes no difference to which baskets are held, if those items have no counts.
@@ -395,7 +389,6 @@ proof fn idle_items_hold_nothing<Item: Key + Copy + Owned>(
   claim held_count(fewer, counted, basket) == held_count(more, counted, basket)
 
   tally.baskets_need_items(counted, ids_for(more, basket))
-  if knows_all(fewer, basket) { prove ids_for(fewer, basket) == ids_for(more, basket) }
 }
 
 // A pair is in no more baskets than its first item is.
