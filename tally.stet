@@ -41,13 +41,6 @@ pub fn Tally.together(self, first: Id, second: Id) -> Size {
 // to have been in a basket.
 pub fn Tally.partners(self, id: Id) -> read Map<Id, Size> { @rows[id].partners }
 
-// A pair is in no more baskets than either of its items.
-pub proof fn pairs_need_items(tally: Tally) {
-  claim every first: Id, second: Id {
-    tally.together(first, second) <= min(tally.count(first), tally.count(second))
-  }
-}
-
 // Adds a basket, whose ids may come in any order and be repeated.
 pub fn Tally.add(edit self, ids: [Id]) {
   claim @baskets == old @baskets + 1
@@ -184,12 +177,6 @@ pub spec fn have_same_items<T: Equal>(a: [T], b: [T]) -> Bool {
   (every item in a { b.has(item) }) and every item in b { a.has(item) }
 }
 
-// A basket is held no more often than any of its items.
-pub proof fn baskets_need_items(tally: Tally, ids: [Id]) {
-  claim tally.times_held(ids) >= 0
-  claim every id in ids { tally.times_held(ids) <= tally.count(id) }
-}
-
 // What one basket adds to a pair's count, however often it repeats the items.
 spec fn meetings(basket: [Id], first: Id, second: Id) -> Int {
   if basket.has(first) and basket.has(second) { 1 } else { 0 }
@@ -211,4 +198,17 @@ spec fn is_ascending(ids: [Id]) -> Bool {
   every i in 0..ids.size {
     every j in 0..i { ids[j] < ids[i] }
   }
+}
+
+// A pair is in no more baskets than either of its items.
+pub proof fn pairs_need_items(tally: Tally) {
+  claim every first: Id, second: Id {
+    tally.together(first, second) <= min(tally.count(first), tally.count(second))
+  }
+}
+
+// A basket is held no more often than any of its items.
+pub proof fn baskets_need_items(tally: Tally, ids: [Id]) {
+  claim tally.times_held(ids) >= 0
+  claim every id in ids { tally.times_held(ids) <= tally.count(id) }
 }

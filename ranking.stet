@@ -1,0 +1,103 @@
+// The steps of `recommend`: score the candidates, keep the best, and explain them.
+
+part of together
+
+// The ids are in the items' order. That fixes the order in which floats are added up, and so which
+// scores tie.
+fn Recommender.known_ids(self, basket: [Item]) -> Set<Id> {
+  claim every item: Item {
+    if @catalog.id_of(item) is some(id) { result.has(id) == basket.has(item) }
+  }
+
+  Set.of(basket.sorted().filter_map(item => @catalog.id_of(item)))
+}
+
+// Scores each item that isn't chosen, and is similar to one that is. A popular item has met nearly
+// everything, and is slightly similar to much of it by luck. In a plain sum, that would add up to
+// first place for a large basket, so the similarities are squared.
+fn Recommender.scores(self, chosen: Set<Id>) -> Map<Id, F64> {
+  claim every id, _ in result { not chosen.has(id) and @is_supported(chosen, id) }
+
+  var scores = Map<Id, F64>()
+  for id in chosen {
+    for partner, together in @tally.partners(id) {
+      strength = similarity.of_counts(@pair_counts(id, partner, together), @settings)
+      if strength > 0.0 and not chosen.has(partner) {
+        scores.get_or_insert(partner, 0.0) += strength * strength
+      }
+    }
+  }
+
+  for _, edit score in scores { score = score.sqrt() }
+  scores
+}
+
+type Candidate { id: Id, score: F64 }
+
+// Returns the best few candidates, in order, without sorting the rest.
+fn Recommender.best(self, scores: Map<Id, F64>, limit: Size) -> List<Candidate> {
+  claim result.size == min(limit, scores.size)
+  claim every candidate in result { scores.has(candidate.id) }
+
+  // The worst of those that are kept is at the top of the heap.
+  var kept = Heap<Candidate>()
+  for id, score in scores {
+    candidate = Candidate { id, score }
+    if kept.size < limit {
+      kept.push(candidate, (a, b) => @outranks(b, a))
+    } else if kept.peek() is some(worst) and @outranks(candidate, worst) {
+      kept.replace_first(candidate, (a, b) => @outranks(b, a))
+    }
+  }
+
+  var best = kept.into_list()
+  best.sort_with((a, b) => @outranks(a, b))
+  best
+}
+
+fn Recommender.outranks(self, a: Candidate, b: Candidate) -> Bool {
+  if a.score == b.score { @item(a.id) < @item(b.id) } else { a.score > b.score }
+}
+
+// Explains a score. It's a second pass, so that only the winners' supports are built.
+fn Recommender.supports(self, chosen: Set<Id>, suggested: Id) -> List<Support<Item>> {
+  claim if @is_supported(chosen, suggested) { result.size > 0 }
+  claim every support in result {
+    @catalog.id_of(support.item) is some(id)
+      and chosen.has(id)
+      and support.counts == @pair_counts(id, suggested, @tally.together(id, suggested))
+      and similarity.is_evidence(support.counts, @settings)
+  }
+
+  var supports = List<Support<Item>>()
+  for id in chosen {
+    counts = @pair_counts(id, suggested, @tally.together(id, suggested))
+    strength = similarity.of_counts(counts, @settings)
+    if strength > 0.0 {
+      supports.push(Support { item: @item(id), similarity: strength, counts })
+    }
+  }
+
+  supports.sort_by(support => -support.similarity)
+  supports
+}
+
+fn Recommender.pair_counts(self, first: Id, second: Id, together: Size) -> Counts {
+  Counts {
+    together,
+    first: @tally.count(first),
+    second: @tally.count(second),
+    baskets: @tally.baskets,
+  }
+}
+
+fn Recommender.item(self, id: Id) -> read Item {
+  @catalog.item_of(id) else panic("an id that has counts belongs to an item")
+}
+
+spec fn Recommender.is_supported(self, chosen: Set<Id>, suggested: Id) -> Bool {
+  any id in chosen {
+    similarity.of_counts(@pair_counts(id, suggested, @tally.together(id, suggested)), @settings)
+      > 0.0
+  }
+}
