@@ -14,3 +14,9 @@
 5. Every suggestion names the items of my basket that support it, with their true counts.
 6. Neither an item that nearly everyone takes nor a one-time coincidence outranks a real companion.
 7. The same baskets give the same suggestions, whatever was added and removed along the way.
+
+## Other rules that a user would notice
+- Items in a query that have never been seen are ignored. If nothing in the basket has a similar item, the answer is empty: there's no falling back on best sellers.
+- Items that avoid each other count as unrelated, so an item in the basket never counts against a suggestion.
+- Supports of equal strength come in the items' order.
+- Removing an empty basket always succeeds, and changes nothing.
