@@ -25,7 +25,7 @@ fn main() {
 
 This prints `sauce: 2 times with pasta`. Everyone takes a bag, and the soap was a coincidence. demo/main.stet is a longer example.
 
-An item can be any value that can be a Map's key and be compared with `<`, such as a Text, an Int, a tuple, or your own record with an `is Ordered` line. A basket is a list of items, in any order.
+An item can be any value that can be a Map's key, such as a Text, an Int, a tuple, or your own record or variant. A basket is a list of items, in any order.
 
 | Call | What it does |
 |-|-|
@@ -33,6 +33,7 @@ An item can be any value that can be a Map's key and be compared with `<`, such 
 | `add(basket)` | Counts a basket. A repeated item counts once, and an empty basket is ignored. |
 | `remove(basket)` | Undoes one `add` of the same items. If no such basket is held, it fails with `UnknownBasket`. To edit a basket, remove it and add the new one. |
 | `recommend(basket, limit: 10)` | Returns suggestions, best first, with ties in the items' order. Each has an `item`, a `score` and its `supports`, strongest first. A support has an `item` from the basket, a `similarity` and `counts`. For the neighbors of one item, pass just that item. |
+| `recommend_with(basket, before, limit: 10)` | The same, for items that have no `<`. `before` breaks ties, as in `(a, b) => a.name < b.name`, and should put any two different items in an order. |
 | `similarity(a, b)` | Returns a number from 0 to 1, which is the same in either order. |
 | `counts(a, b)` | Returns how many baskets hold both items (`together`), `a` (`first`) and `b` (`second`), and how many there are (`baskets`). `count_together(a, b)`, `count(a)` and `basket_count()` return one at a time. |
 
@@ -62,7 +63,7 @@ On one core, 200,000 orders of ten items from 50,000 products take about 2 secon
 - Nothing that's in the basket is suggested, and nor is an item that's in every basket.
 - Every suggestion has a support. Each support is an item of the basket, comes with the true counts, and has met the suggested item at least the minimum number of times, and more often than chance predicts.
 
-The proofs are checked for Text and Int items, and cover the calls that return. Overflow and the package's own lookups are checked at run time.
+The proofs are checked for Text and Int items in their own order, and cover the calls that return. Overflow and the package's own lookups are checked at run time.
 
 ## What's only tested
 - The values of similarities and scores, the ranking, that no suggestion or support is missed, and that the same baskets give the same answers whatever their history. These are compared with a model that recounts a plain list of baskets.

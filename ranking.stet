@@ -4,12 +4,14 @@ part of together
 
 // The ids are in the items' order. That fixes the order in which floats are added up, and so which
 // scores tie.
-fn Recommender.known_ids(self, basket: [Item]) -> Set<Id> {
+fn Recommender.known_ids(self, basket: [Item], before: fn(Item, Item) -> Bool) -> Set<Id> {
   claim every item: Item {
     if @catalog.id_of(item) is some(id) { result.has(id) == basket.has(item) }
   }
 
-  Set.of(basket.sorted().filter_map(item => @catalog.id_of(item)))
+  var ids = basket.filter_map(item => @catalog.id_of(item))
+  ids.sort_with((a, b) => before(@item(a), @item(b)))
+  Set.of(ids)
 }
 
 // Scores each item that isn't chosen, and is similar to one that is. A popular item has met nearly
@@ -35,7 +37,12 @@ fn Recommender.scores(self, chosen: Set<Id>) -> Map<Id, F64> {
 type Candidate { id: Id, score: F64 }
 
 // Returns the best few candidates, in order, without sorting the rest.
-fn Recommender.best(self, scores: Map<Id, F64>, limit: Size) -> List<Candidate> {
+fn Recommender.best(
+  self,
+  scores: Map<Id, F64>,
+  limit: Size,
+  before: fn(Item, Item) -> Bool,
+) -> List<Candidate> {
   claim result.size == min(limit, scores.size)
   claim every candidate in result { scores.has(candidate.id) }
 
@@ -44,19 +51,19 @@ fn Recommender.best(self, scores: Map<Id, F64>, limit: Size) -> List<Candidate> 
   for id, score in scores {
     candidate = Candidate { id, score }
     if kept.size < limit {
-      kept.push(candidate, (a, b) => @outranks(b, a))
-    } else if kept.peek() is some(worst) and @outranks(candidate, worst) {
-      kept.replace_first(candidate, (a, b) => @outranks(b, a))
+      kept.push(candidate, (a, b) => @outranks(b, a, before))
+    } else if kept.peek() is some(worst) and @outranks(candidate, worst, before) {
+      kept.replace_first(candidate, (a, b) => @outranks(b, a, before))
     }
   }
 
   var best = kept.into_list()
-  best.sort_with((a, b) => @outranks(a, b))
+  best.sort_with((a, b) => @outranks(a, b, before))
   best
 }
 
-fn Recommender.outranks(self, a: Candidate, b: Candidate) -> Bool {
-  if a.score == b.score { @item(a.id) < @item(b.id) } else { a.score > b.score }
+fn Recommender.outranks(self, a: Candidate, b: Candidate, before: fn(Item, Item) -> Bool) -> Bool {
+  if a.score == b.score { before(@item(a.id), @item(b.id)) } else { a.score > b.score }
 }
 
 // Explains a score. It's a second pass, so that only the winners' supports are built.

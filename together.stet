@@ -15,7 +15,7 @@ pub type Minimum = similarity.Minimum
 pub type Settings = similarity.Settings
 
 // No count depends on the settings, so they can be changed at any time.
-pub type Recommender<Item: Key + Ordered + Copy + Owned> {
+pub type Recommender<Item: Key + Copy + Owned> {
   pub settings: Settings,
   catalog: Catalog<Item>,
   tally: Tally,
@@ -158,7 +158,22 @@ pub fn Recommender.similarity(self, first: Item, second: Item) -> F64 {
 
 // Returns up to `limit` items to add to a basket, with the best first. Ties go in the items' own
 // order. The basket needn't have been added, and may have items that have never been seen.
-pub fn Recommender.recommend(self, basket: [Item], limit: Size = 10) -> List<Suggestion<Item>> {
+pub fn Recommender.recommend<Item: Key + Ordered + Copy + Owned>(
+  self,
+  basket: [Item],
+  limit: Size = 10,
+) -> List<Suggestion<Item>> {
+  @recommend_with(basket, (a, b) => a < b, limit)
+}
+
+// Like `recommend`, for items that have no `<`, such as a variant's cases. `before(a, b)` says
+// whether `a` comes first in a tie, and should put any two different items in an order.
+pub fn Recommender.recommend_with(
+  self,
+  basket: [Item],
+  before: fn(Item, Item) -> Bool,
+  limit: Size = 10,
+) -> List<Suggestion<Item>> {
   claim result.size <= limit
   claim every suggestion in result { not basket.has(suggestion.item) }
   claim every suggestion in result { suggestion.supports.size > 0 }
@@ -176,8 +191,8 @@ pub fn Recommender.recommend(self, basket: [Item], limit: Size = 10) -> List<Sug
     }
   }
 
-  chosen = @known_ids(basket)
-  @best(@scores(chosen), limit).map(candidate => Suggestion {
+  chosen = @known_ids(basket, before)
+  @best(@scores(chosen), limit, before).map(candidate => Suggestion {
     item: @item(candidate.id),
     score: candidate.score,
     supports: @supports(chosen, candidate.id),

@@ -128,3 +128,15 @@ test "the limit keeps the best, and ties go in the items' order" {
   expect suggested(shop, "tea", 0) == "" and suggested(shop, "tea", 2) == "a m"
   expect suggested(shop, "tea", 1 << 56) == "a m z"
 }
+
+type Herb = thyme | basil | sage | mint | dill
+
+test "items with no order of their own have their ties broken by the caller" {
+  var kitchen = Recommender<Herb>.new()
+  for _ in 0..2 { kitchen.add([:thyme, :basil, :sage, :mint]) }
+  kitchen.add([:dill])
+  best = kitchen.recommend_with([:thyme, :mint], (a, b) => a.name < b.name)
+  expect best.map(suggestion => suggestion.item.name).join(" ") == "basil sage"
+  expect best[0].supports.map(support => support.item.name).join(" ") == "mint thyme"
+  expect kitchen.recommend_with([:mint], (a, b) => a.name > b.name, limit: 1)[0].item == :thyme
+}

@@ -122,7 +122,7 @@ proof fn ids_stand_for_items<Item: Key + Copy + Owned>(
 }
 
 // A pair is in no more baskets than its first item is.
-internal proof fn counts_are_consistent<Item: Key + Ordered + Copy + Owned>(
+internal proof fn counts_are_consistent<Item: Key + Copy + Owned>(
   shop: Recommender<Item>,
   first: Item,
   second: Item,
