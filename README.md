@@ -59,7 +59,7 @@ On one core, 200,000 orders of ten items from 50,000 products take about 2 secon
 
 ## What's proved
 - Adding a basket raises the count of each of its items and pairs by exactly one, however often it repeats them, and leaves the others alone. Removing it lowers the same counts by one, so they're restored exactly.
-- A basket can be removed just as many times as it was added, whatever the order of its items. A removal that's refused changes nothing.
+- A basket that isn't empty can be removed just as many times as it was added, whatever the order of its items. A removal that's refused changes nothing.
 - Nothing that's in the basket is suggested, and nor is an item that's in every basket.
 - Every suggestion has a support. Each support is an item of the basket, comes with the true counts, and has met the suggested item at least the minimum number of times, and more often than chance predicts.
 
