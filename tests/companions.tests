@@ -1,6 +1,7 @@
 // A real companion comes first, ahead of items that are merely popular and of chance meetings.
 
 import together { Counts, Recommender }
+import ./grocer { Grocer }
 
 // Each basket is written as words, after the number of times that it's added.
 fn shop_of(baskets: [(Int, Str)]) -> Recommender<Text> {
@@ -43,4 +44,86 @@ test "the sauce comes before the soap that met the pasta twice" {
     shop_of([(30, "pasta sauce"), (2, "pasta soap"), (68, "pasta"), (30, "sauce"), (870, "bread")])
 
   expect first_for(shop, "pasta") == "sauce"
+}
+
+// Whether the companion is suggested, and the rival is either behind it or left out.
+fn outranks(shop: Recommender<Text>, cart: Str, companion: Str, rival: Str) -> Bool {
+  items = shop.recommend(basket(cart)).map(suggestion => suggestion.item)
+  place = items.find(Text(companion)) else return false
+  not items[..place].has(Text(rival))
+}
+
+type Draws = Int where 1 <= it <= 40
+type OtherSizes = List<Draws> where it.size <= 3
+type Vouchers = Int where 0 <= it <= 10_000
+
+// The grocer's products have no ties to one another, so none belongs ahead of a companion.
+test "no best seller outranks a companion, whatever the sizes of the orders" (
+  seed: u32,
+  other_sizes: OtherSizes,
+  vouchers: Vouchers,
+) {
+  set_time_limit(120s)
+  var store = Grocer.new(seed, 100, [20, 25, 30])
+  var shop = store.shop(3000, other_sizes + [30])
+  for _ in 0..vouchers { shop.add([0]) }
+  for _ in 0..10 {
+    cart = store.cart(16)
+    companions = store.companions(cart)
+    best = shop.recommend(cart, companions.size).map(suggestion => suggestion.item)
+    expect best.sorted() == companions.sorted()
+  }
+}
+
+type Steady = Int where 15 <= it <= 60
+type Orders = Int where 0 <= it <= 400
+type Bagless = Int where 1 <= it <= 100
+
+// At least six orders in seven take a bag. The others may be small or large.
+test "an item that nearly everyone takes doesn't outrank a companion" (
+  with_sauce: Steady,
+  without_sauce: Orders,
+  bagless: Bagless,
+) {
+  shop = shop_of([
+    (with_sauce, "bag pasta sauce"),
+    (without_sauce, "bag pasta"),
+    (600, "bag bread"),
+    (bagless, each("voucher", "voucher card", "voucher card ribbon box")),
+  ])
+
+  expect outranks(shop, "pasta", "sauce", "bag")
+}
+
+type Apart = Int where 0 <= it <= 70
+
+// The soap is in just two orders, with the pasta or with the caviar, which is as rare as it is.
+test "a couple of chance meetings don't outrank a steady companion" (
+  pasta_alone: Apart,
+  sauce_alone: Apart,
+  more_bread: Orders,
+) {
+  shop = shop_of([
+    (30, "pasta sauce"),
+    (pasta_alone, "pasta"),
+    (sauce_alone, "sauce"),
+    (2, each("pasta soap", "caviar soap")),
+    (800 + more_bread, "bread"),
+  ])
+
+  expect outranks(shop, "pasta caviar", "sauce", "soap")
+}
+
+type Milk = Int where 0 <= it <= 600
+
+test "a popular companion outranks chance meetings, even if most orders take it" (milk: Milk) {
+  shop = shop_of([
+    (90, "cereal milk"),
+    (2, "cereal soap"),
+    (8, "cereal"),
+    (milk, "milk"),
+    (900 - milk, "bread"),
+  ])
+
+  expect outranks(shop, "cereal", "milk", "soap")
 }
