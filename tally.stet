@@ -3,20 +3,24 @@
 import ./catalog { Id }
 
 // One item's counts. `partners` has an entry for each other item that shares a basket with it.
-type Row { baskets: Size = 0, partners: Map<Id, Size> = Map() }
+type Row { baskets: Size = 0, volume: Size = 0, partners: Map<Id, Size> = Map() }
 
 // `rows` is indexed by id. `copies` says how many times each basket is held, so that one which was
-// never added can't be subtracted from the others' counts.
+// never added can't be subtracted from the others' counts. The volume of some baskets is the sum of
+// their sizes.
 pub type Tally {
   rows: List<Row> = [],
   copies: Map<List<Id>, Size> = Map(),
   pub readonly baskets: Size = 0,
+  pub readonly volume: Size = 0,
 }
   // Every count is what a recount of the held baskets would give.
   claim every first: Id, second: Id {
     stored(@rows, first, second) == recount(@copies, first, second)
   }
   claim @baskets == @copies.values().sum()
+  claim every id: Id { stored_volume(@rows, id) == recount_volume(@copies, id) }
+  claim @volume == @copies.entry_list().sum(held => held.key.size * held.value)
   claim every basket, count in @copies { count > 0 and is_ascending(basket) }
 
 pub fn Tally.new() -> Tally {
@@ -29,6 +33,9 @@ pub fn Tally.new() -> Tally {
 
 // The number of baskets that hold the item.
 pub fn Tally.count(self, id: Id) -> Size { @rows.get(id)?.baskets else 0 }
+
+// The volume of the baskets that hold the item.
+pub fn Tally.volume_with(self, id: Id) -> Size { @rows.get(id)?.volume else 0 }
 
 // The number of baskets that hold both items.
 pub fn Tally.together(self, first: Id, second: Id) -> Size {
@@ -63,10 +70,16 @@ pub fn Tally.add(edit self, ids: [Id]) {
         == stored(old @rows, first, second) + Int(basket[..at].has(first) and basket.has(second))
     }
 
+    invariant every other: Id {
+      stored_volume(@rows, other)
+        == stored_volume(old @rows, other) + if basket[..at].has(other) { basket.size } else { 0 }
+    }
+
     @rows.grow_to(id + 1, Row {})
     @rows[id].add(id, basket)
   }
 
+  @volume += basket.size
   @copies.get_or_insert(basket, 0) += 1
   @baskets += 1
 }
@@ -105,9 +118,15 @@ pub fn Tally.remove(edit self, ids: [Id]) -> Bool {
         == stored(old @rows, first, second) - Int(basket[..at].has(first) and basket.has(second))
     }
 
+    invariant every other: Id {
+      stored_volume(@rows, other)
+        == stored_volume(old @rows, other) - if basket[..at].has(other) { basket.size } else { 0 }
+    }
+
     @rows[id].remove(id, basket)
   }
 
+  @volume -= basket.size
   decrement(edit @copies, basket)
   @baskets -= 1
   true
@@ -115,13 +134,14 @@ pub fn Tally.remove(edit self, ids: [Id]) -> Bool {
 
 fn Row.add(edit self, own_id: Id, basket: [Id]) {
   proved require is_ascending(basket)
-  claim @baskets == old @baskets + 1
+  claim @baskets == old @baskets + 1 and @volume == old @volume + basket.size
   claim every other: Id {
     count_in(@partners, other)
       == count_in(old @partners, other) + Int(other != own_id and basket.has(other))
   }
 
   @baskets += 1
+  @volume += basket.size
   for at, id in basket {
     invariant every other: Id {
       count_in(@partners, other)
@@ -134,13 +154,14 @@ fn Row.add(edit self, own_id: Id, basket: [Id]) {
 
 fn Row.remove(edit self, own_id: Id, basket: [Id]) {
   proved require is_ascending(basket)
-  claim @baskets == old @baskets - 1
+  claim @baskets == old @baskets - 1 and @volume == old @volume - basket.size
   claim every other: Id {
     count_in(@partners, other)
       == count_in(old @partners, other) - Int(other != own_id and basket.has(other))
   }
 
   @baskets -= 1
+  @volume -= basket.size
   for id in basket {
     if id != own_id { decrement(edit @partners, id) }
   }
@@ -186,6 +207,12 @@ spec fn recount(copies: Map<List<Id>, Size>, first: Id, second: Id) -> Int {
   copies.entry_list()
     .sum(held => if held.key.has(first) and held.key.has(second) { held.value } else { 0 })
 }
+
+spec fn recount_volume(copies: Map<List<Id>, Size>, id: Id) -> Int {
+  copies.entry_list().sum(held => if held.key.has(id) { held.key.size * held.value } else { 0 })
+}
+
+spec fn stored_volume(rows: [Row], id: Id) -> Int { rows.get(id)?.volume else 0 }
 
 spec fn stored(rows: [Row], first: Id, second: Id) -> Int {
   if first >= rows.size { return 0 }

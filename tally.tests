@@ -26,3 +26,13 @@ test "removing every basket leaves no entry behind" (baskets: List<List<SmallId>
   expect tally.baskets == 0 and tally.copies.is_empty()
   expect tally.rows.all(row => row == Row {})
 }
+
+test "a volume adds up the sizes of baskets, with repeats counted once" {
+  var tally = Tally.new()
+  tally.add([0, 1, 1, 2])
+  tally.add([0, 3])
+  expect (tally.volume, tally.volume_with(0), tally.volume_with(1)) == (5, 5, 3)
+  expect tally.volume_with(9) == 0
+  expect tally.remove([2, 2, 1, 0])
+  expect (tally.volume, tally.volume_with(0), tally.volume_with(1)) == (2, 2, 0)
+}
