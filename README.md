@@ -34,16 +34,26 @@ An item can be any value that can be a Map's key, such as a Text, an Int, a tupl
 | `remove(basket)` | Undoes one `add` of the same items. If no such basket is held, it fails with `UnknownBasket`. To edit a basket, remove it and add the new one. |
 | `recommend(basket, limit: 10)` | Returns suggestions, best first, with ties in the items' order. Each has an `item`, a `score` and its `supports`, strongest first. A support has an `item` from the basket, a `similarity` and `counts`. For the neighbors of one item, pass just that item. |
 | `recommend_with(basket, before, limit: 10)` | The same, for items that have no `<`. `before` breaks ties, as in `(a, b) => a.name < b.name`, and should put any two different items in an order. |
-| `similarity(a, b)` | Returns a number from 0 to 1, which is the same in either order. |
+| `similarity(a, b)` | Returns a number from 0 to 1, which is the same in either order. It depends on the baskets' sizes as well as on the counts. |
 | `counts(a, b)` | Returns how many baskets hold both items (`together`), `a` (`first`) and `b` (`second`), and how many there are (`baskets`). `count_together(a, b)`, `count(a)` and `basket_count()` return one at a time. |
 
 ## How it scores
-    excess      = together - first × second / baskets      the meetings beyond chance
+    by_count    = first × second / baskets
+    by_volume   = min(first × second's volume, second × first's volume) / the whole volume
+    excess      = together - max(by_count, by_volume)      the meetings beyond chance
     correlation = excess × baskets / √(first × (baskets - first) × second × (baskets - second))
-    similarity  = correlation × excess / (excess + shrinkage)
+    surprise    = excess / together
+    trust       = excess³ / (excess³ + shrinkage³)
+    similarity  = correlation × surprise × trust
     score       = √(the sum of the squares of the supports' similarities)
 
-A pair has no similarity if it has met fewer than `min_together` times, or no more often than chance predicts. So **an item that's in every basket is never suggested, and supports nothing.** Until the baskets differ from one another, there are no suggestions.
+An item's volume is the sum of the sizes of the baskets that hold it, and the whole volume is that of all the baskets. A basket's size is how many different items it has.
+
+- `by_count` and `by_volume` are how often chance would have the two items meet. `by_volume` allows for large orders, where best sellers meet everything. If all the baskets are one size, the two are equal.
+- `surprise` is the share of the meetings that chance doesn't explain. It holds back an item that nearly everyone takes, and leaves a popular item its place where it really goes with something.
+- `trust` holds back a pair that has met only a few times. With few baskets, every score is small, so compare scores with one another and not with a fixed number.
+
+A pair has no similarity if it has met fewer than `min_together` times, or has no excess. So **an item that's in every basket is never suggested, and supports nothing.** Until the baskets differ from one another, there are no suggestions.
 
 | Setting | Default | Raise it to |
 |-|-|-|
@@ -61,10 +71,11 @@ On one core, 200,000 orders of ten items from 50,000 products take about 2 secon
 - Adding a basket raises the count of each of its items and pairs by exactly one, however often it repeats them, and leaves the others alone. Removing it lowers the same counts by one, so they're restored exactly.
 - A basket that isn't empty can be removed just as many times as it was added, whatever the order of its items. A removal that's refused changes nothing.
 - Nothing that's in the basket is suggested, and nor is an item that's in every basket.
-- Every suggestion has a support. Each support is an item of the basket, comes with the true counts, and has met the suggested item at least the minimum number of times, and more often than chance predicts.
+- Every suggestion has a support. Each support is an item of the basket, comes with the true counts, and has met the suggested item at least the minimum number of times, and more often than `by_count` predicts.
+- The volumes that are kept always equal a recount of the baskets that are held.
 
 The proofs are checked for Text and Int items in their own order, and cover the calls that return. Overflow and the package's own lookups are checked at run time.
 
 ## What's only tested
-- The values of similarities and scores, the ranking, that no suggestion or support is missed, and that the same baskets give the same answers whatever their history. These are compared with a model that recounts a plain list of baskets.
-- That real companions outrank nearly universal items and coincidences. This is tried on made-up playlists with planted genres, hits and flukes.
+- The values of similarities and scores, the allowance for the baskets' sizes, the ranking, that no suggestion or support is missed, and that the same baskets give the same answers whatever their history. These are compared with a model that recounts a plain list of baskets.
+- That real companions outrank best sellers, nearly universal items and coincidences. This is tried on made-up grocers with orders of one size and of many, on generated small shops, and on playlists with planted genres, hits and flukes.

@@ -23,7 +23,7 @@ fn Recommender.scores(self, chosen: Set<Id>) -> Map<Id, F64> {
   var scores = Map<Id, F64>()
   for id in chosen {
     for partner, together in @tally.partners(id) {
-      strength = similarity.of_counts(@pair_counts(id, partner, together), @settings)
+      strength = @strength(id, partner, together)
       if strength > 0.0 and not chosen.has(partner) {
         scores.get_or_insert(partner, 0.0) += strength * strength
       }
@@ -79,7 +79,7 @@ fn Recommender.supports(self, chosen: Set<Id>, suggested: Id) -> List<Support<It
   var supports = List<Support<Item>>()
   for id in chosen {
     counts = @pair_counts(id, suggested, @tally.together(id, suggested))
-    strength = similarity.of_counts(counts, @settings)
+    strength = @strength(id, suggested, counts.together)
     if strength > 0.0 {
       supports.push(Support { item: @item(id), similarity: strength, counts })
     }
@@ -87,6 +87,17 @@ fn Recommender.supports(self, chosen: Set<Id>, suggested: Id) -> List<Support<It
 
   supports.sort_by(support => -support.similarity)
   supports
+}
+
+// The similarity of two items that are together in this many baskets.
+fn Recommender.strength(self, first: Id, second: Id, together: Size) -> F64 {
+  volumes = similarity.Volumes {
+    first: @tally.volume_with(first),
+    second: @tally.volume_with(second),
+    all: @tally.volume,
+  }
+
+  similarity.of_counts(@pair_counts(first, second, together), volumes, @settings)
 }
 
 fn Recommender.pair_counts(self, first: Id, second: Id, together: Size) -> Counts {
@@ -104,7 +115,6 @@ fn Recommender.item(self, id: Id) -> read Item {
 
 spec fn Recommender.is_supported(self, chosen: Set<Id>, suggested: Id) -> Bool {
   any id in chosen {
-    similarity.of_counts(@pair_counts(id, suggested, @tally.together(id, suggested)), @settings)
-      > 0.0
+    @strength(id, suggested, @tally.together(id, suggested)) > 0.0
   }
 }

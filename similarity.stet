@@ -4,6 +4,9 @@
 // items, the first item, the second item, and anything at all.
 pub data Counts { together: Size, first: Size, second: Size, baskets: Size }
 
+// The sum of the sizes of the baskets that hold the first item, the second item, and anything.
+internal data Volumes { first: Size, second: Size, all: Size }
+
 pub type Minimum = Int where it >= 1
 
 pub data Settings {
@@ -11,30 +14,52 @@ pub data Settings {
   min_together: Minimum = 2,
 
   // How much evidence it takes to be half believed. A pair that has met this many times more than
-  // chance predicts keeps half of its correlation. With 0, thin evidence isn't discounted.
+  // chance predicts keeps half of its similarity. With 0, thin evidence isn't discounted.
   shrinkage: Size = 5,
 }
 
 // Returns a number from 0 to 1. It's the correlation between the two items being chosen (the phi
-// coefficient), shrunk toward 0 when few baskets bear it out. Unlike the cosine or a plain count,
-// the correlation gives an item nothing for being popular.
-internal fn of_counts(counts: Counts, settings: Settings) -> F64 {
+// coefficient, less what the baskets' sizes explain), shrunk toward 0 when most of their meetings
+// are by chance, and when few baskets bear it out.
+internal fn of_counts(counts: Counts, volumes: Volumes, settings: Settings) -> F64 {
   claim if result > 0.0 { is_evidence(counts, settings) }
 
   if counts.together < settings.min_together { return 0.0 }
 
-  // This is exact, so that rounding can't make a pair that meets only by chance look related.
-  scaled_excess = i128(counts.together) * counts.baskets - i128(counts.first) * counts.second
-  if scaled_excess <= 0 { return 0.0 }
+  scaled_excess = beyond_chance(counts, volumes) else return 0.0
 
   // An item that's in every basket or in none has no excess, so neither spread is zero here.
   spreads = spread(counts.first, counts.baskets) * spread(counts.second, counts.baskets)
-  correlation = F64(scaled_excess) / spreads.sqrt()
+  correlation = scaled_excess / spreads.sqrt()
+
+  // An item that nearly everyone takes can correlate well with another, though chance explains
+  // nearly all of their meetings.
+  surprise = scaled_excess / F64(i128(counts.together) * counts.baskets)
 
   // The evidence is the meetings beyond chance, and not all of the meetings. Otherwise two items
-  // that are both missing from just one basket would seem to be a perfect, well attested match.
-  excess = F64(scaled_excess) / F64(counts.baskets)
-  correlation * (excess / (excess + F64(settings.shrinkage)))
+  // that are both missing from just one basket would seem to be a well attested match. It's cubed
+  // so that two rare items that met a couple of times stay behind a steady pair.
+  excess = scaled_excess / F64(counts.baskets)
+  trust = excess.powi(3) / (excess.powi(3) + F64(settings.shrinkage).powi(3))
+  correlation * surprise * trust
+}
+
+// The meetings beyond chance, times the number of baskets, or none if there aren't any. Chance is
+// worked out in two ways, and the pair has to beat both. The differences are exact, so that
+// rounding can't make a pair that meets only by chance look related.
+fn beyond_chance(counts: Counts, volumes: Volumes) -> F64? {
+  // Here an item is as likely to land in one basket as in another.
+  by_count = i128(counts.together) * counts.baskets - i128(counts.first) * counts.second
+  if by_count <= 0 { return none }
+
+  // Here it lands in a basket in proportion to the basket's size, since unrelated items meet in
+  // large baskets. That overrates a popular item, which can only be in a basket once. So either
+  // item is tried as the one that lands, and the lower figure is used.
+  landings = min(i128(counts.first) * volumes.second, i128(counts.second) * volumes.first)
+  by_volume = i128(counts.together) * volumes.all - landings
+  if by_volume <= 0 { return none }
+
+  min(F64(by_count), F64(by_volume) * F64(counts.baskets) / F64(volumes.all))
 }
 
 // The variance of whether a basket holds the item, times the square of the number of baskets.

@@ -1,23 +1,41 @@
+// The volumes if every basket has two items.
+fn one_size(counts: Counts) -> Volumes {
+  Volumes { first: 2 * counts.first, second: 2 * counts.second, all: 2 * counts.baskets }
+}
+
 fn score(together: Size, first: Size, second: Size, baskets: Size) -> F64 {
-  of_counts(Counts { together, first, second, baskets }, Settings { min_together: 1 })
+  counts = Counts { together, first, second, baskets }
+  of_counts(counts, one_size(counts), Settings { min_together: 1 })
 }
 
 test "a case that was worked out by hand" {
   // Chance predicts 20 * 50 / 100 = 10 meetings, so 5 are beyond it. The correlation is
-  // 500 / sqrt(20 * 80 * 50 * 50) = 0.25, and 5 / (5 + 5) of it is kept.
-  expect score(15, 20, 50, 100) == 0.125
+  // 500 / sqrt(20 * 80 * 50 * 50) = 0.25, the surprise is 5 / 15, and the trust is 5³ / (5³ + 5³).
+  expect score(15, 20, 50, 100) == 0.25 * (5.0 / 15.0) * 0.5
 }
 
 test "a pair counts from the minimum on" {
   counts = Counts { together: 3, first: 3, second: 3, baskets: 9 }
-  expect of_counts(counts, Settings { min_together: 4 }) == 0.0
-  expect of_counts(counts, Settings { min_together: 3, shrinkage: 0 }) == 1.0
+  expect of_counts(counts, one_size(counts), Settings { min_together: 4 }) == 0.0
+  expect of_counts(counts, one_size(counts), Settings { min_together: 3, shrinkage: 0 })
+    == 2.0 / 3.0
 }
 
 test "meeting no more often than chance is no similarity" {
   expect score(10, 20, 50, 100) == 0.0 and score(9, 20, 50, 100) == 0.0
   expect score(20, 20, 100, 100) == 0.0 and score(100, 100, 100, 100) == 0.0
   expect score(0, 0, 0, 0) == 0.0
+}
+
+test "chance predicts more meetings in large baskets, but no fewer in small ones" {
+  counts = Counts { together: 15, first: 20, second: 50, baskets: 100 }
+
+  // The second item's baskets hold 3/4 of everything, and so 15 of the first item's 20 by chance.
+  expect beyond_chance(counts, Volumes { first: 400, second: 750, all: 1000 }) is none
+
+  // The first item's baskets hold 1/4, and so 12.5 of the second item's 50, which is lower.
+  expect beyond_chance(counts, Volumes { first: 250, second: 750, all: 1000 }) == 2.5 * 100.0
+  expect beyond_chance(counts, Volumes { first: 40, second: 100, all: 1000 }) == 5.0 * 100.0
 }
 
 test "a real companion beats a popular item that's seen with the item more often" {
@@ -29,7 +47,7 @@ test "a steady companion beats a perfect match that happened once" {
 }
 
 test "being left out of one basket together is a coincidence too" {
-  expect score(999, 999, 999, 1000) == score(1, 1, 1, 1000)
+  expect score(999, 999, 999, 1000) < score(1, 1, 1, 1000) / 900.0
 }
 
 // The baskets that hold both items, just one of them, or neither. Four of these add up to a Size.
@@ -40,14 +58,25 @@ test "a similarity is symmetric, and from 0 to 1" (
   only_first: Cell,
   only_second: Cell,
   neither: Cell,
+  volumes: Volumes,
   settings: Settings,
 ) {
   first = both + only_first
   second = both + only_second
   baskets = first + only_second + neither
-  forward = of_counts(Counts { together: both, first, second, baskets }, settings)
-  backward = of_counts(Counts { together: both, first: second, second: first, baskets }, settings)
-  expect forward == backward and 0.0 <= forward <= 1.0
+  counts = Counts { together: both, first, second, baskets }
+
+  // Drawn volumes often leave no excess, so baskets of one size are tried too.
+  for sums in [volumes, Volumes { first, second, all: baskets }] {
+    forward = of_counts(counts, sums, settings)
+    backward = of_counts(
+      Counts { ..counts, first: second, second: first },
+      Volumes { ..sums, first: sums.second, second: sums.first },
+      settings,
+    )
+
+    expect forward == backward and 0.0 <= forward <= 1.0
+  }
 }
 
 test "more of the same evidence raises a similarity" {

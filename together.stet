@@ -140,7 +140,7 @@ pub fn Recommender.count_together(self, first: Item, second: Item) -> Size {
   @tally.together(first_id, second_id)
 }
 
-// All of the counts that the similarity of two items is worked out from.
+// The counts that the similarity of two items is worked out from, along with the baskets' sizes.
 pub fn Recommender.counts(self, first: Item, second: Item) -> Counts {
   Counts {
     together: @count_together(first, second),
@@ -151,9 +151,11 @@ pub fn Recommender.counts(self, first: Item, second: Item) -> Counts {
 }
 
 // How well two items go together, from 0 to 1. It's the same in either order. It's 0 if they've met
-// fewer times than the minimum, or no more often than chance predicts.
+// fewer times than the minimum, or no more often than chance predicts for baskets of their sizes.
 pub fn Recommender.similarity(self, first: Item, second: Item) -> F64 {
-  similarity.of_counts(@counts(first, second), @settings)
+  first_id = @catalog.id_of(first) else return 0.0
+  second_id = @catalog.id_of(second) else return 0.0
+  @strength(first_id, second_id, @tally.together(first_id, second_id))
 }
 
 // Returns up to `limit` items to add to a basket, with the best first. Ties go in the items' own

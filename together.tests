@@ -51,7 +51,11 @@ test "a similarity follows the baskets and the settings" {
   var shop = shop_of(["tea milk", "jam", "soap"], Settings { shrinkage: 1 })
   expect shop.similarity("tea", "milk") == 0.0
   shop.add(basket("tea milk"))
-  expect shop.similarity("tea", "milk") == 0.5 and shop.similarity("milk", "tea") == 0.5
+
+  // The pair's baskets hold 4 of the 6 items, so chance predicts 4/3 meetings and 2/3 are beyond
+  // it. The correlation is 2/3, the surprise is 1/3, and the trust is 8/35.
+  expect shop.similarity("tea", "milk").to_fixed(12) == (16.0 / 315.0).to_fixed(12)
+  expect shop.similarity("milk", "tea") == shop.similarity("tea", "milk")
   shop.settings.min_together = 3
   expect shop.similarity("tea", "milk") == 0.0
 }

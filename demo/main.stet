@@ -5,7 +5,7 @@ import together { Recommender }
 fn print_suggestions(shop: Recommender<Text>, basket: [Text]) {
   Console.print("With {basket.join(" and ")}:")
   for suggestion in shop.recommend(basket, limit: 3) {
-    Console.print("  {suggestion.item} ({suggestion.score.to_fixed(2)})")
+    Console.print("  {suggestion.item} ({suggestion.score.to_fixed(4)})")
     for support in suggestion.supports {
       counts = support.counts
       Console.print("    in {counts.together} of the {counts.first} baskets with {support.item}")

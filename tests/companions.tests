@@ -46,6 +46,13 @@ test "the sauce comes before the soap that met the pasta twice" {
   expect first_for(shop, "pasta") == "sauce"
 }
 
+test "the sauce comes before the soap that's only ever been seen with the caviar, twice" {
+  shop =
+    shop_of([(30, "pasta sauce"), (2, "caviar soap"), (55, "pasta"), (68, "sauce"), (800, "bread")])
+
+  expect first_for(shop, "pasta caviar") == "sauce"
+}
+
 // Whether the companion is suggested, and the rival is either behind it or left out.
 fn outranks(shop: Recommender<Text>, cart: Str, companion: Str, rival: Str) -> Bool {
   items = shop.recommend(basket(cart)).map(suggestion => suggestion.item)

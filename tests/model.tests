@@ -29,7 +29,17 @@ fn Model.counts(self, a: Int, b: Int) -> Counts {
   }
 }
 
-// The textbook phi coefficient of a two by two table, discounted by the meetings beyond chance.
+// The meetings beyond those that would come if each `a` fell on any item of any basket, at random.
+// The subtraction is in whole numbers, since a small difference of floats would lose its precision.
+fn Model.beyond_landings(self, a: Int, b: Int) -> F64 {
+  counts = @counts(a, b)
+  anywhere = @baskets.sum(held => held.size)
+  beside_b = @baskets.sum(held => if held.has(b) { held.size } else { 0 })
+  F64(counts.together * anywhere - counts.first * beside_b) / F64(anywhere)
+}
+
+// The textbook phi coefficient of a two by two table, less the part that the baskets' sizes
+// explain, and discounted as the README says.
 fn Model.similarity(self, a: Int, b: Int) -> F64 {
   both = @baskets.count(held => held.has(a) and held.has(b))
   only_a = @baskets.count(held => held.has(a) and not held.has(b))
@@ -38,8 +48,11 @@ fn Model.similarity(self, a: Int, b: Int) -> F64 {
   if both < @settings.min_together or both * neither <= only_a * only_b { return 0.0 }
   margins = (both + only_a) * (both + only_b) * (neither + only_a) * (neither + only_b)
   phi = F64(both * neither - only_a * only_b) / F64(margins).sqrt()
-  beyond_chance = F64(both) - F64((both + only_a) * (both + only_b)) / F64(@baskets.size)
-  phi / (1.0 + F64(@settings.shrinkage) / beyond_chance)
+  by_count = F64(both * neither - only_a * only_b) / F64(@baskets.size)
+  excess = min(by_count, max(@beyond_landings(a, b), @beyond_landings(b, a)))
+  if excess <= 0.0 { return 0.0 }
+  correlation = phi * excess / by_count
+  correlation * (excess / F64(both)) / (1.0 + (F64(@settings.shrinkage) / excess).powi(3))
 }
 
 fn Model.supporters(self, basket: [Int], item: Int) -> List<Int> {
