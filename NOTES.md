@@ -1,10 +1,7 @@
 # Notes
 
 ## Open questions about the spec
-- **How are similarities adjusted?** The spec gives no formula. We measure how much more often two items meet than chance would have them meet. So an item that's in every basket is similar to nothing: it's never suggested, and it supports no suggestion. If all the baskets are alike, nothing is suggested at all.
-- **What is "the minimum"?** The caller sets it. It's 2 unless they say otherwise.
-- **What if a basket that was never added is removed?** It's refused, since subtracting it would spoil the counts of other baskets.
-- **Is an empty basket a basket?** We say no. Otherwise empty playlists and abandoned carts would make an item that's in every real basket look rarer than it is.
+None.
 
 ## Rules that must always hold
 1. Removing a basket restores all counts exactly, and a removal that's refused changes nothing.
@@ -12,8 +9,11 @@
 3. Nothing that's already in my basket is suggested to me.
 4. A pair seen together fewer times than the minimum never supports a suggestion.
 5. Every suggestion names the items of my basket that support it, with their true counts.
-6. Neither an item that nearly everyone takes nor a one-time coincidence outranks a real companion.
-7. The same baskets give the same suggestions, whatever was added and removed along the way.
+6. An item that's merely popular doesn't outrank a real companion, whether my orders are of one size or of many. A popular item that really goes with something in my basket keeps its place.
+7. A couple of chance meetings don't outrank a steady companion.
+8. An item that's in every basket is never suggested, and supports nothing.
+9. A similarity is from 0 to 1, and the same in either order.
+10. The same baskets give the same suggestions, whatever was added and removed along the way.
 
 ## Other rules that a user would notice
 - Items in a query that have never been seen are ignored. If nothing in the basket has a similar item, the answer is empty: there's no falling back on best sellers.
