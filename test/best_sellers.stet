@@ -1,10 +1,10 @@
 // Asks a full-sized grocer about 500 carts, and panics if too few get a real companion first.
 
-import ../tests/grocer { Grocer }
+import ../tests/grocer { Grocer, own_companions }
 
 fn check(seed: Int, sizes: [Int], at_least: Int) {
   // Products 55, 60 and so on to 1,000 have companions.
-  var store = Grocer.new(seed, 3000, List.filled_by(190, at => 55 + 5 * at))
+  var store = Grocer.new(seed, 3000, own_companions(List.filled_by(190, at => 55 + 5 * at)))
   shop = store.shop(30_000, sizes)
   var right = 0
   for _ in 0..500 {
@@ -19,6 +19,6 @@ fn check(seed: Int, sizes: [Int], at_least: Int) {
 fn main() {
   for seed in 1..=3 {
     check(seed, [14], at_least: 495)
-    check(seed, [2, 4, 8, 16, 40], at_least: 475)
+    check(seed, [2, 4, 8, 16, 40], at_least: 495)
   }
 }

@@ -1,7 +1,7 @@
 // A real companion comes first, ahead of items that are merely popular and of chance meetings.
 
 import together { Counts, Recommender }
-import ./grocer { Grocer }
+import ./grocer { Grocer, own_companions }
 
 // Each basket is written as words, after the number of times that it's added.
 fn shop_of(baskets: [(Int, Str)]) -> Recommender<Text> {
@@ -18,8 +18,8 @@ fn basket(words: Str) -> List<Text> { words.words().map(word => Text(word)) }
 fn first_for(shop: Recommender<Text>, cart: Str) -> Text { shop.recommend(basket(cart))[0].item }
 
 test "the sauce comes before the bag that nine orders in ten take" {
-  shop =
-    shop_of([(20, "bag pasta sauce"), (280, "bag pasta"), (600, "bag bread"), (100, "voucher")])
+  bagless = each("voucher", "voucher card")
+  shop = shop_of([(20, "bag pasta sauce"), (280, "bag pasta"), (600, "bag bread"), (100, bagless)])
   best = shop.recommend(["pasta"])[0]
   expect best.item == "sauce"
   expect best.supports.map(support => support.item) == ["pasta"]
@@ -37,6 +37,23 @@ test "a popular item that's a real companion keeps its place" {
   ])
 
   expect first_for(shop, "cereal") == "milk"
+}
+
+test "the milk that most orders take comes before the soap that met the cereal six times" {
+  shop = shop_of([
+    (540, "cereal milk"),
+    (6, "cereal soap"),
+    (54, "cereal bread"),
+    (34, "soap bread"),
+    (20_460, "milk bread"),
+    (8906, "bread eggs"),
+  ])
+
+  best = shop.recommend(["cereal"])[0]
+  expect best.item == "milk"
+  expect best.supports.map(support => support.item) == ["cereal"]
+  expect best.supports[0].counts
+    == Counts { together: 540, first: 600, second: 21_000, baskets: 30_000 }
 }
 
 test "the sauce comes before the soap that met the pasta twice" {
@@ -71,7 +88,7 @@ test "no best seller outranks a companion, whatever the sizes of the orders" (
   vouchers: Vouchers,
 ) {
   set_time_limit(120s)
-  var store = Grocer.new(seed, 100, [20, 25, 30])
+  var store = Grocer.new(seed, 100, own_companions([20, 25, 30]))
   var shop = store.shop(3000, other_sizes + [30])
   for _ in 0..vouchers { shop.add([0]) }
   for _ in 0..10 {

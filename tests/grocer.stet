@@ -4,34 +4,46 @@
 import random
 import together { Recommender }
 
-// The products are numbered from 1, and a draw picks product k with a chance in proportion to 1/k.
-// The companion of product k is the item -k.
-pub type Grocer { rng: random.Rng, running_weights: List<F64>, accompanied: Set<Int> }
+// A companion joins this percentage of the orders that have drawn its product.
+pub data Ties { companion_of: Map<Int, Int>, percent: Int }
 
-pub fn Grocer.new(seed: Int, products: Size, accompanied: [Int]) -> Grocer {
+// The companion of product k is the item -k, which is in no other order.
+pub fn own_companions(products: [Int]) -> Ties {
+  Ties { companion_of: Map.of(products, product => (product, -product)), percent: 25 }
+}
+
+// The companions are the best sellers 2 to 6, which are also drawn like any other product.
+pub fn best_selling_companions(products: [Int]) -> Ties {
+  Ties { companion_of: Map.of(products, product => (product, 2 + product / 5 % 5)), percent: 60 }
+}
+
+// The products are numbered from 1, and a draw picks product k with a chance in proportion to 1/k.
+pub type Grocer { rng: random.Rng, running_weights: List<F64>, ties: Ties }
+
+pub fn Grocer.new(seed: Int, products: Size, take ties: Ties) -> Grocer {
   var running_weights = List<F64>(), total = 0.0
   for product in 1..=products {
     total += 1.0 / F64(product)
     running_weights.push(total)
   }
 
-  Grocer { rng: random.new(seed), running_weights, accompanied: Set.of(accompanied) }
+  Grocer { rng: random.new(seed), running_weights, ties }
 }
 
-// Each order has one of these numbers of draws. A companion joins its product one time in four.
+// Each order has one of these numbers of draws.
 pub fn Grocer.shop(edit self, orders: Size, sizes: [Int]) -> Recommender<Int> {
   var shop = Recommender<Int>.new()
   for _ in 0..orders {
     size = sizes[@rng.below(sizes.size)]
     products = @draw(size)
-    companions = @companions(products).filter(_ => @rng.below(4) == 0)
+    companions = @companions(products).filter(_ => @rng.below(100) < @ties.percent)
     shop.add(products + companions)
   }
 
   shop
 }
 
-// A cart holds no companions, and at least one product that has one.
+// A cart is drawn like an order, but no companion joins it. At least one product in it has one.
 pub fn Grocer.cart(edit self, draws: Size) -> List<Int> {
   loop {
     cart = @draw(draws)
@@ -40,7 +52,7 @@ pub fn Grocer.cart(edit self, draws: Size) -> List<Int> {
 }
 
 pub fn Grocer.companions(self, products: [Int]) -> List<Int> {
-  products.filter(product => @accompanied.has(product)).map(product => -product)
+  products.filter_map(product => @ties.companion_of.get(product))
 }
 
 fn Grocer.draw(edit self, draws: Int) -> List<Int> {
