@@ -1,7 +1,7 @@
 // A real companion comes first, ahead of items that are merely popular and of chance meetings.
 
 import together { Counts, Recommender }
-import ./grocer { Grocer, own_companions }
+import ./grocer { Grocer, best_selling_companions, own_companions }
 
 // Each basket is written as words, after the number of times that it's added.
 fn shop_of(baskets: [(Int, Str)]) -> Recommender<Text> {
@@ -99,6 +99,31 @@ test "no best seller outranks a companion, whatever the sizes of the orders" (
   }
 }
 
+// Every rival of the companion has met the product by luck, and there are hundreds of them. Once in
+// a few hundred shops, one has had dozens of meetings, and can't be told from a real companion.
+test "a handful of chance meetings don't outrank a best-selling companion, in orders of any sizes" (
+  seed: u32,
+  other_sizes: OtherSizes,
+) {
+  set_time_limit(120s)
+  products = [15, 20, 25]
+  var store = Grocer.new(seed, 500, best_selling_companions(products))
+  shop = store.shop(12_000, other_sizes + [24])
+  for product in products {
+    best = shop.recommend([product], limit: 3).map(suggestion => suggestion.item)
+    place = best.find(store.companions([product])[0]) else panic("the companion is left out")
+    expect best[..place].all(rival => shop.count_together(product, rival) > 30)
+  }
+}
+
+// Product 378 met product 25 in 14 of its 34 orders, where chance predicts fewer than 5.
+test "a best-selling companion comes before a rival that was very lucky" {
+  var store = Grocer.new(9, 500, best_selling_companions([15, 20, 25]))
+  shop = store.shop(4000, [24])
+  expect shop.counts(25, 378) == Counts { together: 14, first: 536, second: 34, baskets: 4000 }
+  expect shop.recommend([25])[0].item == 2
+}
+
 type Steady = Int where 15 <= it <= 60
 type Orders = Int where 0 <= it <= 400
 type Bagless = Int where 1 <= it <= 100
@@ -150,4 +175,32 @@ test "a popular companion outranks chance meetings, even if most orders take it"
   ])
 
   expect outranks(shop, "cereal", "milk", "soap")
+}
+
+type Handful = Int where 2 <= it <= 8
+type Soap = Int where 30 <= it <= 200
+type MoreMilk = Int where 0 <= it <= 7200
+
+// Nine orders of cereal in ten take milk, and up to three in four of the others do. The caviar and
+// the candles are in just two orders. With the extras, the orders are of many sizes.
+test "a popular companion outranks a handful of chance meetings with anything in the cart" (
+  meetings: Handful,
+  soap: Soap,
+  milk: MoreMilk,
+  has_extras: Bool,
+) {
+  set_time_limit(120s)
+  extras = if has_extras { "eggs ham jam tea" } else { "" }
+  shop = shop_of([
+    (360, "cereal milk"),
+    (meetings, "cereal soap"),
+    (40 - meetings, "cereal bread"),
+    (soap, "soap bread"),
+    (2, "caviar candles"),
+    (milk, "milk bread"),
+    (9600 - milk, "bread rice {extras}"),
+  ])
+
+  expect first_for(shop, "cereal") == "milk"
+  expect first_for(shop, "cereal caviar") == "milk"
 }
