@@ -9,8 +9,8 @@ None.
 3. Nothing that's already in my basket is suggested to me.
 4. A pair seen together fewer times than the minimum never supports a suggestion.
 5. Every suggestion names the items of my basket that support it, with their true counts.
-6. An item that's merely popular doesn't outrank a real companion, whether my orders are of one size or of many. A popular item that really goes with something in my basket keeps its place.
-7. A couple of chance meetings don't outrank a steady companion.
+6. An item that's merely popular doesn't outrank a real companion, whether my orders are of one size or of many.
+7. A couple of chance meetings don't outrank a steady companion. Nor do a handful outrank a popular item that really goes with something in my basket, whether my orders are of one size or of many. README.md says where the orders can no longer tell a companion from luck.
 8. An item that's in every basket is never suggested, and supports nothing.
 9. A similarity is from 0 to 1, and the same in either order.
 10. The same baskets give the same suggestions, whatever was added and removed along the way.

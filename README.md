@@ -43,29 +43,34 @@ An item can be any value that can be a Map's key, such as a Text, an Int, a tupl
     excess      = together - max(by_count, by_volume)      the meetings beyond chance
     correlation = excess × baskets / √(first × (baskets - first) × second × (baskets - second))
     surprise    = excess / together
-    trust       = excess³ / (excess³ + shrinkage³)
+    mismatch    = the sum of excess² / (seen + predicted), over the four kinds of basket
+    luck        = baskets × max((1 - surprise)² × exp(-mismatch), exp(-3 × excess))
+    trust       = 1 / (1 + (shrinkage / excess)³ + shrinkage² × luck)
     similarity  = correlation × surprise × trust
     score       = √(the sum of the squares of the supports' similarities)
 
 An item's volume is the sum of the sizes of the baskets that hold it, and the whole volume is that of all the baskets. A basket's size is how many different items it has.
 
+The four kinds of basket hold both items, just the first, just the second, or neither. `seen` is how many there are of a kind. `predicted` is that less the excess for both and neither, and that plus the excess for the other two.
+
 - `by_count` and `by_volume` are how often chance would have the two items meet. `by_volume` allows for large orders, where best sellers meet everything. If all the baskets are one size, the two are equal.
-- `surprise` is the share of the meetings that chance doesn't explain. It holds back an item that nearly everyone takes, and leaves a popular item its place where it really goes with something.
-- `trust` holds back a pair that has met only a few times. With few baskets, every score is small, so compare scores with one another and not with a fixed number.
+- `surprise` is the share of the meetings that chance doesn't explain. It holds back an item that nearly everyone takes.
+- `luck` is a rough measure of how readily some pair in a shop of this size would get such an excess by accident. It falls steeply as evidence builds up, so a best seller with hundreds of meetings comes ahead of an oddity with a handful.
+- `trust` holds back a pair that has met only a few times, or may just have been lucky. With few baskets, every score is small, so compare scores with one another and not with a fixed number.
 
 A pair has no similarity if it has met fewer than `min_together` times, or has no excess. So **an item that's in every basket is never suggested, and supports nothing.** Until the baskets differ from one another, there are no suggestions.
 
 | Setting | Default | Raise it to |
 |-|-|-|
 | `min_together` | 2 | Ignore pairs that have met only a few times. It's at least 1. |
-| `shrinkage` | 5 | Favor pairs with more evidence. With 0, thin evidence isn't discounted. |
+| `shrinkage` | 5 | Favor pairs with more evidence. A pair keeps at most half of its similarity if its excess is `shrinkage`, or if its luck is 1 / `shrinkage`². With 0, neither thin evidence nor luck is discounted. |
 
 Pass them as `Settings { min_together: 3 }`, or change one at any time, as in `shop.settings.shrinkage = 20`.
 
 ## Time and memory
 Everything is in memory, so add your baskets again after a restart. `add` and `remove` visit every pair in the basket, so their cost grows with the square of its size. `recommend` visits every item that has met one in the basket.
 
-On one core, 200,000 orders of ten items from 50,000 products take about 2 seconds to add and 430 MB to hold, and a recommendation then takes about 3 ms. A playlist of 2,000 songs takes about 0.1 seconds to add.
+On one core, 200,000 orders of ten items from 50,000 products take about 2 seconds to add and 430 MB to hold, and a recommendation then takes about 4 ms. A playlist of 2,000 songs takes about 0.1 seconds to add.
 
 ## What's proved
 - Adding a basket raises the count of each of its items and pairs by exactly one, however often it repeats them, and leaves the others alone. Removing it lowers the same counts by one, so they're restored exactly.
@@ -78,4 +83,4 @@ The proofs are checked for Text and Int items in their own order, and cover the 
 
 ## What's only tested
 - The values of similarities and scores, the allowance for the baskets' sizes, the ranking, that no suggestion or support is missed, and that the same baskets give the same answers whatever their history. These are compared with a model that recounts a plain list of baskets.
-- That real companions outrank best sellers, nearly universal items and coincidences. This is tried on made-up grocers with orders of one size and of many, on generated small shops, and on playlists with planted genres, hits and flukes.
+- That real companions outrank best sellers, nearly universal items and coincidences. The same goes for a best seller that is a real companion, which has to outrank chance meetings. This is tried on made-up grocers with orders of one size and of many, on generated small shops, and on playlists with planted genres, hits and flukes.

@@ -14,13 +14,14 @@ pub data Settings {
   min_together: Minimum = 2,
 
   // How much evidence it takes to be half believed. A pair that has met this many times more than
-  // chance predicts keeps half of its similarity. With 0, thin evidence isn't discounted.
+  // chance predicts keeps half of its similarity, or less if that may well be luck. With 0, neither
+  // thin evidence nor luck is discounted.
   shrinkage: Size = 5,
 }
 
 // Returns a number from 0 to 1. It's the correlation between the two items being chosen (the phi
 // coefficient, less what the baskets' sizes explain), shrunk toward 0 when most of their meetings
-// are by chance, and when few baskets bear it out.
+// are by chance, when few baskets bear it out, and when it may well be luck.
 internal fn of_counts(counts: Counts, volumes: Volumes, settings: Settings) -> F64 {
   claim if result > 0.0 { is_evidence(counts, settings) }
 
@@ -40,8 +41,42 @@ internal fn of_counts(counts: Counts, volumes: Volumes, settings: Settings) -> F
   // that are both missing from just one basket would seem to be a well attested match. It's cubed
   // so that two rare items that met a couple of times stay behind a steady pair.
   excess = scaled_excess / F64(counts.baskets)
-  trust = excess.powi(3) / (excess.powi(3) + F64(settings.shrinkage).powi(3))
+  shrinkage = F64(settings.shrinkage)
+  thinness = (shrinkage / excess).powi(3)
+
+  // A popular companion has a low correlation and surprise, and a lucky item can beat it on both.
+  trust = 1.0 / (1.0 + thinness + shrinkage.powi(2) * luck(counts, excess, surprise))
   correlation * surprise * trust
+}
+
+// A rough measure of how readily luck would give some pair this excess. The more baskets there are,
+// the more pairs have met, and the luckier the luckiest of them is.
+fn luck(counts: Counts, excess: F64, surprise: F64) -> F64 {
+  // The mismatch by itself underrates a pair that chance would hardly ever have meet.
+  likelihood = (1.0 - surprise).powi(2) * (-mismatch(counts, excess)).exp()
+
+  // Two items that are only ever seen together would otherwise be certain after a couple of
+  // meetings, which could be one customer's repeated order.
+  F64(counts.baskets) * max(likelihood, (-3.0 * excess).exp())
+}
+
+// How far the baskets are from what chance predicts, as a chi-square sum. They're of four kinds:
+// with both items, with just one or the other, and with neither. Each kind is out by the excess.
+fn mismatch(counts: Counts, excess: F64) -> F64 {
+  only_first = counts.first - counts.together
+  only_second = counts.second - counts.together
+  neither = counts.baskets - counts.first - only_second
+
+  // The sums are grouped so that they round the same way for the items in either order.
+  too_many = deviation(counts.together, excess) + deviation(neither, excess)
+  too_few = deviation(only_first, -excess) + deviation(only_second, -excess)
+  too_many + too_few
+}
+
+// One kind's part of the mismatch, if `surplus` more of it were seen than chance predicts.
+fn deviation(seen: Int, surplus: F64) -> F64 {
+  predicted = F64(seen) - surplus
+  surplus * surplus / (F64(seen) + predicted)
 }
 
 // The meetings beyond chance, times the number of baskets, or none if there aren't any. Chance is

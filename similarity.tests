@@ -10,8 +10,17 @@ fn score(together: Size, first: Size, second: Size, baskets: Size) -> F64 {
 
 test "a case that was worked out by hand" {
   // Chance predicts 20 * 50 / 100 = 10 meetings, so 5 are beyond it. The correlation is
-  // 500 / sqrt(20 * 80 * 50 * 50) = 0.25, the surprise is 5 / 15, and the trust is 5³ / (5³ + 5³).
-  expect score(15, 20, 50, 100) == 0.25 * (5.0 / 15.0) * 0.5
+  // 500 / sqrt(20 * 80 * 50 * 50) = 0.25, the surprise is 5 / 15, and the thinness is 1. The kinds
+  // of basket number 15, 5, 35 and 45, where chance predicts 10, 10, 40 and 40. So the mismatch is
+  // 25/25 + 25/15 + 25/75 + 25/85 = 56/17.
+  doubt = 25.0 * 100.0 * (4.0 / 9.0) / (56.0 / 17.0).exp()
+  expect score(15, 20, 50, 100).to_fixed(15)
+    == (0.25 * (5.0 / 15.0) / (1.0 + 1.0 + doubt)).to_fixed(15)
+}
+
+test "a perfect match that happened twice may be luck, however unlikely chance makes it" {
+  counts = Counts { together: 2, first: 2, second: 2, baskets: 1 << 56 }
+  expect luck(counts, 2.0, 1.0) == F64(counts.baskets) * (-6.0).exp()
 }
 
 test "a pair counts from the minimum on" {

@@ -53,8 +53,10 @@ test "a similarity follows the baskets and the settings" {
   shop.add(basket("tea milk"))
 
   // The pair's baskets hold 4 of the 6 items, so chance predicts 4/3 meetings and 2/3 are beyond
-  // it. The correlation is 2/3, the surprise is 1/3, and the trust is 8/35.
-  expect shop.similarity("tea", "milk").to_fixed(12) == (16.0 / 315.0).to_fixed(12)
+  // it. The correlation is 2/3, the surprise is 1/3, the thinness is 27/8, and the mismatch is 8/5.
+  // The luck is at its floor, since e^-2 is more than 4/9 of e^-8/5.
+  trust = 1.0 / (1.0 + 27.0 / 8.0 + 4.0 * (-2.0).exp())
+  expect shop.similarity("tea", "milk").to_fixed(12) == (2.0 / 9.0 * trust).to_fixed(12)
   expect shop.similarity("milk", "tea") == shop.similarity("tea", "milk")
   shop.settings.min_together = 3
   expect shop.similarity("tea", "milk") == 0.0

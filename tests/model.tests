@@ -52,7 +52,14 @@ fn Model.similarity(self, a: Int, b: Int) -> F64 {
   excess = min(by_count, max(@beyond_landings(a, b), @beyond_landings(b, a)))
   if excess <= 0.0 { return 0.0 }
   correlation = phi * excess / by_count
-  correlation * (excess / F64(both)) / (1.0 + (F64(@settings.shrinkage) / excess).powi(3))
+  chance = F64(both) - excess
+  var mismatch = 0.0
+  for seen in [both, neither] { mismatch += excess.powi(2) / (2.0 * F64(seen) - excess) }
+  for seen in [only_a, only_b] { mismatch += excess.powi(2) / (2.0 * F64(seen) + excess) }
+  luck = F64(@baskets.size) / min(mismatch + 2.0 * (F64(both) / chance).ln(), 3.0 * excess).exp()
+  shrinkage = F64(@settings.shrinkage)
+  doubt = (shrinkage / excess).powi(3) + shrinkage * shrinkage * luck
+  correlation * (excess / F64(both)) / (1.0 + doubt)
 }
 
 fn Model.supporters(self, basket: [Int], item: Int) -> List<Int> {
