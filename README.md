@@ -67,6 +67,15 @@ A pair has no similarity if it has met fewer than `min_together` times, or has n
 
 Pass them as `Settings { min_together: 3 }`, or change one at any time, as in `shop.settings.shrinkage = 20`.
 
+## Where a companion can't be told from luck
+A pair is believed once its `luck` is below 1 / `shrinkage`². By default, that takes a `mismatch` of about 13 for a best seller in 30,000 orders, or 10 in 1,000. Short of that it's still suggested, but a luckier item may come first. The more popular a companion is, the more orders it needs, since chance already explains most of its meetings.
+
+Take 30,000 orders, with milk in 70% of them and in 90% of those with cereal, and soap in 40.
+- **Too few orders hide a companion.** Milk is believed from about 105 orders of cereal. With 50, it's behind soap that met the cereal twice.
+- **Enough luck passes for a companion.** With 600 orders of cereal, milk is ahead of soap that met it 8 times. At 9, which chance gives less than once in a million, soap is first. So is a soap that met it in 6 of just 12 orders.
+
+In a made-up grocer with orders of 2 to 40 items, 50 products each pull a best seller into six orders in ten. With 30,000 orders, that best seller is first for 48 to 50 of them. With 10,000 it's about 40, and with 3,000 about 15. A companion that's in more than nine orders in ten anyway looks like a bag, and can lose to luck even with thousands of meetings.
+
 ## Time and memory
 Everything is in memory, so add your baskets again after a restart. `add` and `remove` visit every pair in the basket, so their cost grows with the square of its size. `recommend` visits every item that has met one in the basket.
 

@@ -146,3 +146,11 @@ test "items with no order of their own have their ties broken by the caller" {
   expect best[0].supports.map(support => support.item.name).join(" ") == "mint thyme"
   expect kitchen.recommend_with([:mint], (a, b) => a.name > b.name, limit: 1)[0].item == :thyme
 }
+
+test "the README's example suggests just the sauce" {
+  var shop = shop_of(["bag pasta sauce", "bag pasta sauce soap", "bag tea milk", "bag tea"])
+  shop.remove(basket("tea bag"))
+  [sauce] = shop.recommend(["pasta"]) else panic("there's one suggestion")
+  expect sauce.item == "sauce"
+  expect sauce.supports.map(it => (it.item, it.counts.together)) == [("pasta", 2)]
+}

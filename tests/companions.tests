@@ -206,3 +206,24 @@ test "a popular companion outranks a handful of chance meetings with anything in
   expect first_for(shop, "cereal") == "milk"
   expect first_for(shop, "cereal caviar") == "milk"
 }
+
+// Milk is in 70% of 30,000 orders, and in 90% of those with cereal.
+fn dairy(cereal: Int, soap: Int, cereal_and_soap: Int) -> Recommender<Text> {
+  with_milk = cereal * 9 / 10
+  shop_of([
+    (with_milk, "cereal milk"),
+    (cereal_and_soap, "cereal soap"),
+    (cereal - with_milk - cereal_and_soap, "cereal bread"),
+    (soap - cereal_and_soap, "soap bread"),
+    (21_000 - with_milk, "milk bread"),
+    (9000 - (cereal - with_milk) - (soap - cereal_and_soap), "bread eggs"),
+  ])
+}
+
+test "the limit between a companion and luck lies where the README says" {
+  expect first_for(dairy(cereal: 50, soap: 40, cereal_and_soap: 2), "cereal") == "soap"
+  expect first_for(dairy(cereal: 110, soap: 40, cereal_and_soap: 2), "cereal") == "milk"
+  expect first_for(dairy(cereal: 600, soap: 40, cereal_and_soap: 8), "cereal") == "milk"
+  expect first_for(dairy(cereal: 600, soap: 40, cereal_and_soap: 9), "cereal") == "soap"
+  expect first_for(dairy(cereal: 600, soap: 12, cereal_and_soap: 6), "cereal") == "soap"
+}
