@@ -2,8 +2,8 @@
 
 part of together
 
-// The ids are in the items' order. That fixes the order in which floats are added up, and so which
-// scores tie.
+// The ids are in the items' order. That fixes the order in which floats are added up, and that of
+// supports that tie.
 fn Recommender.known_ids(self, basket: [Item], before: fn(Item, Item) -> Bool) -> Set<Id> {
   claim every item: Item {
     if @catalog.id_of(item) is some(id) { result.has(id) == basket.has(item) }
@@ -17,20 +17,20 @@ fn Recommender.known_ids(self, basket: [Item], before: fn(Item, Item) -> Bool) -
 // Scores each item that isn't chosen, and is similar to one that is. A popular item has met nearly
 // everything, and is slightly similar to much of it by luck. In a plain sum, that would add up to
 // first place for a large basket, so the similarities are squared.
-fn Recommender.scores(self, chosen: Set<Id>) -> Map<Id, F64> {
+fn Recommender.scores(self, chosen: Set<Id>) -> Map<Id, Squares> {
   claim every id, _ in result { not chosen.has(id) and @is_supported(chosen, id) }
 
-  var scores = Map<Id, F64>()
+  var scores = Map<Id, Squares>()
   for id in chosen {
     for partner, together in @tally.partners(id) {
       strength = @strength(id, partner, together)
       if strength > 0.0 and not chosen.has(partner) {
-        scores.get_or_insert(partner, 0.0) += strength * strength
+        edit squares = scores.get_or_insert(partner, Squares {})
+        squares = squares.plus(strength)
       }
     }
   }
 
-  for _, edit score in scores { score = score.sqrt() }
   scores
 }
 
@@ -39,7 +39,7 @@ type Candidate { id: Id, score: F64 }
 // Returns the best few candidates, in order, without sorting the rest.
 fn Recommender.best(
   self,
-  scores: Map<Id, F64>,
+  scores: Map<Id, Squares>,
   limit: Size,
   before: fn(Item, Item) -> Bool,
 ) -> List<Candidate> {
@@ -48,8 +48,8 @@ fn Recommender.best(
 
   // The worst of those that are kept is at the top of the heap.
   var kept = Heap<Candidate>()
-  for id, score in scores {
-    candidate = Candidate { id, score }
+  for id, squares in scores {
+    candidate = Candidate { id, score: squares.root() }
     if kept.size < limit {
       kept.push(candidate, (a, b) => @outranks(b, a, before))
     } else if kept.peek() is some(worst) and @outranks(candidate, worst, before) {

@@ -8,6 +8,7 @@ part ranking, proofs/together
 
 import ./catalog { Catalog, Id }
 import ./similarity
+import ./squares { Squares }
 import ./tally { Tally, have_same_items }
 
 pub type Counts = similarity.Counts

@@ -154,3 +154,19 @@ test "the README's example suggests just the sauce" {
   expect sauce.item == "sauce"
   expect sauce.supports.map(it => (it.item, it.counts.together)) == [("pasta", 2)]
 }
+
+// Each of x, y and z has met the basket's three items the same three numbers of times, but a
+// different one of them most often. A float's sum depends on its order, which mustn't show.
+test "items with the same evidence tie, whichever items of the basket it comes from" {
+  meetings = [each(2..5), each(5..8), each(8..11)]
+  var shop = shop_of(List.filled(200, "bread milk"))
+  for row, chosen in ["a", "b", "c"] {
+    for column, other in ["x", "y", "z"] {
+      for _ in 0..meetings[(row + column) % 3] { shop.add([Text(chosen), Text(other)]) }
+    }
+  }
+
+  expect suggested(shop, "a b c") == "x y z" and suggested(shop, "a b c", 1) == "x"
+  best = shop.recommend(basket("a b c"))
+  expect best.all(suggestion => suggestion.score == best[0].score)
+}
