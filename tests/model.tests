@@ -5,9 +5,10 @@ import random
 import together { Counts, Recommender, Settings, Suggestion, UnknownBasket }
 
 // With so few items, baskets often overlap, and items often leave and come back.
-const item_count = 6
+const few_items = 6
 
-type Model { settings: Settings, baskets: List<Set<Int>> = [] }
+// The items are the numbers below `item_count`.
+type Model { item_count: Size, settings: Settings, baskets: List<Set<Int>> = [] }
 
 fn Model.add(edit self, basket: [Int]) {
   if basket.size > 0 { @baskets.push(Set.of(basket)) }
@@ -67,14 +68,45 @@ fn Model.supporters(self, basket: [Int], item: Int) -> List<Int> {
   Set.of(basket).keys().filter(chosen => @similarity(chosen, item) > 0.0).sorted()
 }
 
+fn Model.score(self, basket: [Int], item: Int) -> F64 {
+  var squares = 0.0
+  for chosen in @supporters(basket, item) { squares += @similarity(chosen, item).powi(2) }
+  squares.sqrt()
+}
+
+// The whole numbers that a pair's similarity depends on, in an order that's the same for both.
+fn Model.evidence(self, a: Int, b: Int) -> List<Int> {
+  sides = [a, b].map(item => {
+    holders = @baskets.filter(held => held.has(item))
+    (holders.size, holders.sum(held => held.size))
+  })
+
+  [@counts(a, b).together] + sides.sorted().flat_map(side => [side.0, side.1])
+}
+
 // The model rounds in other places than the package does.
 fn is_close(a: F64, b: F64) -> Bool { (a - b).abs() <= 1e-12 * b }
 
 fn expect_same_counts(real: Recommender<Int>, model: Model) {
-  for a in 0..item_count {
-    for b in 0..item_count {
+  for a in 0..model.item_count {
+    for b in 0..model.item_count {
       expect real.counts(a, b) == model.counts(a, b)
       expect is_close(real.similarity(a, b), model.similarity(a, b))
+    }
+  }
+}
+
+// A suggestion or a support. Only `given` comes from the package, and the rest is the model's.
+type Place { item: Int, given: F64, worth: F64, evidence: List<List<Int>> }
+
+// The model says which places tie, from whole numbers, so that rounding can't hide a tie.
+fn expect_ranked(places: [Place]) {
+  for at, later in places {
+    for earlier in places[..at] {
+      expect earlier.worth > later.worth or is_close(earlier.worth, later.worth)
+      if earlier.evidence == later.evidence {
+        expect earlier.item < later.item and earlier.given == later.given
+      }
     }
   }
 }
@@ -83,6 +115,13 @@ fn expect_explained(suggestion: Suggestion<Int>, model: Model, basket: [Int]) {
   supports = suggestion.supports
   expect supports.map(support => support.item).sorted() == model.supporters(basket, suggestion.item)
   expect supports.map(support => (-support.similarity, support.item)).is_sorted()
+  expect_ranked(supports.map(support => Place {
+    item: support.item,
+    given: support.similarity,
+    worth: model.similarity(support.item, suggestion.item),
+    evidence: [model.evidence(support.item, suggestion.item)],
+  }))
+
   var squares = 0.0
   for support in supports {
     expect support.counts == model.counts(support.item, suggestion.item)
@@ -95,30 +134,40 @@ fn expect_explained(suggestion: Suggestion<Int>, model: Model, basket: [Int]) {
 
 // Returns how many suggestions were compared.
 fn expect_same_suggestions(real: Recommender<Int>, model: Model, basket: [Int]) -> Int {
-  all = real.recommend(basket, item_count)
+  all = real.recommend(basket, model.item_count)
   supported = List
-    .filled_by(item_count, item => item)
+    .filled_by(model.item_count, item => item)
     .filter(item => { not model.supporters(basket, item).is_empty() })
 
   expect all.map(suggestion => suggestion.item).sorted() == supported
   expect all.map(suggestion => (-suggestion.score, suggestion.item)).is_sorted()
+  expect_ranked(all.map(suggestion => Place {
+    item: suggestion.item,
+    given: suggestion.score,
+    worth: model.score(basket, suggestion.item),
+    evidence: model.supporters(basket, suggestion.item)
+      .map(chosen => model.evidence(chosen, suggestion.item))
+      .sorted(),
+  }))
+
   for suggestion in all { expect_explained(suggestion, model, basket) }
   for limit in 0..all.size { expect real.recommend(basket, limit) == all[..limit] }
 
   // Another history that leads to the same baskets gives the same answer, to the last bit.
   var fresh = Recommender<Int>.new(model.settings)
   for held in reverse model.baskets { fresh.add(held.keys().reversed()) }
-  expect fresh.recommend(basket.reversed(), item_count) == all
+  expect fresh.recommend(basket.reversed(), model.item_count) == all
   all.size
 }
 
 type Step = add(List<u8>) | remove(List<u8>) | remove_held(u8) | recommend(List<u8>)
 
-fn items_of(picks: [u8]) -> List<Int> { picks.map(pick => Int(pick) % item_count) }
+fn items_of(picks: [u8]) -> List<Int> { picks.map(pick => Int(pick) % few_items) }
 
 // Takes each step in both, and returns how many suggestions were compared.
 fn compare(settings: Settings, steps: [Step]) -> Int {
-  var real = Recommender<Int>.new(settings), model = Model { settings }, compared = 0
+  var real = Recommender<Int>.new(settings), model = Model { item_count: few_items, settings }
+  var compared = 0
   for step in steps {
     match step {
       :add(picks) => {
@@ -153,7 +202,7 @@ test "it agrees with the model" (minimum: SmallMinimum, shrinkage: u8, steps: Li
 test "it agrees with the model over a long run" {
   var rng = random.new(7)
   steps = List.filled_by(600, _ => {
-    picks = List.filled_by(rng.below(6), _ => u8(rng.below(item_count)))
+    picks = List.filled_by(rng.below(6), _ => u8(rng.below(few_items)))
     match rng.below(8) {
       0..=2 => Step.add(picks)
       3 => Step.remove(picks)
@@ -163,4 +212,24 @@ test "it agrees with the model over a long run" {
   })
 
   expect compare(Settings { min_together: each(1, 2, 3) }, steps) >= 50
+}
+
+// The items stand in five rings of four, and each basket is added at every turn of the rings. So
+// for a cart of whole rings, another ring's items have the same evidence, each in its own order.
+test "it agrees with the model in a shop that's full of ties" {
+  var rng = random.new(each(0..12))
+  settings = Settings { min_together: 1, shrinkage: each(0, 5) }
+  var real = Recommender<Int>.new(settings), model = Model { item_count: 20, settings }
+  for _ in 0..10 {
+    basket = List.filled_by(2 + rng.below(3), _ => rng.below(model.item_count))
+    for _ in 0..=rng.below(3) {
+      for turn in 0..4 {
+        turned = basket.map(item => item / 4 * 4 + (item + turn) % 4)
+        real.add(turned)
+        model.add(turned)
+      }
+    }
+  }
+
+  expect expect_same_suggestions(real, model, List.filled_by(8, item => item)) >= 4
 }
