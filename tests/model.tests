@@ -233,3 +233,30 @@ test "it agrees with the model in a shop that's full of ties" {
 
   expect expect_same_suggestions(real, model, List.filled_by(8, item => item)) >= 4
 }
+
+// Most items are missing from most baskets here, and there are more candidates than a small limit.
+test "it agrees with the model in a shop of many items" {
+  var rng = random.new(each(0..3))
+  settings = Settings { min_together: each(1, 2) }
+  var real = Recommender<Int>.new(settings), model = Model { item_count: 48, settings }
+  var compared = 0
+  for round in 0..6 {
+    for _ in 0..60 {
+      basket = List.filled_by(rng.below(8), _ => rng.below(1 + rng.below(model.item_count)))
+      real.add(basket)
+      model.add(basket)
+    }
+
+    cart = List.filled_by(12, _ => rng.below(model.item_count))
+    compared += expect_same_suggestions(real, model, cart)
+
+    // Every other round, nearly all of the items leave.
+    while model.baskets.size > if round % 2 == 0 { 50 } else { 3 } {
+      real.remove(model.baskets.swap_remove(rng.below(model.baskets.size)).keys())
+    }
+
+    expect_same_counts(real, model)
+  }
+
+  expect compared >= 50
+}
