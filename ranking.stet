@@ -18,20 +18,62 @@ fn Recommender.known_ids(self, basket: [Item], before: fn(Item, Item) -> Bool) -
 // everything, and is slightly similar to much of it by luck. In a plain sum, that would add up to
 // first place for a large basket, so the similarities are squared.
 fn Recommender.scores(self, chosen: Set<Id>) -> Map<Id, Squares> {
-  claim every id, _ in result { not chosen.has(id) and @is_supported(chosen, id) }
+  claim every other: Id {
+    identical(
+      result.get(other),
+      if chosen.has(other) { none } else { @squares(chosen.keys(), other) },
+    )
+  }
 
   var scores = Map<Id, Squares>()
-  for id in chosen {
-    for partner, together in @tally.partners(id) {
-      strength = @strength(id, partner, together)
-      if strength > 0.0 and not chosen.has(partner) {
-        edit squares = scores.get_or_insert(partner, Squares {})
-        squares = squares.plus(strength)
-      }
+  ids = chosen.keys()
+  for at, id in ids {
+    invariant every other: Id {
+      identical(
+        scores.get(other),
+        if chosen.has(other) { none } else { @squares(ids[..at], other) },
+      )
     }
+
+    @score_partners(edit scores, id, chosen)
   }
 
   scores
+}
+
+// Adds one chosen item's part to each score.
+fn Recommender.score_partners(self, edit scores: Map<Id, Squares>, id: Id, chosen: Set<Id>) {
+  proved require chosen.has(id)
+  claim every other: Id {
+    identical(
+      scores.get(other),
+      if chosen.has(other) {
+        (old scores).get(other)
+      } else {
+        with_link((old scores).get(other), @link(id, other))
+      },
+    )
+  }
+
+  partners = @tally.partners(id)
+  for partner, together in partners {
+    invariant every other: Id {
+      identical(
+        scores.get(other),
+        if chosen.has(other) or _rest.has(other) {
+          (old scores).get(other)
+        } else {
+          with_link((old scores).get(other), @link(id, other))
+        },
+      )
+    }
+
+    strength = @strength(id, partner, together)
+    if strength > 0.0 and not chosen.has(partner) {
+      edit squares = scores.get_or_insert(partner, Squares {})
+      squares = squares.plus(strength)
+    }
+  }
 }
 
 type Candidate { id: Id, score: F64 }
@@ -68,16 +110,28 @@ fn Recommender.outranks(self, a: Candidate, b: Candidate, before: fn(Item, Item)
 
 // Explains a score. It's a second pass, so that only the winners' supports are built.
 fn Recommender.supports(self, chosen: Set<Id>, suggested: Id) -> List<Support<Item>> {
-  claim if @is_supported(chosen, suggested) { result.size > 0 }
   claim every support in result {
     @catalog.id_of(support.item) is some(id)
       and chosen.has(id)
       and support.counts == @pair_counts(id, suggested, @tally.together(id, suggested))
-      and similarity.is_evidence(support.counts, @settings)
+      and identical(support.similarity, @link(id, suggested))
+      and support.similarity > 0.0
+  }
+
+  claim every id in chosen {
+    if @link(id, suggested) > 0.0 {
+      any support in result { @catalog.id_of(support.item) == id }
+    }
   }
 
   var supports = List<Support<Item>>()
   for id in chosen {
+    invariant every other in chosen {
+      if not _rest.has(other) and @link(other, suggested) > 0.0 {
+        any support in supports { @catalog.id_of(support.item) == other }
+      }
+    }
+
     counts = @pair_counts(id, suggested, @tally.together(id, suggested))
     strength = @strength(id, suggested, counts.together)
     if strength > 0.0 {
@@ -91,6 +145,8 @@ fn Recommender.supports(self, chosen: Set<Id>, suggested: Id) -> List<Support<It
 
 // The similarity of two items that are together in this many baskets.
 fn Recommender.strength(self, first: Id, second: Id, together: Size) -> F64 {
+  claim if together == @tally.together(first, second) { identical(result, @link(first, second)) }
+
   volumes = similarity.Volumes {
     first: @tally.volume_with(first),
     second: @tally.volume_with(second),
@@ -113,8 +169,37 @@ fn Recommender.item(self, id: Id) -> read Item {
   @catalog.item_of(id) else panic("an id that has counts belongs to an item")
 }
 
-spec fn Recommender.is_supported(self, chosen: Set<Id>, suggested: Id) -> Bool {
-  any id in chosen {
-    @strength(id, suggested, @tally.together(id, suggested)) > 0.0
+// The claims are written in terms of these definitions, which are never compiled.
+
+// The similarity of two ids. Few proofs need to look at the formula.
+spec fn Recommender.link(self, first: Id, second: Id) -> F64 {
+  opaque
+
+  claim if result > 0.0 {
+    similarity.is_evidence(@pair_counts(first, second, @tally.together(first, second)), @settings)
   }
+
+  volumes = similarity.Volumes {
+    first: @tally.volume_with(first),
+    second: @tally.volume_with(second),
+    all: @tally.volume,
+  }
+
+  similarity.of_counts(
+    @pair_counts(first, second, @tally.together(first, second)),
+    volumes,
+    @settings,
+  )
+}
+
+// The squares of an item's similarities to these, added in order, or none if they're all 0.
+spec fn Recommender.squares(self, ids: [Id], suggested: Id) -> Squares? {
+  claim (result is not none) == any id in ids { @link(id, suggested) > 0.0 }
+
+  last = ids.last() else return none
+  with_link(@squares(ids[..ids.size - 1], suggested), @link(last, suggested))
+}
+
+spec fn with_link(squares: Squares?, strength: F64) -> Squares? {
+  if strength > 0.0 { (squares else Squares {}).plus(strength) } else { squares }
 }

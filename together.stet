@@ -166,6 +166,11 @@ pub fn Recommender.recommend<Item: Key + Ordered + Copy + Owned>(
   basket: [Item],
   limit: Size = 10,
 ) -> List<Suggestion<Item>> {
+  claim result.size <= limit
+  claim every suggestion in result { not basket.has(suggestion.item) }
+  claim every suggestion in result { @has_true_supports(suggestion, basket) }
+  claim every suggestion in result { @has_all_supports(suggestion, basket) }
+
   @recommend_with(basket, (a, b) => a < b, limit)
 }
 
@@ -179,20 +184,8 @@ pub fn Recommender.recommend_with(
 ) -> List<Suggestion<Item>> {
   claim result.size <= limit
   claim every suggestion in result { not basket.has(suggestion.item) }
-  claim every suggestion in result { suggestion.supports.size > 0 }
-  claim every suggestion in result {
-    every support in suggestion.supports {
-      basket.has(support.item) and support.counts == @counts(support.item, suggestion.item)
-    }
-  }
-
-  // Neither a rare coincidence nor mere popularity ever supports a suggestion.
-  claim every suggestion in result {
-    every support in suggestion.supports {
-      @count_together(support.item, suggestion.item) >= @settings.min_together
-        and @is_beyond_chance(support.item, suggestion.item)
-    }
-  }
+  claim every suggestion in result { @has_true_supports(suggestion, basket) }
+  claim every suggestion in result { @has_all_supports(suggestion, basket) }
 
   chosen = @known_ids(basket, before)
   @best(@scores(chosen), limit, before).map(candidate => Suggestion {
@@ -214,4 +207,34 @@ pub spec fn Recommender.times_held(self, basket: [Item]) -> Int {
 // Whether the second item is in a larger share of the first one's baskets than of all baskets.
 pub spec fn Recommender.is_beyond_chance(self, first: Item, second: Item) -> Bool {
   @count_together(first, second) * @basket_count() > @count(second) * @count(first)
+}
+
+// Each support is an item of the basket, with the counts and the similarity that the other calls
+// return. Neither a rare coincidence nor mere popularity is ever one.
+pub spec fn Recommender.has_true_supports(
+  self,
+  suggestion: Suggestion<Item>,
+  basket: [Item],
+) -> Bool {
+  every support in suggestion.supports {
+    basket.has(support.item)
+      and support.counts == @counts(support.item, suggestion.item)
+      and identical(support.similarity, @similarity(support.item, suggestion.item))
+      and support.similarity > 0.0
+      and @count_together(support.item, suggestion.item) >= @settings.min_together
+      and @is_beyond_chance(support.item, suggestion.item)
+  }
+}
+
+// There's a support, and no item of the basket that's similar to the suggestion is left out.
+pub spec fn Recommender.has_all_supports(
+  self,
+  suggestion: Suggestion<Item>,
+  basket: [Item],
+) -> Bool {
+  suggestion.supports.size > 0 and every item in basket {
+    if @similarity(item, suggestion.item) > 0.0 {
+      any support in suggestion.supports { support.item == item }
+    }
+  }
 }
