@@ -2,40 +2,39 @@
 
 part of together
 
-// The ids are in the items' order. That fixes the order in which floats are added up, and that of
-// supports that tie.
-fn Recommender.known_ids(self, basket: [Item], before: fn(Item, Item) -> Bool) -> Set<Id> {
+// The ids are in the items' order. That fixes the order in which floats are added up.
+fn Recommender.known_ids(self, basket: [Item], before: fn(Item, Item) -> Bool) -> List<Id> {
   claim every item: Item {
     if @catalog.id_of(item) is some(id) { result.has(id) == basket.has(item) }
   }
 
-  var ids = basket.filter_map(item => @catalog.id_of(item))
+  claim every id in result { @catalog.item_of(id) is not none }
+  claim result.all_distinct(id => id) and result.strictly_sorted((a, b) => @is_before(a, b, before))
+
+  var ids = Set.of(basket.filter_map(item => @catalog.id_of(item))).keys()
   ids.sort_with((a, b) => before(@item(a), @item(b)))
-  Set.of(ids)
+  ids
 }
 
 // Scores each item that isn't chosen, and is similar to one that is. A popular item has met nearly
 // everything, and is slightly similar to much of it by luck. In a plain sum, that would add up to
 // first place for a large basket, so the similarities are squared.
-fn Recommender.scores(self, chosen: Set<Id>) -> Map<Id, Squares> {
+fn Recommender.scores(self, chosen: [Id]) -> Map<Id, Squares> {
   claim every other: Id {
-    identical(
-      result.get(other),
-      if chosen.has(other) { none } else { @squares(chosen.keys(), other) },
-    )
+    identical(result.get(other), if chosen.has(other) { none } else { @squares(chosen, other) })
   }
 
   var scores = Map<Id, Squares>()
-  ids = chosen.keys()
-  for at, id in ids {
+  excluded = Set.of(chosen)
+  for at, id in chosen {
     invariant every other: Id {
       identical(
         scores.get(other),
-        if chosen.has(other) { none } else { @squares(ids[..at], other) },
+        if chosen.has(other) { none } else { @squares(chosen[..at], other) },
       )
     }
 
-    @score_partners(edit scores, id, chosen)
+    @score_partners(edit scores, id, excluded)
   }
 
   scores
@@ -76,7 +75,9 @@ fn Recommender.score_partners(self, edit scores: Map<Id, Squares>, id: Id, chose
   }
 }
 
-type Candidate { id: Id, score: F64 }
+// A NaN would spoil the order of the other scores.
+type Score = F64 where it >= 0.0
+type Candidate { id: Id, score: Score }
 
 // Returns the best few candidates, in order, without sorting the rest.
 fn Recommender.best(
@@ -85,12 +86,20 @@ fn Recommender.best(
   limit: Size,
   before: fn(Item, Item) -> Bool,
 ) -> List<Candidate> {
+  proved require every id, _ in scores { @catalog.item_of(id) is not none }
   claim result.size == min(limit, scores.size)
   claim every candidate in result { scores.has(candidate.id) }
+  claim result.all_distinct(candidate => candidate.id)
+  claim result.strictly_sorted((a, b) => @outranks(a, b, before))
 
   // The worst of those that are kept is at the top of the heap.
   var kept = Heap<Candidate>()
   for id, squares in scores {
+    invariant kept.items().all_distinct(candidate => candidate.id)
+    invariant every candidate in kept.items() {
+      scores.has(candidate.id) and not _rest.has(candidate.id)
+    }
+
     candidate = Candidate { id, score: squares.root() }
     if kept.size < limit {
       kept.push(candidate, (a, b) => @outranks(b, a, before))
@@ -109,7 +118,12 @@ fn Recommender.outranks(self, a: Candidate, b: Candidate, before: fn(Item, Item)
 }
 
 // Explains a score. It's a second pass, so that only the winners' supports are built.
-fn Recommender.supports(self, chosen: Set<Id>, suggested: Id) -> List<Support<Item>> {
+fn Recommender.supports(
+  self,
+  chosen: [Id],
+  suggested: Id,
+  before: fn(Item, Item) -> Bool,
+) -> List<Support<Item>> {
   claim every support in result {
     @catalog.id_of(support.item) is some(id)
       and chosen.has(id)
@@ -124,10 +138,17 @@ fn Recommender.supports(self, chosen: Set<Id>, suggested: Id) -> List<Support<It
     }
   }
 
+  claim if chosen.all_distinct(id => id) { are_ranked(result, before) }
+
   var supports = List<Support<Item>>()
-  for id in chosen {
-    invariant every other in chosen {
-      if not _rest.has(other) and @link(other, suggested) > 0.0 {
+  for at, id in chosen {
+    invariant if chosen.all_distinct(id => id) { supports.all_distinct(support => support.item) }
+    invariant every support in supports {
+      @catalog.id_of(support.item) is some(other) and chosen[..at].has(other)
+    }
+
+    invariant every other in chosen[..at] {
+      if @link(other, suggested) > 0.0 {
         any support in supports { @catalog.id_of(support.item) == other }
       }
     }
@@ -139,7 +160,10 @@ fn Recommender.supports(self, chosen: Set<Id>, suggested: Id) -> List<Support<It
     }
   }
 
-  supports.sort_by(support => -support.similarity)
+  supports.sort_with((a, b) => {
+    if a.similarity == b.similarity { before(a.item, b.item) } else { a.similarity > b.similarity }
+  })
+
   supports
 }
 
@@ -175,6 +199,10 @@ fn Recommender.item(self, id: Id) -> read Item {
 spec fn Recommender.link(self, first: Id, second: Id) -> F64 {
   opaque
 
+  claim if result > 0.0 { @catalog.item_of(second) is not none } by {
+    tally.pairs_need_items(@tally)
+  }
+
   claim if result > 0.0 {
     similarity.is_evidence(@pair_counts(first, second, @tally.together(first, second)), @settings)
   }
@@ -202,4 +230,8 @@ spec fn Recommender.squares(self, ids: [Id], suggested: Id) -> Squares? {
 
 spec fn with_link(squares: Squares?, strength: F64) -> Squares? {
   if strength > 0.0 { (squares else Squares {}).plus(strength) } else { squares }
+}
+
+spec fn Recommender.is_before(self, first: Id, second: Id, before: fn(Item, Item) -> Bool) -> Bool {
+  @catalog.item_of(first) is some(a) and @catalog.item_of(second) is some(b) and before(a, b)
 }

@@ -170,6 +170,8 @@ pub fn Recommender.recommend<Item: Key + Ordered + Copy + Owned>(
   claim every suggestion in result { not basket.has(suggestion.item) }
   claim every suggestion in result { @has_true_supports(suggestion, basket) }
   claim every suggestion in result { @has_all_supports(suggestion, basket) }
+  claim result.all_distinct(suggestion => suggestion.item)
+  claim is_ranked(result, (a, b) => a < b)
 
   @recommend_with(basket, (a, b) => a < b, limit)
 }
@@ -186,12 +188,14 @@ pub fn Recommender.recommend_with(
   claim every suggestion in result { not basket.has(suggestion.item) }
   claim every suggestion in result { @has_true_supports(suggestion, basket) }
   claim every suggestion in result { @has_all_supports(suggestion, basket) }
+  claim result.all_distinct(suggestion => suggestion.item)
+  claim is_ranked(result, before)
 
   chosen = @known_ids(basket, before)
   @best(@scores(chosen), limit, before).map(candidate => Suggestion {
     item: @item(candidate.id),
     score: candidate.score,
-    supports: @supports(chosen, candidate.id),
+    supports: @supports(chosen, candidate.id, before),
   })
 }
 
@@ -237,4 +241,25 @@ pub spec fn Recommender.has_all_supports(
       any support in suggestion.supports { support.item == item }
     }
   }
+}
+
+// The best suggestion comes first, and so does its strongest support. Ties go by `before`.
+pub spec fn is_ranked<Item: Key + Copy + Owned>(
+  suggestions: [Suggestion<Item>],
+  before: fn(Item, Item) -> Bool,
+) -> Bool {
+  suggestions.strictly_sorted(
+    (a, b) => a.score > b.score or (a.score == b.score and before(a.item, b.item))
+  ) and every suggestion in suggestions { are_ranked(suggestion.supports, before) }
+}
+
+pub spec fn are_ranked<Item: Key + Copy + Owned>(
+  supports: [Support<Item>],
+  before: fn(Item, Item) -> Bool,
+) -> Bool {
+  supports.all_distinct(support => support.item)
+    and supports.strictly_sorted(
+      (a, b) => a.similarity > b.similarity
+        or (a.similarity == b.similarity and before(a.item, b.item))
+    )
 }
