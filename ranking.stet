@@ -4,15 +4,17 @@ part of together
 
 // The ids are in the items' order. That fixes the order in which floats are added up.
 fn Recommender.known_ids(self, basket: [Item], before: fn(Item, Item) -> Bool) -> List<Id> {
-  claim every item: Item {
-    if @catalog.id_of(item) is some(id) { result.has(id) == basket.has(item) }
+  claim @are_known_ids(result, basket, before)
+
+  known = basket.filter_map(item => @catalog.id_of(item))
+  prove every item: Item {
+    if @catalog.id_of(item) is some(id) { known.has(id) == basket.has(item) }
   }
 
-  claim every id in result { @catalog.item_of(id) is not none }
-  claim result.all_distinct(id => id) and result.strictly_sorted((a, b) => @is_before(a, b, before))
-
-  var ids = Set.of(basket.filter_map(item => @catalog.id_of(item))).keys()
+  var ids = Set.of(known).keys()
+  prove every id: Id { ids.has(id) == known.has(id) }
   ids.sort_with((a, b) => before(@item(a), @item(b)))
+  prove every id: Id { ids.has(id) == known.has(id) }
   ids
 }
 
@@ -20,9 +22,7 @@ fn Recommender.known_ids(self, basket: [Item], before: fn(Item, Item) -> Bool) -
 // everything, and is slightly similar to much of it by luck. In a plain sum, that would add up to
 // first place for a large basket, so the similarities are squared.
 fn Recommender.scores(self, chosen: [Id]) -> Map<Id, Squares> {
-  claim every other: Id {
-    identical(result.get(other), if chosen.has(other) { none } else { @squares(chosen, other) })
-  }
+  claim @are_scores(result, chosen)
 
   var scores = Map<Id, Squares>()
   excluded = Set.of(chosen)
@@ -88,29 +88,80 @@ fn Recommender.best(
 ) -> List<Candidate> {
   proved require every id, _ in scores { @catalog.item_of(id) is not none }
   claim result.size == min(limit, scores.size)
-  claim every candidate in result { scores.has(candidate.id) }
+  claim every candidate in result { is_scored(candidate, scores) }
   claim result.all_distinct(candidate => candidate.id)
-  claim result.strictly_sorted((a, b) => @outranks(a, b, before))
+  claim result.strictly_sorted((a, b) => @beats(a, b, before))
+  claim every id, squares in scores {
+    @is_kept_or_beaten(id, squares.root(), result, limit, before)
+  }
 
-  // The worst of those that are kept is at the top of the heap.
   var kept = Heap<Candidate>()
   for id, squares in scores {
-    invariant kept.items().all_distinct(candidate => candidate.id)
+    invariant @is_shortlist(kept.items(), limit, before)
     invariant every candidate in kept.items() {
-      scores.has(candidate.id) and not _rest.has(candidate.id)
+      is_scored(candidate, scores) and not _rest.has(candidate.id)
     }
 
-    candidate = Candidate { id, score: squares.root() }
-    if kept.size < limit {
-      kept.push(candidate, (a, b) => @outranks(b, a, before))
-    } else if kept.peek() is some(worst) and @outranks(candidate, worst, before) {
-      kept.replace_first(candidate, (a, b) => @outranks(b, a, before))
+    invariant every other, total in scores {
+      _rest.has(other) or @is_kept_or_beaten(other, total.root(), kept.items(), limit, before)
     }
+
+    @offer(edit kept, Candidate { id, score: squares.root() }, limit, before)
   }
 
   var best = kept.into_list()
   best.sort_with((a, b) => @outranks(a, b, before))
   best
+}
+
+// Keeps the candidate if it's among the best so far. The worst of those is at the top of the heap.
+fn Recommender.offer(
+  self,
+  edit kept: Heap<Candidate>,
+  candidate: Candidate,
+  limit: Size,
+  before: fn(Item, Item) -> Bool,
+) {
+  proved require @is_shortlist(kept.items(), limit, before)
+  proved require @catalog.item_of(candidate.id) is not none
+  proved require every other in kept.items() { other.id != candidate.id }
+  claim @is_shortlist(kept.items(), limit, before)
+  claim kept.size == min(old kept.size + 1, limit)
+  claim every now in kept.items() {
+    identical(now, candidate) or any earlier in (old kept).items() { identical(now, earlier) }
+  }
+
+  claim @is_kept_or_beaten(candidate.id, candidate.score, kept.items(), limit, before)
+  claim every earlier in (old kept).items() {
+    @is_kept_or_beaten(earlier.id, earlier.score, kept.items(), limit, before)
+  }
+
+  claim every id: Id, score: F64 {
+    if @is_beaten(id, score, (old kept).items(), limit, before) {
+      @is_beaten(id, score, kept.items(), limit, before)
+    }
+  }
+
+  prove is_strict_weak_order(kept.items() + [candidate], (a, b) => @beats(b, a, before))
+  prove is_strict_weak_order(kept.items() + [candidate], (a, b) => @outranks(b, a, before))
+  prove is_heap(kept.items(), (a, b) => @outranks(b, a, before))
+  if kept.size < limit {
+    kept.push(candidate, (a, b) => @outranks(b, a, before))
+    prove is_heap(kept.items(), (a, b) => @outranks(b, a, before))
+  } else if kept.peek() is some(worst) {
+    prove every other in kept.items() { not @beats(worst, other, before) } by {
+      heap_root_is_minimum(kept.items(), (a, b) => @beats(b, a, before))
+    }
+
+    if @outranks(candidate, worst, before) {
+      prove is_strict_weak_order(
+        kept.items().with_item_at(0, candidate),
+        (a, b) => @outranks(b, a, before),
+      )
+      kept.replace_first(candidate, (a, b) => @outranks(b, a, before))
+      prove is_heap(kept.items(), (a, b) => @outranks(b, a, before))
+    }
+  }
 }
 
 fn Recommender.outranks(self, a: Candidate, b: Candidate, before: fn(Item, Item) -> Bool) -> Bool {
@@ -195,6 +246,27 @@ fn Recommender.item(self, id: Id) -> read Item {
 
 // The claims are written in terms of these definitions, which are never compiled.
 
+// The ids are those of the basket's items that have been seen, once each and in order.
+spec fn Recommender.are_known_ids(
+  self,
+  ids: [Id],
+  basket: [Item],
+  before: fn(Item, Item) -> Bool,
+) -> Bool {
+  (every item: Item {
+    if @catalog.id_of(item) is some(id) { ids.has(id) == basket.has(item) }
+  })
+    and (every id in ids { @catalog.item_of(id) is not none })
+    and ids.all_distinct(id => id)
+    and ids.strictly_sorted((a, b) => @is_before(a, b, before))
+}
+
+spec fn Recommender.are_scores(self, scores: Map<Id, Squares>, chosen: [Id]) -> Bool {
+  every id: Id {
+    identical(scores.get(id), if chosen.has(id) { none } else { @squares(chosen, id) })
+  }
+}
+
 // The similarity of two ids. Few proofs need to look at the formula.
 spec fn Recommender.link(self, first: Id, second: Id) -> F64 {
   opaque
@@ -234,4 +306,56 @@ spec fn with_link(squares: Squares?, strength: F64) -> Squares? {
 
 spec fn Recommender.is_before(self, first: Id, second: Id, before: fn(Item, Item) -> Bool) -> Bool {
   @catalog.item_of(first) is some(a) and @catalog.item_of(second) is some(b) and before(a, b)
+}
+
+spec fn is_scored(candidate: Candidate, scores: Map<Id, Squares>) -> Bool {
+  scores.get(candidate.id) is some(squares) and identical(candidate.score, squares.root())
+}
+
+// A candidate is only left out if the list is full of better ones.
+spec fn Recommender.is_kept_or_beaten(
+  self,
+  id: Id,
+  score: F64,
+  kept: [Candidate],
+  limit: Size,
+  before: fn(Item, Item) -> Bool,
+) -> Bool {
+  (any candidate in kept { candidate.id == id }) or @is_beaten(id, score, kept, limit, before)
+}
+
+spec fn Recommender.is_beaten(
+  self,
+  id: Id,
+  score: F64,
+  kept: [Candidate],
+  limit: Size,
+  before: fn(Item, Item) -> Bool,
+) -> Bool {
+  kept.size == limit and every candidate in kept {
+    candidate.score > score or (candidate.score == score and @is_before(candidate.id, id, before))
+  }
+}
+
+spec fn Recommender.beats(
+  self,
+  a: Candidate,
+  b: Candidate,
+  before: fn(Item, Item) -> Bool,
+) -> Bool {
+  a.score > b.score or (a.score == b.score and @is_before(a.id, b.id, before))
+}
+
+spec fn Recommender.is_shortlist(
+  self,
+  kept: [Candidate],
+  limit: Size,
+  before: fn(Item, Item) -> Bool,
+) -> Bool {
+  kept.size <= limit
+    and kept.all_distinct(candidate => candidate.id)
+    and (every candidate in kept {
+      @catalog.item_of(candidate.id) is not none and candidate.score >= 0.0
+    })
+    and is_heap(kept, (a, b) => @beats(b, a, before))
 }

@@ -172,6 +172,7 @@ pub fn Recommender.recommend<Item: Key + Ordered + Copy + Owned>(
   claim every suggestion in result { @has_all_supports(suggestion, basket) }
   claim result.all_distinct(suggestion => suggestion.item)
   claim is_ranked(result, (a, b) => a < b)
+  claim @are_best(result, basket, limit, (a, b) => a < b)
 
   @recommend_with(basket, (a, b) => a < b, limit)
 }
@@ -190,13 +191,19 @@ pub fn Recommender.recommend_with(
   claim every suggestion in result { @has_all_supports(suggestion, basket) }
   claim result.all_distinct(suggestion => suggestion.item)
   claim is_ranked(result, before)
+  claim @are_best(result, basket, limit, before)
 
   chosen = @known_ids(basket, before)
-  @best(@scores(chosen), limit, before).map(candidate => Suggestion {
+  scores = @scores(chosen)
+  best = @best(scores, limit, before)
+  suggestions = best.map(candidate => Suggestion {
     item: @item(candidate.id),
     score: candidate.score,
     supports: @supports(chosen, candidate.id, before),
   })
+
+  proof best_ids_give_best_items(self, basket, chosen, scores, best, suggestions, limit, before)
+  suggestions
 }
 
 // The claims are written in terms of these definitions, which are never compiled.
@@ -262,4 +269,62 @@ pub spec fn are_ranked<Item: Key + Copy + Owned>(
       (a, b) => a.similarity > b.similarity
         or (a.similarity == b.similarity and before(a.item, b.item))
     )
+}
+
+// The suggestions are the best ones, by scores that are added up in the order of the basket's
+// items.
+pub spec fn Recommender.are_best(
+  self,
+  suggestions: [Suggestion<Item>],
+  basket: [Item],
+  limit: Size,
+  before: fn(Item, Item) -> Bool,
+) -> Bool {
+  any held: List<Item> {
+    @is_in_order(held, basket, before) and @are_best_for(suggestions, held, basket, limit, before)
+  }
+}
+
+// `held` has the items of the basket that have been seen, once each and in order.
+spec fn Recommender.is_in_order(
+  self,
+  held: [Item],
+  basket: [Item],
+  before: fn(Item, Item) -> Bool,
+) -> Bool {
+  held.strictly_sorted(before)
+    and every item: Item { held.has(item) == (basket.has(item) and @count(item) > 0) }
+}
+
+// Each suggestion has its own score. Any other item that's similar to one in the basket is only
+// left out because the list is full of better ones.
+spec fn Recommender.are_best_for(
+  self,
+  suggestions: [Suggestion<Item>],
+  held: [Item],
+  basket: [Item],
+  limit: Size,
+  before: fn(Item, Item) -> Bool,
+) -> Bool {
+  (every suggestion in suggestions { identical(suggestion.score, @score(held, suggestion.item)) })
+    and every item: Item {
+      if not basket.has(item) and (any chosen in basket { @similarity(chosen, item) > 0.0 }) {
+        score = @score(held, item)
+        (any suggestion in suggestions { suggestion.item == item })
+          or (suggestions.size == limit and every suggestion in suggestions {
+            suggestion.score > score
+              or (suggestion.score == score and before(suggestion.item, item))
+          })
+      }
+    }
+}
+
+// The root of the sum of the squares of an item's similarities to these.
+spec fn Recommender.score(self, items: [Item], suggested: Item) -> F64 {
+  (@squares_of_items(items, suggested) else Squares {}).root()
+}
+
+spec fn Recommender.squares_of_items(self, items: [Item], suggested: Item) -> Squares? {
+  last = items.last() else return none
+  with_link(@squares_of_items(items[..items.size - 1], suggested), @similarity(last, suggested))
 }
