@@ -243,119 +243,3 @@ fn Recommender.pair_counts(self, first: Id, second: Id, together: Size) -> Count
 fn Recommender.item(self, id: Id) -> read Item {
   @catalog.item_of(id) else panic("an id that has counts belongs to an item")
 }
-
-// The claims are written in terms of these definitions, which are never compiled.
-
-// The ids are those of the basket's items that have been seen, once each and in order.
-spec fn Recommender.are_known_ids(
-  self,
-  ids: [Id],
-  basket: [Item],
-  before: fn(Item, Item) -> Bool,
-) -> Bool {
-  (every item: Item {
-    if @catalog.id_of(item) is some(id) { ids.has(id) == basket.has(item) }
-  })
-    and (every id in ids { @catalog.item_of(id) is not none })
-    and ids.all_distinct(id => id)
-    and ids.strictly_sorted((a, b) => @is_before(a, b, before))
-}
-
-spec fn Recommender.are_scores(self, scores: Map<Id, Squares>, chosen: [Id]) -> Bool {
-  every id: Id {
-    identical(scores.get(id), if chosen.has(id) { none } else { @squares(chosen, id) })
-  }
-}
-
-// The similarity of two ids. Few proofs need to look at the formula.
-spec fn Recommender.link(self, first: Id, second: Id) -> F64 {
-  opaque
-
-  claim if result > 0.0 { @catalog.item_of(second) is not none } by {
-    tally.pairs_need_items(@tally)
-  }
-
-  claim if result > 0.0 {
-    similarity.is_evidence(@pair_counts(first, second, @tally.together(first, second)), @settings)
-  }
-
-  volumes = similarity.Volumes {
-    first: @tally.volume_with(first),
-    second: @tally.volume_with(second),
-    all: @tally.volume,
-  }
-
-  similarity.of_counts(
-    @pair_counts(first, second, @tally.together(first, second)),
-    volumes,
-    @settings,
-  )
-}
-
-// The squares of an item's similarities to these, added in order, or none if they're all 0.
-spec fn Recommender.squares(self, ids: [Id], suggested: Id) -> Squares? {
-  claim (result is not none) == any id in ids { @link(id, suggested) > 0.0 }
-
-  last = ids.last() else return none
-  with_link(@squares(ids[..ids.size - 1], suggested), @link(last, suggested))
-}
-
-spec fn with_link(squares: Squares?, strength: F64) -> Squares? {
-  if strength > 0.0 { (squares else Squares {}).plus(strength) } else { squares }
-}
-
-spec fn Recommender.is_before(self, first: Id, second: Id, before: fn(Item, Item) -> Bool) -> Bool {
-  @catalog.item_of(first) is some(a) and @catalog.item_of(second) is some(b) and before(a, b)
-}
-
-spec fn is_scored(candidate: Candidate, scores: Map<Id, Squares>) -> Bool {
-  scores.get(candidate.id) is some(squares) and identical(candidate.score, squares.root())
-}
-
-// A candidate is only left out if the list is full of better ones.
-spec fn Recommender.is_kept_or_beaten(
-  self,
-  id: Id,
-  score: F64,
-  kept: [Candidate],
-  limit: Size,
-  before: fn(Item, Item) -> Bool,
-) -> Bool {
-  (any candidate in kept { candidate.id == id }) or @is_beaten(id, score, kept, limit, before)
-}
-
-spec fn Recommender.is_beaten(
-  self,
-  id: Id,
-  score: F64,
-  kept: [Candidate],
-  limit: Size,
-  before: fn(Item, Item) -> Bool,
-) -> Bool {
-  kept.size == limit and every candidate in kept {
-    candidate.score > score or (candidate.score == score and @is_before(candidate.id, id, before))
-  }
-}
-
-spec fn Recommender.beats(
-  self,
-  a: Candidate,
-  b: Candidate,
-  before: fn(Item, Item) -> Bool,
-) -> Bool {
-  a.score > b.score or (a.score == b.score and @is_before(a.id, b.id, before))
-}
-
-spec fn Recommender.is_shortlist(
-  self,
-  kept: [Candidate],
-  limit: Size,
-  before: fn(Item, Item) -> Bool,
-) -> Bool {
-  kept.size <= limit
-    and kept.all_distinct(candidate => candidate.id)
-    and (every candidate in kept {
-      @catalog.item_of(candidate.id) is not none and candidate.score >= 0.0
-    })
-    and is_heap(kept, (a, b) => @beats(b, a, before))
-}

@@ -4,7 +4,7 @@
 
 pub module
 
-part ranking, proofs/together
+part ranking, promises, proofs/ranking, proofs/together
 
 import ./catalog { Catalog, Id }
 import ./similarity
@@ -218,113 +218,4 @@ pub spec fn Recommender.times_held(self, basket: [Item]) -> Int {
 // Whether the second item is in a larger share of the first one's baskets than of all baskets.
 pub spec fn Recommender.is_beyond_chance(self, first: Item, second: Item) -> Bool {
   @count_together(first, second) * @basket_count() > @count(second) * @count(first)
-}
-
-// Each support is an item of the basket, with the counts and the similarity that the other calls
-// return. Neither a rare coincidence nor mere popularity is ever one.
-pub spec fn Recommender.has_true_supports(
-  self,
-  suggestion: Suggestion<Item>,
-  basket: [Item],
-) -> Bool {
-  every support in suggestion.supports {
-    basket.has(support.item)
-      and support.counts == @counts(support.item, suggestion.item)
-      and identical(support.similarity, @similarity(support.item, suggestion.item))
-      and support.similarity > 0.0
-      and @count_together(support.item, suggestion.item) >= @settings.min_together
-      and @is_beyond_chance(support.item, suggestion.item)
-  }
-}
-
-// There's a support, and no item of the basket that's similar to the suggestion is left out.
-pub spec fn Recommender.has_all_supports(
-  self,
-  suggestion: Suggestion<Item>,
-  basket: [Item],
-) -> Bool {
-  suggestion.supports.size > 0 and every item in basket {
-    if @similarity(item, suggestion.item) > 0.0 {
-      any support in suggestion.supports { support.item == item }
-    }
-  }
-}
-
-// The best suggestion comes first, and so does its strongest support. Ties go by `before`.
-pub spec fn is_ranked<Item: Key + Copy + Owned>(
-  suggestions: [Suggestion<Item>],
-  before: fn(Item, Item) -> Bool,
-) -> Bool {
-  suggestions.strictly_sorted(
-    (a, b) => a.score > b.score or (a.score == b.score and before(a.item, b.item))
-  ) and every suggestion in suggestions { are_ranked(suggestion.supports, before) }
-}
-
-pub spec fn are_ranked<Item: Key + Copy + Owned>(
-  supports: [Support<Item>],
-  before: fn(Item, Item) -> Bool,
-) -> Bool {
-  supports.all_distinct(support => support.item)
-    and supports.strictly_sorted(
-      (a, b) => a.similarity > b.similarity
-        or (a.similarity == b.similarity and before(a.item, b.item))
-    )
-}
-
-// The suggestions are the best ones, by scores that are added up in the order of the basket's
-// items.
-pub spec fn Recommender.are_best(
-  self,
-  suggestions: [Suggestion<Item>],
-  basket: [Item],
-  limit: Size,
-  before: fn(Item, Item) -> Bool,
-) -> Bool {
-  any held: List<Item> {
-    @is_in_order(held, basket, before) and @are_best_for(suggestions, held, basket, limit, before)
-  }
-}
-
-// `held` has the items of the basket that have been seen, once each and in order.
-spec fn Recommender.is_in_order(
-  self,
-  held: [Item],
-  basket: [Item],
-  before: fn(Item, Item) -> Bool,
-) -> Bool {
-  held.strictly_sorted(before)
-    and every item: Item { held.has(item) == (basket.has(item) and @count(item) > 0) }
-}
-
-// Each suggestion has its own score. Any other item that's similar to one in the basket is only
-// left out because the list is full of better ones.
-spec fn Recommender.are_best_for(
-  self,
-  suggestions: [Suggestion<Item>],
-  held: [Item],
-  basket: [Item],
-  limit: Size,
-  before: fn(Item, Item) -> Bool,
-) -> Bool {
-  (every suggestion in suggestions { identical(suggestion.score, @score(held, suggestion.item)) })
-    and every item: Item {
-      if not basket.has(item) and (any chosen in basket { @similarity(chosen, item) > 0.0 }) {
-        score = @score(held, item)
-        (any suggestion in suggestions { suggestion.item == item })
-          or (suggestions.size == limit and every suggestion in suggestions {
-            suggestion.score > score
-              or (suggestion.score == score and before(suggestion.item, item))
-          })
-      }
-    }
-}
-
-// The root of the sum of the squares of an item's similarities to these.
-spec fn Recommender.score(self, items: [Item], suggested: Item) -> F64 {
-  (@squares_of_items(items, suggested) else Squares {}).root()
-}
-
-spec fn Recommender.squares_of_items(self, items: [Item], suggested: Item) -> Squares? {
-  last = items.last() else return none
-  with_link(@squares_of_items(items[..items.size - 1], suggested), @similarity(last, suggested))
 }

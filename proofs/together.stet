@@ -131,67 +131,3 @@ internal proof fn counts_are_consistent<Item: Key + Copy + Owned>(
 
   tally.pairs_need_items(shop.tally)
 }
-
-// A score is the same whether it's added up over ids or over their items.
-proof fn squares_agree<Item: Key + Copy + Owned>(
-  shop: Recommender<Item>,
-  ids: [Id],
-  items: [Item],
-  suggested: Item,
-) {
-  require shop.catalog.are_ids_of(ids, items)
-  claim if shop.catalog.id_of(suggested) is some(id) {
-    identical(shop.squares(ids, id), shop.squares_of_items(items, suggested))
-  }
-
-  if ids.size > 0 {
-    squares_agree(shop, ids[..ids.size - 1], items[..ids.size - 1], suggested)
-  }
-}
-
-// What the steps of `recommend` claim of ids is true of the suggested items.
-proof fn best_ids_give_best_items<Item: Key + Copy + Owned>(
-  shop: Recommender<Item>,
-  basket: [Item],
-  chosen: [Id],
-  scores: Map<Id, Squares>,
-  best: [Candidate],
-  suggestions: [Suggestion<Item>],
-  limit: Size,
-  before: fn(Item, Item) -> Bool,
-) {
-  require shop.are_known_ids(chosen, basket, before), shop.are_scores(scores, chosen)
-  require every candidate in best { is_scored(candidate, scores) }
-  require every id, squares in scores {
-    shop.is_kept_or_beaten(id, squares.root(), best, limit, before)
-  }
-
-  require suggestions.size == best.size, chosen.size <= 1 << 48
-  require every at, suggestion in suggestions {
-    shop.catalog.id_of(suggestion.item) == best[at].id
-      and identical(suggestion.score, best[at].score)
-  }
-
-  claim shop.are_best(suggestions, basket, limit, before)
-
-  held = chosen.map(id => shop.item(id))
-  prove shop.catalog.are_ids_of(chosen, held)
-  prove shop.is_in_order(held, basket, before)
-  prove every item: Item {
-    if shop.catalog.id_of(item) is some(id) {
-      identical(shop.squares(chosen, id), shop.squares_of_items(held, item))
-    }
-  } by {
-    squares_agree(shop, chosen, held, item)
-  }
-
-  prove every item: Item {
-    if not basket.has(item) and (any other in basket { shop.similarity(other, item) > 0.0 }) {
-      shop.catalog.id_of(item) is some(id)
-        and scores.has(id)
-        and shop.is_kept_or_beaten(id, shop.score(held, item), best, limit, before)
-    }
-  }
-
-  prove shop.are_best_for(suggestions, held, basket, limit, before)
-}
