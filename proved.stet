@@ -21,3 +21,8 @@ pub proof fn staples_are_left_out(shop: Recommender<Int>, basket: [Int], limit: 
     together.counts_are_consistent(shop, suggestion.supports[0].item, suggestion.item)
   }
 }
+
+// Nothing else calls `similarity` on Ints, so its claim is proved here.
+pub fn similarity_of(shop: Recommender<Int>, first: Int, second: Int) -> F64 {
+  shop.similarity(first, second)
+}

@@ -1,5 +1,7 @@
 // Turns the counts for a pair of items into a similarity.
 
+part proofs/similarity
+
 // What's known about a pair of items. Each field is a number of baskets: those that hold both
 // items, the first item, the second item, and anything at all.
 pub data Counts { together: Size, first: Size, second: Size, baskets: Size }
@@ -23,35 +25,68 @@ pub data Settings {
 // coefficient, less what the baskets' sizes explain), shrunk toward 0 when most of their meetings
 // are by chance, when few baskets bear it out, and when it may well be luck.
 internal fn of_counts(counts: Counts, volumes: Volumes, settings: Settings) -> F64 {
-  claim if result > 0.0 { is_evidence(counts, settings) }
+  claim if result > 0.0 {
+    is_evidence(counts, settings) and is_beyond_sizes(counts, volumes)
+  }
+
+  claim if are_realistic(counts)
+      and max(volumes.all, settings.shrinkage) <= billion
+      and exp_decays() {
+    0.0 <= result <= 1.0
+  }
 
   if counts.together < settings.min_together { return 0.0 }
 
   scaled_excess = beyond_chance(counts, volumes) else return 0.0
 
-  // An item that's in every basket or in none has no excess, so neither spread is zero here.
-  spreads = spread(counts.first, counts.baskets) * spread(counts.second, counts.baskets)
-  correlation = scaled_excess / spreads.sqrt()
-
   // An item that nearly everyone takes can correlate well with another, though chance explains
   // nearly all of their meetings.
   surprise = scaled_excess / F64(i128(counts.together) * counts.baskets)
+  excess = scaled_excess / F64(counts.baskets)
+  correlation = correlation_of(counts, scaled_excess)
+  trust = trust_in(counts, excess, surprise, settings.shrinkage)
+  proof if is_excess(scaled_excess, counts) and settings.shrinkage <= billion and exp_decays() {
+    excess_is_bounded(counts, scaled_excess)
+    product_is_bounded(correlation, surprise, trust)
+  }
+
+  correlation * surprise * trust
+}
+
+fn correlation_of(counts: Counts, scaled_excess: F64) -> F64 {
+  // Rounding can take it a little past 1, but the surprise is always further below.
+  claim if is_excess(scaled_excess, counts) { 0.0 <= result <= 1.0 + 1e-10 }
+
+  // An item that's in every basket or in none has no excess, so neither spread is zero here.
+  spreads = spread(counts.first, counts.baskets) * spread(counts.second, counts.baskets)
+  proof if is_excess(scaled_excess, counts) { spreads_cover_excess(counts, scaled_excess) }
+  scaled_excess / spreads.sqrt()
+}
+
+fn trust_in(counts: Counts, excess: F64, surprise: F64, shrinkage: Size) -> F64 {
+  claim if fits_kinds(excess, counts)
+      and 0.0 <= surprise <= 1.0
+      and shrinkage <= billion
+      and exp_decays() {
+    0.0 <= result <= 1.0
+  }
 
   // The evidence is the meetings beyond chance, and not all of the meetings. Otherwise two items
   // that are both missing from just one basket would seem to be a well attested match. It's cubed
   // so that two rare items that met a couple of times stay behind a steady pair.
-  excess = scaled_excess / F64(counts.baskets)
-  shrinkage = F64(settings.shrinkage)
-  thinness = (shrinkage / excess).powi(3)
+  thinness = (F64(shrinkage) / excess).powi(3)
 
   // A popular companion has a low correlation and surprise, and a lucky item can beat it on both.
-  trust = 1.0 / (1.0 + thinness + shrinkage.powi(2) * luck(counts, excess, surprise))
-  correlation * surprise * trust
+  1.0 / (1.0 + thinness + F64(shrinkage).powi(2) * luck(counts, excess, surprise))
 }
 
 // A rough measure of how readily luck would give some pair this excess. The more baskets there are,
 // the more pairs have met, and the luckier the luckiest of them is.
 fn luck(counts: Counts, excess: F64, surprise: F64) -> F64 {
+  claim if fits_kinds(excess, counts) and 0.0 <= surprise <= 1.0 and exp_decays() {
+    0.0 <= result <= 2e9
+  }
+
   // The mismatch by itself underrates a pair that chance would hardly ever have meet.
   likelihood = (1.0 - surprise).powi(2) * (-mismatch(counts, excess)).exp()
 
@@ -63,6 +98,8 @@ fn luck(counts: Counts, excess: F64, surprise: F64) -> F64 {
 // How far the baskets are from what chance predicts, as a chi-square sum. They're of four kinds:
 // with both items, with just one or the other, and with neither. Each kind is out by the excess.
 fn mismatch(counts: Counts, excess: F64) -> F64 {
+  claim if fits_kinds(excess, counts) { result >= 0.0 }
+
   only_first = counts.first - counts.together
   only_second = counts.second - counts.together
   neither = counts.baskets - counts.first - only_second
@@ -75,6 +112,10 @@ fn mismatch(counts: Counts, excess: F64) -> F64 {
 
 // One kind's part of the mismatch, if `surplus` more of it were seen than chance predicts.
 fn deviation(seen: Int, surplus: F64) -> F64 {
+  claim if 0 <= seen <= billion and 4e-10 <= surplus.abs() <= 1e10 and surplus <= 1.5 * F64(seen) {
+    0.0 <= result <= 1e40
+  }
+
   predicted = F64(seen) - surplus
   surplus * surplus / (F64(seen) + predicted)
 }
@@ -83,6 +124,11 @@ fn deviation(seen: Int, surplus: F64) -> F64 {
 // worked out in two ways, and the pair has to beat both. The differences are exact, so that
 // rounding can't make a pair that meets only by chance look related.
 fn beyond_chance(counts: Counts, volumes: Volumes) -> F64? {
+  claim (result is not none) == (count_excess(counts) > 0 and is_beyond_sizes(counts, volumes))
+  claim if result is some(scaled_excess) and are_realistic(counts) and volumes.all <= billion {
+    is_excess(scaled_excess, counts)
+  }
+
   // Here an item is as likely to land in one basket as in another.
   by_count = i128(counts.together) * counts.baskets - i128(counts.first) * counts.second
   if by_count <= 0 { return none }
@@ -94,6 +140,13 @@ fn beyond_chance(counts: Counts, volumes: Volumes) -> F64? {
   by_volume = i128(counts.together) * volumes.all - landings
   if by_volume <= 0 { return none }
 
+  prove counts.baskets >= 1 and volumes.all >= 1 and landings >= 0
+  prove by_count == count_excess(counts)
+  proof if are_realistic(counts) and volumes.all <= billion {
+    prove by_volume <= billion * billion and by_count <= billion * billion
+    excess_is_not_tiny(Int(by_count), Int(by_volume), counts.baskets, volumes.all)
+  }
+
   min(F64(by_count), F64(by_volume) * F64(counts.baskets) / F64(volumes.all))
 }
 
@@ -104,4 +157,27 @@ fn spread(count: Size, baskets: Size) -> F64 { F64(i128(count) * (baskets - coun
 internal spec fn is_evidence(counts: Counts, settings: Settings) -> Bool {
   counts.together >= settings.min_together
     and counts.together * counts.baskets > counts.first * counts.second
+}
+
+// Whether a pair has met more often than chance predicts for baskets of their sizes.
+internal spec fn is_beyond_sizes(counts: Counts, volumes: Volumes) -> Bool {
+  counts.together * volumes.all > counts.first * volumes.second
+    or counts.together * volumes.all > counts.second * volumes.first
+}
+
+// The prover only follows the rounding of products that fit in an Int, so the claims about a
+// similarity's range stop here. The code has no such limit.
+internal const billion = 1_000_000_000
+
+// Whether up to a billion baskets could have these counts.
+internal spec fn are_realistic(counts: Counts) -> Bool {
+  counts.together <= min(counts.first, counts.second)
+    and counts.first + counts.second - counts.together <= counts.baskets <= billion
+}
+
+// This is true, but the prover can't see inside `exp`, so claims have to say that they rely on it.
+internal spec fn exp_decays() -> Bool {
+  every power: F64 {
+    if power <= 0.0 { 0.0 <= power.exp() <= 1.0 }
+  }
 }

@@ -94,3 +94,10 @@ test "more of the same evidence raises a similarity" {
   expect score(3 * more, 4 * more, 5 * more, 20 * more)
     > score(3 * times, 4 * times, 5 * times, 20 * times)
 }
+
+// The proof of a similarity's range takes this for granted.
+test "e to a power that isn't positive is from 0 to 1" (drawn: F64) {
+  for size in [drawn.abs(), 0.0, 5e-324, 1e-17, 709.0, 745.0, 746.0, F64.infinity()] {
+    expect size.is_nan() or 0.0 <= (-size).exp() <= 1.0
+  }
+}

@@ -239,3 +239,28 @@ pub proof fn baskets_need_items(tally: Tally, ids: [Id]) {
   claim tally.times_held(ids) >= 0
   claim every id in ids { tally.times_held(ids) <= tally.count(id) }
 }
+
+// The baskets that hold one item or the other are no more than all of them.
+pub proof fn pairs_fit_in_baskets(tally: Tally) {
+  claim every first: Id, second: Id {
+    tally.count(first) + tally.count(second) - tally.together(first, second) <= tally.baskets
+  } by {
+    prove tally.baskets == tally.copies.entry_list().sum(held => held.value)
+    recounts_overlap(tally.copies.entry_list(), first, second)
+    prove tally.count(first) == recount(tally.copies, first, first)
+    prove tally.count(second) == recount(tally.copies, second, second)
+    prove tally.together(first, second) == recount(tally.copies, first, second)
+  }
+}
+
+proof fn recounts_overlap(copies: [MapEntry<List<Id>, Size>], first: Id, second: Id) {
+  require every held in copies { held.value >= 0 }
+  claim recount_entries(copies, first, first) + recount_entries(copies, second, second)
+    <= recount_entries(copies, first, second) + copies.sum(held => held.value)
+
+  if copies.size > 0 { recounts_overlap(copies[..copies.size - 1], first, second) }
+}
+
+spec fn recount_entries(copies: [MapEntry<List<Id>, Size>], first: Id, second: Id) -> Int {
+  copies.sum(held => if held.key.has(first) and held.key.has(second) { held.value } else { 0 })
+}

@@ -154,6 +154,10 @@ pub fn Recommender.counts(self, first: Item, second: Item) -> Counts {
 // How well two items go together, from 0 to 1. It's the same in either order. It's 0 if they've met
 // fewer times than the minimum, or no more often than chance predicts for baskets of their sizes.
 pub fn Recommender.similarity(self, first: Item, second: Item) -> F64 {
+  claim if @is_within_a_billion() and similarity.exp_decays() { 0.0 <= result <= 1.0 }
+
+  proof tally.pairs_need_items(@tally)
+  proof tally.pairs_fit_in_baskets(@tally)
   first_id = @catalog.id_of(first) else return 0.0
   second_id = @catalog.id_of(second) else return 0.0
   @strength(first_id, second_id, @tally.together(first_id, second_id))
@@ -218,4 +222,9 @@ pub spec fn Recommender.times_held(self, basket: [Item]) -> Int {
 // Whether the second item is in a larger share of the first one's baskets than of all baskets.
 pub spec fn Recommender.is_beyond_chance(self, first: Item, second: Item) -> Bool {
   @count_together(first, second) * @basket_count() > @count(second) * @count(first)
+}
+
+// How far the proof about a similarity's range goes. The package has no such limit.
+pub spec fn Recommender.is_within_a_billion(self) -> Bool {
+  max(max(@basket_count(), @tally.volume), @settings.shrinkage) <= similarity.billion
 }

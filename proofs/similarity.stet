@@ -1,0 +1,114 @@
+// Shows that a similarity stays from 0 to 1, in spite of rounding.
+
+part of similarity
+
+// The meetings beyond those that the counts alone predict, times the number of baskets.
+spec fn count_excess(counts: Counts) -> Int {
+  counts.together * counts.baskets - counts.first * counts.second
+}
+
+// Whether `beyond_chance` could return this for realistic counts.
+spec fn is_excess(scaled_excess: F64, counts: Counts) -> Bool {
+  are_realistic(counts)
+    and 0 < count_excess(counts) <= billion * billion
+    and counts.baskets > 0
+    and 5e-10 * F64(counts.baskets) <= scaled_excess <= F64(count_excess(counts))
+}
+
+// The excess is no more than the baskets that hold both items, or neither, with room for rounding.
+spec fn fits_kinds(excess: F64, counts: Counts) -> Bool {
+  neither = counts.baskets - counts.first - counts.second + counts.together
+  are_realistic(counts)
+    and 4e-10 <= excess <= 1.5 * F64(counts.together)
+    and excess <= 1.5 * F64(neither)
+}
+
+proof fn excess_is_not_tiny(by_count: Int, by_volume: Int, baskets: Int, volume: Int) {
+  require 1 <= by_count <= billion * billion, 1 <= by_volume <= billion * billion
+  require 1 <= baskets <= billion, 1 <= volume <= billion
+  claim 5e-10 * F64(baskets) <= F64(by_count)
+  claim 5e-10 * F64(baskets) <= F64(by_volume) * F64(baskets) / F64(volume)
+}
+
+// Chance always explains at least one meeting in a billion, which leaves room for rounding.
+proof fn excess_is_bounded(counts: Counts, scaled_excess: F64) {
+  require is_excess(scaled_excess, counts)
+  claim 1 <= counts.together * counts.baskets <= billion * billion
+  claim 0.0 <= scaled_excess / F64(counts.together * counts.baskets) <= 1.0 - 5e-10
+  claim fits_kinds(scaled_excess / F64(counts.baskets), counts)
+
+  excess = count_excess(counts)
+  neither = counts.baskets - counts.first - counts.second + counts.together
+  prove counts.together >= 1 and counts.first * counts.second >= counts.together
+  prove counts.together * counts.baskets <= counts.together * billion
+  prove excess * billion <= counts.together * counts.baskets * (billion - 1)
+  prove excess
+    == counts.together * neither
+      - (counts.first - counts.together) * (counts.second - counts.together)
+  prove excess <= neither * counts.baskets
+  share_is_under_1(scaled_excess, excess, counts.together * counts.baskets)
+  quotient_is_bounded(scaled_excess, excess, counts.together, counts.baskets)
+  quotient_is_bounded(scaled_excess, excess, neither, counts.baskets)
+}
+
+proof fn share_is_under_1(part: F64, most: Int, whole: Int) {
+  require 1 <= most <= whole <= billion * billion, 1e-10 <= part <= F64(most)
+  require most * billion <= whole * (billion - 1)
+  claim 0.0 <= part / F64(whole) <= 1.0 - 5e-10
+}
+
+proof fn quotient_is_bounded(part: F64, most: Int, seen: Int, baskets: Int) {
+  require 1 <= seen <= billion, 1 <= baskets <= billion, 1 <= most <= seen * baskets
+  require 5e-10 * F64(baskets) <= part <= F64(most)
+  claim 4e-10 <= part / F64(baskets) <= 1.5 * F64(seen)
+}
+
+// Two items can't meet more often than either is chosen, so a correlation is at most 1.
+proof fn spreads_cover_excess(counts: Counts, scaled_excess: F64) {
+  require is_excess(scaled_excess, counts)
+  claim 0.0
+    <= scaled_excess
+      / (spread(counts.first, counts.baskets) * spread(counts.second, counts.baskets)).sqrt()
+    <= 1.0 + 1e-10
+
+  without_first = counts.baskets - counts.first
+  without_second = counts.baskets - counts.second
+  prove count_excess(counts) <= counts.first * without_second
+  prove count_excess(counts) <= counts.second * without_first
+  prove counts.first >= 1 and counts.second >= 1 and without_first >= 1 and without_second >= 1
+  root_covers(scaled_excess, counts.first, without_first, counts.second, without_second)
+}
+
+proof fn root_covers(part: F64, a: Int, b: Int, c: Int, d: Int) {
+  require 1 <= a <= billion, 1 <= b <= billion, 1 <= c <= billion, 1 <= d <= billion
+  require 1e-10 <= part <= F64(a * d), part <= F64(c * b)
+  claim 0.0 <= part / (F64(a * b) * F64(c * d)).sqrt() <= 1.0 + 1e-10
+
+  products_regroup(a, b, c, d)
+  square_is_under_product(part, F64(a * d), F64(c * b))
+  root_of_square(part, F64(a * b) * F64(c * d))
+}
+
+proof fn products_regroup(a: Int, b: Int, c: Int, d: Int) {
+  require 1 <= a <= billion, 1 <= b <= billion, 1 <= c <= billion, 1 <= d <= billion
+  claim F64(a * d) * F64(c * b) <= F64(a * b) * F64(c * d) * (1.0 + 1e-11)
+  claim 1.0 <= F64(a * b) * F64(c * d) <= 1e38
+}
+
+proof fn square_is_under_product(part: F64, x: F64, y: F64) {
+  require 1e-10 <= part <= x <= 1e19, part <= y <= 1e19
+  claim part * part <= x * y
+}
+
+proof fn root_of_square(part: F64, square: F64) {
+  require 1e-10 <= part <= 1e19, 1.0 <= square <= 1e38, part * part <= square * (1.0 + 1e-11)
+  claim 0.0 <= part / square.sqrt() <= 1.0 + 1e-10
+}
+
+proof fn product_is_bounded(correlation: F64, surprise: F64, trust: F64) {
+  require 0.0 <= correlation <= 1.0 + 1e-10, 0.0 <= surprise <= 1.0 - 5e-10
+  require 0.0 <= trust <= 1.0
+  claim 0.0 <= correlation * surprise * trust <= 1.0
+
+  prove 0.0 <= correlation * surprise <= 1.0 - 1e-10
+}
