@@ -13,16 +13,24 @@ pub fn add_then_remove(edit shop: Recommender<Int>, basket: [Int]) {
   shop.remove(basket)
 }
 
-// An item that everyone takes is never suggested.
+// An item that everyone takes is never suggested, and supports nothing.
 pub proof fn staples_are_left_out(shop: Recommender<Int>, basket: [Int], limit: Size) {
   claim every suggestion in shop.recommend(basket, limit) {
     shop.count(suggestion.item) < shop.basket_count()
   } by {
     together.counts_are_consistent(shop, suggestion.supports[0].item, suggestion.item)
   }
+
+  claim every suggestion in shop.recommend(basket, limit) {
+    every support in suggestion.supports { shop.count(support.item) < shop.basket_count() }
+  } by {
+    together.counts_are_consistent(shop, support.item, suggestion.item)
+  }
 }
 
-// Nothing else calls `similarity` on Ints, so its claim is proved here.
-pub fn similarity_of(shop: Recommender<Int>, first: Int, second: Int) -> F64 {
-  shop.similarity(first, second)
+// A similarity is the same in either order, to the last bit.
+pub proof fn similarity_is_mutual(shop: Recommender<Int>, first: Int, second: Int) {
+  claim identical(shop.similarity(first, second), shop.similarity(second, first))
+
+  together.order_of_pair_is_ignored(shop, first, second)
 }

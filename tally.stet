@@ -264,3 +264,10 @@ proof fn recounts_overlap(copies: [MapEntry<List<Id>, Size>], first: Id, second:
 spec fn recount_entries(copies: [MapEntry<List<Id>, Size>], first: Id, second: Id) -> Int {
   copies.sum(held => if held.key.has(first) and held.key.has(second) { held.value } else { 0 })
 }
+
+pub proof fn pairs_are_mutual(tally: Tally, first: Id, second: Id) {
+  claim tally.together(first, second) == tally.together(second, first)
+
+  prove tally.together(first, second) == recount(tally.copies, first, second)
+  prove tally.together(second, first) == recount(tally.copies, second, first)
+}

@@ -1,4 +1,4 @@
-// Shows that a similarity stays from 0 to 1, in spite of rounding.
+// Shows that a similarity is from 0 to 1, and the same in either order, in spite of rounding.
 
 part of similarity
 
@@ -111,4 +111,61 @@ proof fn product_is_bounded(correlation: F64, surprise: F64, trust: F64) {
   claim 0.0 <= correlation * surprise * trust <= 1.0
 
   prove 0.0 <= correlation * surprise <= 1.0 - 1e-10
+}
+
+spec fn swapped(counts: Counts) -> Counts {
+  Counts { ..counts, first: counts.second, second: counts.first }
+}
+
+// Every step rounds the same way for the items in either order.
+internal proof fn sides_can_swap(counts: Counts, volumes: Volumes, settings: Settings) {
+  claim identical(
+    of_counts(counts, volumes, settings),
+    of_counts(
+      swapped(counts),
+      Volumes { ..volumes, first: volumes.second, second: volumes.first },
+      settings,
+    ),
+  )
+
+  other = Volumes { ..volumes, first: volumes.second, second: volumes.first }
+  prove identical(beyond_chance(counts, volumes), beyond_chance(swapped(counts), other))
+  if beyond_chance(counts, volumes) is some(scaled_excess) {
+    excess = scaled_excess / F64(counts.baskets)
+    surprise = scaled_excess / F64(i128(counts.together) * counts.baskets)
+    factors_can_swap(counts, scaled_excess, excess, surprise, settings.shrinkage)
+  }
+}
+
+proof fn factors_can_swap(
+  counts: Counts,
+  scaled_excess: F64,
+  excess: F64,
+  surprise: F64,
+  shrinkage: Size,
+) {
+  claim identical(
+    correlation_of(counts, scaled_excess),
+    correlation_of(swapped(counts), scaled_excess),
+  )
+  claim identical(
+    trust_in(counts, excess, surprise, shrinkage),
+    trust_in(swapped(counts), excess, surprise, shrinkage),
+  )
+
+  floats_can_swap(spread(counts.first, counts.baskets), spread(counts.second, counts.baskets))
+  floats_can_swap(
+    deviation(counts.first - counts.together, -excess),
+    deviation(counts.second - counts.together, -excess),
+  )
+
+  prove identical(mismatch(counts, excess), mismatch(swapped(counts), excess)) by {
+    unfold mismatch
+  }
+
+  prove identical(luck(counts, excess, surprise), luck(swapped(counts), excess, surprise))
+}
+
+proof fn floats_can_swap(a: F64, b: F64) {
+  claim identical(a + b, b + a) and identical(a * b, b * a)
 }

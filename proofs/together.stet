@@ -121,13 +121,34 @@ proof fn ids_stand_for_items<Item: Key + Copy + Owned>(
   }
 }
 
-// A pair is in no more baskets than its first item is.
+// A pair is in no more baskets than either of its items is.
 internal proof fn counts_are_consistent<Item: Key + Copy + Owned>(
   shop: Recommender<Item>,
   first: Item,
   second: Item,
 ) {
-  claim shop.count_together(first, second) <= shop.count(first)
+  claim shop.count_together(first, second) <= min(shop.count(first), shop.count(second))
 
   tally.pairs_need_items(shop.tally)
+}
+
+internal proof fn order_of_pair_is_ignored<Item: Key + Copy + Owned>(
+  shop: Recommender<Item>,
+  first: Item,
+  second: Item,
+) {
+  claim identical(shop.similarity(first, second), shop.similarity(second, first))
+
+  if shop.catalog.id_of(first) is some(a) and shop.catalog.id_of(second) is some(b) {
+    tally.pairs_are_mutual(shop.tally, a, b)
+    similarity.sides_can_swap(
+      shop.pair_counts(a, b, shop.tally.together(a, b)),
+      similarity.Volumes {
+        first: shop.tally.volume_with(a),
+        second: shop.tally.volume_with(b),
+        all: shop.tally.volume,
+      },
+      shop.settings,
+    )
+  }
 }
