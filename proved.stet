@@ -5,6 +5,7 @@ import ./together { Recommender }
 // A basket that was just added can be removed, and that puts every count back as it was.
 pub fn add_then_remove(edit shop: Recommender<Int>, basket: [Int]) {
   claim succeeds
+  claim shop.holds_same_as(old shop)
   claim every first: Int, second: Int {
     shop.counts(first, second) == (old shop).counts(first, second)
   }
@@ -33,4 +34,18 @@ pub proof fn similarity_is_mutual(shop: Recommender<Int>, first: Int, second: In
   claim identical(shop.similarity(first, second), shop.similarity(second, first))
 
   together.order_of_pair_is_ignored(shop, first, second)
+}
+
+// The same baskets give the same counts and similarities, whatever was added and removed before.
+pub proof fn history_leaves_no_count(
+  a: Recommender<Int>,
+  b: Recommender<Int>,
+  first: Int,
+  second: Int,
+) {
+  require a.holds_same_as(b)
+  claim a.counts(first, second) == b.counts(first, second)
+  claim identical(a.similarity(first, second), b.similarity(first, second))
+
+  together.same_similarity(a, b, first, second)
 }

@@ -1,5 +1,7 @@
 // Counts how many baskets hold each item, and each pair of items. It knows items only by their ids.
 
+part proofs/tally
+
 import ./catalog { Id }
 
 // One item's counts. `partners` has an entry for each other item that shares a basket with it.
@@ -193,6 +195,9 @@ pub spec fn Tally.times_held(self, ids: [Id]) -> Int {
   @copies.entry_list().sum(held => if have_same_items(held.key, ids) { held.value } else { 0 })
 }
 
+// Each different basket that's held, and how many times.
+pub spec fn Tally.held(self) -> [MapEntry<List<Id>, Size>] { @copies.entry_list() }
+
 pub spec fn have_same_items<T: Equal>(a: [T], b: [T]) -> Bool {
   opaque
   (every item in a { b.has(item) }) and every item in b { a.has(item) }
@@ -225,49 +230,4 @@ spec fn is_ascending(ids: [Id]) -> Bool {
   every i in 0..ids.size {
     every j in 0..i { ids[j] < ids[i] }
   }
-}
-
-// A pair is in no more baskets than either of its items.
-pub proof fn pairs_need_items(tally: Tally) {
-  claim every first: Id, second: Id {
-    tally.together(first, second) <= min(tally.count(first), tally.count(second))
-  }
-}
-
-// A basket is held no more often than any of its items.
-pub proof fn baskets_need_items(tally: Tally, ids: [Id]) {
-  claim tally.times_held(ids) >= 0
-  claim every id in ids { tally.times_held(ids) <= tally.count(id) }
-}
-
-// The baskets that hold one item or the other are no more than all of them.
-pub proof fn pairs_fit_in_baskets(tally: Tally) {
-  claim every first: Id, second: Id {
-    tally.count(first) + tally.count(second) - tally.together(first, second) <= tally.baskets
-  } by {
-    prove tally.baskets == tally.copies.entry_list().sum(held => held.value)
-    recounts_overlap(tally.copies.entry_list(), first, second)
-    prove tally.count(first) == recount(tally.copies, first, first)
-    prove tally.count(second) == recount(tally.copies, second, second)
-    prove tally.together(first, second) == recount(tally.copies, first, second)
-  }
-}
-
-proof fn recounts_overlap(copies: [MapEntry<List<Id>, Size>], first: Id, second: Id) {
-  require every held in copies { held.value >= 0 }
-  claim recount_entries(copies, first, first) + recount_entries(copies, second, second)
-    <= recount_entries(copies, first, second) + copies.sum(held => held.value)
-
-  if copies.size > 0 { recounts_overlap(copies[..copies.size - 1], first, second) }
-}
-
-spec fn recount_entries(copies: [MapEntry<List<Id>, Size>], first: Id, second: Id) -> Int {
-  copies.sum(held => if held.key.has(first) and held.key.has(second) { held.value } else { 0 })
-}
-
-pub proof fn pairs_are_mutual(tally: Tally, first: Id, second: Id) {
-  claim tally.together(first, second) == tally.together(second, first)
-
-  prove tally.together(first, second) == recount(tally.copies, first, second)
-  prove tally.together(second, first) == recount(tally.copies, second, first)
 }

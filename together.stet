@@ -4,9 +4,10 @@
 
 pub module
 
-part ranking, promises, proofs/ranking, proofs/together
+part ranking, promises, proofs/history, proofs/ranking, proofs/together
 
 import ./catalog { Catalog, Id }
+import ./proofs/multiset { Held }
 import ./similarity
 import ./squares { Squares }
 import ./tally { Tally, have_same_items }
@@ -227,4 +228,10 @@ pub spec fn Recommender.is_beyond_chance(self, first: Item, second: Item) -> Boo
 // How far the proof about a similarity's range goes. The package has no such limit.
 pub spec fn Recommender.is_within_a_billion(self) -> Bool {
   max(max(@basket_count(), @tally.volume), @settings.shrinkage) <= similarity.billion
+}
+
+// Whether both hold each basket equally often, and have the same settings.
+pub spec fn Recommender.holds_same_as(self, other: Recommender<Item>) -> Bool {
+  @settings == other.settings
+    and every basket: List<Item> { @times_held(basket) == other.times_held(basket) }
 }

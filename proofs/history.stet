@@ -1,0 +1,132 @@
+// Shows that the answers depend only on which baskets are held, and not on the ids that their items
+// happened to get.
+
+part of together
+
+// The held baskets, as items.
+spec fn Recommender.held(self) -> [Held<Item>] {
+  @tally.held().map(held => Held { items: @items_for(held.key), times: held.value })
+}
+
+spec fn Recommender.items_for(self, ids: [Id]) -> List<Item> {
+  claim if every id in ids { @catalog.item_of(id) is not none } { @catalog.are_ids_of(ids, result) }
+
+  last = ids.last() else return []
+  rest = @items_for(ids[..ids.size - 1])
+  if @catalog.item_of(last) is some(item) { rest + [item] } else { rest }
+}
+
+spec fn Recommender.volume_with(self, item: Item) -> Int {
+  if @catalog.id_of(item) is some(id) { @tally.volume_with(id) } else { 0 }
+}
+
+proof fn held_ids_have_items<Item: Key + Copy + Owned>(shop: Recommender<Item>) {
+  claim every held in shop.tally.held() {
+    shop.catalog.are_ids_of(held.key, shop.items_for(held.key))
+  }
+
+  claim multiset.has_no_repeats(shop.held())
+
+  tally.held_baskets_are_counted(shop.tally)
+}
+
+proof fn times_are_recounts<Item: Key + Copy + Owned>(shop: Recommender<Item>, basket: [Item]) {
+  claim shop.times_held(basket) == multiset.times_in(shop.held(), basket)
+
+  held_ids_have_items(shop)
+  prove every held in shop.tally.held() {
+    have_same_items(shop.items_for(held.key), basket)
+      == (knows_all(shop.catalog, basket)
+        and have_same_items(held.key, ids_for(shop.catalog, basket)))
+  } by {
+    same_baskets(shop.catalog, held.key, shop.items_for(held.key), basket)
+  }
+}
+
+proof fn counts_are_totals<Item: Key + Copy + Owned>(
+  shop: Recommender<Item>,
+  first: Item,
+  second: Item,
+) {
+  claim shop.count_together(first, second) == multiset.total(shop.held(), [first, second], false)
+  claim shop.volume_with(first) == multiset.total(shop.held(), [first], true)
+  claim shop.basket_count() == multiset.total<Item>(shop.held(), [], false)
+  claim shop.tally.volume == multiset.total<Item>(shop.held(), [], true)
+
+  held_ids_have_items(shop)
+  tally.counts_are_recounts(
+    shop.tally,
+    shop.catalog.id_of(first) else 0,
+    shop.catalog.id_of(second) else 0,
+  )
+  prove every held in shop.tally.held() {
+    items = shop.items_for(held.key)
+    items.size == held.key.size
+      and items.has(first) == (shop.catalog.id_of(first) is some(a) and held.key.has(a))
+      and items.has(second) == (shop.catalog.id_of(second) is some(b) and held.key.has(b))
+  } by {
+    catalog.same_members(shop.catalog, held.key, shop.items_for(held.key))
+  }
+}
+
+proof fn same_totals<Item: Key + Copy + Owned>(
+  a: Recommender<Item>,
+  b: Recommender<Item>,
+  needed: [Item],
+  by_size: Bool,
+) {
+  require a.holds_same_as(b)
+  claim multiset.total(a.held(), needed, by_size) == multiset.total(b.held(), needed, by_size)
+
+  held_ids_have_items(a)
+  held_ids_have_items(b)
+  prove every held in a.held() {
+    multiset.times_in(a.held(), held.items) == multiset.times_in(b.held(), held.items)
+  } by {
+    times_are_recounts(a, held.items)
+    times_are_recounts(b, held.items)
+  }
+
+  prove every held in b.held() {
+    multiset.times_in(a.held(), held.items) == multiset.times_in(b.held(), held.items)
+  } by {
+    times_are_recounts(a, held.items)
+    times_are_recounts(b, held.items)
+  }
+
+  multiset.totals_agree(a.held(), b.held(), needed, by_size)
+}
+
+proof fn same_counts<Item: Key + Copy + Owned>(
+  a: Recommender<Item>,
+  b: Recommender<Item>,
+  first: Item,
+  second: Item,
+) {
+  require a.holds_same_as(b)
+  claim a.count_together(first, second) == b.count_together(first, second)
+  claim a.volume_with(first) == b.volume_with(first)
+  claim a.basket_count() == b.basket_count() and a.tally.volume == b.tally.volume
+
+  counts_are_totals(a, first, second)
+  counts_are_totals(b, first, second)
+  same_totals(a, b, [first, second], false)
+  same_totals(a, b, [first], true)
+  same_totals(a, b, [], false)
+  same_totals(a, b, [], true)
+}
+
+internal proof fn same_similarity<Item: Key + Copy + Owned>(
+  a: Recommender<Item>,
+  b: Recommender<Item>,
+  first: Item,
+  second: Item,
+) {
+  require a.holds_same_as(b)
+  claim a.counts(first, second) == b.counts(first, second)
+  claim identical(a.similarity(first, second), b.similarity(first, second))
+
+  same_counts(a, b, first, second)
+  same_counts(a, b, first, first)
+  same_counts(a, b, second, second)
+}

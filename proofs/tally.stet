@@ -1,0 +1,71 @@
+// What follows from a tally's counts being those of the baskets that it holds.
+
+part of tally
+
+// A pair is in no more baskets than either of its items.
+pub proof fn pairs_need_items(tally: Tally) {
+  claim every first: Id, second: Id {
+    tally.together(first, second) <= min(tally.count(first), tally.count(second))
+  }
+}
+
+// A basket is held no more often than any of its items.
+pub proof fn baskets_need_items(tally: Tally, ids: [Id]) {
+  claim tally.times_held(ids) >= 0
+  claim every id in ids { tally.times_held(ids) <= tally.count(id) }
+}
+
+// The baskets that hold one item or the other are no more than all of them.
+pub proof fn pairs_fit_in_baskets(tally: Tally) {
+  claim every first: Id, second: Id {
+    tally.count(first) + tally.count(second) - tally.together(first, second) <= tally.baskets
+  } by {
+    prove tally.baskets == tally.copies.entry_list().sum(held => held.value)
+    recounts_overlap(tally.copies.entry_list(), first, second)
+    prove tally.count(first) == recount(tally.copies, first, first)
+    prove tally.count(second) == recount(tally.copies, second, second)
+    prove tally.together(first, second) == recount(tally.copies, first, second)
+  }
+}
+
+proof fn recounts_overlap(copies: [MapEntry<List<Id>, Size>], first: Id, second: Id) {
+  require every held in copies { held.value >= 0 }
+  claim recount_entries(copies, first, first) + recount_entries(copies, second, second)
+    <= recount_entries(copies, first, second) + copies.sum(held => held.value)
+
+  if copies.size > 0 { recounts_overlap(copies[..copies.size - 1], first, second) }
+}
+
+spec fn recount_entries(copies: [MapEntry<List<Id>, Size>], first: Id, second: Id) -> Int {
+  copies.sum(held => if held.key.has(first) and held.key.has(second) { held.value } else { 0 })
+}
+
+pub proof fn pairs_are_mutual(tally: Tally, first: Id, second: Id) {
+  claim tally.together(first, second) == tally.together(second, first)
+
+  prove tally.together(first, second) == recount(tally.copies, first, second)
+  prove tally.together(second, first) == recount(tally.copies, second, first)
+}
+
+// A held basket has no repeats, and each of its items has a count.
+pub proof fn held_baskets_are_counted(tally: Tally) {
+  claim every held in tally.held() { held.key.all_distinct(id => id) }
+  claim every held in tally.held() {
+    every id in held.key { tally.count(id) > 0 }
+  } by {
+    prove tally.count(id) == recount(tally.copies, id, id)
+  }
+}
+
+pub proof fn counts_are_recounts(tally: Tally, first: Id, second: Id) {
+  claim tally.together(first, second)
+    == tally.held()
+      .sum(held => if held.key.has(first) and held.key.has(second) { held.value } else { 0 })
+  claim tally.volume_with(first)
+    == tally.held().sum(held => if held.key.has(first) { held.key.size * held.value } else { 0 })
+  claim tally.baskets == tally.held().sum(held => held.value)
+  claim tally.volume == tally.held().sum(held => held.key.size * held.value)
+
+  prove tally.together(first, second) == recount(tally.copies, first, second)
+  prove tally.volume_with(first) == recount_volume(tally.copies, first)
+}
