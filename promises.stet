@@ -3,6 +3,25 @@
 
 part of together
 
+// All of the promises together. They leave only one possible answer (proofs/answers.stet).
+spec fn Recommender.is_answer(
+  self,
+  suggestions: [Suggestion<Item>],
+  basket: [Item],
+  limit: Size,
+  before: fn(Item, Item) -> Bool,
+) -> Bool {
+  suggestions.size <= limit
+    and is_ranked(suggestions, before)
+    and @are_best(suggestions, basket, limit, before)
+    and suggestions.all_distinct(suggestion => suggestion.item)
+    and every suggestion in suggestions {
+      not basket.has(suggestion.item)
+        and @has_true_supports(suggestion, basket)
+        and @has_all_supports(suggestion, basket)
+    }
+}
+
 // Each support is an item of the basket, with the counts and the similarity that the other calls
 // return. Neither a rare coincidence nor mere popularity is ever one.
 pub spec fn Recommender.has_true_supports(

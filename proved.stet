@@ -1,6 +1,6 @@
 // Laws about several calls. This file is only here for its proofs, and users can't import it.
 
-import ./together { Recommender }
+import ./together { Recommender, Suggestion }
 
 // A basket that was just added can be removed, and that puts every count back as it was.
 pub fn add_then_remove(edit shop: Recommender<Int>, basket: [Int]) {
@@ -48,4 +48,22 @@ pub proof fn history_leaves_no_count(
   claim identical(a.similarity(first, second), b.similarity(first, second))
 
   together.same_similarity(a, b, first, second)
+}
+
+// They give the same suggestions too, in the same order and to the last bit.
+pub fn history_changes_no_suggestion(
+  a: Recommender<Int>,
+  b: Recommender<Int>,
+  basket: [Int],
+  limit: Size,
+) -> (List<Suggestion<Int>>, List<Suggestion<Int>>) {
+  claim if a.holds_same_as(b) { identical(result.0, result.1) }
+
+  from_a = a.recommend(basket, limit)
+  from_b = b.recommend(basket, limit)
+  proof if a.holds_same_as(b) {
+    together.same_answers(a, b, from_a, from_b, basket, limit, (x, y) => x < y)
+  }
+
+  (from_a, from_b)
 }

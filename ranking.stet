@@ -175,20 +175,7 @@ fn Recommender.supports(
   suggested: Id,
   before: fn(Item, Item) -> Bool,
 ) -> List<Support<Item>> {
-  claim every support in result {
-    @catalog.id_of(support.item) is some(id)
-      and chosen.has(id)
-      and support.counts == @pair_counts(id, suggested, @tally.together(id, suggested))
-      and identical(support.similarity, @link(id, suggested))
-      and support.similarity > 0.0
-  }
-
-  claim every id in chosen {
-    if @link(id, suggested) > 0.0 {
-      any support in result { @catalog.id_of(support.item) == id }
-    }
-  }
-
+  claim @are_supports(result, chosen, suggested)
   claim if chosen.all_distinct(id => id) { are_ranked(result, before) }
 
   var supports = List<Support<Item>>()

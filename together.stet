@@ -4,7 +4,7 @@
 
 pub module
 
-part ranking, promises, proofs/history, proofs/ranking, proofs/together
+part ranking, promises, proofs/answers, proofs/history, proofs/ranking, proofs/together
 
 import ./catalog { Catalog, Id }
 import ./proofs/multiset { Held }

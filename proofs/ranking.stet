@@ -24,6 +24,27 @@ spec fn Recommender.are_scores(self, scores: Map<Id, Squares>, chosen: [Id]) -> 
   }
 }
 
+// There's a support for each chosen id that's similar to the suggested one, and for no other.
+spec fn Recommender.are_supports(
+  self,
+  supports: [Support<Item>],
+  chosen: [Id],
+  suggested: Id,
+) -> Bool {
+  (every support in supports {
+    @catalog.id_of(support.item) is some(id)
+      and chosen.has(id)
+      and support.counts == @pair_counts(id, suggested, @tally.together(id, suggested))
+      and identical(support.similarity, @link(id, suggested))
+      and support.similarity > 0.0
+  })
+    and every id in chosen {
+      if @link(id, suggested) > 0.0 {
+        any support in supports { @catalog.id_of(support.item) == id }
+      }
+    }
+}
+
 // The similarity of two ids. Few proofs need to look at the formula.
 spec fn Recommender.link(self, first: Id, second: Id) -> F64 {
   opaque
@@ -134,6 +155,40 @@ proof fn squares_agree<Item: Key + Copy + Owned>(
   }
 }
 
+proof fn similarities_are_links<Item: Key + Copy + Owned>(shop: Recommender<Item>) {
+  claim every first: Item, second: Item {
+    identical(
+      shop.similarity(first, second),
+      if shop.catalog.id_of(first) is some(a) and shop.catalog.id_of(second) is some(b) {
+        shop.link(a, b)
+      } else {
+        0.0
+      },
+    )
+  }
+}
+
+proof fn supports_explain<Item: Key + Copy + Owned>(
+  shop: Recommender<Item>,
+  basket: [Item],
+  chosen: [Id],
+  suggestion: Suggestion<Item>,
+  id: Id,
+  before: fn(Item, Item) -> Bool,
+) {
+  require shop.are_known_ids(chosen, basket, before), shop.catalog.id_of(suggestion.item) == id
+  require shop.are_supports(suggestion.supports, chosen, id), shop.squares(chosen, id) is not none
+  claim shop.has_true_supports(suggestion, basket)
+  claim shop.has_all_supports(suggestion, basket)
+
+  similarities_are_links(shop)
+  prove every item in basket {
+    if shop.similarity(item, suggestion.item) > 0.0 {
+      shop.catalog.id_of(item) is some(other) and chosen.has(other) and shop.link(other, id) > 0.0
+    }
+  }
+}
+
 // What the steps of `recommend` claim of ids is true of the suggested items.
 proof fn best_ids_give_best_items<Item: Key + Copy + Owned>(
   shop: Recommender<Item>,
@@ -155,9 +210,15 @@ proof fn best_ids_give_best_items<Item: Key + Copy + Owned>(
   require every at, suggestion in suggestions {
     shop.catalog.id_of(suggestion.item) == best[at].id
       and identical(suggestion.score, best[at].score)
+      and shop.are_supports(suggestion.supports, chosen, best[at].id)
   }
 
   claim shop.are_best(suggestions, basket, limit, before)
+  claim every at, suggestion in suggestions {
+    shop.has_true_supports(suggestion, basket) and shop.has_all_supports(suggestion, basket)
+  } by {
+    supports_explain(shop, basket, chosen, suggestion, best[at].id, before)
+  }
 
   held = chosen.map(id => shop.item(id))
   prove shop.catalog.are_ids_of(chosen, held)

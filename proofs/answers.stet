@@ -1,0 +1,203 @@
+// Shows that the claims of `recommend` allow just one answer for the baskets that are held.
+
+part of together
+
+internal proof fn same_answers<Item: Key + Copy + Owned>(
+  a: Recommender<Item>,
+  b: Recommender<Item>,
+  from_a: [Suggestion<Item>],
+  from_b: [Suggestion<Item>],
+  basket: [Item],
+  limit: Size,
+  before: fn(Item, Item) -> Bool,
+) {
+  require a.holds_same_as(b),
+    a.is_answer(from_a, basket, limit, before),
+    b.is_answer(from_b, basket, limit, before)
+  require every x: Item, y: Item { not (before(x, y) and before(y, x)) }
+  claim identical(from_a, from_b)
+
+  prove are_alike(a, b) by { same_baskets_are_alike(a, b) }
+  prove every held_a: List<Item>, held_b: List<Item> {
+    if a.is_in_order(held_a, basket, before)
+        and a.are_best_for(from_a, held_a, basket, limit, before)
+        and b.is_in_order(held_b, basket, before)
+        and b.are_best_for(from_b, held_b, basket, limit, before) {
+      identical(from_a, from_b)
+    }
+  } by {
+    same_order(a, b, held_a, held_b, basket, before)
+    winners_are_kept(a, b, from_a, from_b, held_a, basket, limit, before)
+    winners_are_kept(b, a, from_b, from_a, held_a, basket, limit, before)
+    prove every at in 0..min(from_a.size, from_b.size) {
+      if from_a[at].item == from_b[at].item { identical(from_a[at], from_b[at]) }
+    } by {
+      same_score(a, b, held_a, from_a[at].item)
+      same_supports(a, b, from_a[at], from_b[at], basket, before)
+    }
+
+    same_winners(from_a, from_b, limit, before, min(from_a.size, from_b.size))
+  }
+}
+
+spec fn are_alike<Item: Key + Copy + Owned>(a: Recommender<Item>, b: Recommender<Item>) -> Bool {
+  every first: Item, second: Item {
+    a.counts(first, second) == b.counts(first, second)
+      and identical(a.similarity(first, second), b.similarity(first, second))
+  }
+}
+
+proof fn same_baskets_are_alike<Item: Key + Copy + Owned>(
+  a: Recommender<Item>,
+  b: Recommender<Item>,
+) {
+  require a.holds_same_as(b)
+  claim every first: Item, second: Item {
+    a.counts(first, second) == b.counts(first, second)
+      and identical(a.similarity(first, second), b.similarity(first, second))
+  } by {
+    same_similarity(a, b, first, second)
+  }
+}
+
+proof fn same_order<Item: Key + Copy + Owned>(
+  a: Recommender<Item>,
+  b: Recommender<Item>,
+  held_a: [Item],
+  held_b: [Item],
+  basket: [Item],
+  before: fn(Item, Item) -> Bool,
+) {
+  require are_alike(a, b),
+    a.is_in_order(held_a, basket, before),
+    b.is_in_order(held_b, basket, before)
+  claim identical(held_a, held_b)
+
+  prove every item: Item { a.count(item) == b.count(item) } by {
+    prove a.counts(item, item) == b.counts(item, item)
+  }
+
+  same_members_sorted(held_a, held_b, before)
+}
+
+proof fn same_score<Item: Key + Copy + Owned>(
+  a: Recommender<Item>,
+  b: Recommender<Item>,
+  items: [Item],
+  suggested: Item,
+) {
+  require are_alike(a, b)
+  claim identical(a.squares_of_items(items, suggested), b.squares_of_items(items, suggested))
+
+  if items.size > 0 { same_score(a, b, items[..items.size - 1], suggested) }
+}
+
+proof fn same_supports<Item: Key + Copy + Owned>(
+  a: Recommender<Item>,
+  b: Recommender<Item>,
+  from_a: Suggestion<Item>,
+  from_b: Suggestion<Item>,
+  basket: [Item],
+  before: fn(Item, Item) -> Bool,
+) {
+  require are_alike(a, b), from_a.item == from_b.item
+  require a.has_true_supports(from_a, basket),
+    a.has_all_supports(from_a, basket),
+    are_ranked(from_a.supports, before)
+  require b.has_true_supports(from_b, basket),
+    b.has_all_supports(from_b, basket),
+    are_ranked(from_b.supports, before)
+  claim identical(from_a.supports, from_b.supports)
+
+  prove every support in from_a.supports {
+    any other in from_b.supports { identical(support, other) }
+  }
+
+  prove every support in from_b.supports {
+    any other in from_a.supports { identical(support, other) }
+  }
+
+  same_members_sorted(
+    from_a.supports,
+    from_b.supports,
+    (x, y) => x.similarity > y.similarity
+      or (x.similarity == y.similarity and before(x.item, y.item)),
+  )
+}
+
+// Each of these suggestions is among the others too, unless they're a full list of better ones.
+spec fn are_kept_or_beaten<Item: Key + Copy + Owned>(
+  suggestions: [Suggestion<Item>],
+  others: [Suggestion<Item>],
+  limit: Size,
+  before: fn(Item, Item) -> Bool,
+) -> Bool {
+  every suggestion in suggestions {
+    (any other in others {
+      other.item == suggestion.item and identical(other.score, suggestion.score)
+    })
+      or (others.size == limit and every other in others {
+        other.score > suggestion.score
+          or (other.score == suggestion.score and before(other.item, suggestion.item))
+      })
+  }
+}
+
+proof fn winners_are_kept<Item: Key + Copy + Owned>(
+  a: Recommender<Item>,
+  b: Recommender<Item>,
+  from_a: [Suggestion<Item>],
+  from_b: [Suggestion<Item>],
+  held: [Item],
+  basket: [Item],
+  limit: Size,
+  before: fn(Item, Item) -> Bool,
+) {
+  require are_alike(a, b), a.is_answer(from_a, basket, limit, before)
+  require a.are_best_for(from_a, held, basket, limit, before),
+    b.are_best_for(from_b, held, basket, limit, before)
+  claim are_kept_or_beaten(from_a, from_b, limit, before)
+
+  prove every suggestion in from_a {
+    identical(suggestion.score, b.score(held, suggestion.item))
+  } by {
+    same_score(a, b, held, suggestion.item)
+  }
+
+  prove every suggestion in from_a {
+    any chosen in basket { b.similarity(chosen, suggestion.item) > 0.0 }
+  } by {
+    prove b.similarity(suggestion.supports[0].item, suggestion.item) > 0.0
+  }
+}
+
+// At the first place where two such lists differed, each would have to have the better item.
+proof fn same_winners<Item: Key + Copy + Owned>(
+  a: [Suggestion<Item>],
+  b: [Suggestion<Item>],
+  limit: Size,
+  before: fn(Item, Item) -> Bool,
+  places: Int,
+) {
+  require is_ranked(a, before), a.all_distinct(suggestion => suggestion.item), a.size <= limit
+  require is_ranked(b, before), b.all_distinct(suggestion => suggestion.item), b.size <= limit
+  require are_kept_or_beaten(a, b, limit, before), are_kept_or_beaten(b, a, limit, before)
+  require every x: Item, y: Item { not (before(x, y) and before(y, x)) }
+  require 0 <= places <= min(a.size, b.size)
+  decreases places
+  claim every at in 0..places { a[at].item == b[at].item }
+  claim if places == min(a.size, b.size) { a.size == b.size }
+
+  if places > 0 {
+    same_winners(a, b, limit, before, places - 1)
+    prove a[places - 1].item == b[places - 1].item
+  }
+
+  prove if places == a.size and places < b.size {
+    any other in a { other.item == b[places].item }
+  }
+
+  prove if places == b.size and places < a.size {
+    any other in b { other.item == a[places].item }
+  }
+}
