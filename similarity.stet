@@ -140,10 +140,7 @@ fn beyond_chance(counts: Counts, volumes: Volumes) -> F64? {
   by_volume = i128(counts.together) * volumes.all - landings
   if by_volume <= 0 { return none }
 
-  prove counts.baskets >= 1 and volumes.all >= 1 and landings >= 0
-  prove by_count == count_excess(counts)
   proof if are_realistic(counts) and volumes.all <= billion {
-    prove by_volume <= billion * billion and by_count <= billion * billion
     excess_is_not_tiny(Int(by_count), Int(by_volume), counts.baskets, volumes.all)
   }
 

@@ -32,7 +32,6 @@ internal proof fn same_answers<Item: Key + Copy + Owned>(
     prove every at in 0..min(from_a.size, from_b.size) {
       if from_a[at].item == from_b[at].item { identical(from_a[at], from_b[at]) }
     } by {
-      same_score(a, b, held_a, from_a[at].item)
       same_supports(a, b, from_a[at], from_b[at], basket, before)
     }
 
@@ -73,23 +72,7 @@ proof fn same_order<Item: Key + Copy + Owned>(
     b.is_in_order(held_b, basket, before)
   claim identical(held_a, held_b)
 
-  prove every item: Item { a.count(item) == b.count(item) } by {
-    prove a.counts(item, item) == b.counts(item, item)
-  }
-
   same_members_sorted(held_a, held_b, before)
-}
-
-proof fn same_score<Item: Key + Copy + Owned>(
-  a: Recommender<Item>,
-  b: Recommender<Item>,
-  items: [Item],
-  suggested: Item,
-) {
-  require are_alike(a, b)
-  claim identical(a.squares_of_items(items, suggested), b.squares_of_items(items, suggested))
-
-  if items.size > 0 { same_score(a, b, items[..items.size - 1], suggested) }
 }
 
 proof fn same_supports<Item: Key + Copy + Owned>(
@@ -108,14 +91,6 @@ proof fn same_supports<Item: Key + Copy + Owned>(
     b.has_all_supports(from_b, basket),
     are_ranked(from_b.supports, before)
   claim identical(from_a.supports, from_b.supports)
-
-  prove every support in from_a.supports {
-    any other in from_b.supports { identical(support, other) }
-  }
-
-  prove every support in from_b.supports {
-    any other in from_a.supports { identical(support, other) }
-  }
 
   same_members_sorted(
     from_a.supports,
@@ -158,11 +133,7 @@ proof fn winners_are_kept<Item: Key + Copy + Owned>(
     b.are_best_for(from_b, held, basket, limit, before)
   claim are_kept_or_beaten(from_a, from_b, limit, before)
 
-  prove every suggestion in from_a {
-    identical(suggestion.score, b.score(held, suggestion.item))
-  } by {
-    same_score(a, b, held, suggestion.item)
-  }
+  prove every suggestion in from_a { identical(suggestion.score, b.score(held, suggestion.item)) }
 
   prove every suggestion in from_a {
     any chosen in basket { b.similarity(chosen, suggestion.item) > 0.0 }
@@ -188,16 +159,5 @@ proof fn same_winners<Item: Key + Copy + Owned>(
   claim every at in 0..places { a[at].item == b[at].item }
   claim if places == min(a.size, b.size) { a.size == b.size }
 
-  if places > 0 {
-    same_winners(a, b, limit, before, places - 1)
-    prove a[places - 1].item == b[places - 1].item
-  }
-
-  prove if places == a.size and places < b.size {
-    any other in a { other.item == b[places].item }
-  }
-
-  prove if places == b.size and places < a.size {
-    any other in b { other.item == a[places].item }
-  }
+  if places > 0 { same_winners(a, b, limit, before, places - 1) }
 }

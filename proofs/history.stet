@@ -80,6 +80,8 @@ proof fn same_totals<Item: Key + Copy + Owned>(
 
   held_ids_have_items(a)
   held_ids_have_items(b)
+
+  // Each basket of the first shop is held as often by the second.
   prove every held in a.held() {
     multiset.times_in(a.held(), held.items) == multiset.times_in(b.held(), held.items)
   } by {
@@ -87,6 +89,7 @@ proof fn same_totals<Item: Key + Copy + Owned>(
     times_are_recounts(b, held.items)
   }
 
+  // It's the same the other way around.
   prove every held in b.held() {
     multiset.times_in(a.held(), held.items) == multiset.times_in(b.held(), held.items)
   } by {

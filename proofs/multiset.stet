@@ -49,17 +49,18 @@ pub proof fn totals_agree<Item: Key + Copy + Owned>(
   if a.size + b.size == 0 { return }
   basket = if a.size > 0 { a[0].items } else { b[0].items }
   prove have_same_items(basket, basket)
-  prove times_in(a, basket) == times_in(b, basket)
   rest_a = without_basket(a, basket)
   rest_b = without_basket(b, basket)
-  prove rest_a.size + rest_b.size < a.size + b.size
   total_splits(a, basket, needed, by_size)
   total_splits(b, basket, needed, by_size)
+
+  // What's left of the two still holds each basket equally often.
   prove every held in rest_a { times_in(rest_a, held.items) == times_in(rest_b, held.items) } by {
     others_stay(a, basket, held.items)
     others_stay(b, basket, held.items)
   }
 
+  // That goes for the second one's baskets too.
   prove every held in rest_b { times_in(rest_a, held.items) == times_in(rest_b, held.items) } by {
     others_stay(a, basket, held.items)
     others_stay(b, basket, held.items)

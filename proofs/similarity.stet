@@ -39,22 +39,13 @@ proof fn excess_is_bounded(counts: Counts, scaled_excess: F64) {
 
   excess = count_excess(counts)
   neither = counts.baskets - counts.first - counts.second + counts.together
-  prove counts.together >= 1 and counts.first * counts.second >= counts.together
-  prove counts.together * counts.baskets <= counts.together * billion
-  prove excess * billion <= counts.together * counts.baskets * (billion - 1)
+
+  // This is the textbook form of the excess, which shows that `neither` bounds it too.
   prove excess
     == counts.together * neither
       - (counts.first - counts.together) * (counts.second - counts.together)
-  prove excess <= neither * counts.baskets
-  share_is_under_1(scaled_excess, excess, counts.together * counts.baskets)
   quotient_is_bounded(scaled_excess, excess, counts.together, counts.baskets)
   quotient_is_bounded(scaled_excess, excess, neither, counts.baskets)
-}
-
-proof fn share_is_under_1(part: F64, most: Int, whole: Int) {
-  require 1 <= most <= whole <= billion * billion, 1e-10 <= part <= F64(most)
-  require most * billion <= whole * (billion - 1)
-  claim 0.0 <= part / F64(whole) <= 1.0 - 5e-10
 }
 
 proof fn quotient_is_bounded(part: F64, most: Int, seen: Int, baskets: Int) {
@@ -109,8 +100,6 @@ proof fn product_is_bounded(correlation: F64, surprise: F64, trust: F64) {
   require 0.0 <= correlation <= 1.0 + 1e-10, 0.0 <= surprise <= 1.0 - 5e-10
   require 0.0 <= trust <= 1.0
   claim 0.0 <= correlation * surprise * trust <= 1.0
-
-  prove 0.0 <= correlation * surprise <= 1.0 - 1e-10
 }
 
 spec fn swapped(counts: Counts) -> Counts {
@@ -128,8 +117,6 @@ internal proof fn sides_can_swap(counts: Counts, volumes: Volumes, settings: Set
     ),
   )
 
-  other = Volumes { ..volumes, first: volumes.second, second: volumes.first }
-  prove identical(beyond_chance(counts, volumes), beyond_chance(swapped(counts), other))
   if beyond_chance(counts, volumes) is some(scaled_excess) {
     excess = scaled_excess / F64(counts.baskets)
     surprise = scaled_excess / F64(i128(counts.together) * counts.baskets)
@@ -154,16 +141,10 @@ proof fn factors_can_swap(
   )
 
   floats_can_swap(spread(counts.first, counts.baskets), spread(counts.second, counts.baskets))
-  floats_can_swap(
-    deviation(counts.first - counts.together, -excess),
-    deviation(counts.second - counts.together, -excess),
-  )
 
   prove identical(mismatch(counts, excess), mismatch(swapped(counts), excess)) by {
     unfold mismatch
   }
-
-  prove identical(luck(counts, excess, surprise), luck(swapped(counts), excess, surprise))
 }
 
 proof fn floats_can_swap(a: F64, b: F64) {

@@ -20,11 +20,7 @@ pub proof fn pairs_fit_in_baskets(tally: Tally) {
   claim every first: Id, second: Id {
     tally.count(first) + tally.count(second) - tally.together(first, second) <= tally.baskets
   } by {
-    prove tally.baskets == tally.copies.entry_list().sum(held => held.value)
     recounts_overlap(tally.copies.entry_list(), first, second)
-    prove tally.count(first) == recount(tally.copies, first, first)
-    prove tally.count(second) == recount(tally.copies, second, second)
-    prove tally.together(first, second) == recount(tally.copies, first, second)
   }
 }
 
@@ -52,8 +48,6 @@ pub proof fn held_baskets_are_counted(tally: Tally) {
   claim every held in tally.held() { held.key.all_distinct(id => id) }
   claim every held in tally.held() {
     every id in held.key { tally.count(id) > 0 }
-  } by {
-    prove tally.count(id) == recount(tally.copies, id, id)
   }
 }
 
@@ -67,5 +61,4 @@ pub proof fn counts_are_recounts(tally: Tally, first: Id, second: Id) {
   claim tally.volume == tally.held().sum(held => held.key.size * held.value)
 
   prove tally.together(first, second) == recount(tally.copies, first, second)
-  prove tally.volume_with(first) == recount_volume(tally.copies, first)
 }
