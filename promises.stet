@@ -52,6 +52,16 @@ pub spec fn Recommender.has_all_supports(
   }
 }
 
+// Whether `before` puts any two different items in an order, with no circles.
+pub spec fn is_order<Item: Key + Copy + Owned>(before: fn(Item, Item) -> Bool) -> Bool {
+  (every a: Item, b: Item {
+    if a == b { not before(a, b) } else { before(a, b) != before(b, a) }
+  })
+    and every a: Item, b: Item, c: Item {
+      if before(a, b) and before(b, c) { before(a, c) }
+    }
+}
+
 // The best suggestion comes first, and so does its strongest support. Ties go by `before`.
 pub spec fn is_ranked<Item: Key + Copy + Owned>(
   suggestions: [Suggestion<Item>],

@@ -67,3 +67,15 @@ pub fn history_changes_no_suggestion(
 
   (from_a, from_b)
 }
+
+// This call has the claims of `recommend_with` proved for any `before`, and not just for `<`.
+pub fn ties_go_by_any_rule(
+  shop: Recommender<Int>,
+  basket: [Int],
+  before: fn(Int, Int) -> Bool,
+  limit: Size,
+) -> List<Suggestion<Int>> {
+  claim every suggestion in result { not basket.has(suggestion.item) }
+
+  shop.recommend_with(basket, before, limit)
+}

@@ -90,9 +90,11 @@ fn Recommender.best(
   claim result.size == min(limit, scores.size)
   claim every candidate in result { is_scored(candidate, scores) }
   claim result.all_distinct(candidate => candidate.id)
-  claim result.strictly_sorted((a, b) => @beats(a, b, before))
-  claim every id, squares in scores {
-    @is_kept_or_beaten(id, squares.root(), result, limit, before)
+  claim if is_order(before) { result.strictly_sorted((a, b) => @beats(a, b, before)) }
+  claim if is_order(before) {
+    every id, squares in scores {
+      @is_kept_or_beaten(id, squares.root(), result, limit, before)
+    }
   }
 
   var kept = Heap<Candidate>()
@@ -102,11 +104,17 @@ fn Recommender.best(
       is_scored(candidate, scores) and not _rest.has(candidate.id)
     }
 
-    invariant every other, total in scores {
-      _rest.has(other) or @is_kept_or_beaten(other, total.root(), kept.items(), limit, before)
+    invariant if is_order(before) {
+      every other, total in scores {
+        _rest.has(other) or @is_kept_or_beaten(other, total.root(), kept.items(), limit, before)
+      }
     }
 
+    spec earlier = kept.items()
     @offer(edit kept, Candidate { id, score: squares.root() }, limit, before)
+    proof if is_order(before) {
+      losers_stay_out(self, scores, earlier, kept.items(), limit, before)
+    }
   }
 
   var best = kept.into_list()
@@ -131,35 +139,32 @@ fn Recommender.offer(
     identical(now, candidate) or any earlier in (old kept).items() { identical(now, earlier) }
   }
 
-  claim @is_kept_or_beaten(candidate.id, candidate.score, kept.items(), limit, before)
-  claim every earlier in (old kept).items() {
-    @is_kept_or_beaten(earlier.id, earlier.score, kept.items(), limit, before)
+  claim if is_order(before) {
+    @is_kept_or_beaten(candidate.id, candidate.score, kept.items(), limit, before)
+      and @only_improves((old kept).items(), kept.items(), limit, before)
   }
 
-  claim every id: Id, score: F64 {
-    if @is_beaten(id, score, (old kept).items(), limit, before) {
-      @is_beaten(id, score, kept.items(), limit, before)
-    }
+  proof if is_order(before) {
+    shortlist_is_ordered(self, kept.items(), candidate, limit, before)
+    prove is_strict_weak_order(kept.items() + [candidate], (a, b) => @outranks(b, a, before))
+    prove is_heap(kept.items(), (a, b) => @outranks(b, a, before))
   }
 
-  prove is_strict_weak_order(kept.items() + [candidate], (a, b) => @beats(b, a, before))
-  prove is_strict_weak_order(kept.items() + [candidate], (a, b) => @outranks(b, a, before))
-  prove is_heap(kept.items(), (a, b) => @outranks(b, a, before))
   if kept.size < limit {
     kept.push(candidate, (a, b) => @outranks(b, a, before))
-    prove is_heap(kept.items(), (a, b) => @outranks(b, a, before))
-  } else if kept.peek() is some(worst) {
-    prove every other in kept.items() { not @beats(worst, other, before) } by {
-      heap_root_is_minimum(kept.items(), (a, b) => @beats(b, a, before))
-    }
-
-    if @outranks(candidate, worst, before) {
-      prove is_strict_weak_order(
+    prove if is_order(before) { is_heap(kept.items(), (a, b) => @outranks(b, a, before)) }
+  } else if kept.peek() is some(worst) and @outranks(candidate, worst, before) {
+    prove if is_order(before) {
+      is_strict_weak_order(
         kept.items().with_item_at(0, candidate),
         (a, b) => @outranks(b, a, before),
       )
-      kept.replace_first(candidate, (a, b) => @outranks(b, a, before))
+    }
+
+    kept.replace_first(candidate, (a, b) => @outranks(b, a, before))
+    proof if is_order(before) {
       prove is_heap(kept.items(), (a, b) => @outranks(b, a, before))
+      replacing_worst_improves(self, (old kept).items(), kept.items(), candidate, limit, before)
     }
   }
 }
@@ -176,7 +181,7 @@ fn Recommender.supports(
   before: fn(Item, Item) -> Bool,
 ) -> List<Support<Item>> {
   claim @are_supports(result, chosen, suggested)
-  claim if chosen.all_distinct(id => id) { are_ranked(result, before) }
+  claim if is_order(before) and chosen.all_distinct(id => id) { are_ranked(result, before) }
 
   var supports = List<Support<Item>>()
   for at, id in chosen {

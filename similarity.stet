@@ -103,6 +103,9 @@ fn mismatch(counts: Counts, excess: F64) -> F64 {
   only_first = counts.first - counts.together
   only_second = counts.second - counts.together
   neither = counts.baskets - counts.first - only_second
+  prove if fits_kinds(excess, counts) {
+    excess <= 1e10 and -excess <= 1.5 * F64(only_first) and -excess <= 1.5 * F64(only_second)
+  }
 
   // The sums are grouped so that they round the same way for the items in either order.
   too_many = deviation(counts.together, excess) + deviation(neither, excess)

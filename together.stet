@@ -195,8 +195,9 @@ pub fn Recommender.recommend_with(
   claim every suggestion in result { @has_true_supports(suggestion, basket) }
   claim every suggestion in result { @has_all_supports(suggestion, basket) }
   claim result.all_distinct(suggestion => suggestion.item)
-  claim is_ranked(result, before)
-  claim @are_best(result, basket, limit, before)
+  claim if is_order(before) {
+    is_ranked(result, before) and @are_best(result, basket, limit, before)
+  }
 
   chosen = @known_ids(basket, before)
   scores = @scores(chosen)
@@ -207,7 +208,16 @@ pub fn Recommender.recommend_with(
     supports: @supports(chosen, candidate.id, before),
   })
 
-  proof best_ids_give_best_items(self, basket, chosen, scores, best, suggestions, limit, before)
+  prove every at, suggestion in suggestions {
+    @has_true_supports(suggestion, basket) and @has_all_supports(suggestion, basket)
+  } by {
+    supports_explain(self, basket, chosen, suggestion, best[at].id, before)
+  }
+
+  proof if is_order(before) {
+    best_ids_give_best_items(self, basket, chosen, scores, best, suggestions, limit, before)
+  }
+
   suggestions
 }
 

@@ -15,7 +15,7 @@ spec fn Recommender.are_known_ids(
   })
     and (every id in ids { @catalog.item_of(id) is not none })
     and ids.all_distinct(id => id)
-    and ids.strictly_sorted((a, b) => @is_before(a, b, before))
+    and if is_order(before) { ids.strictly_sorted((a, b) => @is_before(a, b, before)) }
 }
 
 spec fn Recommender.are_scores(self, scores: Map<Id, Squares>, chosen: [Id]) -> Bool {
@@ -115,6 +115,22 @@ spec fn Recommender.is_beaten(
   }
 }
 
+// A candidate only drops out for better ones, and one that was beaten before still is.
+spec fn Recommender.only_improves(
+  self,
+  earlier: [Candidate],
+  now: [Candidate],
+  limit: Size,
+  before: fn(Item, Item) -> Bool,
+) -> Bool {
+  (every candidate in earlier {
+    @is_kept_or_beaten(candidate.id, candidate.score, now, limit, before)
+  })
+    and every id: Id, score: F64 {
+      if @is_beaten(id, score, earlier, limit, before) { @is_beaten(id, score, now, limit, before) }
+    }
+}
+
 spec fn Recommender.beats(
   self,
   a: Candidate,
@@ -135,7 +151,7 @@ spec fn Recommender.is_shortlist(
     and (every candidate in kept {
       @catalog.item_of(candidate.id) is not none and candidate.score >= 0.0
     })
-    and is_heap(kept, (a, b) => @beats(b, a, before))
+    and if is_order(before) { is_heap(kept, (a, b) => @beats(b, a, before)) }
 }
 
 // A score is the same whether it's added up over ids or over their items.
@@ -200,7 +216,9 @@ proof fn best_ids_give_best_items<Item: Key + Copy + Owned>(
   limit: Size,
   before: fn(Item, Item) -> Bool,
 ) {
-  require shop.are_known_ids(chosen, basket, before), shop.are_scores(scores, chosen)
+  require is_order(before),
+    shop.are_known_ids(chosen, basket, before),
+    shop.are_scores(scores, chosen)
   require every candidate in best { is_scored(candidate, scores) }
   require every id, squares in scores {
     shop.is_kept_or_beaten(id, squares.root(), best, limit, before)
@@ -210,15 +228,9 @@ proof fn best_ids_give_best_items<Item: Key + Copy + Owned>(
   require every at, suggestion in suggestions {
     shop.catalog.id_of(suggestion.item) == best[at].id
       and identical(suggestion.score, best[at].score)
-      and shop.are_supports(suggestion.supports, chosen, best[at].id)
   }
 
   claim shop.are_best(suggestions, basket, limit, before)
-  claim every at, suggestion in suggestions {
-    shop.has_true_supports(suggestion, basket) and shop.has_all_supports(suggestion, basket)
-  } by {
-    supports_explain(shop, basket, chosen, suggestion, best[at].id, before)
-  }
 
   held = chosen.map(id => shop.item(id))
   prove shop.catalog.are_ids_of(chosen, held)
@@ -240,4 +252,72 @@ proof fn best_ids_give_best_items<Item: Key + Copy + Owned>(
   }
 
   prove shop.are_best_for(suggestions, held, basket, limit, before)
+}
+
+// Candidates can be ranked, and the top of the heap is the worst.
+proof fn shortlist_is_ordered<Item: Key + Copy + Owned>(
+  shop: Recommender<Item>,
+  kept: [Candidate],
+  candidate: Candidate,
+  limit: Size,
+  before: fn(Item, Item) -> Bool,
+) {
+  require is_order(before), shop.is_shortlist(kept, limit, before)
+  require shop.catalog.item_of(candidate.id) is not none
+  claim is_strict_weak_order(kept + [candidate], (a, b) => shop.beats(b, a, before))
+  claim every other in kept { not shop.beats(kept[0], other, before) }
+
+  heap_root_is_minimum(kept, (a, b) => shop.beats(b, a, before))
+}
+
+proof fn losers_stay_out<Item: Key + Copy + Owned>(
+  shop: Recommender<Item>,
+  scores: Map<Id, Squares>,
+  earlier: [Candidate],
+  now: [Candidate],
+  limit: Size,
+  before: fn(Item, Item) -> Bool,
+) {
+  require shop.only_improves(earlier, now, limit, before)
+  require every candidate in earlier { is_scored(candidate, scores) }
+  claim every id, squares in scores {
+    if shop.is_kept_or_beaten(id, squares.root(), earlier, limit, before) {
+      shop.is_kept_or_beaten(id, squares.root(), now, limit, before)
+    }
+  }
+}
+
+proof fn replacing_worst_improves<Item: Key + Copy + Owned>(
+  shop: Recommender<Item>,
+  earlier: [Candidate],
+  now: [Candidate],
+  better: Candidate,
+  limit: Size,
+  before: fn(Item, Item) -> Bool,
+) {
+  require is_order(before), shop.is_shortlist(earlier, limit, before), earlier.size == limit > 0
+  require shop.beats(better, earlier[0], before),
+    is_permutation(now, earlier.with_item_at(0, better))
+  require every other in earlier { not shop.beats(earlier[0], other, before) }
+  claim shop.only_improves(earlier, now, limit, before)
+
+  worst = earlier[0]
+  permutation_size(now, earlier.with_item_at(0, better))
+  permutation_has_same_items(now, earlier.with_item_at(0, better))
+  prove every at in 1..earlier.size { shop.beats(earlier[at], worst, before) }
+  prove every candidate in now { shop.beats(candidate, worst, before) }
+  prove every at in 1..earlier.size {
+    any candidate in now { candidate.id == earlier[at].id }
+  } by {
+    prove identical(earlier.with_item_at(0, better)[at], earlier[at])
+  }
+
+  // Whatever the worst of the list beat, the better ones beat too.
+  prove every id: Id, score: F64 {
+    if shop.is_beaten(id, score, earlier, limit, before) {
+      shop.is_beaten(id, score, now, limit, before)
+    }
+  } by {
+    prove worst.score > score or (worst.score == score and shop.is_before(worst.id, id, before))
+  }
 }

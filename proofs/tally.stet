@@ -6,6 +6,8 @@ part of tally
 pub proof fn pairs_need_items(tally: Tally) {
   claim every first: Id, second: Id {
     tally.together(first, second) <= min(tally.count(first), tally.count(second))
+  } by {
+    recounts_overlap(tally.copies.entry_list(), first, second)
   }
 }
 
@@ -26,6 +28,8 @@ pub proof fn pairs_fit_in_baskets(tally: Tally) {
 
 proof fn recounts_overlap(copies: [MapEntry<List<Id>, Size>], first: Id, second: Id) {
   require every held in copies { held.value >= 0 }
+  claim recount_entries(copies, first, second) <= recount_entries(copies, first, first)
+  claim recount_entries(copies, first, second) <= recount_entries(copies, second, second)
   claim recount_entries(copies, first, first) + recount_entries(copies, second, second)
     <= recount_entries(copies, first, second) + copies.sum(held => held.value)
 
