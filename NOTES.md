@@ -18,5 +18,6 @@ None.
 ## Other rules that a user would notice
 - Items in a query that have never been seen are ignored. If nothing in the basket has a similar item, the answer is empty: there's no falling back on best sellers.
 - Items that avoid each other count as unrelated, so an item in the basket never counts against a suggestion.
+- Two items whose supports have the same similarities tie, whichever items of the basket those are. Scores that come from different counts, and are equal only on paper, can differ in their last digit, and then the larger is first.
 - Supports of equal strength come in the items' order.
 - Removing an empty basket always succeeds, and changes nothing.

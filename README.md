@@ -84,12 +84,23 @@ On one core, 200,000 orders of ten items from 50,000 products take about 2 secon
 ## What's proved
 - Adding a basket raises the count of each of its items and pairs by exactly one, however often it repeats them, and leaves the others alone. Removing it lowers the same counts by one, so they're restored exactly.
 - A basket that isn't empty can be removed just as many times as it was added, whatever the order of its items. A removal that's refused changes nothing.
-- Nothing that's in the basket is suggested, and nor is an item that's in every basket.
-- Every suggestion has a support. Each support is an item of the basket, comes with the true counts, and has met the suggested item at least the minimum number of times, and more often than `by_count` predicts.
 - The volumes that are kept always equal a recount of the baskets that are held.
+- The same baskets and settings give the same counts, similarities and answers from `recommend`, to the last bit, whatever was added and removed along the way. So removing a basket that was just added restores all of those.
+- Nothing that's in the basket is suggested, and no item is suggested twice. An item that's in every basket is never suggested, and supports nothing.
+- A suggestion's supports are exactly the items of the basket whose `similarity` to it is above 0, and there's at least one. Each has the true counts, and the number that `similarity` returns. It has met the suggested item at least the minimum number of times, and more often than `by_count` predicts.
+- Suggestions come best first and supports strongest first, with equal ones in the items' order, and no support is listed twice.
+- No suggestion is missed. An item outside the basket that's similar to one inside it is only left out if `limit` others come ahead of it. Each score is worked out from just that item's similarities to the basket's.
+- A similarity is the same in either order, to the last bit, and is from 0 to 1.
 
-The proofs are checked for Text and Int items in their own order, and cover the calls that return. Overflow and the package's own lookups are checked at run time.
+Where the proofs stop:
+- They cover the calls that return. Overflow, the package's own lookups, and that no score is a NaN are checked at run time.
+- They're checked for Int items, and those about one call of `add`, `remove` or `recommend` for Text items too.
+- `recommend_with` is proved for Int items and any `before`. Its order, its scores, and that nothing is missed or listed twice as a support, need a `before` that really is an order. That history makes no difference to it is only tested.
+- That a similarity is from 0 to 1 is proved while the number of baskets, the whole volume and `shrinkage` are each at most a billion. It takes for granted that `exp` of a number that isn't positive is from 0 to 1.
+- They don't say how large a similarity is, or that it's ever above 0. The claims about scores use the package's own routine for the root of a sum of squares.
 
 ## What's only tested
-- The values of similarities and scores, the allowance for the baskets' sizes, the ranking, that no suggestion or support is missed, and that the same baskets give the same answers whatever their history. These are compared with a model that recounts a plain list of baskets.
+- The values of similarities and scores, and so which pairs are similar at all. These are compared with a model that recounts a plain list of baskets, in shops of 6 to 48 items.
+- That two items with the same evidence get exactly the same score, whichever items of the basket it comes from. The model finds those ties from whole numbers, and not from the scores.
+- That a similarity is from 0 to 1 beyond a billion, and what the proof takes for granted of `exp`.
 - That real companions outrank best sellers, nearly universal items and coincidences. The same goes for a best seller that is a real companion, which has to outrank chance meetings. This is tried on made-up grocers with orders of one size and of many, on generated small shops, and on playlists with planted genres, hits and flukes.
