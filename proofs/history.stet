@@ -86,15 +86,11 @@ proof fn same_totals<Item: Key + Copy + Owned>(
     multiset.times_in(a.held(), held.items) == multiset.times_in(b.held(), held.items)
   } by {
     times_are_recounts(a, held.items)
-    times_are_recounts(b, held.items)
   }
 
   // It's the same the other way around.
   prove every held in b.held() {
     multiset.times_in(a.held(), held.items) == multiset.times_in(b.held(), held.items)
-  } by {
-    times_are_recounts(a, held.items)
-    times_are_recounts(b, held.items)
   }
 
   multiset.totals_agree(a.held(), b.held(), needed, by_size)

@@ -57,14 +57,10 @@ pub proof fn totals_agree<Item: Key + Copy + Owned>(
   // What's left of the two still holds each basket equally often.
   prove every held in rest_a { times_in(rest_a, held.items) == times_in(rest_b, held.items) } by {
     others_stay(a, basket, held.items)
-    others_stay(b, basket, held.items)
   }
 
   // That goes for the second one's baskets too.
-  prove every held in rest_b { times_in(rest_a, held.items) == times_in(rest_b, held.items) } by {
-    others_stay(a, basket, held.items)
-    others_stay(b, basket, held.items)
-  }
+  prove every held in rest_b { times_in(rest_a, held.items) == times_in(rest_b, held.items) }
 
   totals_agree(rest_a, rest_b, needed, by_size)
 }

@@ -266,8 +266,6 @@ proof fn shortlist_is_ordered<Item: Key + Copy + Owned>(
   require shop.catalog.item_of(candidate.id) is not none
   claim is_strict_weak_order(kept + [candidate], (a, b) => shop.beats(b, a, before))
   claim every other in kept { not shop.beats(kept[0], other, before) }
-
-  heap_root_is_minimum(kept, (a, b) => shop.beats(b, a, before))
 }
 
 proof fn losers_stay_out<Item: Key + Copy + Owned>(
@@ -302,22 +300,12 @@ proof fn replacing_worst_improves<Item: Key + Copy + Owned>(
   claim shop.only_improves(earlier, now, limit, before)
 
   worst = earlier[0]
-  permutation_size(now, earlier.with_item_at(0, better))
-  permutation_has_same_items(now, earlier.with_item_at(0, better))
   prove every at in 1..earlier.size { shop.beats(earlier[at], worst, before) }
-  prove every candidate in now { shop.beats(candidate, worst, before) }
-  prove every at in 1..earlier.size {
-    any candidate in now { candidate.id == earlier[at].id }
-  } by {
-    prove identical(earlier.with_item_at(0, better)[at], earlier[at])
-  }
 
   // Whatever the worst of the list beat, the better ones beat too.
   prove every id: Id, score: F64 {
     if shop.is_beaten(id, score, earlier, limit, before) {
       shop.is_beaten(id, score, now, limit, before)
     }
-  } by {
-    prove worst.score > score or (worst.score == score and shop.is_before(worst.id, id, before))
   }
 }

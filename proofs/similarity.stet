@@ -44,7 +44,6 @@ proof fn excess_is_bounded(counts: Counts, scaled_excess: F64) {
   prove excess
     == counts.together * neither
       - (counts.first - counts.together) * (counts.second - counts.together)
-  quotient_is_bounded(scaled_excess, excess, counts.together, counts.baskets)
   quotient_is_bounded(scaled_excess, excess, neither, counts.baskets)
 }
 
