@@ -70,6 +70,22 @@ test "the sauce comes before the soap that's only ever been seen with the caviar
   expect first_for(shop, "pasta caviar") == "sauce"
 }
 
+// This many items, which are in no order but those with the same label.
+fn stock(label: Str, count: Int) -> Text { List.filled_by(count, at => "{label}{at}").join(" ") }
+
+test "the sauce is still first after one order of a thousand items takes it and the pasta" {
+  shop = shop_of([
+    (30, "pasta sauce"),
+    (2, "pasta soap"),
+    (68, "pasta"),
+    (30, "sauce"),
+    (870, "bread"),
+    (1, "pasta sauce {stock("tin", 998)}"),
+  ])
+
+  expect first_for(shop, "pasta") == "sauce"
+}
+
 // Whether the companion is suggested, and the rival is either behind it or left out.
 fn outranks(shop: Recommender<Text>, cart: Str, companion: Str, rival: Str) -> Bool {
   items = shop.recommend(basket(cart)).map(suggestion => suggestion.item)
