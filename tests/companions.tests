@@ -1,7 +1,7 @@
 // A real companion comes first, ahead of items that are merely popular and of chance meetings.
 
 import together { Counts, Recommender }
-import ./grocer { Grocer, best_selling_companions, own_companions }
+import ./grocer { Grocer, best_selling_companions, neighboring_companions, own_companions }
 
 // Each basket is written as words, after the number of times that it's added.
 fn shop_of(baskets: [(Int, Str)]) -> Recommender<Text> {
@@ -179,6 +179,82 @@ test "a couple of chance meetings don't outrank a steady companion" (
   ])
 
   expect outranks(shop, "pasta caviar", "sauce", "soap")
+}
+
+type BulkSize = Int where 0 <= it <= 600
+type BulkOrder { others: BulkSize, has_pasta: Bool, has_sauce: Bool }
+type BulkOrders = List<BulkOrder> where it.size <= 4
+
+test "a few orders of any size, whatever they take, don't cost a steady companion its place" (
+  pasta_alone: Apart,
+  sauce_alone: Apart,
+  bulk: BulkOrders,
+) {
+  set_time_limit(120s)
+  var shop = shop_of([
+    (30, "pasta sauce"),
+    (pasta_alone, "pasta"),
+    (sauce_alone, "sauce"),
+    (2, "pasta soap"),
+    (800, "bread"),
+  ])
+
+  for at, order in bulk {
+    var items = basket(stock("aisle{at}-", order.others))
+    if order.has_pasta { items.push("pasta") }
+    if order.has_sauce { items.push("sauce") }
+    shop.add(items)
+  }
+
+  expect first_for(shop, "pasta") == "sauce" and first_for(shop, "sauce") == "pasta"
+}
+
+type Wholesale = Int where 0 <= it <= 10
+
+// A wholesale order is drawn like any other, and has most of the grocer's products.
+test "wholesale orders don't hide companions that are also bought alone" (
+  seed: u32,
+  wholesale: Wholesale,
+) {
+  set_time_limit(120s)
+  products = [15, 20, 25]
+  var store = Grocer.new(seed, 400, neighboring_companions(products))
+  var shop = store.shop(3000, [2, 4])
+  for _ in 0..wholesale { shop.add(store.order(4000)) }
+  for product in products {
+    expect shop.recommend([product], limit: 1).map(it => it.item) == store.companions([product])
+  }
+}
+
+// Most of the catalog is in no other order, so those items have met everything there and only
+// there.
+test "meetings in orders of the whole catalog don't outrank a companion" (
+  seed: u32,
+  wholesale: Wholesale,
+) {
+  set_time_limit(120s)
+  var store = Grocer.new(seed, 100, own_companions([20, 25, 30]))
+  var shop = store.shop(3000, [4, 16])
+  catalog = List.filled_by(300, at => at + 1) + store.companions([20, 25, 30])
+  for _ in 0..wholesale { shop.add(catalog) }
+  for _ in 0..10 {
+    cart = store.cart(16)
+    expect store.companions(cart).has(shop.recommend(cart)[0].item)
+  }
+}
+
+// An album is only ever bought whole, but two of its songs are also bought alone.
+test "a bundle that's larger than every other order is still evidence" {
+  shop = shop_of([
+    (40, "hit single {stock("song", each(6, 14, 30, 100))}"),
+    (10, "hit"),
+    (10, "single"),
+    (2, "hit soap"),
+    (5000, "bread milk"),
+  ])
+
+  expect shop.recommend(["hit"], limit: 200).last()?.item == "soap"
+  expect shop.similarity("hit", "single") > shop.similarity("hit", "soap")
 }
 
 type Milk = Int where 0 <= it <= 600

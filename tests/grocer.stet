@@ -17,6 +17,11 @@ pub fn best_selling_companions(products: [Int]) -> Ties {
   Ties { companion_of: Map.of(products, product => (product, 2 + product / 5 % 5)), percent: 60 }
 }
 
+// The companion of product k is product k + 1, which is about as popular.
+pub fn neighboring_companions(products: [Int]) -> Ties {
+  Ties { companion_of: Map.of(products, product => (product, product + 1)), percent: 50 }
+}
+
 // The products are numbered from 1, and a draw picks product k with a chance in proportion to 1/k.
 pub type Grocer { rng: random.Rng, running_weights: List<F64>, ties: Ties }
 
@@ -35,12 +40,15 @@ pub fn Grocer.shop(edit self, orders: Size, sizes: [Int]) -> Recommender<Int> {
   var shop = Recommender<Int>.new()
   for _ in 0..orders {
     size = sizes[@rng.below(sizes.size)]
-    products = @draw(size)
-    companions = @companions(products).filter(_ => @rng.below(100) < @ties.percent)
-    shop.add(products + companions)
+    shop.add(@order(size))
   }
 
   shop
+}
+
+pub fn Grocer.order(edit self, draws: Int) -> List<Int> {
+  products = @draw(draws)
+  products + @companions(products).filter(_ => @rng.below(100) < @ties.percent)
 }
 
 // A cart is drawn like an order, but no companion joins it. At least one product in it has one.
