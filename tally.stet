@@ -3,9 +3,15 @@
 part proofs/tally
 
 import ./catalog { Id }
+import ./sizes { Band, Sizes, band_of }
 
 // One item's counts. `partners` has an entry for each other item that shares a basket with it.
-type Row { baskets: Size = 0, volume: Size = 0, partners: Map<Id, Size> = Map() }
+type Row {
+  baskets: Size = 0,
+  volume: Size = 0,
+  sizes: Sizes = Sizes.new(),
+  partners: Map<Id, Size> = Map(),
+}
 
 // `rows` is indexed by id. `copies` says how many times each basket is held, so that one which was
 // never added can't be subtracted from the others' counts. The volume of some baskets is the sum of
@@ -15,6 +21,7 @@ pub type Tally {
   copies: Map<List<Id>, Size> = Map(),
   pub readonly baskets: Size = 0,
   pub readonly volume: Size = 0,
+  pub readonly sizes: Sizes = Sizes.new(),
 }
   // Every count is what a recount of the held baskets would give.
   claim every first: Id, second: Id {
@@ -23,6 +30,8 @@ pub type Tally {
   claim @baskets == @copies.values().sum()
   claim every id: Id { stored_volume(@rows, id) == recount_volume(@copies, id) }
   claim @volume == @copies.entry_list().sum(held => held.key.size * held.value)
+  claim every id: Id, at: Size { is_recount(stored_band(@rows, id, at), @copies, id, at) }
+  claim every at: Size { is_recount(@sizes.band(at), @copies, none, at) }
   claim every basket, count in @copies { count > 0 and is_ascending(basket) }
 
 pub fn Tally.new() -> Tally {
@@ -38,6 +47,9 @@ pub fn Tally.count(self, id: Id) -> Size { @rows.get(id)?.baskets else 0 }
 
 // The volume of the baskets that hold the item.
 pub fn Tally.volume_with(self, id: Id) -> Size { @rows.get(id)?.volume else 0 }
+
+// The sizes of the baskets that hold the item, which has to have been in one.
+pub fn Tally.sizes_with(self, id: Id) -> read Sizes { @rows[id].sizes }
 
 // The number of baskets that hold both items.
 pub fn Tally.together(self, first: Id, second: Id) -> Size {
@@ -77,11 +89,14 @@ pub fn Tally.add(edit self, ids: [Id]) {
         == stored_volume(old @rows, other) + if basket[..at].has(other) { basket.size } else { 0 }
     }
 
+    invariant bands_have_changed(@rows, old @rows, basket[..at], basket.size, 1)
+
     @rows.grow_to(id + 1, Row {})
     @rows[id].add(id, basket)
   }
 
   @volume += basket.size
+  @sizes.add(basket.size)
   @copies.get_or_insert(basket, 0) += 1
   @baskets += 1
 }
@@ -125,10 +140,13 @@ pub fn Tally.remove(edit self, ids: [Id]) -> Bool {
         == stored_volume(old @rows, other) - if basket[..at].has(other) { basket.size } else { 0 }
     }
 
+    invariant bands_have_changed(@rows, old @rows, basket[..at], basket.size, -1)
+
     @rows[id].remove(id, basket)
   }
 
   @volume -= basket.size
+  @sizes.remove(basket.size)
   decrement(edit @copies, basket)
   @baskets -= 1
   true
@@ -137,6 +155,7 @@ pub fn Tally.remove(edit self, ids: [Id]) -> Bool {
 fn Row.add(edit self, own_id: Id, basket: [Id]) {
   proved require is_ascending(basket)
   claim @baskets == old @baskets + 1 and @volume == old @volume + basket.size
+  claim @sizes.has_changed_by(1, basket.size, old @sizes)
   claim every other: Id {
     count_in(@partners, other)
       == count_in(old @partners, other) + Int(other != own_id and basket.has(other))
@@ -144,6 +163,7 @@ fn Row.add(edit self, own_id: Id, basket: [Id]) {
 
   @baskets += 1
   @volume += basket.size
+  @sizes.add(basket.size)
   for at, id in basket {
     invariant every other: Id {
       count_in(@partners, other)
@@ -157,6 +177,7 @@ fn Row.add(edit self, own_id: Id, basket: [Id]) {
 fn Row.remove(edit self, own_id: Id, basket: [Id]) {
   proved require is_ascending(basket)
   claim @baskets == old @baskets - 1 and @volume == old @volume - basket.size
+  claim @sizes.has_changed_by(-1, basket.size, old @sizes)
   claim every other: Id {
     count_in(@partners, other)
       == count_in(old @partners, other) - Int(other != own_id and basket.has(other))
@@ -164,6 +185,7 @@ fn Row.remove(edit self, own_id: Id, basket: [Id]) {
 
   @baskets -= 1
   @volume -= basket.size
+  @sizes.remove(basket.size)
   for id in basket {
     if id != own_id { decrement(edit @partners, id) }
   }
@@ -218,6 +240,31 @@ spec fn recount_volume(copies: Map<List<Id>, Size>, id: Id) -> Int {
 }
 
 spec fn stored_volume(rows: [Row], id: Id) -> Int { rows.get(id)?.volume else 0 }
+
+// Whether the band has just the held baskets of its sizes, or those of them that hold the id.
+spec fn is_recount(band: Band, copies: Map<List<Id>, Size>, id: Id?, at: Size) -> Bool {
+  band.baskets
+      == copies.entry_list().sum(held => if is_in(held.key, id, at) { held.value } else { 0 })
+    and band.volume == copies.entry_list()
+      .sum(held => if is_in(held.key, id, at) { held.key.size * held.value } else { 0 })
+}
+
+spec fn is_in(basket: List<Id>, id: Id?, at: Size) -> Bool {
+  band_of(basket.size) == at and if id is some(needed) { basket.has(needed) }
+}
+
+spec fn stored_band(rows: [Row], id: Id, at: Size) -> Band {
+  if id < rows.size { rows[id].sizes.band(at) } else { Band {} }
+}
+
+// Whether each of the ids has this many more baskets of this size than before, and no other has.
+spec fn bands_have_changed(rows: [Row], before: [Row], ids: [Id], size: Size, change: Int) -> Bool {
+  every id: Id, at: Size {
+    more = if ids.has(id) and at == band_of(size) { change } else { 0 }
+    stored_band(rows, id, at).baskets == stored_band(before, id, at).baskets + more
+      and stored_band(rows, id, at).volume == stored_band(before, id, at).volume + more * size
+  }
+}
 
 spec fn stored(rows: [Row], first: Id, second: Id) -> Int {
   if first >= rows.size { return 0 }

@@ -36,3 +36,16 @@ test "a volume adds up the sizes of baskets, with repeats counted once" {
   expect tally.remove([2, 2, 1, 0])
   expect (tally.volume, tally.volume_with(0), tally.volume_with(1)) == (2, 2, 0)
 }
+
+test "an item's baskets are counted by size, and so are all of them" {
+  var tally = Tally.new()
+  tally.add([0, 1, 1, 2])
+  tally.add([0, 3])
+  tally.add([0, 1, 2, 3])
+  expect tally.sizes.band(1) == Band { baskets: 2, volume: 5 }
+  expect tally.sizes_with(1).band(1) == Band { baskets: 1, volume: 3 }
+  expect tally.sizes_with(1).band(2) == Band { baskets: 1, volume: 4 }
+  expect tally.remove([2, 2, 1, 0])
+  expect tally.sizes.band(1) == Band { baskets: 1, volume: 2 }
+  expect tally.sizes_with(1).band(1) == Band {}
+}
