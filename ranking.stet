@@ -214,13 +214,16 @@ fn Recommender.supports(
 fn Recommender.strength(self, first: Id, second: Id, together: Size) -> F64 {
   claim if together == @tally.together(first, second) { identical(result, @link(first, second)) }
 
-  volumes = similarity.Volumes {
-    first: @tally.volume_with(first),
-    second: @tally.volume_with(second),
-    all: @tally.volume,
-  }
+  // Most pairs stop here, which saves looking at their baskets' sizes.
+  if together < @settings.min_together { return 0.0 }
+  similarity.of_counts(@pair_counts(first, second, together), @chance(first, second), @settings)
+}
 
-  similarity.of_counts(@pair_counts(first, second, together), volumes, @settings)
+fn Recommender.chance(self, first: Id, second: Id) -> similarity.Chance {
+  similarity.Chance {
+    meetings: @tally.chance_meetings(first, second),
+    scale: @tally.sizes.total.volume,
+  }
 }
 
 fn Recommender.pair_counts(self, first: Id, second: Id, together: Size) -> Counts {

@@ -6,8 +6,8 @@ part proofs/similarity
 // items, the first item, the second item, and anything at all.
 pub data Counts { together: Size, first: Size, second: Size, baskets: Size }
 
-// The sum of the sizes of the baskets that hold the first item, the second item, and anything.
-internal data Volumes { first: Size, second: Size, all: Size }
+// How often chance would have a pair meet in baskets of their sizes, as `meetings` / `scale`.
+internal data Chance { meetings: i128, scale: Size } where meetings >= 0
 
 pub type Minimum = Int where it >= 1
 
@@ -24,20 +24,20 @@ pub data Settings {
 // Returns a number from 0 to 1. It's the correlation between the two items being chosen (the phi
 // coefficient, less what the baskets' sizes explain), shrunk toward 0 when most of their meetings
 // are by chance, when few baskets bear it out, and when it may well be luck.
-internal fn of_counts(counts: Counts, volumes: Volumes, settings: Settings) -> F64 {
+internal fn of_counts(counts: Counts, by_size: Chance, settings: Settings) -> F64 {
   claim if result > 0.0 {
-    is_evidence(counts, settings) and is_beyond_sizes(counts, volumes)
+    is_evidence(counts, settings) and is_beyond_sizes(counts, by_size)
   }
 
   claim if are_realistic(counts)
-      and max(volumes.all, settings.shrinkage) <= billion
+      and max(by_size.scale, settings.shrinkage) <= billion
       and exp_decays() {
     0.0 <= result <= 1.0
   }
 
   if counts.together < settings.min_together { return 0.0 }
 
-  scaled_excess = beyond_chance(counts, volumes) else return 0.0
+  scaled_excess = beyond_chance(counts, by_size) else return 0.0
 
   // An item that nearly everyone takes can correlate well with another, though chance explains
   // nearly all of their meetings.
@@ -126,9 +126,9 @@ fn deviation(seen: Int, surplus: F64) -> F64 {
 // The meetings beyond chance, times the number of baskets, or none if there aren't any. Chance is
 // worked out in two ways, and the pair has to beat both. The differences are exact, so that
 // rounding can't make a pair that meets only by chance look related.
-fn beyond_chance(counts: Counts, volumes: Volumes) -> F64? {
-  claim (result is not none) == (count_excess(counts) > 0 and is_beyond_sizes(counts, volumes))
-  claim if result is some(scaled_excess) and are_realistic(counts) and volumes.all <= billion {
+fn beyond_chance(counts: Counts, by_size: Chance) -> F64? {
+  claim (result is not none) == (count_excess(counts) > 0 and is_beyond_sizes(counts, by_size))
+  claim if result is some(scaled_excess) and are_realistic(counts) and by_size.scale <= billion {
     is_excess(scaled_excess, counts)
   }
 
@@ -136,18 +136,15 @@ fn beyond_chance(counts: Counts, volumes: Volumes) -> F64? {
   by_count = i128(counts.together) * counts.baskets - i128(counts.first) * counts.second
   if by_count <= 0 { return none }
 
-  // Here it lands in a basket in proportion to the basket's size, since unrelated items meet in
-  // large baskets. That overrates a popular item, which can only be in a basket once. So either
-  // item is tried as the one that lands, and the lower figure is used.
-  landings = min(i128(counts.first) * volumes.second, i128(counts.second) * volumes.first)
-  by_volume = i128(counts.together) * volumes.all - landings
+  // Here it's likelier to land in a large one, which is where unrelated items meet.
+  by_volume = i128(counts.together) * by_size.scale - by_size.meetings
   if by_volume <= 0 { return none }
 
-  proof if are_realistic(counts) and volumes.all <= billion {
-    excess_is_not_tiny(Int(by_count), Int(by_volume), counts.baskets, volumes.all)
+  proof if are_realistic(counts) and by_size.scale <= billion {
+    excess_is_not_tiny(Int(by_count), Int(by_volume), counts.baskets, by_size.scale)
   }
 
-  min(F64(by_count), F64(by_volume) * F64(counts.baskets) / F64(volumes.all))
+  min(F64(by_count), F64(by_volume) * F64(counts.baskets) / F64(by_size.scale))
 }
 
 // The variance of whether a basket holds the item, times the square of the number of baskets.
@@ -160,9 +157,8 @@ internal spec fn is_evidence(counts: Counts, settings: Settings) -> Bool {
 }
 
 // Whether a pair has met more often than chance predicts for baskets of their sizes.
-internal spec fn is_beyond_sizes(counts: Counts, volumes: Volumes) -> Bool {
-  counts.together * volumes.all > counts.first * volumes.second
-    or counts.together * volumes.all > counts.second * volumes.first
+internal spec fn is_beyond_sizes(counts: Counts, by_size: Chance) -> Bool {
+  counts.together * by_size.scale > by_size.meetings
 }
 
 // The prover only follows the rounding of products that fit in an Int, so the claims about a

@@ -1,6 +1,6 @@
-// The volumes if every basket has two items.
-fn one_size(counts: Counts) -> Volumes {
-  Volumes { first: 2 * counts.first, second: 2 * counts.second, all: 2 * counts.baskets }
+// What chance predicts if every basket is of one size.
+fn one_size(counts: Counts) -> Chance {
+  Chance { meetings: i128(counts.first) * counts.second, scale: counts.baskets }
 }
 
 fn score(together: Size, first: Size, second: Size, baskets: Size) -> F64 {
@@ -39,12 +39,9 @@ test "meeting no more often than chance is no similarity" {
 test "chance predicts more meetings in large baskets, but no fewer in small ones" {
   counts = Counts { together: 15, first: 20, second: 50, baskets: 100 }
 
-  // The second item's baskets hold 3/4 of everything, and so 15 of the first item's 20 by chance.
-  expect beyond_chance(counts, Volumes { first: 400, second: 750, all: 1000 }) is none
-
-  // The first item's baskets hold 1/4, and so 12.5 of the second item's 50, which is lower.
-  expect beyond_chance(counts, Volumes { first: 250, second: 750, all: 1000 }) == 2.5 * 100.0
-  expect beyond_chance(counts, Volumes { first: 40, second: 100, all: 1000 }) == 5.0 * 100.0
+  expect beyond_chance(counts, Chance { meetings: 15_000, scale: 1000 }) is none
+  expect beyond_chance(counts, Chance { meetings: 12_500, scale: 1000 }) == 2.5 * 100.0
+  expect beyond_chance(counts, Chance { meetings: 2000, scale: 1000 }) == 5.0 * 100.0
 }
 
 test "a real companion beats a popular item that's seen with the item more often" {
@@ -67,7 +64,7 @@ test "a similarity is symmetric, and from 0 to 1" (
   only_first: Cell,
   only_second: Cell,
   neither: Cell,
-  volumes: Volumes,
+  drawn: Chance,
   settings: Settings,
 ) {
   first = both + only_first
@@ -75,15 +72,10 @@ test "a similarity is symmetric, and from 0 to 1" (
   baskets = first + only_second + neither
   counts = Counts { together: both, first, second, baskets }
 
-  // Drawn volumes often leave no excess, so baskets of one size are tried too.
-  for sums in [volumes, Volumes { first, second, all: baskets }] {
-    forward = of_counts(counts, sums, settings)
-    backward = of_counts(
-      Counts { ..counts, first: second, second: first },
-      Volumes { ..sums, first: sums.second, second: sums.first },
-      settings,
-    )
-
+  // What's drawn often leaves no excess, so baskets of one size are tried too.
+  for by_size in [drawn, one_size(counts)] {
+    forward = of_counts(counts, by_size, settings)
+    backward = of_counts(Counts { ..counts, first: second, second: first }, by_size, settings)
     expect forward == backward and 0.0 <= forward <= 1.0
   }
 }

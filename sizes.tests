@@ -16,3 +16,39 @@ test "a basket that's removed leaves no trace" (others: List<u16>, size: u16) {
   sizes.remove(size)
   expect sizes == before
 }
+
+// Each pair is a number of baskets and their size.
+fn sizes_of(baskets: [(Size, Size)]) -> Sizes {
+  var sizes = Sizes.new()
+  for (count, size) in baskets {
+    for _ in 0..count { sizes.add(size) }
+  }
+
+  sizes
+}
+
+test "an item lands in a basket in proportion to its size, and the lower figure is used" {
+  all = sizes_of([(50, 5), (50, 15)])
+  second = sizes_of([(50, 15)])
+
+  // The second item's baskets hold 3/4 of everything, and so 15 of the first item's 20 by chance.
+  expect chance_meetings(sizes_of([(20, 15)]), second, all) == 15 * 1000
+
+  // The first item's baskets hold 1/4, and so 12.5 of the second item's 50, which is lower.
+  expect chance_meetings(sizes_of([(15, 15), (5, 5)]), second, all) == 12_500
+}
+
+test "a basket that both items are sure to land in has at most one of their meetings" {
+  // Each item has 40 of the 200 places in the small baskets, where they'd meet 20 * 40 / 200 times.
+  // The large one adds 100 / (100 + 64), which is 183 / 300 when it's rounded up.
+  item = sizes_of([(20, 2), (1, 100)])
+  expect chance_meetings(item, item, sizes_of([(100, 2), (1, 100)])) == 4 * 300 + 183
+}
+
+test "huge baskets stand apart even for items that are in no other" {
+  // That's 3 * 384 / (384 + 128) = 9/4 meetings. A size lower, they'd share all of the volume.
+  huge = sizes_of([(3, 128)])
+  expect chance_meetings(huge, huge, sizes_of([(3, 128), (1000, 2)])) == 9 * 2384 / 4
+  large = sizes_of([(3, 127)])
+  expect chance_meetings(large, large, sizes_of([(3, 127), (1000, 2)])) == 3 * 381
+}

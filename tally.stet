@@ -6,21 +6,14 @@ import ./catalog { Id }
 import ./sizes { Band, Sizes, band_of }
 
 // One item's counts. `partners` has an entry for each other item that shares a basket with it.
-type Row {
-  baskets: Size = 0,
-  volume: Size = 0,
-  sizes: Sizes = Sizes.new(),
-  partners: Map<Id, Size> = Map(),
-}
+type Row { baskets: Size = 0, sizes: Sizes = Sizes.new(), partners: Map<Id, Size> = Map() }
 
 // `rows` is indexed by id. `copies` says how many times each basket is held, so that one which was
-// never added can't be subtracted from the others' counts. The volume of some baskets is the sum of
-// their sizes.
+// never added can't be subtracted from the others' counts.
 pub type Tally {
   rows: List<Row> = [],
   copies: Map<List<Id>, Size> = Map(),
   pub readonly baskets: Size = 0,
-  pub readonly volume: Size = 0,
   pub readonly sizes: Sizes = Sizes.new(),
 }
   // Every count is what a recount of the held baskets would give.
@@ -28,8 +21,6 @@ pub type Tally {
     stored(@rows, first, second) == recount(@copies, first, second)
   }
   claim @baskets == @copies.values().sum()
-  claim every id: Id { stored_volume(@rows, id) == recount_volume(@copies, id) }
-  claim @volume == @copies.entry_list().sum(held => held.key.size * held.value)
   claim every id: Id, at: Size { is_recount(stored_band(@rows, id, at), @copies, id, at) }
   claim every at: Size { is_recount(@sizes.band(at), @copies, none, at) }
   claim every basket, count in @copies { count > 0 and is_ascending(basket) }
@@ -45,17 +36,18 @@ pub fn Tally.new() -> Tally {
 // The number of baskets that hold the item.
 pub fn Tally.count(self, id: Id) -> Size { @rows.get(id)?.baskets else 0 }
 
-// The volume of the baskets that hold the item.
-pub fn Tally.volume_with(self, id: Id) -> Size { @rows.get(id)?.volume else 0 }
-
-// The sizes of the baskets that hold the item, which has to have been in one.
-pub fn Tally.sizes_with(self, id: Id) -> read Sizes { @rows[id].sizes }
-
 // The number of baskets that hold both items.
 pub fn Tally.together(self, first: Id, second: Id) -> Size {
   if first == second { return @count(first) }
   row = @rows.get(first) else return 0
   row.partners.get(second) else 0
+}
+
+// How often chance would have two items meet in baskets of their sizes, times the whole volume.
+pub fn Tally.chance_meetings(self, first: Id, second: Id) -> i128 {
+  first_row = @rows.get(first) else return 0
+  second_row = @rows.get(second) else return 0
+  sizes.chance_meetings(first_row.sizes, second_row.sizes, @sizes)
 }
 
 // The other items that share a basket with this one, and how many baskets each shares. The item has
@@ -84,18 +76,12 @@ pub fn Tally.add(edit self, ids: [Id]) {
         == stored(old @rows, first, second) + Int(basket[..at].has(first) and basket.has(second))
     }
 
-    invariant every other: Id {
-      stored_volume(@rows, other)
-        == stored_volume(old @rows, other) + if basket[..at].has(other) { basket.size } else { 0 }
-    }
-
     invariant bands_have_changed(@rows, old @rows, basket[..at], basket.size, 1)
 
     @rows.grow_to(id + 1, Row {})
     @rows[id].add(id, basket)
   }
 
-  @volume += basket.size
   @sizes.add(basket.size)
   @copies.get_or_insert(basket, 0) += 1
   @baskets += 1
@@ -135,17 +121,11 @@ pub fn Tally.remove(edit self, ids: [Id]) -> Bool {
         == stored(old @rows, first, second) - Int(basket[..at].has(first) and basket.has(second))
     }
 
-    invariant every other: Id {
-      stored_volume(@rows, other)
-        == stored_volume(old @rows, other) - if basket[..at].has(other) { basket.size } else { 0 }
-    }
-
     invariant bands_have_changed(@rows, old @rows, basket[..at], basket.size, -1)
 
     @rows[id].remove(id, basket)
   }
 
-  @volume -= basket.size
   @sizes.remove(basket.size)
   decrement(edit @copies, basket)
   @baskets -= 1
@@ -154,7 +134,7 @@ pub fn Tally.remove(edit self, ids: [Id]) -> Bool {
 
 fn Row.add(edit self, own_id: Id, basket: [Id]) {
   proved require is_ascending(basket)
-  claim @baskets == old @baskets + 1 and @volume == old @volume + basket.size
+  claim @baskets == old @baskets + 1
   claim @sizes.has_changed_by(1, basket.size, old @sizes)
   claim every other: Id {
     count_in(@partners, other)
@@ -162,7 +142,6 @@ fn Row.add(edit self, own_id: Id, basket: [Id]) {
   }
 
   @baskets += 1
-  @volume += basket.size
   @sizes.add(basket.size)
   for at, id in basket {
     invariant every other: Id {
@@ -176,7 +155,7 @@ fn Row.add(edit self, own_id: Id, basket: [Id]) {
 
 fn Row.remove(edit self, own_id: Id, basket: [Id]) {
   proved require is_ascending(basket)
-  claim @baskets == old @baskets - 1 and @volume == old @volume - basket.size
+  claim @baskets == old @baskets - 1
   claim @sizes.has_changed_by(-1, basket.size, old @sizes)
   claim every other: Id {
     count_in(@partners, other)
@@ -184,7 +163,6 @@ fn Row.remove(edit self, own_id: Id, basket: [Id]) {
   }
 
   @baskets -= 1
-  @volume -= basket.size
   @sizes.remove(basket.size)
   for id in basket {
     if id != own_id { decrement(edit @partners, id) }
@@ -234,12 +212,6 @@ spec fn recount(copies: Map<List<Id>, Size>, first: Id, second: Id) -> Int {
   copies.entry_list()
     .sum(held => if held.key.has(first) and held.key.has(second) { held.value } else { 0 })
 }
-
-spec fn recount_volume(copies: Map<List<Id>, Size>, id: Id) -> Int {
-  copies.entry_list().sum(held => if held.key.has(id) { held.key.size * held.value } else { 0 })
-}
-
-spec fn stored_volume(rows: [Row], id: Id) -> Int { rows.get(id)?.volume else 0 }
 
 // Whether the band has just the held baskets of its sizes, or those of them that hold the id.
 spec fn is_recount(band: Band, copies: Map<List<Id>, Size>, id: Id?, at: Size) -> Bool {

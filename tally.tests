@@ -27,14 +27,18 @@ test "removing every basket leaves no entry behind" (baskets: List<List<SmallId>
   expect tally.rows.all(row => row == Row {})
 }
 
+// The volume of all the baskets, and of those with the items 0 and 1.
+fn volumes(tally: Tally) -> List<Int> {
+  [tally.sizes.total.volume, tally.rows[0].sizes.total.volume, tally.rows[1].sizes.total.volume]
+}
+
 test "a volume adds up the sizes of baskets, with repeats counted once" {
   var tally = Tally.new()
   tally.add([0, 1, 1, 2])
   tally.add([0, 3])
-  expect (tally.volume, tally.volume_with(0), tally.volume_with(1)) == (5, 5, 3)
-  expect tally.volume_with(9) == 0
+  expect volumes(tally) == [5, 5, 3]
   expect tally.remove([2, 2, 1, 0])
-  expect (tally.volume, tally.volume_with(0), tally.volume_with(1)) == (2, 2, 0)
+  expect volumes(tally) == [2, 2, 0]
 }
 
 test "an item's baskets are counted by size, and so are all of them" {
@@ -43,9 +47,9 @@ test "an item's baskets are counted by size, and so are all of them" {
   tally.add([0, 3])
   tally.add([0, 1, 2, 3])
   expect tally.sizes.band(1) == Band { baskets: 2, volume: 5 }
-  expect tally.sizes_with(1).band(1) == Band { baskets: 1, volume: 3 }
-  expect tally.sizes_with(1).band(2) == Band { baskets: 1, volume: 4 }
+  expect tally.rows[1].sizes.band(1) == Band { baskets: 1, volume: 3 }
+  expect tally.rows[1].sizes.band(2) == Band { baskets: 1, volume: 4 }
   expect tally.remove([2, 2, 1, 0])
   expect tally.sizes.band(1) == Band { baskets: 1, volume: 2 }
-  expect tally.sizes_with(1).band(1) == Band {}
+  expect tally.rows[1].sizes.band(1) == Band {}
 }

@@ -237,7 +237,7 @@ pub spec fn Recommender.is_beyond_chance(self, first: Item, second: Item) -> Boo
 
 // How far the proof about a similarity's range goes. The package has no such limit.
 pub spec fn Recommender.is_within_a_billion(self) -> Bool {
-  max(max(@basket_count(), @tally.volume), @settings.shrinkage) <= similarity.billion
+  max(max(@basket_count(), @tally.sizes.total.volume), @settings.shrinkage) <= similarity.billion
 }
 
 // Whether both hold each basket equally often, and have the same settings.

@@ -16,10 +16,6 @@ spec fn Recommender.items_for(self, ids: [Id]) -> List<Item> {
   if @catalog.item_of(last) is some(item) { rest + [item] } else { rest }
 }
 
-spec fn Recommender.volume_with(self, item: Item) -> Int {
-  if @catalog.id_of(item) is some(id) { @tally.volume_with(id) } else { 0 }
-}
-
 proof fn held_ids_have_items<Item: Key + Copy + Owned>(shop: Recommender<Item>) {
   claim every held in shop.tally.held() {
     shop.catalog.are_ids_of(held.key, shop.items_for(held.key))
@@ -49,9 +45,7 @@ proof fn counts_are_totals<Item: Key + Copy + Owned>(
   second: Item,
 ) {
   claim shop.count_together(first, second) == multiset.total(shop.held(), [first, second], false)
-  claim shop.volume_with(first) == multiset.total(shop.held(), [first], true)
   claim shop.basket_count() == multiset.total<Item>(shop.held(), [], false)
-  claim shop.tally.volume == multiset.total<Item>(shop.held(), [], true)
 
   held_ids_have_items(shop)
   tally.counts_are_recounts(
@@ -104,8 +98,7 @@ proof fn same_counts<Item: Key + Copy + Owned>(
 ) {
   require a.holds_same_as(b)
   claim a.count_together(first, second) == b.count_together(first, second)
-  claim a.volume_with(first) == b.volume_with(first)
-  claim a.basket_count() == b.basket_count() and a.tally.volume == b.tally.volume
+  claim a.basket_count() == b.basket_count()
 
   counts_are_totals(a, first, second)
   counts_are_totals(b, first, second)

@@ -57,15 +57,9 @@ spec fn Recommender.link(self, first: Id, second: Id) -> F64 {
     similarity.is_evidence(@pair_counts(first, second, @tally.together(first, second)), @settings)
   }
 
-  volumes = similarity.Volumes {
-    first: @tally.volume_with(first),
-    second: @tally.volume_with(second),
-    all: @tally.volume,
-  }
-
   similarity.of_counts(
     @pair_counts(first, second, @tally.together(first, second)),
-    volumes,
+    @chance(first, second),
     @settings,
   )
 }

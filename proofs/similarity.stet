@@ -106,17 +106,13 @@ spec fn swapped(counts: Counts) -> Counts {
 }
 
 // Every step rounds the same way for the items in either order.
-internal proof fn sides_can_swap(counts: Counts, volumes: Volumes, settings: Settings) {
+internal proof fn sides_can_swap(counts: Counts, by_size: Chance, settings: Settings) {
   claim identical(
-    of_counts(counts, volumes, settings),
-    of_counts(
-      swapped(counts),
-      Volumes { ..volumes, first: volumes.second, second: volumes.first },
-      settings,
-    ),
+    of_counts(counts, by_size, settings),
+    of_counts(swapped(counts), by_size, settings),
   )
 
-  if beyond_chance(counts, volumes) is some(scaled_excess) {
+  if beyond_chance(counts, by_size) is some(scaled_excess) {
     excess = scaled_excess / F64(counts.baskets)
     surprise = scaled_excess / F64(i128(counts.together) * counts.baskets)
     factors_can_swap(counts, scaled_excess, excess, surprise, settings.shrinkage)

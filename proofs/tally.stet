@@ -59,10 +59,7 @@ pub proof fn counts_are_recounts(tally: Tally, first: Id, second: Id) {
   claim tally.together(first, second)
     == tally.held()
       .sum(held => if held.key.has(first) and held.key.has(second) { held.value } else { 0 })
-  claim tally.volume_with(first)
-    == tally.held().sum(held => if held.key.has(first) { held.key.size * held.value } else { 0 })
   claim tally.baskets == tally.held().sum(held => held.value)
-  claim tally.volume == tally.held().sum(held => held.key.size * held.value)
 
   prove tally.together(first, second) == recount(tally.copies, first, second)
 }

@@ -143,11 +143,7 @@ internal proof fn order_of_pair_is_ignored<Item: Key + Copy + Owned>(
     tally.pairs_are_mutual(shop.tally, a, b)
     similarity.sides_can_swap(
       shop.pair_counts(a, b, shop.tally.together(a, b)),
-      similarity.Volumes {
-        first: shop.tally.volume_with(a),
-        second: shop.tally.volume_with(b),
-        all: shop.tally.volume,
-      },
+      shop.chance(a, b),
       shop.settings,
     )
   }

@@ -30,13 +30,32 @@ fn Model.counts(self, a: Int, b: Int) -> Counts {
   }
 }
 
-// The meetings beyond those that would come if each `a` fell on any item of any basket, at random.
-// The subtraction is in whole numbers, since a small difference of floats would lose its precision.
-fn Model.beyond_landings(self, a: Int, b: Int) -> F64 {
-  counts = @counts(a, b)
-  anywhere = @baskets.sum(held => held.size)
-  beside_b = @baskets.sum(held => if held.has(b) { held.size } else { 0 })
-  F64(counts.together * anywhere - counts.first * beside_b) / F64(anywhere)
+// The meetings in these baskets if each `a` or each `b` fell on any of so many places at random,
+// whichever gives fewer. They're counted in `parts` of a meeting, and rounded up.
+fn landings(baskets: [Set<Int>], a: Int, b: Int, places: Int, parts: Int) -> Int {
+  with_a = baskets.filter(held => held.has(a))
+  with_b = baskets.filter(held => held.has(b))
+  hits = min(with_a.size * volume(with_b), with_b.size * volume(with_a))
+  if places == 0 { 0 } else { (hits * parts).ceil_div(places) }
+}
+
+fn volume(baskets: [Set<Int>]) -> Int { baskets.sum(held => held.size) }
+
+// The meetings beyond those that the baskets' sizes explain, with bands set apart as the README
+// says. They're times the whole volume, since a small difference of floats would lose its
+// precision.
+fn Model.beyond_landings(self, a: Int, b: Int) -> Int {
+  parts = volume(@baskets)
+  var rest = @baskets, beyond = @counts(a, b).together * parts
+  for least in [256, 128, 64, 32, 16, 8, 4, 2, 1] {
+    band = rest.filter(held => held.size >= least)
+    rarer = min(rest.count(held => held.has(a)), rest.count(held => held.has(b)))
+    if least < 128 and rarer * volume(band) < volume(rest) * band.size { break }
+    beyond -= landings(band, a, b, volume(band) + least, parts)
+    rest.retain(held => held.size < least)
+  }
+
+  beyond - landings(rest, a, b, volume(rest), parts)
 }
 
 // The textbook phi coefficient of a two by two table, less the part that the baskets' sizes
@@ -50,7 +69,7 @@ fn Model.similarity(self, a: Int, b: Int) -> F64 {
   margins = (both + only_a) * (both + only_b) * (neither + only_a) * (neither + only_b)
   phi = F64(both * neither - only_a * only_b) / F64(margins).sqrt()
   by_count = F64(both * neither - only_a * only_b) / F64(@baskets.size)
-  excess = min(by_count, max(@beyond_landings(a, b), @beyond_landings(b, a)))
+  excess = min(by_count, F64(@beyond_landings(a, b)) / F64(volume(@baskets)))
   if excess <= 0.0 { return 0.0 }
   correlation = phi * excess / by_count
   chance = F64(both) - excess
@@ -76,12 +95,8 @@ fn Model.score(self, basket: [Int], item: Int) -> F64 {
 
 // The whole numbers that a pair's similarity depends on, in an order that's the same for both.
 fn Model.evidence(self, a: Int, b: Int) -> List<Int> {
-  sides = [a, b].map(item => {
-    holders = @baskets.filter(held => held.has(item))
-    (holders.size, holders.sum(held => held.size))
-  })
-
-  [@counts(a, b).together] + sides.sorted().flat_map(side => [side.0, side.1])
+  counts = @counts(a, b)
+  [counts.together, @beyond_landings(a, b)] + [Int(counts.first), Int(counts.second)].sorted()
 }
 
 // The model rounds in other places than the package does.
@@ -259,4 +274,29 @@ test "it agrees with the model in a shop of many items" {
   }
 
   expect compared >= 50
+}
+
+// Only the first few items are compared. The others fill out the large baskets, each in just one.
+test "it agrees with the model when a few baskets are far larger than the rest" {
+  var rng = random.new(each(0..4))
+  var real = Recommender<Int>.new(), model = Model { item_count: 12, settings: Settings {} }
+  var compared = 0
+  for round, others in [5, 20, 140, 60, 300, 110, 200, 40] {
+    var baskets = List.filled_by(20, _ => List.filled_by(3, _ => rng.below(1 + rng.below(12))))
+    filler = List.filled_by(others, at => 1000 * (round + 1) + at)
+    baskets.push(List.filled_by(12, _ => rng.below(12)) + filler)
+    for basket in baskets {
+      real.add(basket)
+      model.add(basket)
+    }
+
+    for _ in 0..5 {
+      real.remove(model.baskets.swap_remove(rng.below(model.baskets.size)).keys())
+    }
+
+    expect_same_counts(real, model)
+    compared += expect_same_suggestions(real, model, List.filled_by(4, _ => rng.below(12)))
+  }
+
+  expect compared >= 10
 }
