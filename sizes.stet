@@ -1,10 +1,13 @@
 // Counts baskets by their size, in bands of 1, 2 to 3, 4 to 7, and so on. From that, it works out
 // how often chance would have two items meet.
 
+part proofs/sizes
+
 // Some baskets. Their volume is the sum of their sizes.
 pub data Band { baskets: Size = 0, volume: Size = 0 }
 
 pub type Sizes { pub readonly total: Band, bands: List<Band> }
+  claim @bands.size <= 57
   claim @total.baskets == @bands.sum(band => band.baskets)
   claim @total.volume == @bands.sum(band => band.volume)
 
@@ -47,12 +50,23 @@ pub fn Sizes.remove(edit self, size: Size) {
 // Returns how often two items would meet if they fell into baskets at random, times the whole
 // volume. It's given the sizes of the baskets that hold each item, and of all baskets.
 pub fn chance_meetings(first: Sizes, second: Sizes, all: Sizes) -> i128 {
+  claim never panics
+  claim result >= 0
+  claim result
+    == meetings_below(all.bands.size, first, second, all, first.total, second.total, all.total)
+
   scale = all.total.volume
 
   // These are the baskets of the bands that haven't been set apart.
   var with_first = first.total, with_second = second.total, rest = all.total
   var meetings = i128(0)
   for at in reverse 0..all.bands.size {
+    invariant 0 <= meetings <= (all.bands.size - at) * (1 << 114)
+    invariant first.is_below(at, with_first) and second.is_below(at, with_second)
+    invariant all.is_below(at, rest)
+    invariant meetings + meetings_below(at, first, second, all, with_first, with_second, rest)
+      == meetings_below(all.bands.size, first, second, all, first.total, second.total, all.total)
+
     band = all.band(at)
     if not stands_apart(at, band, rest, min(with_first.baskets, with_second.baskets)) { break }
 
@@ -86,6 +100,9 @@ fn Band.without(self, part: Band) -> Band {
 // That overrates a popular item, so either is tried as the one that lands, and the lower figure is
 // used. It's rounded up, so that rounding can't make a pair that meets only by chance look related.
 fn landings(first: Band, second: Band, room: Room, scale: Size) -> i128 {
+  claim never panics
+  claim 0 <= result <= 1 << 114
+
   hits = min(i128(first.baskets) * second.volume, i128(second.baskets) * first.volume)
   rarer = i128(min(first.baskets, second.baskets))
   if hits >= rarer * room { return rarer * scale }
@@ -97,13 +114,25 @@ fn landings(first: Band, second: Band, room: Room, scale: Size) -> i128 {
 
 type Room = Int where 0 <= it <= 1 << 57
 
-// The claims are written in terms of this definition, which is never compiled.
+// The claims are written in terms of these definitions, which are never compiled.
+
+// Whether `rest` has at least the baskets of the bands below `end`.
+spec fn Sizes.is_below(self, end: Int, rest: Band) -> Bool {
+  bands = @bands[..min(end, @bands.size)]
+  rest.baskets >= bands.sum(band => band.baskets) and rest.volume >= bands.sum(band => band.volume)
+}
 
 // Whether it has this many more baskets of this size than before, and is otherwise the same.
 pub spec fn Sizes.has_changed_by(self, change: Int, size: Size, before: Sizes) -> Bool {
   every at: Size {
-    more = if at == band_of(size) { change } else { 0 }
+    more = if is_in_band(size, at) { change } else { 0 }
     @band(at).baskets == before.band(at).baskets + more
       and @band(at).volume == before.band(at).volume + more * size
   }
+}
+
+pub spec fn is_in_band(size: Int, at: Size) -> Bool {
+  opaque
+
+  0 <= size <= 1 << 56 and band_of(size) == at
 }

@@ -3,7 +3,7 @@
 part proofs/tally
 
 import ./catalog { Id }
-import ./sizes { Band, Sizes, band_of }
+import ./sizes { Band, Sizes, is_in_band }
 
 // One item's counts. `partners` has an entry for each other item that shares a basket with it.
 type Row { baskets: Size = 0, sizes: Sizes = Sizes.new(), partners: Map<Id, Size> = Map() }
@@ -21,8 +21,14 @@ pub type Tally {
     stored(@rows, first, second) == recount(@copies, first, second)
   }
   claim @baskets == @copies.values().sum()
-  claim every id: Id, at: Size { is_recount(stored_band(@rows, id, at), @copies, id, at) }
-  claim every at: Size { is_recount(@sizes.band(at), @copies, none, at) }
+  claim every id: Id, at: Size {
+    stored_band(@rows, id, at).baskets == recount_band(@copies, id, at)
+  }
+  claim every id: Id, at: Size {
+    stored_band(@rows, id, at).volume == recount_volume(@copies, id, at)
+  }
+  claim every at: Size { @sizes.band(at).baskets == recount_band(@copies, none, at) }
+  claim every at: Size { @sizes.band(at).volume == recount_volume(@copies, none, at) }
   claim every basket, count in @copies { count > 0 and is_ascending(basket) }
 
 pub fn Tally.new() -> Tally {
@@ -45,6 +51,9 @@ pub fn Tally.together(self, first: Id, second: Id) -> Size {
 
 // How often chance would have two items meet in baskets of their sizes, times the whole volume.
 pub fn Tally.chance_meetings(self, first: Id, second: Id) -> i128 {
+  claim never panics
+  claim result >= 0
+
   first_row = @rows.get(first) else return 0
   second_row = @rows.get(second) else return 0
   sizes.chance_meetings(first_row.sizes, second_row.sizes, @sizes)
@@ -127,7 +136,7 @@ pub fn Tally.remove(edit self, ids: [Id]) -> Bool {
   }
 
   @sizes.remove(basket.size)
-  decrement(edit @copies, basket)
+  remove_copy(edit @copies, basket)
   @baskets -= 1
   true
 }
@@ -182,6 +191,30 @@ fn canonical(ids: [Id]) -> List<Id> {
   basket
 }
 
+// This is a function of its own to keep the proof of `Tally.remove` short.
+fn remove_copy(edit copies: Map<List<Id>, Size>, basket: List<Id>) {
+  claim every other: List<Id> {
+    recount_copies(copies, other)
+      == recount_copies(old copies, other) - Int(have_same_items(basket, other))
+  }
+
+  claim every first: Id, second: Id {
+    recount(copies, first, second)
+      == recount(old copies, first, second) - meetings(basket, first, second)
+  }
+
+  claim every id: Id?, at: Size {
+    recount_band(copies, id, at) == recount_band(old copies, id, at) - Int(is_in(basket, id, at))
+  }
+
+  claim every id: Id?, at: Size {
+    recount_volume(copies, id, at)
+      == recount_volume(old copies, id, at) - if is_in(basket, id, at) { basket.size } else { 0 }
+  }
+
+  decrement(edit copies, basket)
+}
+
 // A count that reaches zero is dropped, so that removed baskets leave nothing behind.
 fn decrement<K: Key + Owned>(edit counts: Map<K, Size>, key: K) {
   edit count = counts[key]
@@ -191,9 +224,7 @@ fn decrement<K: Key + Owned>(edit counts: Map<K, Size>, key: K) {
 
 // The claims are written in terms of these definitions, which are never compiled.
 
-pub spec fn Tally.times_held(self, ids: [Id]) -> Int {
-  @copies.entry_list().sum(held => if have_same_items(held.key, ids) { held.value } else { 0 })
-}
+pub spec fn Tally.times_held(self, ids: [Id]) -> Int { recount_copies(@copies, ids) }
 
 // Each different basket that's held, and how many times.
 pub spec fn Tally.held(self) -> [MapEntry<List<Id>, Size>] { @copies.entry_list() }
@@ -208,21 +239,32 @@ spec fn meetings(basket: [Id], first: Id, second: Id) -> Int {
   if basket.has(first) and basket.has(second) { 1 } else { 0 }
 }
 
+spec fn recount_copies(copies: Map<List<Id>, Size>, ids: [Id]) -> Int {
+  copies.entry_list().sum(held => if have_same_items(held.key, ids) { held.value } else { 0 })
+}
+
 spec fn recount(copies: Map<List<Id>, Size>, first: Id, second: Id) -> Int {
   copies.entry_list()
     .sum(held => if held.key.has(first) and held.key.has(second) { held.value } else { 0 })
 }
 
-// Whether the band has just the held baskets of its sizes, or those of them that hold the id.
-spec fn is_recount(band: Band, copies: Map<List<Id>, Size>, id: Id?, at: Size) -> Bool {
-  band.baskets
-      == copies.entry_list().sum(held => if is_in(held.key, id, at) { held.value } else { 0 })
-    and band.volume == copies.entry_list()
-      .sum(held => if is_in(held.key, id, at) { held.key.size * held.value } else { 0 })
+// How many of the held baskets are in this band, or of those that hold the id, if there is one.
+spec fn recount_band(copies: Map<List<Id>, Size>, id: Id?, at: Size) -> Int {
+  copies.entry_list().sum(held => if is_in(held.key, id, at) { held.value } else { 0 })
 }
 
-spec fn is_in(basket: List<Id>, id: Id?, at: Size) -> Bool {
-  band_of(basket.size) == at and if id is some(needed) { basket.has(needed) }
+spec fn recount_volume(copies: Map<List<Id>, Size>, id: Id?, at: Size) -> Int {
+  copies.entry_list()
+    .sum(held => if is_in(held.key, id, at) { held.key.size * held.value } else { 0 })
+}
+
+pub spec fn is_in(basket: [Id], id: Id?, at: Size) -> Bool {
+  is_in_band(basket.size, at) and if id is some(needed) { basket.has(needed) }
+}
+
+// One band of the baskets that hold the id, or of all of them.
+pub spec fn Tally.band(self, id: Id?, at: Size) -> Band {
+  if id is some(needed) { stored_band(@rows, needed, at) } else { @sizes.band(at) }
 }
 
 spec fn stored_band(rows: [Row], id: Id, at: Size) -> Band {
@@ -232,7 +274,7 @@ spec fn stored_band(rows: [Row], id: Id, at: Size) -> Band {
 // Whether each of the ids has this many more baskets of this size than before, and no other has.
 spec fn bands_have_changed(rows: [Row], before: [Row], ids: [Id], size: Size, change: Int) -> Bool {
   every id: Id, at: Size {
-    more = if ids.has(id) and at == band_of(size) { change } else { 0 }
+    more = if ids.has(id) and is_in_band(size, at) { change } else { 0 }
     stored_band(rows, id, at).baskets == stored_band(before, id, at).baskets + more
       and stored_band(rows, id, at).volume == stored_band(before, id, at).volume + more * size
   }

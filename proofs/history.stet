@@ -44,8 +44,8 @@ proof fn counts_are_totals<Item: Key + Copy + Owned>(
   first: Item,
   second: Item,
 ) {
-  claim shop.count_together(first, second) == multiset.total(shop.held(), [first, second], false)
-  claim shop.basket_count() == multiset.total<Item>(shop.held(), [], false)
+  claim shop.count_together(first, second) == multiset.total(shop.held(), [first, second], :baskets)
+  claim shop.basket_count() == multiset.total<Item>(shop.held(), [], :baskets)
 
   held_ids_have_items(shop)
   tally.counts_are_recounts(
@@ -63,14 +63,43 @@ proof fn counts_are_totals<Item: Key + Copy + Owned>(
   }
 }
 
+// A band of the baskets that hold the item, or of all of them, is a total too.
+proof fn bands_are_totals<Item: Key + Copy + Owned>(
+  shop: Recommender<Item>,
+  needed: [Item],
+  id: Id?,
+  at: Size,
+) {
+  require shop.stands_for(id, needed)
+  claim shop.tally.band(id, at).baskets == multiset.total(shop.held(), needed, :baskets_in(at))
+  claim shop.tally.band(id, at).volume == multiset.total(shop.held(), needed, :volume_in(at))
+
+  held_ids_have_items(shop)
+  tally.bands_are_recounts(shop.tally, id, at)
+  prove every held in shop.tally.held() {
+    items = shop.items_for(held.key)
+    multiset.weight(items, needed, :baskets_in(at))
+        == (if tally.is_in(held.key, id, at) { 1 } else { 0 })
+      and multiset.weight(items, needed, :volume_in(at))
+        == if tally.is_in(held.key, id, at) { held.key.size } else { 0 }
+  } by {
+    catalog.same_members(shop.catalog, held.key, shop.items_for(held.key))
+  }
+}
+
+// Whether it's the id of the one item that's needed, or there's no id and no such item.
+spec fn Recommender.stands_for(self, id: Id?, needed: [Item]) -> Bool {
+  if id is none { needed.size == 0 } else { needed.size == 1 and @catalog.id_of(needed[0]) == id }
+}
+
 proof fn same_totals<Item: Key + Copy + Owned>(
   a: Recommender<Item>,
   b: Recommender<Item>,
   needed: [Item],
-  by_size: Bool,
+  measure: multiset.Measure,
 ) {
   require a.holds_same_as(b)
-  claim multiset.total(a.held(), needed, by_size) == multiset.total(b.held(), needed, by_size)
+  claim multiset.total(a.held(), needed, measure) == multiset.total(b.held(), needed, measure)
 
   held_ids_have_items(a)
   held_ids_have_items(b)
@@ -87,7 +116,7 @@ proof fn same_totals<Item: Key + Copy + Owned>(
     multiset.times_in(a.held(), held.items) == multiset.times_in(b.held(), held.items)
   }
 
-  multiset.totals_agree(a.held(), b.held(), needed, by_size)
+  multiset.totals_agree(a.held(), b.held(), needed, measure)
 }
 
 proof fn same_counts<Item: Key + Copy + Owned>(
@@ -102,10 +131,24 @@ proof fn same_counts<Item: Key + Copy + Owned>(
 
   counts_are_totals(a, first, second)
   counts_are_totals(b, first, second)
-  same_totals(a, b, [first, second], false)
-  same_totals(a, b, [first], true)
-  same_totals(a, b, [], false)
-  same_totals(a, b, [], true)
+  same_totals(a, b, [first, second], :baskets)
+  same_totals(a, b, [], :baskets)
+}
+
+proof fn same_bands<Item: Key + Copy + Owned>(
+  a: Recommender<Item>,
+  b: Recommender<Item>,
+  needed: [Item],
+  in_a: Id?,
+  in_b: Id?,
+) {
+  require a.holds_same_as(b), a.stands_for(in_a, needed), b.stands_for(in_b, needed)
+  claim every at: Size { a.tally.band(in_a, at) == b.tally.band(in_b, at) } by {
+    bands_are_totals(a, needed, in_a, at)
+    bands_are_totals(b, needed, in_b, at)
+    same_totals(a, b, needed, :baskets_in(at))
+    same_totals(a, b, needed, :volume_in(at))
+  }
 }
 
 internal proof fn same_similarity<Item: Key + Copy + Owned>(
@@ -121,4 +164,18 @@ internal proof fn same_similarity<Item: Key + Copy + Owned>(
   same_counts(a, b, first, second)
   same_counts(a, b, first, first)
   same_counts(a, b, second, second)
+  if a.catalog.id_of(first) is some(first_in_a)
+      and b.catalog.id_of(first) is some(first_in_b)
+      and a.catalog.id_of(second) is some(second_in_a)
+      and b.catalog.id_of(second) is some(second_in_b) {
+    same_bands(a, b, [], none, none)
+    same_bands(a, b, [first], first_in_a, first_in_b)
+    same_bands(a, b, [second], second_in_a, second_in_b)
+    tally.bands_decide_chance(
+      a.tally,
+      b.tally,
+      (first_in_a, first_in_b),
+      (second_in_a, second_in_b),
+    )
+  }
 }

@@ -1,6 +1,7 @@
 // Two collections of baskets that hold each basket equally often have the same totals, however
 // they're listed.
 
+import ../sizes { is_in_band }
 import ../tally { have_same_items }
 
 pub spec data Held<Item: Key + Copy + Owned> { items: List<Item>, times: Int }
@@ -9,17 +10,32 @@ pub spec fn times_in<Item: Key + Copy + Owned>(all: [Held<Item>], basket: [Item]
   all.sum(held => if have_same_items(held.items, basket) { held.times } else { 0 })
 }
 
-// How many baskets hold all of the needed items, or their volume if it's `by_size`.
+// What's added up: all baskets, those of one band of sizes, or that band's volume.
+pub type Measure = baskets | baskets_in(Size) | volume_in(Size)
+
+// The measure of the baskets that hold all of the needed items.
 pub spec fn total<Item: Key + Copy + Owned>(
   all: [Held<Item>],
   needed: [Item],
-  by_size: Bool,
+  measure: Measure,
 ) -> Int {
-  all.sum(held => weight(held.items, needed, by_size) * held.times)
+  all.sum(held => weight(held.items, needed, measure) * held.times)
 }
 
-pub spec fn weight<Item: Key + Copy + Owned>(basket: [Item], needed: [Item], by_size: Bool) -> Int {
-  if not every item in needed { basket.has(item) } { 0 } else if by_size { basket.size } else { 1 }
+pub spec fn weight<Item: Key + Copy + Owned>(
+  basket: [Item],
+  needed: [Item],
+  measure: Measure,
+) -> Int {
+  if every item in needed { basket.has(item) } { weight_of_size(basket.size, measure) } else { 0 }
+}
+
+pub spec fn weight_of_size(size: Int, measure: Measure) -> Int {
+  match measure {
+    :baskets => 1
+    :baskets_in(at) => if is_in_band(size, at) { 1 } else { 0 }
+    :volume_in(at) => if is_in_band(size, at) { size } else { 0 }
+  }
 }
 
 pub spec fn has_no_repeats<Item: Key + Copy + Owned>(all: [Held<Item>]) -> Bool {
@@ -38,21 +54,21 @@ pub proof fn totals_agree<Item: Key + Copy + Owned>(
   a: [Held<Item>],
   b: [Held<Item>],
   needed: [Item],
-  by_size: Bool,
+  measure: Measure,
 ) {
   require has_no_repeats(a), has_no_repeats(b)
   require every held in a { times_in(a, held.items) == times_in(b, held.items) }
   require every held in b { times_in(a, held.items) == times_in(b, held.items) }
   decreases a.size + b.size
-  claim total(a, needed, by_size) == total(b, needed, by_size)
+  claim total(a, needed, measure) == total(b, needed, measure)
 
   if a.size + b.size == 0 { return }
   basket = if a.size > 0 { a[0].items } else { b[0].items }
   prove have_same_items(basket, basket)
   rest_a = without_basket(a, basket)
   rest_b = without_basket(b, basket)
-  total_splits(a, basket, needed, by_size)
-  total_splits(b, basket, needed, by_size)
+  total_splits(a, basket, needed, measure)
+  total_splits(b, basket, needed, measure)
 
   // What's left of the two still holds each basket equally often.
   prove every held in rest_a { times_in(rest_a, held.items) == times_in(rest_b, held.items) } by {
@@ -62,23 +78,23 @@ pub proof fn totals_agree<Item: Key + Copy + Owned>(
   // That goes for the second one's baskets too.
   prove every held in rest_b { times_in(rest_a, held.items) == times_in(rest_b, held.items) }
 
-  totals_agree(rest_a, rest_b, needed, by_size)
+  totals_agree(rest_a, rest_b, needed, measure)
 }
 
 proof fn total_splits<Item: Key + Copy + Owned>(
   all: [Held<Item>],
   basket: [Item],
   needed: [Item],
-  by_size: Bool,
+  measure: Measure,
 ) {
   require has_no_repeats(all), basket.all_distinct(item => item)
-  claim total(all, needed, by_size)
-    == total(without_basket(all, basket), needed, by_size)
-      + weight(basket, needed, by_size) * times_in(all, basket)
+  claim total(all, needed, measure)
+    == total(without_basket(all, basket), needed, measure)
+      + weight(basket, needed, measure) * times_in(all, basket)
 
   if all.last() is some(last) {
-    total_splits(all[..all.size - 1], basket, needed, by_size)
-    if have_same_items(last.items, basket) { weights_agree(last.items, basket, needed, by_size) }
+    total_splits(all[..all.size - 1], basket, needed, measure)
+    if have_same_items(last.items, basket) { weights_agree(last.items, basket, needed, measure) }
   }
 }
 
@@ -86,10 +102,10 @@ proof fn weights_agree<Item: Key + Copy + Owned>(
   a: [Item],
   b: [Item],
   needed: [Item],
-  by_size: Bool,
+  measure: Measure,
 ) {
   require a.all_distinct(item => item), b.all_distinct(item => item), have_same_items(a, b)
-  claim weight(a, needed, by_size) == weight(b, needed, by_size)
+  claim weight(a, needed, measure) == weight(b, needed, measure)
 
   pigeonhole(a, item => item, b)
   pigeonhole(b, item => item, a)

@@ -63,3 +63,35 @@ pub proof fn counts_are_recounts(tally: Tally, first: Id, second: Id) {
 
   prove tally.together(first, second) == recount(tally.copies, first, second)
 }
+
+pub proof fn bands_are_recounts(tally: Tally, id: Id?, at: Size) {
+  claim tally.band(id, at).baskets
+    == tally.held().sum(held => if is_in(held.key, id, at) { held.value } else { 0 })
+  claim tally.band(id, at).volume == tally.held()
+    .sum(held => if is_in(held.key, id, at) { held.key.size * held.value } else { 0 })
+
+  prove tally.band(id, at).baskets == recount_band(tally.copies, id, at)
+  prove tally.band(id, at).volume == recount_volume(tally.copies, id, at)
+}
+
+pub proof fn chance_is_mutual(tally: Tally, first: Id, second: Id) {
+  claim tally.chance_meetings(first, second) == tally.chance_meetings(second, first)
+
+  if first < tally.rows.size and second < tally.rows.size {
+    sizes.items_can_swap(tally.rows[first].sizes, tally.rows[second].sizes, tally.sizes)
+  }
+}
+
+// Two tallies predict the same for a pair that has the same bands in both, whatever its ids are.
+pub proof fn bands_decide_chance(a: Tally, b: Tally, first: (Id, Id), second: (Id, Id)) {
+  require a.count(first.0) > 0, a.count(second.0) > 0, b.count(first.1) > 0, b.count(second.1) > 0
+  require every at: Size { a.band(none, at) == b.band(none, at) }
+  require every at: Size { a.band(first.0, at) == b.band(first.1, at) }
+  require every at: Size { a.band(second.0, at) == b.band(second.1, at) }
+  claim a.chance_meetings(first.0, second.0) == b.chance_meetings(first.1, second.1)
+  claim a.sizes.total == b.sizes.total
+
+  sizes.bands_decide(a.sizes, b.sizes)
+  sizes.bands_decide(a.rows[first.0].sizes, b.rows[first.1].sizes)
+  sizes.bands_decide(a.rows[second.0].sizes, b.rows[second.1].sizes)
+}

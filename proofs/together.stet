@@ -141,6 +141,7 @@ internal proof fn order_of_pair_is_ignored<Item: Key + Copy + Owned>(
 
   if shop.catalog.id_of(first) is some(a) and shop.catalog.id_of(second) is some(b) {
     tally.pairs_are_mutual(shop.tally, a, b)
+    tally.chance_is_mutual(shop.tally, a, b)
     similarity.sides_can_swap(
       shop.pair_counts(a, b, shop.tally.together(a, b)),
       shop.chance(a, b),
