@@ -170,3 +170,16 @@ test "items with the same evidence tie, whichever items of the basket it comes f
   best = shop.recommend(basket("a b c"))
   expect best.all(suggestion => suggestion.score == best[0].score)
 }
+
+// Three meetings are barely beyond chance here, so one support is about 1e-16 of the others.
+test "items with the same evidence tie, even if some of it is very faint" {
+  meetings = [3, 25, 17, 17]
+  var shop = shop_of(List.filled(1035, "bread milk"))
+  for row, chosen in ["a", "b", "c", "d"] {
+    for column, other in ["w", "x", "y", "z"] {
+      for _ in 0..meetings[(row + column) % 4] { shop.add([Text(chosen), Text(other)]) }
+    }
+  }
+
+  expect suggested(shop, "a b c d") == "w x y z" and suggested(shop, "a b c d", 1) == "w"
+}
