@@ -14,3 +14,8 @@ pub fn Squares.plus(self, number: F64) -> Squares {
 
 // The square root of the total.
 pub fn Squares.root(self) -> F64 { (@sum + @lost).sqrt() }
+
+// Swapping neighbors changes nothing, and so neither does any other reordering.
+pub proof fn order_is_ignored(earlier: Squares, a: F64, b: F64) {
+  claim identical(earlier.plus(a).plus(b), earlier.plus(b).plus(a))
+}
