@@ -25,3 +25,13 @@ test "the order of the numbers makes no difference" (seed: Int, count: u8, sprea
     expect root_of(numbers) == first
   }
 }
+
+test "it's close to a plain sum, for numbers of any size" (seed: Int, count: u8, spread: Spread) {
+  var rng = random.new(seed), plain = 0.0
+  largest = 0.1.pow(100.0 * rng.float())
+  numbers = List.filled_by(count, _ => largest * 0.1.pow(F64(spread) * rng.float()))
+  for number in numbers { plain += number * number }
+  expect (root_of(numbers) - plain.sqrt()).abs() <= 1e-13 * plain.sqrt()
+}
+
+expect root_of([0.0]) == 0.0 and root_of([0.5.powi(530)]) == 0.5.powi(530)
