@@ -1,7 +1,8 @@
 # Notes
 
 ## Open questions about the spec
-None.
+- **Is a huge basket that's repeated a real bundle?** Forty copies of one 128-item basket, with no other basket near that size, look just like forty orders of a whole catalog. They're taken as the latter, so the basket's items rank behind a pair that met twice. Up to 127 items, it's a bundle. Believing larger ones would let a few wholesale orders push out every real companion.
+- **Are a few identical orders of rare items chance, under rule 7?** They're taken as evidence, and each item of the cart adds to it. In 30,000 orders, 4 of caviar and candles outrank milk that met the cereal 540 times. In 1,000, just 2 orders do it to milk with 90, if the cart has 7 of their items. That may be one customer's repeated order. Discounting it would also hold back rare items that really go together.
 
 ## Rules that must always hold
 1. Removing a basket restores all counts exactly, and a removal that's refused changes nothing.
@@ -19,5 +20,6 @@ None.
 - Items in a query that have never been seen are ignored. If nothing in the basket has a similar item, the answer is empty: there's no falling back on best sellers.
 - Items that avoid each other count as unrelated, so an item in the basket never counts against a suggestion.
 - Two items whose supports have the same similarities tie, whichever items of the basket those are. Scores that come from different counts, and are equal only on paper, can differ in their last digit, and then the larger is first.
+- An item's similarity to itself follows the same formula as any other, so it isn't 1.
 - Supports of equal strength come in the items' order.
 - Removing an empty basket always succeeds, and changes nothing.

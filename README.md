@@ -39,7 +39,8 @@ An item can be any value that can be a Map's key, such as a Text, an Int, a tupl
 
 ## How it scores
     by_count    = first × second / baskets
-    by_volume   = min(first × second's volume, second × first's volume) / the whole volume
+    landings    = min(first × second's volume, second × first's volume) / the whole volume
+    by_volume   = the sum of the landings in each group of baskets
     excess      = together - max(by_count, by_volume)      the meetings beyond chance
     correlation = excess × baskets / √(first × (baskets - first) × second × (baskets - second))
     surprise    = excess / together
@@ -51,9 +52,15 @@ An item can be any value that can be a Map's key, such as a Text, an Int, a tupl
 
 An item's volume is the sum of the sizes of the baskets that hold it, and the whole volume is that of all the baskets. A basket's size is how many different items it has.
 
+Usually all the baskets are one group. But they're also counted in bands of size 1, 2 to 3, 4 to 7 and so on, and starting from the largest, a band is a group of its own if either of these holds:
+- Its baskets have 128 items or more.
+- Even the rarer item is sure to land in them. That is, its count × the band's mean size is at least the whole volume, leaving out the bands that are already set apart.
+
+A group's landings use just its own counts and volumes. A band that's set apart has its smallest size added to its whole volume, as room for one more basket. Each group's figure is rounded up to a multiple of 1 / the volume of all the baskets.
+
 The four kinds of basket hold both items, just the first, just the second, or neither. `seen` is how many there are of a kind. `predicted` is that less the excess for both and neither, and that plus the excess for the other two.
 
-- `by_count` and `by_volume` are how often chance would have the two items meet. `by_volume` allows for large orders, where best sellers meet everything. If all the baskets are one size, the two are equal.
+- `by_count` and `by_volume` are how often chance would have the two items meet. `by_volume` allows for large orders, where best sellers meet everything. Its groups keep a few wholesale orders, or playlists of a whole library, from swamping the rest. If all the baskets are one size, `by_count` decides.
 - `surprise` is the share of the meetings that chance doesn't explain. It holds back an item that nearly everyone takes.
 - `luck` is a rough measure of how readily some pair in a shop of this size would get such an excess by accident. It falls steeply as evidence builds up, so a best seller with hundreds of meetings comes ahead of an oddity with a handful.
 - `trust` holds back a pair that has met only a few times, or may just have been lucky. With few baskets, every score is small, so compare scores with one another and not with a fixed number.
@@ -74,17 +81,21 @@ Take 30,000 orders, with milk in 70% of them and in 90% of those with cereal, an
 - **Too few orders hide a companion.** Milk is believed from about 105 orders of cereal. With 50, it's behind soap that met the cereal twice.
 - **Enough luck passes for a companion.** With 600 orders of cereal, milk is ahead of soap that met it 8 times. At 9, which chance gives less than once in a million, soap is first. So is a soap that met it in 6 of just 12 orders.
 
+A few meetings can also be enough for two rare items. In that shop, candles that are in just 4 orders, all with caviar, come before the milk for a cart of cereal and caviar.
+
+Meetings in baskets of 128 items or more are only compared with other baskets of about that size. So if one such basket is repeated and there's no other like it, its items are still suggested for one another, but behind nearly everything else.
+
 In a made-up grocer with orders of 2 to 40 items, 50 products each pull a best seller into six orders in ten. With 30,000 orders, that best seller is first for 48 to 50 of them. With 10,000 it's about 40, and with 3,000 about 15. A companion that's in more than nine orders in ten anyway looks like a bag, and can lose to luck even with thousands of meetings.
 
 ## Time and memory
 Everything is in memory, so add your baskets again after a restart. `add` and `remove` visit every pair in the basket, so their cost grows with the square of its size. `recommend` visits every item that has met one in the basket.
 
-On one core, 200,000 orders of ten items from 50,000 products take about 2 seconds to add and 430 MB to hold, and a recommendation then takes about 4 ms. A playlist of 2,000 songs takes about 0.1 seconds to add.
+On one core, 200,000 orders of ten items from 50,000 products take about 2 seconds to add and 450 MB to hold, and a recommendation then takes about 6 ms. A playlist of 2,000 songs takes about 0.1 seconds to add.
 
 ## What's proved
 - Adding a basket raises the count of each of its items and pairs by exactly one, however often it repeats them, and leaves the others alone. Removing it lowers the same counts by one, so they're restored exactly.
 - A basket that isn't empty can be removed just as many times as it was added, whatever the order of its items. A removal that's refused changes nothing.
-- The volumes that are kept always equal a recount of the baskets that are held.
+- The counts and volumes that are kept for each band of sizes always equal a recount of the baskets that are held.
 - The same baskets and settings give the same counts, similarities and answers from `recommend`, to the last bit, whatever was added and removed along the way. So removing a basket that was just added restores all of those.
 - Nothing that's in the basket is suggested, and no item is suggested twice. An item that's in every basket is never suggested, and supports nothing.
 - A suggestion's supports are exactly the items of the basket whose `similarity` to it is above 0, and there's at least one. Each has the true counts, and the number that `similarity` returns. It has met the suggested item at least the minimum number of times, and more often than `by_count` predicts.
@@ -100,7 +111,7 @@ Where the proofs stop:
 - They don't say how large a similarity is, or that it's ever above 0. The claims about scores use the package's own routine for the root of a sum of squares.
 
 ## What's only tested
-- The values of similarities and scores, and so which pairs are similar at all. These are compared with a model that recounts a plain list of baskets, in shops of 6 to 48 items.
-- That two items with the same evidence get exactly the same score, whichever items of the basket it comes from. The model finds those ties from whole numbers, and not from the scores.
+- The values of similarities and scores, and so which pairs are similar at all. These are compared with a model that recounts a plain list of baskets, in shops of 6 to 48 items, and in one with a few far larger baskets.
+- That two items with the same evidence get exactly the same score, whichever items of the basket it comes from. The model finds those ties from whole numbers, and not from the scores. What's proved is that a sum of squares doesn't depend on their order.
 - That a similarity is from 0 to 1 beyond a billion, and what the proof takes for granted of `exp`.
-- That real companions outrank best sellers, nearly universal items and coincidences. The same goes for a best seller that is a real companion, which has to outrank chance meetings. This is tried on made-up grocers with orders of one size and of many, on generated small shops, and on playlists with planted genres, hits and flukes.
+- That real companions outrank best sellers, nearly universal items and coincidences. The same goes for a best seller that is a real companion, which has to outrank chance meetings. This is tried on made-up grocers with orders of one size and of many, with and without a few huge ones, on generated small shops, and on playlists with planted genres, hits and flukes.

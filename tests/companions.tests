@@ -319,3 +319,18 @@ test "the limit between a companion and luck lies where the README says" {
   expect first_for(dairy(cereal: 600, soap: 40, cereal_and_soap: 9), "cereal") == "soap"
   expect first_for(dairy(cereal: 600, soap: 12, cereal_and_soap: 6), "cereal") == "soap"
 }
+
+test "two rare items pass for companions where the README says" {
+  var shop = dairy(cereal: 600, soap: 40, cereal_and_soap: 2)
+  for _ in 0..3 { shop.add(basket("caviar candles")) }
+  expect first_for(shop, "cereal caviar") == "milk"
+  shop.add(basket("caviar candles"))
+  expect first_for(shop, "cereal caviar") == "candles"
+}
+
+test "a repeated basket stops being a bundle at the size that the README says" {
+  size = each(127, 128)
+  shop = shop_of([(40, "hit {stock("song", size - 1)}"), (2, "hit soap"), (5000, "bread milk")])
+  expect first_for(shop, "hit") == if size < 128 { "song0" } else { "soap" }
+  expect shop.recommend(["hit"], limit: 200).size == size
+}
