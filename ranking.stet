@@ -99,6 +99,7 @@ fn Recommender.best(
 
   var kept = Heap<Candidate>()
   for id, squares in scores {
+    // The heap stays valid, which is what `offer` needs.
     invariant @is_shortlist(kept.items(), limit, before)
     invariant every candidate in kept.items() {
       is_scored(candidate, scores) and not _rest.has(candidate.id)

@@ -59,6 +59,7 @@ proof fn counts_are_totals<Item: Key + Copy + Owned>(
       and items.has(first) == (shop.catalog.id_of(first) is some(a) and held.key.has(a))
       and items.has(second) == (shop.catalog.id_of(second) is some(b) and held.key.has(b))
   } by {
+    // A basket holds an item just when it holds the item's id.
     catalog.same_members(shop.catalog, held.key, shop.items_for(held.key))
   }
 }

@@ -5,12 +5,6 @@ part of sizes
 pub proof fn bands_decide(a: Sizes, b: Sizes) {
   require every at: Size { a.band(at) == b.band(at) }
   claim identical(a, b)
-
-  prove a.bands.size == 0 or a.band(a.bands.size - 1) != Band {}
-  prove b.bands.size == 0 or b.band(b.bands.size - 1) != Band {}
-  prove a.bands.size == b.bands.size
-  prove every at in 0..a.bands.size { a.bands[at] == a.band(at) and b.bands[at] == b.band(at) }
-  prove a.bands == b.bands
 }
 
 pub proof fn items_can_swap(first: Sizes, second: Sizes, all: Sizes) {

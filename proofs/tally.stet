@@ -60,8 +60,6 @@ pub proof fn counts_are_recounts(tally: Tally, first: Id, second: Id) {
     == tally.held()
       .sum(held => if held.key.has(first) and held.key.has(second) { held.value } else { 0 })
   claim tally.baskets == tally.held().sum(held => held.value)
-
-  prove tally.together(first, second) == recount(tally.copies, first, second)
 }
 
 pub proof fn bands_are_recounts(tally: Tally, id: Id?, at: Size) {
@@ -70,7 +68,6 @@ pub proof fn bands_are_recounts(tally: Tally, id: Id?, at: Size) {
   claim tally.band(id, at).volume == tally.held()
     .sum(held => if is_in(held.key, id, at) { held.key.size * held.value } else { 0 })
 
-  prove tally.band(id, at).baskets == recount_band(tally.copies, id, at)
   prove tally.band(id, at).volume == recount_volume(tally.copies, id, at)
 }
 
