@@ -1,7 +1,7 @@
 // A real companion comes first, ahead of items that are merely popular and of chance meetings.
 
 import together { Counts, Recommender }
-import ./grocer { Grocer, best_selling_companions, neighboring_companions, own_companions }
+import ./grocer { Grocer, best_selling_companions, crate, neighboring_companions, own_companions }
 
 // Each basket is written as words, after the number of times that it's added.
 fn shop_of(baskets: [(Int, Str)]) -> Recommender<Text> {
@@ -140,6 +140,13 @@ test "a weak best-selling companion is among the first three, even beside very l
   expect shop.counts(25, 378) == Counts { together: 14, first: 536, second: 34, baskets: 4000 }
   expect shop.counts(25, 2) == Counts { together: 487, first: 536, second: 3395, baskets: 4000 }
   expect shop.recommend([25], limit: 3).any(suggestion => suggestion.item == 2)
+}
+
+test "a companion comes before the crate that every large order takes" {
+  var store = Grocer.new(1, 500, best_selling_companions([15, 20]))
+  shop = store.shop_with_crates(6000, [2, 4, 8, 16, 40], crate_from: 20)
+  cart = [10, 15, 30, 40]
+  expect shop.recommend(cart, limit: 1).map(it => it.item) == store.companions(cart)
 }
 
 type Steady = Int where 15 <= it <= 60

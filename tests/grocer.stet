@@ -46,6 +46,27 @@ pub fn Grocer.shop(edit self, orders: Size, sizes: [Int]) -> Recommender<Int> {
   shop
 }
 
+// An item that says nothing about an order but that it's large.
+pub const crate = 0
+
+// Like `shop`, but an order of at least `crate_from` items also takes a crate.
+pub fn Grocer.shop_with_crates(
+  edit self,
+  orders: Size,
+  sizes: [Int],
+  crate_from: Int,
+) -> Recommender<Int> {
+  var shop = Recommender<Int>.new()
+  for _ in 0..orders {
+    size = sizes[@rng.below(sizes.size)]
+    var order = @order(size)
+    if Set.of(order).size >= crate_from { order.push(crate) }
+    shop.add(order)
+  }
+
+  shop
+}
+
 pub fn Grocer.order(edit self, draws: Int) -> List<Int> {
   products = @draw(draws)
   products + @companions(products).filter(_ => @rng.below(100) < @ties.percent)
