@@ -149,6 +149,24 @@ test "a companion comes before the crate that every large order takes" {
   expect shop.recommend(cart, limit: 1).map(it => it.item) == store.companions(cart)
 }
 
+type CrateFrom = Int where 1 <= it <= 40
+
+test "an item that goes with an order's size, and with no product, doesn't outrank a companion" (
+  seed: u32,
+  other_sizes: OtherSizes,
+  crate_from: CrateFrom,
+) {
+  set_time_limit(120s)
+  products = [15, 20]
+  var store = Grocer.new(seed, 500, best_selling_companions(products))
+  shop = store.shop_with_crates(6000, other_sizes + [2, 4, 8, 16, 40], crate_from)
+  for product in products {
+    best = shop.recommend([product, 10, 30, 40]).map(suggestion => suggestion.item)
+    place = best.find(store.companions([product])[0]) else panic("the companion is left out")
+    expect not best[..place].has(crate)
+  }
+}
+
 type Steady = Int where 15 <= it <= 60
 type Orders = Int where 0 <= it <= 400
 type Bagless = Int where 1 <= it <= 100
@@ -262,6 +280,25 @@ test "a bundle that's larger than every other order is still evidence" {
 
   expect shop.recommend(["hit"], limit: 200).last()?.item == "soap"
   expect shop.similarity("hit", "single") > shop.similarity("hit", "soap")
+}
+
+type AlbumSize = Int where 3 <= it <= 127
+type Plays = Int where 0 <= it <= 3000
+
+// The album's songs are only in large baskets, as a crate is, but they do go with the hit.
+test "a large bundle outranks chance meetings, however popular one of its items is" (
+  size: AlbumSize,
+  plays: Plays,
+) {
+  set_time_limit(120s)
+  shop = shop_of([
+    (40, "hit {stock("song", size - 1)}"),
+    (plays, "hit bread"),
+    (2, "hit soap"),
+    (5000, "bread milk"),
+  ])
+
+  expect first_for(shop, "hit") == "song0"
 }
 
 type Milk = Int where 0 <= it <= 600
