@@ -52,67 +52,107 @@ pub fn Sizes.remove(edit self, size: Size) {
 pub fn chance_meetings(first: Sizes, second: Sizes, all: Sizes) -> i128 {
   claim never panics
   claim result >= 0
-  claim result
-    == meetings_below(all.bands.size, first, second, all, first.total, second.total, all.total)
 
+  whole = Group { first: first.total, second: second.total, all: all.total }
+  meetings_below(all.bands.size, whole, first, second, all)
+}
+
+// The baskets of one or more bands: those that hold each item of a pair, and all of them.
+data Group { first: Band, second: Band, all: Band }
+
+// The same for the bands below `end`, whose baskets are `group`.
+fn meetings_below(end: Size, group: Group, first: Sizes, second: Sizes, all: Sizes) -> i128 {
+  proved require end <= all.bands.size and all.is_below(end, group.all)
+  proved require first.is_below(end, group.first) and second.is_below(end, group.second)
+  decreases end
+  claim never panics
+  claim 0 <= result <= end * (1 << 114)
+
+  if end == 0 or group.rarer() == 0 { return 0 }
   scale = all.total.volume
+  at = end - 1
+  band = Group { first: first.band(at), second: second.band(at), all: all.band(at) }
+  is_apart = stands_apart(at, band.all, group)
+  if at < first_large_band and not is_apart { return group.fewest(group.all.volume, scale) }
 
-  // These are the baskets of the bands that haven't been set apart.
-  var with_first = first.total, with_second = second.total, rest = all.total
-  var meetings = i128(0)
-  for at in reverse 0..all.bands.size {
-    invariant 0 <= meetings <= (all.bands.size - at) * (1 << 114)
-    invariant first.is_below(at, with_first) and second.is_below(at, with_second)
-    invariant all.is_below(at, rest)
-    invariant meetings + meetings_below(at, first, second, all, with_first, with_second, rest)
-      == meetings_below(all.bands.size, first, second, all, first.total, second.total, all.total)
+  in_smaller = meetings_below(at, group.without(band), first, second, all)
 
-    band = all.band(at)
-    if not stands_apart(at, band, rest, min(with_first.baskets, with_second.baskets)) { break }
-
-    // The extra room keeps a pair that's in every basket of the band a little beyond chance.
-    meetings += landings(first.band(at), second.band(at), band.volume + (1 << at), scale)
-    with_first = with_first.without(first.band(at))
-    with_second = with_second.without(second.band(at))
-    rest = rest.without(band)
+  // The extra room keeps a pair that's in every basket of the band a little beyond chance.
+  if is_apart {
+    return in_smaller + band.fewest(band.all.volume + (1 << at), scale)
   }
 
-  meetings + landings(with_first, with_second, rest.volume, scale)
+  // An item that's only in large baskets, such as a crate, meets more than the fewest by chance,
+  // and the bands show how much more. They can't be taken alone, since a few large baskets may be
+  // copies of one bundle, and a companion makes its own basket larger. The extra room allows for
+  // both.
+  room = band.all.volume + (spare_baskets << at) + band.all.baskets
+  by_band = in_smaller + band.fewest(room, scale)
+  fewest = group.fewest(group.all.volume, scale)
+  if by_band <= fewest { fewest } else { min(by_band, group.most(group.all.volume, scale)) }
 }
+
+// The band of sizes from 8. A smaller basket's size may be mostly the pair's own doing.
+const first_large_band = 3
 
 // The band of sizes from 128. A basket that large holds rare items far more readily than its size
 // suggests, so the smaller baskets say nothing about it.
 const first_huge_band = 7
 
-// Whether the largest band of the rest has to be judged by itself, for a pair whose rarer item is
-// in this many of the rest. It does if it's huge, or if even that item would land in each of its
-// baskets once or more. Otherwise one basket would be expected to hold many of the pair's meetings.
-fn stands_apart(at: Size, band: Band, rest: Band, rarer: Size) -> Bool {
-  rarer > 0
-    and (at >= first_huge_band or i128(rarer) * band.volume >= i128(rest.volume) * band.baskets)
+// A band needs about this many baskets before it's half believed.
+const spare_baskets = 32
+
+// Whether the group's largest band has to be judged by itself. It does if it's huge, or if even the
+// rarer item would land in each of its baskets once or more. Otherwise one basket would be expected
+// to hold many of the pair's meetings.
+fn stands_apart(at: Size, band: Band, group: Group) -> Bool {
+  at >= first_huge_band
+    or i128(group.rarer()) * band.volume >= i128(group.all.volume) * band.baskets
+}
+
+fn Group.rarer(self) -> Size { min(@first.baskets, @second.baskets) }
+
+fn Group.without(self, part: Group) -> Group {
+  Group {
+    first: @first.without(part.first),
+    second: @second.without(part.second),
+    all: @all.without(part.all),
+  }
 }
 
 fn Band.without(self, part: Band) -> Band {
   Band { baskets: @baskets - part.baskets, volume: @volume - part.volume }
 }
 
-// The meetings in some baskets, times `scale`, if an item lands in one in proportion to its size.
-// That overrates a popular item, so either is tried as the one that lands, and the lower figure is
-// used. It's rounded up, so that rounding can't make a pair that meets only by chance look related.
-fn landings(first: Band, second: Band, room: Room, scale: Size) -> i128 {
+// Say that one item lands in a basket in proportion to its size. That overrates a popular item, and
+// underrates one that's only in large baskets. So either is tried as the one that lands, and these
+// are the lower and the higher figure for their meetings, times `scale`.
+fn Group.fewest(self, room: Room, scale: Size) -> i128 {
+  @landings(min(hits(@first, @second), hits(@second, @first)), room, scale)
+}
+
+fn Group.most(self, room: Room, scale: Size) -> i128 {
+  @landings(max(hits(@first, @second), hits(@second, @first)), room, scale)
+}
+
+fn hits(lander: Band, other: Band) -> Hits { i128(lander.baskets) * other.volume }
+
+// Returns hits * scale / room, up to one meeting for each basket of the rarer item. It's rounded
+// up, so that rounding can't make a pair that meets only by chance look related.
+fn Group.landings(self, hit_count: Hits, room: Room, scale: Size) -> i128 {
   claim never panics
   claim 0 <= result <= 1 << 114
 
-  hits = min(i128(first.baskets) * second.volume, i128(second.baskets) * first.volume)
-  rarer = i128(min(first.baskets, second.baskets))
-  if hits >= rarer * room { return rarer * scale }
-  if room == scale { return hits }
+  rarer = i128(@rarer())
+  if hit_count >= rarer * room { return rarer * scale }
+  if room == scale { return hit_count }
 
   // The whole meetings are taken out first, so that no product can overflow.
-  hits / room * scale + (hits % room * scale + room - 1) / room
+  hit_count / room * scale + (hit_count % room * scale + room - 1) / room
 }
 
-type Room = Int where 0 <= it <= 1 << 57
+type Hits = i128 where 0 <= it <= i128(1) << 112
+type Room = Int where 0 <= it <= 1 << 58
 
 // The claims are written in terms of these definitions, which are never compiled.
 

@@ -52,3 +52,21 @@ test "huge baskets stand apart even for items that are in no other" {
   large = sizes_of([(3, 127)])
   expect chance_meetings(large, large, sizes_of([(3, 127), (1000, 2)])) == 3 * 381
 }
+
+test "the bands raise the figure for an item that's only in large baskets" {
+  // The other item has 300 places in 9,000, so the crate would land there 20 times. But it's in 30
+  // of the crate's baskets, whose 4,800 places have room for 600 + 32 * 8 more.
+  crate = sizes_of([(600, 8)])
+  other = sizes_of([(30, 8), (30, 2)])
+  all = sizes_of([(600, 8), (2100, 2)])
+  expect chance_meetings(crate, other, all) == (30 * 4800 * 9000).ceil_div(4800 + 600 + 32 * 8)
+
+  // It goes no higher than if the other item landed in proportion to size.
+  expect chance_meetings(crate, sizes_of([(30, 8), (10, 2)]), all) == 40 * 4800
+}
+
+test "the bands below size 8 don't raise it" {
+  crate = sizes_of([(600, 7)])
+  expect chance_meetings(crate, sizes_of([(30, 7), (30, 2)]), sizes_of([(600, 7), (2100, 2)]))
+    == 600 * 270
+}

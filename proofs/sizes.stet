@@ -10,68 +10,23 @@ pub proof fn bands_decide(a: Sizes, b: Sizes) {
 pub proof fn items_can_swap(first: Sizes, second: Sizes, all: Sizes) {
   claim chance_meetings(first, second, all) == chance_meetings(second, first, all)
 
-  passes_can_swap(all.bands.size, first, second, all, first.total, second.total, all.total)
+  whole = Group { first: first.total, second: second.total, all: all.total }
+  bands_can_swap(all.bands.size, whole, first, second, all)
 }
 
-// What `chance_meetings` has yet to add, when its loop has come down to `end`. The prover can't
-// compare two runs of a loop, but it can compare two calls of this.
-spec fn meetings_below(
-  end: Size,
-  first: Sizes,
-  second: Sizes,
-  all: Sizes,
-  with_first: Band,
-  with_second: Band,
-  rest: Band,
-) -> Int {
+proof fn bands_can_swap(end: Size, group: Group, first: Sizes, second: Sizes, all: Sizes) {
+  require end <= all.bands.size and all.is_below(end, group.all)
+  require first.is_below(end, group.first) and second.is_below(end, group.second)
   decreases end
 
-  scale = all.total.volume
-  rarer = min(with_first.baskets, with_second.baskets)
-  if end == 0 or end > 57 or not stands_apart(end - 1, all.band(end - 1), rest, rarer) {
-    return landings(with_first, with_second, rest.volume, scale)
-  }
+  spec swapped = Group { first: group.second, second: group.first, all: group.all }
 
-  at = end - 1
-  landings(first.band(at), second.band(at), all.band(at).volume + (1 << at), scale)
-    + meetings_below(
-      at,
-      first,
-      second,
-      all,
-      less(with_first, first.band(at)),
-      less(with_second, second.band(at)),
-      less(rest, all.band(at)),
-    )
-}
-
-spec fn less(whole: Band, part: Band) -> Band {
-  Band { baskets: max(whole.baskets - part.baskets, 0), volume: max(whole.volume - part.volume, 0) }
-}
-
-proof fn passes_can_swap(
-  end: Size,
-  first: Sizes,
-  second: Sizes,
-  all: Sizes,
-  with_first: Band,
-  with_second: Band,
-  rest: Band,
-) {
-  decreases end
-  claim meetings_below(end, first, second, all, with_first, with_second, rest)
-    == meetings_below(end, second, first, all, with_second, with_first, rest)
+  claim meetings_below(end, group, first, second, all)
+    == meetings_below(end, swapped, second, first, all)
 
   if end > 0 {
     at = end - 1
-    passes_can_swap(
-      at,
-      first,
-      second,
-      all,
-      less(with_first, first.band(at)),
-      less(with_second, second.band(at)),
-      less(rest, all.band(at)),
-    )
+    band = Group { first: first.band(at), second: second.band(at), all: all.band(at) }
+    bands_can_swap(at, group.without(band), first, second, all)
   }
 }

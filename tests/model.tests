@@ -31,31 +31,40 @@ fn Model.counts(self, a: Int, b: Int) -> Counts {
 }
 
 // The meetings in these baskets if each `a` or each `b` fell on any of so many places at random,
-// whichever gives fewer. They're counted in `parts` of a meeting, and rounded up.
-fn landings(baskets: [Set<Int>], a: Int, b: Int, places: Int, parts: Int) -> Int {
+// with the lower figure first. They're counted in `parts` of a meeting, and rounded up.
+fn landings(baskets: [Set<Int>], a: Int, b: Int, places: Int, parts: Int) -> List<Int> {
   with_a = baskets.filter(held => held.has(a))
   with_b = baskets.filter(held => held.has(b))
-  hits = min(with_a.size * volume(with_b), with_b.size * volume(with_a))
-  if places == 0 { 0 } else { (hits * parts).ceil_div(places) }
+  [with_a.size * volume(with_b), with_b.size * volume(with_a)]
+    .map(hits => if places == 0 { 0 } else { (hits * parts).ceil_div(places) })
+    .sorted()
 }
 
 fn volume(baskets: [Set<Int>]) -> Int { baskets.sum(held => held.size) }
 
-// The meetings beyond those that the baskets' sizes explain, with bands set apart as the README
+// The meetings beyond those that the baskets' sizes explain, with the bands taken as the README
 // says. They're times the whole volume, since a small difference of floats would lose its
 // precision.
 fn Model.beyond_landings(self, a: Int, b: Int) -> Int {
   parts = volume(@baskets)
-  var rest = @baskets, beyond = @counts(a, b).together * parts
-  for least in [256, 128, 64, 32, 16, 8, 4, 2, 1] {
-    band = rest.filter(held => held.size >= least)
-    rarer = min(rest.count(held => held.has(a)), rest.count(held => held.has(b)))
-    if least < 128 and rarer * volume(band) < volume(rest) * band.size { break }
-    beyond -= landings(band, a, b, volume(band) + least, parts)
-    rest.retain(held => held.size < least)
+  var by_volume = 0
+  for least in [1, 2, 4, 8, 16, 32, 64, 128, 256] {
+    group = @baskets.filter(held => held.size < 2 * least)
+    band = group.filter(held => held.size >= least)
+    if band.is_empty() { continue }
+    rarer = min(group.count(held => held.has(a)), group.count(held => held.has(b)))
+    pooled = landings(group, a, b, volume(group), parts)
+    if least >= 128 or rarer * volume(band) >= volume(group) * band.size {
+      by_volume += landings(band, a, b, volume(band) + least, parts)[0]
+    } else if least >= 8 {
+      by_volume += landings(band, a, b, volume(band) + 32 * least + band.size, parts)[0]
+      by_volume = by_volume.clamp(pooled[0], pooled[1])
+    } else {
+      by_volume = pooled[0]
+    }
   }
 
-  beyond - landings(rest, a, b, volume(rest), parts)
+  @counts(a, b).together * parts - by_volume
 }
 
 // The textbook phi coefficient of a two by two table, less the part that the baskets' sizes
@@ -299,4 +308,25 @@ test "it agrees with the model when a few baskets are far larger than the rest" 
   }
 
   expect compared >= 10
+}
+
+// Item 0 is only in large baskets, and 1 often brings 2. The items from 1,000 fill out the baskets,
+// each in just one.
+test "it agrees with the model when an item is only in large baskets" {
+  var rng = random.new(each(0..2))
+  var real = Recommender<Int>.new(), model = Model { item_count: 5, settings: Settings {} }
+  for order in 1..=600 {
+    size = 1 + rng.below(1 + rng.below(40))
+    var basket = List.filled_by(size, at => {
+      if rng.below(8) == 0 { 1 + rng.below(1 + rng.below(4)) } else { 1000 * order + at }
+    })
+
+    if basket.has(1) and rng.below(2) == 0 { basket.push(2) }
+    if size >= 12 { basket.push(0) }
+    real.add(basket)
+    model.add(basket)
+  }
+
+  expect_same_counts(real, model)
+  expect expect_same_suggestions(real, model, [1, 3]) >= 1
 }
