@@ -217,7 +217,9 @@ fn Recommender.strength(self, first: Id, second: Id, together: Size) -> F64 {
 
   // Most pairs stop here, which saves looking at their baskets' sizes.
   if together < @settings.min_together { return 0.0 }
-  similarity.of_counts(@pair_counts(first, second, together), @chance(first, second), @settings)
+  counts = @pair_counts(first, second, together)
+  if similarity.beyond_count(counts) <= 0 { return 0.0 }
+  similarity.of_counts(counts, @chance(first, second), @settings)
 }
 
 fn Recommender.chance(self, first: Id, second: Id) -> similarity.Chance {

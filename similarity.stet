@@ -132,11 +132,10 @@ fn beyond_chance(counts: Counts, by_size: Chance) -> F64? {
     is_excess(scaled_excess, counts)
   }
 
-  // Here an item is as likely to land in one basket as in another.
-  by_count = i128(counts.together) * counts.baskets - i128(counts.first) * counts.second
+  by_count = beyond_count(counts)
   if by_count <= 0 { return none }
 
-  // Here it's likelier to land in a large one, which is where unrelated items meet.
+  // Here an item is likelier to land in a large basket, which is where unrelated items meet.
   by_volume = i128(counts.together) * by_size.scale - by_size.meetings
   if by_volume <= 0 { return none }
 
@@ -145,6 +144,11 @@ fn beyond_chance(counts: Counts, by_size: Chance) -> F64? {
   }
 
   min(F64(by_count), F64(by_volume) * F64(counts.baskets) / F64(by_size.scale))
+}
+
+// The same, if an item is as likely to land in one basket as in another. It may be negative.
+internal fn beyond_count(counts: Counts) -> i128 {
+  i128(counts.together) * counts.baskets - i128(counts.first) * counts.second
 }
 
 // The variance of whether a basket holds the item, times the square of the number of baskets.

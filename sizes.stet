@@ -75,6 +75,7 @@ fn meetings_below(end: Size, group: Group, first: Sizes, second: Sizes, all: Siz
   is_apart = stands_apart(at, band.all, group)
   if at < first_large_band and not is_apart { return group.fewest(group.all.volume, scale) }
 
+  // allow(deep-input): there's one call for each band, and there are at most 57.
   in_smaller = meetings_below(at, group.without(band), first, second, all)
 
   // The extra room keeps a pair that's in every basket of the band a little beyond chance.
