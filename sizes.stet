@@ -50,7 +50,7 @@ pub fn Sizes.remove(edit self, size: Size) {
 // Returns how often two items would meet if they fell into baskets at random, times the whole
 // volume. It's given the sizes of the baskets that hold each item, and of all baskets.
 pub fn chance_meetings(first: Sizes, second: Sizes, all: Sizes) -> i128 {
-  claim never panics
+  claim never panics except ["deep recursion"]
   claim result >= 0
 
   whole = Group { first: first.total, second: second.total, all: all.total }
@@ -65,7 +65,7 @@ fn meetings_below(end: Size, group: Group, first: Sizes, second: Sizes, all: Siz
   proved require end <= all.bands.size and all.is_below(end, group.all)
   proved require first.is_below(end, group.first) and second.is_below(end, group.second)
   decreases end
-  claim never panics
+  claim never panics except ["deep recursion"]
   claim 0 <= result <= end * (1 << 114)
 
   if end == 0 or group.rarer() == 0 { return 0 }

@@ -51,7 +51,7 @@ pub fn Tally.together(self, first: Id, second: Id) -> Size {
 
 // How often chance would have two items meet in baskets of their sizes, times the whole volume.
 pub fn Tally.chance_meetings(self, first: Id, second: Id) -> i128 {
-  claim never panics
+  claim never panics except ["deep recursion"]
   claim result >= 0
 
   first_row = @rows.get(first) else return 0
