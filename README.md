@@ -39,8 +39,9 @@ An item can be any value that can be a Map's key, such as a Text, an Int, a tupl
 
 ## How it scores
     by_count    = first × second / baskets
-    landings    = min(first × second's volume, second × first's volume) / the whole volume
-    by_volume   = the sum of the landings in each group of baskets
+    fewest      = min(first × second's volume, second × first's volume) / the whole volume
+    most        = the same, with max
+    by_volume   = fewest, adjusted for each band of sizes as below
     excess      = together - max(by_count, by_volume)      the meetings beyond chance
     correlation = excess × baskets / √(first × (baskets - first) × second × (baskets - second))
     surprise    = excess / together
@@ -52,15 +53,16 @@ An item can be any value that can be a Map's key, such as a Text, an Int, a tupl
 
 An item's volume is the sum of the sizes of the baskets that hold it, and the whole volume is that of all the baskets. A basket's size is how many different items it has.
 
-Usually all the baskets are one group. But they're also counted in bands of size 1, 2 to 3, 4 to 7 and so on, and starting from the largest, a band is a group of its own if either of these holds:
-- Its baskets have 128 items or more.
-- Even the rarer item is sure to land in them. That is, its count × the band's mean size is at least the whole volume, leaving out the bands that are already set apart.
+Baskets are also counted in bands of size 1, 2 to 3, 4 to 7 and so on. `by_volume` starts at 0, and takes in each band that has any baskets, from the smallest. Below, the group is that band and all the smaller ones, and the `fewest` or `most` of a band or a group uses just its own counts and volumes. The first of these that fits applies:
+1. The band's baskets have 128 items or more, or even the rarer item is sure to land in them, since its count in the group × the band's mean size is at least the group's volume. The band's `fewest` is added, with its whole volume raised by its smallest size.
+2. Its baskets have 8 items or more. The band's `fewest` is added, with its whole volume raised by 32 times its smallest size, and by one for each basket. The sum is then kept between the group's `fewest` and `most`.
+3. Otherwise `by_volume` becomes the group's `fewest`.
 
-A group's landings use just its own counts and volumes. A band that's set apart has its smallest size added to its whole volume, as room for one more basket. Each group's figure is rounded up to a multiple of 1 / the volume of all the baskets.
+Each figure is rounded up to a multiple of 1 / the volume of all the baskets.
 
 The four kinds of basket hold both items, just the first, just the second, or neither. `seen` is how many there are of a kind. `predicted` is that less the excess for both and neither, and that plus the excess for the other two.
 
-- `by_count` and `by_volume` are how often chance would have the two items meet. `by_volume` allows for large orders, where best sellers meet everything. Its groups keep a few wholesale orders, or playlists of a whole library, from swamping the rest. If all the baskets are one size, `by_count` decides.
+- `by_count` and `by_volume` are how often chance would have the two items meet. `by_volume` allows for large orders, where best sellers meet everything. Step 1 keeps a few wholesale orders, or playlists of a whole library, from swamping the rest. Step 2 holds back an item that only large orders take, such as a crate or a free gift. If all the baskets are one size, `by_count` decides.
 - `surprise` is the share of the meetings that chance doesn't explain. It holds back an item that nearly everyone takes.
 - `luck` is a rough measure of how readily some pair in a shop of this size would get such an excess by accident. It falls steeply as evidence builds up, so a best seller with hundreds of meetings comes ahead of an oddity with a handful.
 - `trust` holds back a pair that has met only a few times, or may just have been lucky. With few baskets, every score is small, so compare scores with one another and not with a fixed number.
@@ -83,14 +85,18 @@ Take 30,000 orders, with milk in 70% of them and in 90% of those with cereal, an
 
 A few meetings can also be enough for two rare items. In that shop, candles that are in just 4 orders, all with caviar, come before the milk for a cart of cereal and caviar.
 
-Meetings in baskets of 128 items or more are only compared with other baskets of about that size. So if one such basket is repeated and there's no other like it, its items are still suggested for one another, but behind nearly everything else.
+An item that goes with every product alike can still pass for a companion:
+- **A bag, if some orders never take one.** Say that a tenth of the orders are a voucher and a card, and the rest take a bag, including the three in ten with pasta. Sauce that met the pasta 20 times is ahead of the bag in 40,000 orders, but behind it in 100,000.
+- **A crate, if the orders are close in size.** Sizes within one band, or under 8, aren't told apart. With orders of about 17 to 30 items and a crate from 27, it's first for about 7 carts in 100 whose only companions are best sellers.
+
+A bundle that's larger than every other order looks partly like a crate, so it counts for less with any of its items that's also popular in small orders. Meetings in baskets of 128 items or more are only compared with other baskets of about that size. So if one such basket is repeated and there's no other like it, its items are still suggested for one another, but behind nearly everything else.
 
 In a made-up grocer with orders of 2 to 40 items, 50 products each pull a best seller into six orders in ten. With 30,000 orders, that best seller is first for 48 to 50 of them. With 10,000 it's about 40, and with 3,000 about 15. A companion that's in more than nine orders in ten anyway looks like a bag, and can lose to luck even with thousands of meetings.
 
 ## Time and memory
 Everything is in memory, so add your baskets again after a restart. `add` and `remove` visit every pair in the basket, so their cost grows with the square of its size. `recommend` visits every item that has met one in the basket.
 
-On one core, 200,000 orders of ten items from 50,000 products take about 2 seconds to add and 450 MB to hold, and a recommendation then takes about 6 ms. A playlist of 2,000 songs takes about 0.1 seconds to add.
+On one core, 200,000 orders of ten items from 50,000 products take about 2 seconds to add and 450 MB to hold, and a recommendation then takes about 8 ms. A playlist of 2,000 songs takes about 0.1 seconds to add. There's no limit on a basket's size, and one of 10,000 songs takes 3 seconds and 5 GB.
 
 ## What's proved
 - Adding a basket raises the count of each of its items and pairs by exactly one, however often it repeats them, and leaves the others alone. Removing it lowers the same counts by one, so they're restored exactly.
@@ -111,7 +117,7 @@ Where the proofs stop:
 - They don't say how large a similarity is, or that it's ever above 0. The claims about scores use the package's own routine for the root of a sum of squares.
 
 ## What's only tested
-- The values of similarities and scores, and so which pairs are similar at all. These are compared with a model that recounts a plain list of baskets, in shops of 6 to 48 items, and in one with a few far larger baskets.
+- The values of similarities and scores, and so which pairs are similar at all. These are compared with a model that recounts a plain list of baskets, in shops of 6 to 48 items, in one with a few far larger baskets, and in one with a crate.
 - That two items with the same evidence get exactly the same score, whichever items of the basket it comes from. The model finds those ties from whole numbers, and not from the scores. What's proved is that a sum of squares doesn't depend on their order.
 - That a similarity is from 0 to 1 beyond a billion, and what the proof takes for granted of `exp`.
-- That real companions outrank best sellers, nearly universal items and coincidences. The same goes for a best seller that is a real companion, which has to outrank chance meetings. This is tried on made-up grocers with orders of one size and of many, with and without a few huge ones, on generated small shops, and on playlists with planted genres, hits and flukes.
+- That real companions outrank best sellers, nearly universal items and coincidences. The same goes for a best seller that is a real companion, which has to outrank chance meetings. This is tried on made-up grocers with orders of one size and of many, with and without a few huge ones or a crate, on generated small shops, and on playlists with planted genres, hits and flukes.

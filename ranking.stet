@@ -2,7 +2,7 @@
 
 part of together
 
-// The ids are in the items' order. That fixes the order in which floats are added up.
+// The ids are in the items' order, as the claims list them. No score depends on that order.
 fn Recommender.known_ids(self, basket: [Item], before: fn(Item, Item) -> Bool) -> List<Id> {
   claim @are_known_ids(result, basket, before)
 

@@ -372,6 +372,18 @@ test "two rare items pass for companions where the README says" {
   expect first_for(shop, "cereal caviar") == "candles"
 }
 
+test "the bag passes for a companion where the README says" {
+  thousands = each(40, 100)
+  shop = shop_of([
+    (20, "bag pasta sauce"),
+    (300 * thousands - 20, "bag pasta"),
+    (600 * thousands, "bag bread"),
+    (100 * thousands, "voucher card"),
+  ])
+
+  expect first_for(shop, "pasta") == if thousands == 40 { "sauce" } else { "bag" }
+}
+
 test "a repeated basket stops being a bundle at the size that the README says" {
   size = each(127, 128)
   shop = shop_of([(40, "hit {stock("song", size - 1)}"), (2, "hit soap"), (5000, "bread milk")])
