@@ -384,6 +384,20 @@ test "the bag passes for a companion where the README says" {
   expect first_for(shop, "pasta") == if thousands == 40 { "sauce" } else { "bag" }
 }
 
+test "a companion that's only met in the largest orders is lost where the README says" {
+  extras = each(0, 8)
+  shop = shop_of([
+    (540, "cereal milk {stock("extra", extras)}"),
+    (6, "cereal soap"),
+    (54, "cereal bread"),
+    (34, "soap bread"),
+    (20_460, "milk bread"),
+    (8906, "bread eggs"),
+  ])
+
+  expect outranks(shop, "cereal", "milk", "soap") == (extras == 0)
+}
+
 test "a repeated basket stops being a bundle at the size that the README says" {
   size = each(127, 128)
   shop = shop_of([(40, "hit {stock("song", size - 1)}"), (2, "hit soap"), (5000, "bread milk")])
