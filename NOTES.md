@@ -4,7 +4,7 @@
 - **Is a huge basket that's repeated a real bundle?** Forty copies of one 128-item basket, with no other basket near that size, look just like forty orders of a whole catalog. They're taken as the latter, so the basket's items rank behind a pair that met twice. Up to 127 items, it's a bundle. Believing larger ones would let a few wholesale orders push out every real companion.
 - **Are a few identical orders of rare items chance, under rule 7?** They're taken as evidence, and each item of the cart adds to it. In 30,000 orders, 4 of caviar and candles outrank milk that met the cereal 540 times. In 1,000, just 2 orders do it to milk with 90, if the cart has 7 of their items. That may be one customer's repeated order. Discounting it would also hold back rare items that really go together.
 - **Should a bag ever outrank a rare companion, under rule 6?** It does if enough orders never take one, or the companion is rare enough (README.md has figures). By the counts it's then just like milk that goes with cereal, so holding it back would cost rule 7. The alternative is for the caller to name such items, or to leave them out of the baskets, as it can today.
-- **Is a best seller a companion if it only meets my item in the shop's largest orders, under rule 7?** If hundreds of orders hold both, and no other is that large, it's taken not to be (README.md has figures). A crate and a best seller have just the same counts. Believing such pairs put the crate first for up to a third of carts in a made-up grocer.
+- **Is a best seller a companion if it only meets my item in the shop's largest orders, under rule 7?** If hundreds of orders hold both, and no other is that large, it's taken not to be (README.md has figures). A crate and a best seller have just the same counts. Believing such pairs put the crate first for up to four carts in ten in a made-up grocer.
 - **Are the bands of sizes fine enough, under rule 6?** A crate for large orders is held back, but is still first for a few carts if nearly all the orders are in one band. Narrower bands should help, and would make `recommend` slower.
 - **Should a basket's size have a limit?** It has none, so one playlist of 10,000 songs takes 5 GB, and a larger one could end the caller's program. The alternative is a setting above which `add` fails.
 
