@@ -183,3 +183,13 @@ test "items with the same evidence tie, even if some of it is very faint" {
 
   expect suggested(shop, "a b c d") == "w x y z" and suggested(shop, "a b c d", 1) == "w"
 }
+
+fn songs_up_to(last: Size) -> List<Int> { List.filled_by(last, at => at + 1) }
+
+// Its pairs would fill the memory if it were much longer, so the test keeps to 2,001 songs.
+test "an enormous playlist isn't counted, and the program carries on" {
+  var radio = Recommender<Int>.new()
+  radio.add([1, 2])
+  radio.add(songs_up_to(2001))
+  expect radio.counts(1, 2001) == Counts { together: 0, first: 1, second: 0, baskets: 1 }
+}
