@@ -10,6 +10,7 @@ pub data Counts { together: Size, first: Size, second: Size, baskets: Size }
 internal data Chance { meetings: i128, scale: Size } where meetings >= 0
 
 pub type Minimum = Int where it >= 1
+pub type SizeLimit = Int where it >= 1
 
 pub data Settings {
   // A pair that's in fewer baskets than this has no similarity, and supports no suggestion.
@@ -19,6 +20,10 @@ pub data Settings {
   // chance predicts keeps half of its similarity, or less if that may well be luck. With 0, neither
   // thin evidence nor luck is discounted.
   shrinkage: Size = 5,
+
+  // `add` refuses a basket with more different items than this, since its pairs could fill the
+  // memory. Nothing else depends on it, so the baskets that are already held stay as they are.
+  max_basket_size: SizeLimit = 2000,
 }
 
 // Returns a number from 0 to 1. It's the correlation between the two items being chosen (the phi

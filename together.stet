@@ -15,6 +15,7 @@ import ./tally { Tally, have_same_items }
 pub type Counts = similarity.Counts
 pub type Minimum = similarity.Minimum
 pub type Settings = similarity.Settings
+pub type SizeLimit = similarity.SizeLimit
 
 // No count depends on the settings, so they can be changed at any time.
 pub type Recommender<Item: Key + Copy + Owned> {
@@ -33,6 +34,15 @@ pub data Suggestion<Item: Owned> { item: Item, score: F64, supports: List<Suppor
 // and the suggested item is the second.
 pub data Support<Item: Owned> { item: Item, similarity: F64, counts: Counts }
 
+// The basket has `size` different items, which is more than `limit`, the `max_basket_size` setting.
+pub data BasketTooLarge { size: Size, limit: SizeLimit }
+
+BasketTooLarge is Shown {
+  fn text(self) -> Text {
+    "the basket has {@size} different items, and max_basket_size is {@limit}"
+  }
+}
+
 // The basket was never added, or has been removed as many times as it was added.
 pub data UnknownBasket {}
 
@@ -49,17 +59,41 @@ pub fn Recommender.new(settings: Settings = Settings {}) -> Recommender<Item> {
 }
 
 // Counts a basket. An empty one is ignored. The time and the memory that this takes grow with the
-// square of the basket's size.
-pub fn Recommender.add(edit self, basket: [Item]) {
-  claim @basket_count() == (old self).basket_count() + Int(basket.size > 0)
-  claim every other: List<Item> {
-    @times_held(other)
-      == (old self).times_held(other) + Int(basket.size > 0 and have_same_items(basket, other))
+// square of the basket's size, so one that's over `max_basket_size` is refused. If it fails,
+// nothing has changed.
+pub fn Recommender.add(edit self, basket: [Item]) fails BasketTooLarge {
+  claim fails == (Set.of(basket).size > @settings.max_basket_size)
+  claim if fails BasketTooLarge { size, limit } {
+    size == Set.of(basket).size and limit == @settings.max_basket_size
   }
 
-  claim every first: Item, second: Item {
-    @count_together(first, second)
-      == (old self).count_together(first, second) + Int(basket.has(first) and basket.has(second))
+  claim if fails { identical(self, old self) }
+  claim @settings == old @settings
+
+  // Whatever it's given, one call never takes on the pairs of more items than the limit.
+  claim every items: List<Item> {
+    if items.all_distinct(item => item)
+        and every item in items { @count(item) != (old self).count(item) } {
+      items.size <= @settings.max_basket_size
+    }
+  }
+
+  claim if succeeds {
+    @basket_count() == (old self).basket_count() + Int(basket.size > 0)
+  }
+
+  claim if succeeds {
+    every other: List<Item> {
+      @times_held(other)
+        == (old self).times_held(other) + Int(basket.size > 0 and have_same_items(basket, other))
+    }
+  }
+
+  claim if succeeds {
+    every first: Item, second: Item {
+      @count_together(first, second)
+        == (old self).count_together(first, second) + Int(basket.has(first) and basket.has(second))
+    }
   }
 
   if basket.is_empty() { return }

@@ -190,6 +190,6 @@ fn songs_up_to(last: Size) -> List<Int> { List.filled_by(last, at => at + 1) }
 test "an enormous playlist isn't counted, and the program carries on" {
   var radio = Recommender<Int>.new()
   radio.add([1, 2])
-  radio.add(songs_up_to(2001))
+  expect radio.add(songs_up_to(2001)) fails BasketTooLarge { size: 2001, limit: 2000 }
   expect radio.counts(1, 2001) == Counts { together: 0, first: 1, second: 0, baskets: 1 }
 }

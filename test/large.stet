@@ -16,7 +16,7 @@ fn order(number: Int) -> List<Text> {
   items
 }
 
-fn timed(what: Str, work: fn()) {
+fn timed<E>(what: Str, work: fn() fails E) {
   start = Clock.monotonic()
   work()
   Console.print("{what}: {(Clock.monotonic() - start).ms()} ms")

@@ -2,7 +2,7 @@
 // question.
 
 import random
-import together { Counts, Recommender, Settings, Suggestion, UnknownBasket }
+import together { BasketTooLarge, Counts, Recommender, Settings, Suggestion, UnknownBasket }
 
 // With so few items, baskets often overlap, and items often leave and come back.
 const few_items = 6
@@ -12,6 +12,13 @@ type Model { item_count: Size, settings: Settings, baskets: List<Set<Int>> = [] 
 
 fn Model.add(edit self, basket: [Int]) {
   if basket.size > 0 { @baskets.push(Set.of(basket)) }
+}
+
+// What `add` should fail with, if the basket has more different items than the limit.
+fn Model.refusal(self, basket: [Int]) -> BasketTooLarge? {
+  size = List.filled_by(@item_count, item => item).count(item => basket.has(item))
+  limit = @settings.max_basket_size
+  if size > limit { BasketTooLarge { size, limit } } else { none }
 }
 
 fn Model.remove(edit self, basket: [Int]) -> Bool {
@@ -178,13 +185,21 @@ fn expect_same_suggestions(real: Recommender<Int>, model: Model, basket: [Int]) 
   for limit in 0..all.size { expect real.recommend(basket, limit) == all[..limit] }
 
   // Another history that leads to the same baskets gives the same answer, to the last bit.
-  var fresh = Recommender<Int>.new(model.settings)
+  // Its limit takes them all, and makes no difference either.
+  var fresh = Recommender<Int>.new(Settings { ..model.settings, max_basket_size: Int.max_value() })
   for held in reverse model.baskets { fresh.add(held.keys().reversed()) }
   expect fresh.recommend(basket.reversed(), model.item_count) == all
   all.size
 }
 
-type Step = add(List<u8>) | remove(List<u8>) | remove_held(u8) | recommend(List<u8>)
+type SmallLimit = Int where 1 <= it <= few_items
+
+type Step =
+  | add(List<u8>)
+  | remove(List<u8>)
+  | remove_held(u8)
+  | recommend(List<u8>)
+  | set_limit(SmallLimit)
 
 fn items_of(picks: [u8]) -> List<Int> { picks.map(pick => Int(pick) % few_items) }
 
@@ -194,7 +209,11 @@ fn compare(settings: Settings, steps: [Step]) -> Int {
   var compared = 0
   for step in steps {
     match step {
-      :add(picks) => {
+      :add(picks) => if model.refusal(items_of(picks)) is some(refusal) {
+        before = real
+        expect real.add(items_of(picks)) fails error and error == refusal
+        expect real == before
+      } else {
         real.add(items_of(picks))
         model.add(items_of(picks))
       }
@@ -208,6 +227,10 @@ fn compare(settings: Settings, steps: [Step]) -> Int {
         real.remove(held.keys().reversed())
       }
       :recommend(picks) => compared += expect_same_suggestions(real, model, items_of(picks))
+      :set_limit(limit) => {
+        real.settings.max_basket_size = limit
+        model.settings.max_basket_size = limit
+      }
     }
 
     expect_same_counts(real, model)
@@ -223,9 +246,9 @@ test "it agrees with the model" (minimum: SmallMinimum, shrinkage: u8, steps: Li
 }
 
 // Generated runs are short, and few of their pairs get past the minimum.
-test "it agrees with the model over a long run" {
+fn long_run() -> List<Step> {
   var rng = random.new(7)
-  steps = List.filled_by(600, _ => {
+  List.filled_by(600, _ => {
     picks = List.filled_by(rng.below(6), _ => u8(rng.below(few_items)))
     match rng.below(8) {
       0..=2 => Step.add(picks)
@@ -234,8 +257,20 @@ test "it agrees with the model over a long run" {
       else => Step.recommend(picks)
     }
   })
+}
 
-  expect compare(Settings { min_together: each(1, 2, 3) }, steps) >= 50
+test "it agrees with the model over a long run" {
+  expect compare(Settings { min_together: each(1, 2, 3) }, long_run()) >= 50
+}
+
+test "it agrees with the model over a long run in which the limit goes up and down" {
+  var steps = List<Step>()
+  for at, step in long_run() {
+    if at % 20 == 0 { steps.push(:set_limit([5, 1, 3, 4, 2][at / 20 % 5])) }
+    steps.push(step)
+  }
+
+  expect compare(Settings { min_together: each(1, 2) }, steps) >= 50
 }
 
 // The items stand in five rings of four, and each basket is added at every turn of the rings. So
