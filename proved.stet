@@ -4,7 +4,7 @@ import ./together { Recommender, Suggestion }
 
 // A basket that was just added can be removed, and that puts every count back as it was.
 pub fn add_then_remove(edit shop: Recommender<Int>, basket: [Int]) {
-  claim succeeds == (Set.of(basket).size <= shop.settings.max_basket_size)
+  claim succeeds == (together.different_items(basket).size <= shop.settings.max_basket_size)
   claim shop.holds_same_as(old shop)
   claim every first: Int, second: Int {
     shop.counts(first, second) == (old shop).counts(first, second)

@@ -62,9 +62,9 @@ pub fn Recommender.new(settings: Settings = Settings {}) -> Recommender<Item> {
 // square of the basket's size, so one that's over `max_basket_size` is refused. If it fails,
 // nothing has changed.
 pub fn Recommender.add(edit self, basket: [Item]) fails BasketTooLarge {
-  claim fails == (Set.of(basket).size > @settings.max_basket_size)
+  claim fails == (different_items(basket).size > @settings.max_basket_size)
   claim if fails BasketTooLarge { size, limit } {
-    size == Set.of(basket).size and limit == @settings.max_basket_size
+    size == different_items(basket).size and limit == @settings.max_basket_size
   }
 
   claim if fails { identical(self, old self) }
@@ -75,6 +75,10 @@ pub fn Recommender.add(edit self, basket: [Item]) fails BasketTooLarge {
     if items.all_distinct(item => item)
         and every item in items { @count(item) != (old self).count(item) } {
       items.size <= @settings.max_basket_size
+    }
+  } by {
+    if items.all_distinct(item => item) and every item in items { basket.has(item) } {
+      pigeonhole(items, item => item, different_items(basket))
     }
   }
 
@@ -97,6 +101,7 @@ pub fn Recommender.add(edit self, basket: [Item]) fails BasketTooLarge {
   }
 
   if basket.is_empty() { return }
+  @check_size(basket)
   ids = @catalog.register_all(basket)
   prove every item: Item {
     if (old @catalog).id_of(item) is none and @catalog.id_of(item) is some(id) {
@@ -107,6 +112,22 @@ pub fn Recommender.add(edit self, basket: [Item]) fails BasketTooLarge {
   proof idle_items_change_nothing(old @catalog, @catalog, @tally)
   @tally.add(ids)
   proof ids_stand_for_items(@catalog, ids, basket, old @tally, @tally, 1)
+}
+
+fn Recommender.check_size(self, basket: [Item]) fails BasketTooLarge {
+  claim fails == (different_items(basket).size > @settings.max_basket_size)
+  claim if fails BasketTooLarge { size, limit } {
+    size == different_items(basket).size and limit == @settings.max_basket_size
+  }
+
+  limit = @settings.max_basket_size
+
+  // Nearly every list is too short to need its repeats counted.
+  if basket.size <= limit { return }
+  items = Set.of(basket)
+  proof pigeonhole(items.keys(), item => item, different_items(basket))
+  proof pigeonhole(different_items(basket), item => item, items.keys())
+  if items.size > limit { fail BasketTooLarge { size: items.size, limit } }
 }
 
 // Undoes one `add` of a basket with the same items. If it fails, nothing has changed.
@@ -256,6 +277,16 @@ pub fn Recommender.recommend_with(
 }
 
 // The claims are written in terms of these definitions, which are never compiled.
+
+// Each of the basket's items once. How many there are is the basket's size.
+pub spec fn different_items<Item: Key + Copy + Owned>(basket: [Item]) -> [Item] {
+  claim result.all_distinct(item => item) and result.size <= basket.size
+  claim every item: Item { result.has(item) == basket.has(item) }
+
+  last = basket.last() else return []
+  rest = different_items(basket[..basket.size - 1])
+  if rest.has(last) { rest } else { rest + [last] }
+}
 
 // How many of the held baskets have exactly these items.
 pub spec fn Recommender.times_held(self, basket: [Item]) -> Int {

@@ -186,10 +186,63 @@ test "items with the same evidence tie, even if some of it is very faint" {
 
 fn songs_up_to(last: Size) -> List<Int> { List.filled_by(last, at => at + 1) }
 
-// Its pairs would fill the memory if it were much longer, so the test keeps to 2,001 songs.
-test "an enormous playlist isn't counted, and the program carries on" {
+test "by default a playlist of 2,000 songs is counted, and a longer one isn't" {
   var radio = Recommender<Int>.new()
-  radio.add([1, 2])
+  radio.add(songs_up_to(2000))
   expect radio.add(songs_up_to(2001)) fails BasketTooLarge { size: 2001, limit: 2000 }
   expect radio.counts(1, 2001) == Counts { together: 0, first: 1, second: 0, baskets: 1 }
+}
+
+test "a higher limit lets a longer playlist in" {
+  var radio = Recommender<Int>.new(Settings { max_basket_size: 2500 })
+  radio.add(songs_up_to(2500))
+  expect radio.count_together(1, 2500) == 1
+}
+
+test "repeats don't count toward the limit, and nothing of a refused basket is remembered" {
+  var shop = shop_of(["a b c a b c a"], Settings { max_basket_size: 3 })
+  before = shop
+  expect shop.add(basket("a b c d d")) fails BasketTooLarge { size: 4, limit: 3 }
+  expect shop.count_together("a", "b") == 1 and shop.count("d") == 0
+  expect shop.catalog.id_of("d") is none and shop == before
+  expect shop.remove(basket("a b c d")) fails UnknownBasket {}
+}
+
+test "with a limit of 1, only empty baskets and single items get through" {
+  var shop = shop_of(["", "a a"], Settings { max_basket_size: 1 })
+  expect shop.add(basket("a b")) fails BasketTooLarge { size: 2, limit: 1 }
+  expect shop.basket_count() == 1
+}
+
+test "a refusal's message has the size and the limit" {
+  var shop = shop_of([], Settings { max_basket_size: 2 })
+  expect shop.add(basket("a b c c")) fails error
+    and "{error}" == "the basket has 3 different items, and max_basket_size is 2"
+}
+
+test "an enormous basket is refused, and the suggestions stay as they were" {
+  var shop = shop_of(["bag pasta sauce", "bag pasta sauce soap", "bag tea milk"])
+  before = shop.recommend(["pasta"])
+  enormous = basket("pasta sauce") + List.filled_by(99_998, at => "item {at}")
+  expect shop.add(enormous) fails BasketTooLarge { size: 100_000, limit: 2000 }
+  expect shop.recommend(["pasta"]) == before and suggested(shop, "pasta") == "sauce"
+  expect before[0].supports.map(support => support.counts)
+    == [Counts { together: 2, first: 2, second: 2, baskets: 3 }]
+}
+
+test "a basket that's over a lowered limit still counts, and can be asked about and removed" {
+  var shop = shop_of(["a b c d e", "a b c d e", "x", "x", "x"], Settings { max_basket_size: 5 })
+  before = shop.recommend(basket("a b c d"))
+  counts = Counts { together: 2, first: 2, second: 2, baskets: 5 }
+  shop.settings.max_basket_size = 2
+  expect shop.recommend(basket("a b c d")) == before and suggested(shop, "a b c d") == "e"
+  expect before[0].supports.map(support => support.item) == basket("a b c d")
+  expect before[0].supports.all(support => support.counts == counts)
+
+  shop.remove(basket("e d c b a"))
+  expect shop.basket_count() == 4
+  expect shop.add(basket("e d c b a")) fails BasketTooLarge { size: 5, limit: 2 }
+  shop.settings.max_basket_size = 5
+  shop.add(basket("e d c b a"))
+  expect shop.recommend(basket("a b c d")) == before
 }

@@ -263,9 +263,10 @@ test "it agrees with the model over a long run" {
   expect compare(Settings { min_together: each(1, 2, 3) }, long_run()) >= 50
 }
 
+// Fewer pairs meet under a low limit, so it takes twice the steps to compare enough suggestions.
 test "it agrees with the model over a long run in which the limit goes up and down" {
   var steps = List<Step>()
-  for at, step in long_run() {
+  for at, step in long_run() + long_run() {
     if at % 20 == 0 { steps.push(:set_limit([5, 1, 3, 4, 2][at / 20 % 5])) }
     steps.push(step)
   }
