@@ -1,17 +1,27 @@
 // Laws about several calls. This file is only here for its proofs, and users can't import it.
 
-import ./together { Recommender, Suggestion }
+import ./together { Recommender, SizeLimit, Suggestion }
 
-// A basket that was just added can be removed, and that puts every count back as it was.
-pub fn add_then_remove(edit shop: Recommender<Int>, basket: [Int]) {
-  claim succeeds == (together.different_items(basket).size <= shop.settings.max_basket_size)
+// A basket that was just accepted can be removed, whatever the limit is by then, and that puts
+// every count back as it was.
+pub fn add_then_remove(edit shop: Recommender<Int>, basket: [Int], later_limit: SizeLimit) {
+  claim succeeds == (together.different_items(basket).size <= (old shop).settings.max_basket_size)
   claim shop.holds_same_as(old shop)
   claim every first: Int, second: Int {
     shop.counts(first, second) == (old shop).counts(first, second)
   }
 
   shop.add(basket)
+  shop.settings.max_basket_size = later_limit
   shop.remove(basket)
+}
+
+// A new limit leaves the same baskets held. So each can still be removed, and by the laws about
+// history below, every answer stays the same.
+pub fn change_limit(edit shop: Recommender<Int>, limit: SizeLimit) {
+  claim shop.holds_same_as(old shop)
+
+  shop.settings.max_basket_size = limit
 }
 
 // An item that everyone takes is never suggested, and supports nothing.

@@ -134,6 +134,7 @@ fn Recommender.check_size(self, basket: [Item]) fails BasketTooLarge {
 pub fn Recommender.remove(edit self, basket: [Item]) fails UnknownBasket {
   claim succeeds == (basket.size == 0 or (old self).times_held(basket) > 0)
   claim if fails { identical(self, old self) }
+  claim @settings == old @settings
   claim if succeeds {
     every other: List<Item> {
       @times_held(other)
@@ -305,8 +306,10 @@ pub spec fn Recommender.is_within_a_billion(self) -> Bool {
   max(max(@basket_count(), @tally.sizes.total.volume), @settings.shrinkage) <= similarity.billion
 }
 
-// Whether both hold each basket equally often, and have the same settings.
+// Whether both hold each basket equally often, and score by the same settings. Their limits on a
+// basket's size may differ.
 pub spec fn Recommender.holds_same_as(self, other: Recommender<Item>) -> Bool {
-  @settings == other.settings
+  @settings.min_together == other.settings.min_together
+    and @settings.shrinkage == other.settings.shrinkage
     and every basket: List<Item> { @times_held(basket) == other.times_held(basket) }
 }
