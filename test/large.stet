@@ -1,8 +1,8 @@
-// Runs a large shop and a very long playlist through the package, and prints how long each part
-// takes. It panics if an answer is wrong.
+// Runs a large shop, the longest playlist allowed and some far longer ones through the package, and
+// prints how long each part takes. It panics if an answer is wrong.
 
 import random
-import together { Recommender }
+import together { BasketTooLarge, Recommender, UnknownBasket }
 
 const orders = 200_000
 const products = 50_000
@@ -59,7 +59,32 @@ fn run_playlist() {
   })
 }
 
+// No memory would hold this playlist's pairs, and just visiting them would take minutes or more.
+fn run_enormous_playlist(size: Size) {
+  var radio = Recommender<Int>.new()
+  for songs in [[0, -1], [0, -1], [-2, -3]] { radio.add(songs) }
+  before = radio.recommend([0])
+  songs = List.filled_by(size, song => song)
+  timed("refuse a playlist of {size} songs", () => {
+    radio.add(songs) catch BasketTooLarge(e) {
+      if e.size == size and e.limit == playlist_size { return }
+    }
+
+    panic("the playlist wasn't refused as it should be")
+  })
+
+  timed("suggest a song for it", () => {
+    if before.size != 1 or radio.recommend(songs) != before { panic("the wrong songs came") }
+  })
+
+  timed("try to remove it", () => {
+    radio.remove(songs) catch UnknownBasket(_) { return }
+    panic("the playlist was held")
+  })
+}
+
 fn main() {
   run_shop()
   run_playlist()
+  for size in [100_000, 3_000_000] { run_enormous_playlist(size) }
 }
