@@ -101,8 +101,16 @@ pub fn Recommender.add(edit self, basket: [Item]) fails BasketTooLarge {
   }
 
   if basket.is_empty() { return }
-  @check_size(basket)
-  ids = @catalog.register_all(basket)
+  limit = @settings.max_basket_size
+
+  // Nearly every list is within the limit even with its repeats, and can be used as it is.
+  chosen: [Item] = if basket.size <= limit { basket } else { without_repeats(basket) }
+  if chosen.size > limit { fail BasketTooLarge { size: chosen.size, limit } }
+  prove every other: List<Item> {
+    have_same_items(chosen, other) == have_same_items(basket, other)
+  }
+
+  ids = @catalog.register_all(chosen)
   prove every item: Item {
     if (old @catalog).id_of(item) is none and @catalog.id_of(item) is some(id) {
       (old @catalog).item_of(id) is none and @tally.count(id) == 0
@@ -111,23 +119,17 @@ pub fn Recommender.add(edit self, basket: [Item]) fails BasketTooLarge {
 
   proof idle_items_change_nothing(old @catalog, @catalog, @tally)
   @tally.add(ids)
-  proof ids_stand_for_items(@catalog, ids, basket, old @tally, @tally, 1)
+  proof ids_stand_for_items(@catalog, ids, chosen, old @tally, @tally, 1)
 }
 
-fn Recommender.check_size(self, basket: [Item]) fails BasketTooLarge {
-  claim fails == (different_items(basket).size > @settings.max_basket_size)
-  claim if fails BasketTooLarge { size, limit } {
-    size == different_items(basket).size and limit == @settings.max_basket_size
-  }
+fn without_repeats<Item: Key + Copy + Owned>(basket: [Item]) -> List<Item> {
+  claim result.size == different_items(basket).size
+  claim every item: Item { result.has(item) == basket.has(item) }
 
-  limit = @settings.max_basket_size
-
-  // Nearly every list is too short to need its repeats counted.
-  if basket.size <= limit { return }
-  items = Set.of(basket)
-  proof pigeonhole(items.keys(), item => item, different_items(basket))
-  proof pigeonhole(different_items(basket), item => item, items.keys())
-  if items.size > limit { fail BasketTooLarge { size: items.size, limit } }
+  items = Set.of(basket).into_list()
+  proof pigeonhole(items, item => item, different_items(basket))
+  proof pigeonhole(different_items(basket), item => item, items)
+  items
 }
 
 // Undoes one `add` of a basket with the same items. If it fails, nothing has changed.
