@@ -30,12 +30,35 @@ An item can be any value that can be a Map's key, such as a Text, an Int, a tupl
 | Call | What it does |
 |-|-|
 | `Recommender<Item>.new(settings)` | Starts with no baskets. The settings can be left out. |
-| `add(basket)` | Counts a basket. A repeated item counts once, and an empty basket is ignored. |
-| `remove(basket)` | Undoes one `add` of the same items. If no such basket is held, it fails with `UnknownBasket`. To edit a basket, remove it and add the new one. |
+| `add(basket)` | Counts a basket. A repeated item counts once, and an empty basket is ignored. If it has more different items than `max_basket_size`, it fails with `BasketTooLarge`, and nothing changes. |
+| `remove(basket)` | Undoes one `add` of the same items. If no such basket is held, it fails with `UnknownBasket`. |
 | `recommend(basket, limit: 10)` | Returns suggestions, best first, with ties in the items' order. Each has an `item`, a `score` and its `supports`, strongest first. A support has an `item` from the basket, a `similarity` and `counts`. For the neighbors of one item, pass just that item. |
 | `recommend_with(basket, before, limit: 10)` | The same, for items that have no `<`. `before` breaks ties, as in `(a, b) => a.name < b.name`, and should put any two different items in an order. |
 | `similarity(a, b)` | Returns a number from 0 to 1, which is the same in either order. It depends on the baskets' sizes as well as on the counts. |
 | `counts(a, b)` | Returns how many baskets hold both items (`together`), `a` (`first`) and `b` (`second`), and how many there are (`baskets`). `count_together(a, b)`, `count(a)` and `basket_count()` return one at a time. |
+
+## Baskets that are too large
+`BasketTooLarge` has the basket's `size`, which is how many different items it has, and the `limit`. Its message gives both. Catch it wherever your users make the baskets, since a failure that reaches `main` ends the program.
+
+To edit a basket, add the new one first, and only then remove the old one. If the new one is refused, the old one still counts.
+
+```stet
+import often/together { BasketTooLarge, Recommender }
+
+fn edit_playlist(edit radio: Recommender<Text>, before: [Text], after: [Text]) -> Bool {
+  radio.add(after) catch BasketTooLarge(refusal) {
+    Log.line("{refusal.size} songs are too many, as the limit is {refusal.limit}")
+    return false
+  }
+
+  radio.remove(before)
+  true
+}
+```
+
+If that returns false, keep `before`, since it's still the basket to remove later.
+
+The limit only decides what `add` accepts. If you lower it, larger baskets that are already held still count, and can still be removed. A basket that you ask about, or try to remove, can be of any size.
 
 ## How it scores
     by_count    = first × second / baskets
@@ -73,6 +96,7 @@ A pair has no similarity if it has met fewer than `min_together` times, or has n
 |-|-|-|
 | `min_together` | 2 | Ignore pairs that have met only a few times. It's at least 1. |
 | `shrinkage` | 5 | Favor pairs with more evidence. A pair keeps at most half of its similarity if its excess is `shrinkage`, or if its luck is 1 / `shrinkage`². With 0, neither thin evidence nor luck is discounted. |
+| `max_basket_size` | 2,000 | Let `add` accept baskets with more different items. It's at least 1. Doubling it lets one basket take about four times the time and memory. |
 
 Pass them as `Settings { min_together: 3 }`, or change one at any time, as in `shop.settings.shrinkage = 20`.
 
@@ -83,7 +107,7 @@ Take 30,000 orders, with milk in 70% of them and in 90% of those with cereal, an
 - **Too few orders hide a companion.** Milk is believed from about 105 orders of cereal. With 50, it's behind soap that met the cereal twice.
 - **Enough luck passes for a companion.** With 600 orders of cereal, milk is ahead of soap that met it 8 times. At 9, which chance gives less than once in a million, soap is first. So is a soap that met it in 6 of just 12 orders.
 
-A few meetings can also be enough for two rare items. In that shop, candles that are in just 4 orders, all with caviar, come before the milk for a cart of cereal and caviar.
+A few meetings can also be enough for two rare items, even if the orders are identical. In that shop, candles that are in just 4 orders, all with caviar, come before the milk for a cart of cereal and caviar.
 
 An item that goes with every product alike can still pass for a companion:
 - **A bag, if some orders never take one.** Say that a tenth of the orders are a voucher and a card, and the rest take a bag, including the three in ten with pasta. Sauce that met the pasta 20 times is ahead of the bag in 40,000 orders, but behind it in 100,000.
@@ -91,20 +115,24 @@ An item that goes with every product alike can still pass for a companion:
 
 If a pair's orders are larger than every other, and one of the two is also popular in small orders, they look like a crate and a best seller. Forty such orders are still believed. But take the 30,000 orders with milk, soap and 600 of cereal, each of two items. If the 540 with both cereal and milk have ten instead, milk falls behind the soap.
 
-Meetings in baskets of 128 items or more are only compared with other baskets of about that size. So if one such basket is repeated and there's no other like it, its items are still suggested for one another, but behind nearly everything else.
+Meetings in baskets of 128 items or more are only compared with other baskets of about that size. So if one such basket is repeated and there's no other like it, it isn't taken for a bundle. Its items are still suggested for one another, but behind nearly everything else.
 
 In a made-up grocer with orders of 2 to 40 items, 50 products each pull a best seller into six orders in ten. With 30,000 orders, that best seller is first for 48 to 50 of them. With 10,000 it's about 40, and with 3,000 about 15. A companion that's in more than nine orders in ten anyway looks like a bag, and can lose to luck even with thousands of meetings.
 
 ## Time and memory
 Everything is in memory, so add your baskets again after a restart. `add` and `remove` visit every pair in the basket, so their cost grows with the square of its size. `recommend` visits every item that has met one in the basket.
 
-On one core, 200,000 orders of ten items from 50,000 products take about 2 seconds to add and 450 MB to hold, and a recommendation then takes about 8 ms. A playlist of 2,000 songs takes about 0.1 seconds to add. There's no limit on a basket's size, and one of 10,000 songs takes 3 seconds and 5 GB.
+On one core, 200,000 orders of ten items from 50,000 products take about 2 seconds to add and 450 MB to hold, and a recommendation then takes about 8 ms.
+A basket at the default limit, such as a playlist of 2,000 songs, takes about 0.1 seconds to add and 190 MB to hold. The limit is on each basket and not on their total, so about twenty such playlists with no songs in common fill 4 GB. If you raise the limit to 10,000, one playlist can take 3 seconds and 5 GB.
+
+A refusal's time and memory grow only with the length of the list. Refusing 100,000 items takes about 10 ms.
 
 ## What's proved
-- Adding a basket raises the count of each of its items and pairs by exactly one, however often it repeats them, and leaves the others alone. Removing it lowers the same counts by one, so they're restored exactly.
-- A basket that isn't empty can be removed just as many times as it was added, whatever the order of its items. A removal that's refused changes nothing.
+- `add` refuses a basket exactly when it has more different items than the limit, and the failure has those two numbers. A refusal changes nothing, and no call changes the counts of more items than the limit.
+- Adding a basket that's accepted raises the count of each of its items and pairs by exactly one, however often it repeats them, and leaves the others alone. Removing it lowers the same counts by one, so they're restored exactly.
+- A basket that isn't empty can be removed just as many times as it was accepted, whatever the order of its items, and whatever the limit is by then. A removal that's refused changes nothing.
 - The counts and volumes that are kept for each band of sizes always equal a recount of the baskets that are held.
-- The same baskets and settings give the same counts, similarities and answers from `recommend`, to the last bit, whatever was added and removed along the way. So removing a basket that was just added restores all of those.
+- The same baskets, `min_together` and `shrinkage` give the same counts, similarities and answers from `recommend`, to the last bit, whatever the limit is, and whatever was added and removed along the way. So removing a basket that was just added restores all of those.
 - Nothing that's in the basket is suggested, and no item is suggested twice. An item that's in every basket is never suggested, and supports nothing.
 - A suggestion's supports are exactly the items of the basket whose `similarity` to it is above 0, and there's at least one. Each has the true counts, and the number that `similarity` returns. It has met the suggested item at least the minimum number of times, and more often than `by_count` predicts.
 - Suggestions come best first and supports strongest first, with equal ones in the items' order, and no support is listed twice.
@@ -119,6 +147,7 @@ Where the proofs stop:
 - They don't say how large a similarity is, or that it's ever above 0. The claims about scores use the package's own routine for the root of a sum of squares.
 
 ## What's only tested
+- The wording of `BasketTooLarge`'s message, and that a list of up to 3 million items can be refused, asked about or offered for removal. The times and memory above are only measured.
 - The values of similarities and scores, and so which pairs are similar at all. These are compared with a model that recounts a plain list of baskets, in shops of 6 to 48 items, in one with a few far larger baskets, and in one with a crate.
 - That two items with the same evidence get exactly the same score, whichever items of the basket it comes from. The model finds those ties from whole numbers, and not from the scores. What's proved is that a sum of squares doesn't depend on their order.
 - That a similarity is from 0 to 1 beyond a billion, and what the proof takes for granted of `exp`.
