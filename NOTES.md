@@ -13,9 +13,13 @@ None.
 7. A couple of chance meetings don't outrank a steady companion. Nor do a handful outrank a popular item that really goes with something in my basket, whether my orders are of one size or of many. README.md gives the limits of this rule, under "Where a companion can't be told from luck".
 8. An item that's in every basket is never suggested, and supports nothing.
 9. A similarity is from 0 to 1, and the same in either order.
-10. The same baskets give the same suggestions, whatever was added and removed along the way.
+10. The same baskets, settings and withheld items give the same answer to the same request, whatever was added, removed, withheld and released along the way.
 11. A basket is refused exactly when it has more different items than the limit, and a refusal changes nothing.
 12. A basket that was accepted can always be removed, whatever the limit is by then, and that restores all counts exactly.
+13. An item that's withheld, or that my request's test refuses, is never suggested. My answer is exactly the full ranking with those items taken out, and then cut to my limit.
+14. Withholding an item changes no count, similarity or support, and lasts until I release it, however its baskets come and go.
+15. A pair is believed when it has a similarity, and its luck times the square of the shrinkage is below 1. Each support says whether its pair is.
+16. With `believed_only` on, a pair that isn't believed has a similarity of 0 and never supports a suggestion, and a believed pair's similarity stays exactly as it is.
 
 ## Other rules that a user would notice
 - Items in a query that have never been seen are ignored. If nothing in the basket has a similar item, the answer is empty: there's no falling back on best sellers.
