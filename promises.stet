@@ -17,6 +17,7 @@ spec fn Recommender.is_answer(
     and suggestions.all_distinct(suggestion => suggestion.item)
     and every suggestion in suggestions {
       not basket.has(suggestion.item)
+        and not @is_withheld(suggestion.item)
         and @has_true_supports(suggestion, basket)
         and @has_all_supports(suggestion, basket)
     }
@@ -108,8 +109,8 @@ spec fn Recommender.is_in_order(
     and every item: Item { held.has(item) == (basket.has(item) and @count(item) > 0) }
 }
 
-// Each suggestion has its own score. Any other item that's similar to one in the basket is only
-// left out because the list is full of better ones.
+// Each suggestion has its own score. Any other item that's similar to one in the basket, and may be
+// suggested, is only left out because the list is full of better ones.
 spec fn Recommender.are_best_for(
   self,
   suggestions: [Suggestion<Item>],
@@ -120,7 +121,9 @@ spec fn Recommender.are_best_for(
 ) -> Bool {
   (every suggestion in suggestions { identical(suggestion.score, @score(held, suggestion.item)) })
     and every item: Item {
-      if not basket.has(item) and (any chosen in basket { @similarity(chosen, item) > 0.0 }) {
+      if not basket.has(item)
+          and not @is_withheld(item)
+          and (any chosen in basket { @similarity(chosen, item) > 0.0 }) {
         score = @score(held, item)
         (any suggestion in suggestions { suggestion.item == item })
           or (suggestions.size == limit and every suggestion in suggestions {

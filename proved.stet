@@ -60,18 +60,19 @@ pub proof fn history_leaves_no_count(
   together.same_similarity(a, b, first, second)
 }
 
-// They give the same suggestions too, in the same order and to the last bit.
+// With the same items withheld, they give the same suggestions too, in the same order and to the
+// last bit.
 pub fn history_changes_no_suggestion(
   a: Recommender<Int>,
   b: Recommender<Int>,
   basket: [Int],
   limit: Size,
 ) -> (List<Suggestion<Int>>, List<Suggestion<Int>>) {
-  claim if a.holds_same_as(b) { identical(result.0, result.1) }
+  claim if a.holds_same_as(b) and a.withholds_same_as(b) { identical(result.0, result.1) }
 
   from_a = a.recommend(basket, limit)
   from_b = b.recommend(basket, limit)
-  proof if a.holds_same_as(b) {
+  proof if a.holds_same_as(b) and a.withholds_same_as(b) {
     together.same_answers(a, b, from_a, from_b, basket, limit, (x, y) => x < y)
   }
 

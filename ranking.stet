@@ -79,7 +79,7 @@ fn Recommender.score_partners(self, edit scores: Map<Id, Squares>, id: Id, chose
 type Score = F64 where it >= 0.0
 type Candidate { id: Id, score: Score }
 
-// Returns the best few candidates, in order, without sorting the rest.
+// Returns the best few candidates that aren't withheld, in order, without sorting the rest.
 fn Recommender.best(
   self,
   scores: Map<Id, Squares>,
@@ -87,13 +87,15 @@ fn Recommender.best(
   before: fn(Item, Item) -> Bool,
 ) -> List<Candidate> {
   proved require every id, _ in scores { @catalog.item_of(id) is not none }
-  claim result.size == min(limit, scores.size)
-  claim every candidate in result { is_scored(candidate, scores) }
+  claim result.size <= limit
+  claim every candidate in result { is_scored(candidate, scores) and @is_open(candidate.id) }
   claim result.all_distinct(candidate => candidate.id)
   claim if is_order(before) { result.strictly_sorted((a, b) => @beats(a, b, before)) }
   claim if is_order(before) {
     every id, squares in scores {
-      @is_kept_or_beaten(id, squares.root(), result, limit, before)
+      if @is_open(id) {
+        @is_kept_or_beaten(id, squares.root(), result, limit, before)
+      }
     }
   }
 
@@ -102,12 +104,14 @@ fn Recommender.best(
     // The heap stays valid, which is what `offer` needs.
     invariant @is_shortlist(kept.items(), limit, before)
     invariant every candidate in kept.items() {
-      is_scored(candidate, scores) and not _rest.has(candidate.id)
+      is_scored(candidate, scores) and @is_open(candidate.id) and not _rest.has(candidate.id)
     }
 
     invariant if is_order(before) {
       every other, total in scores {
-        _rest.has(other) or @is_kept_or_beaten(other, total.root(), kept.items(), limit, before)
+        if @is_open(other) and not _rest.has(other) {
+          @is_kept_or_beaten(other, total.root(), kept.items(), limit, before)
+        }
       }
     }
 
@@ -123,7 +127,8 @@ fn Recommender.best(
   best
 }
 
-// Keeps the candidate if it's among the best so far. The worst of those is at the top of the heap.
+// Keeps the candidate if it may be suggested, and is among the best so far. The worst of those is
+// at the top of the heap.
 fn Recommender.offer(
   self,
   edit kept: Heap<Candidate>,
@@ -135,14 +140,18 @@ fn Recommender.offer(
   proved require @catalog.item_of(candidate.id) is not none
   proved require every other in kept.items() { other.id != candidate.id }
   claim @is_shortlist(kept.items(), limit, before)
-  claim kept.size == min(old kept.size + 1, limit)
+  claim kept.size == min(old kept.size + Int(@is_open(candidate.id)), limit)
   claim every now in kept.items() {
-    identical(now, candidate) or any earlier in (old kept).items() { identical(now, earlier) }
+    (identical(now, candidate) and @is_open(candidate.id))
+      or any earlier in (old kept).items() { identical(now, earlier) }
   }
 
   claim if is_order(before) {
+    @only_improves((old kept).items(), kept.items(), limit, before)
+  }
+
+  claim if is_order(before) and @is_open(candidate.id) {
     @is_kept_or_beaten(candidate.id, candidate.score, kept.items(), limit, before)
-      and @only_improves((old kept).items(), kept.items(), limit, before)
   }
 
   proof if is_order(before) {
@@ -151,10 +160,18 @@ fn Recommender.offer(
     prove is_heap(kept.items(), (a, b) => @outranks(b, a, before))
   }
 
-  if kept.size < limit {
+  // Most candidates stop here, which saves looking up their items.
+  has_room = kept.size < limit
+  if not (has_room or (kept.peek() is some(worst) and @outranks(candidate, worst, before))) {
+    return
+  }
+
+  if @is_withheld(@item(candidate.id)) { return }
+
+  if has_room {
     kept.push(candidate, (a, b) => @outranks(b, a, before))
     prove if is_order(before) { is_heap(kept.items(), (a, b) => @outranks(b, a, before)) }
-  } else if kept.peek() is some(worst) and @outranks(candidate, worst, before) {
+  } else {
     prove if is_order(before) {
       is_strict_weak_order(
         kept.items().with_item_at(0, candidate),

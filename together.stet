@@ -22,6 +22,9 @@ pub type Recommender<Item: Key + Copy + Owned> {
   pub settings: Settings,
   catalog: Catalog<Item>,
   tally: Tally,
+
+  // These are items and not ids, since an item stays withheld while it's in no basket.
+  withheld: Set<Item>,
 }
   // An item has an id just while it's in a basket, so a free id has no counts to pass on.
   claim every id: Id { (@catalog.item_of(id) is none) == (@tally.count(id) == 0) }
@@ -52,10 +55,11 @@ UnknownBasket is Shown {
 
 pub fn Recommender.new(settings: Settings = Settings {}) -> Recommender<Item> {
   claim result.settings == settings and result.basket_count() == 0
+  claim every item: Item { not result.is_withheld(item) }
   claim every other: List<Item> { result.times_held(other) == 0 }
   claim every first: Item, second: Item { result.count_together(first, second) == 0 }
 
-  Recommender { settings, catalog: Catalog.new(), tally: Tally.new() }
+  Recommender { settings, catalog: Catalog.new(), tally: Tally.new(), withheld: Set() }
 }
 
 // Counts a basket. An empty one is ignored. The time and the memory that this takes grow with the
@@ -68,7 +72,7 @@ pub fn Recommender.add(edit self, basket: [Item]) fails BasketTooLarge {
   }
 
   claim if fails { identical(self, old self) }
-  claim @settings == old @settings
+  claim @settings == old @settings and @withholds_same_as(old self)
 
   // Whatever it's given, one call never takes on the pairs of more items than the limit.
   claim every items: List<Item> {
@@ -136,7 +140,7 @@ fn without_repeats<Item: Key + Copy + Owned>(basket: [Item]) -> List<Item> {
 pub fn Recommender.remove(edit self, basket: [Item]) fails UnknownBasket {
   claim succeeds == (basket.size == 0 or (old self).times_held(basket) > 0)
   claim if fails { identical(self, old self) }
-  claim @settings == old @settings
+  claim @settings == old @settings and @withholds_same_as(old self)
   claim if succeeds {
     every other: List<Item> {
       @times_held(other)
@@ -182,6 +186,29 @@ pub fn Recommender.remove(edit self, basket: [Item]) fails UnknownBasket {
   proof idle_items_change_nothing(@catalog, old @catalog, @tally)
 }
 
+// Keeps an item from being suggested until it's released, whether or not it's in any basket. It's
+// still counted, and still supports other items.
+pub fn Recommender.withhold(edit self, item: Item) {
+  claim identical(self, Recommender { ..old self, withheld: @withheld })
+  claim every other: Item {
+    @is_withheld(other) == (other == item or (old self).is_withheld(other))
+  }
+
+  @withheld.add(item)
+}
+
+// Lets an item be suggested again. If it isn't withheld, nothing changes.
+pub fn Recommender.release(edit self, item: Item) {
+  claim identical(self, Recommender { ..old self, withheld: @withheld })
+  claim every other: Item {
+    @is_withheld(other) == (other != item and (old self).is_withheld(other))
+  }
+
+  @withheld.swap_remove(item)
+}
+
+pub fn Recommender.is_withheld(self, item: Item) -> Bool { @withheld.has(item) }
+
 // The number of baskets that are held.
 pub fn Recommender.basket_count(self) -> Size { @tally.baskets }
 
@@ -223,7 +250,8 @@ pub fn Recommender.similarity(self, first: Item, second: Item) -> F64 {
 }
 
 // Returns up to `limit` items to add to a basket, with the best first. Ties go in the items' own
-// order. The basket needn't have been added, and may have items that have never been seen.
+// order. The basket needn't have been added, and may have items that have never been seen. A
+// withheld item is left out, and uses up none of the limit.
 pub fn Recommender.recommend<Item: Key + Ordered + Copy + Owned>(
   self,
   basket: [Item],
@@ -231,6 +259,7 @@ pub fn Recommender.recommend<Item: Key + Ordered + Copy + Owned>(
 ) -> List<Suggestion<Item>> {
   claim result.size <= limit
   claim every suggestion in result { not basket.has(suggestion.item) }
+  claim every suggestion in result { not @is_withheld(suggestion.item) }
   claim every suggestion in result { @has_true_supports(suggestion, basket) }
   claim every suggestion in result { @has_all_supports(suggestion, basket) }
   claim result.all_distinct(suggestion => suggestion.item)
@@ -250,6 +279,7 @@ pub fn Recommender.recommend_with(
 ) -> List<Suggestion<Item>> {
   claim result.size <= limit
   claim every suggestion in result { not basket.has(suggestion.item) }
+  claim every suggestion in result { not @is_withheld(suggestion.item) }
   claim every suggestion in result { @has_true_supports(suggestion, basket) }
   claim every suggestion in result { @has_all_supports(suggestion, basket) }
   claim result.all_distinct(suggestion => suggestion.item)
@@ -314,4 +344,8 @@ pub spec fn Recommender.holds_same_as(self, other: Recommender<Item>) -> Bool {
   @settings.min_together == other.settings.min_together
     and @settings.shrinkage == other.settings.shrinkage
     and every basket: List<Item> { @times_held(basket) == other.times_held(basket) }
+}
+
+pub spec fn Recommender.withholds_same_as(self, other: Recommender<Item>) -> Bool {
+  every item: Item { @is_withheld(item) == other.is_withheld(item) }
 }

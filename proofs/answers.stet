@@ -12,6 +12,7 @@ internal proof fn same_answers<Item: Key + Copy + Owned>(
   before: fn(Item, Item) -> Bool,
 ) {
   require a.holds_same_as(b),
+    a.withholds_same_as(b),
     a.is_answer(from_a, basket, limit, before),
     b.is_answer(from_b, basket, limit, before)
   require every x: Item, y: Item { not (before(x, y) and before(y, x)) }
@@ -128,7 +129,7 @@ proof fn winners_are_kept<Item: Key + Copy + Owned>(
   limit: Size,
   before: fn(Item, Item) -> Bool,
 ) {
-  require are_alike(a, b), a.is_answer(from_a, basket, limit, before)
+  require are_alike(a, b), a.withholds_same_as(b), a.is_answer(from_a, basket, limit, before)
   require a.are_best_for(from_a, held, basket, limit, before),
     b.are_best_for(from_b, held, basket, limit, before)
   claim are_kept_or_beaten(from_a, from_b, limit, before)

@@ -80,6 +80,11 @@ spec fn Recommender.is_before(self, first: Id, second: Id, before: fn(Item, Item
   @catalog.item_of(first) is some(a) and @catalog.item_of(second) is some(b) and before(a, b)
 }
 
+// Whether the id's item may be suggested.
+spec fn Recommender.is_open(self, id: Id) -> Bool {
+  @catalog.item_of(id) is some(item) and not @is_withheld(item)
+}
+
 spec fn is_scored(candidate: Candidate, scores: Map<Id, Squares>) -> Bool {
   scores.get(candidate.id) is some(squares) and identical(candidate.score, squares.root())
 }
@@ -215,7 +220,9 @@ proof fn best_ids_give_best_items<Item: Key + Copy + Owned>(
     shop.are_scores(scores, chosen)
   require every candidate in best { is_scored(candidate, scores) }
   require every id, squares in scores {
-    shop.is_kept_or_beaten(id, squares.root(), best, limit, before)
+    if shop.is_open(id) {
+      shop.is_kept_or_beaten(id, squares.root(), best, limit, before)
+    }
   }
 
   require suggestions.size == best.size, chosen.size <= 1 << 48
@@ -238,7 +245,9 @@ proof fn best_ids_give_best_items<Item: Key + Copy + Owned>(
   }
 
   prove every item: Item {
-    if not basket.has(item) and (any other in basket { shop.similarity(other, item) > 0.0 }) {
+    if not basket.has(item)
+        and not shop.is_withheld(item)
+        and (any other in basket { shop.similarity(other, item) > 0.0 }) {
       shop.catalog.id_of(item) is some(id)
         and scores.has(id)
         and shop.is_kept_or_beaten(id, shop.score(held, item), best, limit, before)

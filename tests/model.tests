@@ -8,7 +8,12 @@ import together { BasketTooLarge, Counts, Recommender, Settings, Suggestion, Unk
 const few_items = 6
 
 // The items are the numbers below `item_count`.
-type Model { item_count: Size, settings: Settings, baskets: List<Set<Int>> = [] }
+type Model {
+  item_count: Size,
+  settings: Settings,
+  baskets: List<Set<Int>> = [],
+  withheld: List<Int> = [],
+}
 
 fn Model.add(edit self, basket: [Int]) {
   if basket.size > 0 { @baskets.push(Set.of(basket)) }
@@ -120,6 +125,7 @@ fn is_close(a: F64, b: F64) -> Bool { (a - b).abs() <= 1e-12 * b }
 
 fn expect_same_counts(real: Recommender<Int>, model: Model) {
   for a in 0..model.item_count {
+    expect real.is_withheld(a) == model.withheld.has(a)
     for b in 0..model.item_count {
       expect real.counts(a, b) == model.counts(a, b)
       expect is_close(real.similarity(a, b), model.similarity(a, b))
@@ -168,7 +174,7 @@ fn expect_same_suggestions(real: Recommender<Int>, model: Model, basket: [Int]) 
   all = real.recommend(basket, model.item_count)
   supported = List
     .filled_by(model.item_count, item => item)
-    .filter(item => { not model.supporters(basket, item).is_empty() })
+    .filter(item => not model.supporters(basket, item).is_empty() and not model.withheld.has(item))
 
   expect all.map(suggestion => suggestion.item).sorted() == supported
   expect all.map(suggestion => (-suggestion.score, suggestion.item)).is_sorted()
@@ -188,10 +194,14 @@ fn expect_same_suggestions(real: Recommender<Int>, model: Model, basket: [Int]) 
   // Its limit takes them all, and makes no difference either.
   var fresh = Recommender<Int>.new(Settings { ..model.settings, max_basket_size: Int.max_value() })
   for held in reverse model.baskets { fresh.add(held.keys().reversed()) }
+  full = fresh.recommend(basket, model.item_count)
+  expect full.filter(suggestion => not model.withheld.has(suggestion.item)) == all
+  for item in reverse model.withheld { fresh.withhold(item) }
   expect fresh.recommend(basket.reversed(), model.item_count) == all
   all.size
 }
 
+type FewItem = Int where 0 <= it < few_items
 type SmallLimit = Int where 1 <= it <= few_items
 
 type Step =
@@ -200,6 +210,8 @@ type Step =
   | remove_held(u8)
   | recommend(List<u8>)
   | set_limit(SmallLimit)
+  | withhold(FewItem)
+  | release(FewItem)
 
 fn items_of(picks: [u8]) -> List<Int> { picks.map(pick => Int(pick) % few_items) }
 
@@ -230,6 +242,14 @@ fn compare(settings: Settings, steps: [Step]) -> Int {
       :set_limit(limit) => {
         real.settings.max_basket_size = limit
         model.settings.max_basket_size = limit
+      }
+      :withhold(item) => {
+        real.withhold(item)
+        model.withheld.push(item)
+      }
+      :release(item) => {
+        real.release(item)
+        model.withheld.retain(other => other != item)
       }
     }
 
@@ -272,6 +292,21 @@ test "it agrees with the model over a long run in which the limit goes up and do
   }
 
   expect compare(Settings { min_together: each(1, 2) }, steps) >= 50
+}
+
+test "it agrees with the model over a long run in which items are withheld and released" {
+  var rng = random.new(8), steps = List<Step>()
+  for step in long_run() + long_run() {
+    match rng.below(10) {
+      0 => steps.push(:withhold(rng.below(few_items)))
+      1 | 2 => steps.push(:release(rng.below(few_items)))
+      else => {}
+    }
+
+    steps.push(step)
+  }
+
+  expect compare(Settings { min_together: 1 }, steps) >= 50
 }
 
 // The items stand in five rings of four, and each basket is added at every turn of the rings. So

@@ -1,0 +1,97 @@
+// A shop is only suggested what it can offer.
+
+import together { Counts, Recommender, Suggestion }
+
+fn basket(words: Str) -> List<Text> { words.words().map(word => Text(word)) }
+
+fn add_times(edit shop: Recommender<Text>, times: Int, words: Str) {
+  for _ in 0..times { shop.add(basket(words)) }
+}
+
+// It has 1,000 baskets.
+fn pasta_shop() -> Recommender<Text> {
+  var shop = Recommender<Text>.new()
+  for (times, words) in [
+    (40, "pasta sauce"),
+    (30, "pasta cheese"),
+    (20, "pasta basil"),
+    (20, "pasta pesto"),
+    (2, "pasta soap"),
+    (30, "wine cheese"),
+    (3, "wine pesto"),
+    (3, "basil bread"),
+    (852, "bread milk"),
+  ] {
+    add_times(edit shop, times, words)
+  }
+
+  shop
+}
+
+fn items(answer: [Suggestion<Text>]) -> Text { answer.map(it => it.item).join(" ") }
+
+fn scores(answer: [Suggestion<Text>]) -> Text {
+  answer.map(it => "{it.item} {it.score.to_fixed(4)}").join(", ")
+}
+
+fn supporters(suggestion: Suggestion<Text>) -> Text {
+  suggestion.supports.map(support => support.item).join(" ")
+}
+
+test "with nothing withheld, the answer has every similar item" {
+  shop = pasta_shop()
+  expect scores(shop.recommend(["pasta"]))
+    == "sauce 0.5090, basil 0.3137, pesto 0.3137, cheese 0.2388, soap 0.0008"
+
+  answer = shop.recommend(["pasta", "wine"])
+  expect items(answer) == "cheese sauce pesto basil soap" and scores(answer[..1]) == "cheese 0.6583"
+  expect answer[2].score > answer[3].score and supporters(answer[2]) == "pasta wine"
+}
+
+test "a withheld item gives up its place, still supports others, and is back after one release" {
+  var shop = pasta_shop()
+  shop.withhold("sauce")
+  shop.withhold("sauce")
+  expect shop.is_withheld("sauce")
+  expect scores(shop.recommend(["pasta"], limit: 2)) == "basil 0.3137, pesto 0.3137"
+
+  answer = shop.recommend(["sauce"])
+  expect scores(answer) == "pasta 0.5090" and supporters(answer[0]) == "sauce"
+  expect answer[0].supports[0].counts
+    == Counts { together: 40, first: 40, second: 112, baskets: 1000 }
+
+  shop.release("sauce")
+  expect not shop.is_withheld("sauce")
+  cart = basket(each("pasta", "pasta wine"))
+  expect shop.recommend(cart) == pasta_shop().recommend(cart)
+}
+
+// The oil takes the id that the soap had.
+test "an item stays withheld as its baskets come and go, and no other item inherits that" {
+  var shop = pasta_shop()
+  shop.withhold("soap")
+  for _ in 0..2 { shop.remove(["pasta", "soap"]) }
+  add_times(edit shop, 2, "pasta oil")
+  expect scores(shop.recommend(["pasta"])[4..]) == "oil 0.0008"
+
+  add_times(edit shop, 2, "pasta soap")
+  expect shop.is_withheld("soap")
+  expect items(shop.recommend(["pasta"])) == "sauce basil pesto cheese oil"
+
+  shop.release("soap")
+  answer = shop.recommend(["pasta"])
+  expect items(answer) == "sauce basil pesto cheese oil soap" and answer[5].score == answer[4].score
+}
+
+test "an item that's in no basket can be withheld, which doesn't count it" {
+  var shop = pasta_shop()
+  shop.withhold("truffle")
+  shop.release("milk")
+  expect shop.basket_count() == 1000 and shop.count("truffle") == 0
+  expect shop.is_withheld("truffle") and not shop.is_withheld("milk")
+
+  add_times(edit shop, 50, "pasta truffle")
+  expect items(shop.recommend(["pasta"], limit: 1)) == "sauce"
+  shop.release("truffle")
+  expect items(shop.recommend(["pasta"], limit: 1)) == "truffle"
+}
