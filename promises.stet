@@ -10,17 +10,23 @@ spec fn Recommender.is_answer(
   basket: [Item],
   limit: Size,
   before: fn(Item, Item) -> Bool,
+  allow: fn(Item) -> Bool,
 ) -> Bool {
   suggestions.size <= limit
     and is_ranked(suggestions, before)
-    and @are_best(suggestions, basket, limit, before)
+    and @are_best(suggestions, basket, limit, before, allow)
     and suggestions.all_distinct(suggestion => suggestion.item)
     and every suggestion in suggestions {
       not basket.has(suggestion.item)
-        and not @is_withheld(suggestion.item)
+        and @may_suggest(suggestion.item, allow)
         and @has_true_supports(suggestion, basket)
         and @has_all_supports(suggestion, basket)
     }
+}
+
+// The item is neither withheld, nor refused by the request's test.
+pub spec fn Recommender.may_suggest(self, item: Item, allow: fn(Item) -> Bool) -> Bool {
+  not @is_withheld(item) and allow(item)
 }
 
 // Each support is an item of the basket, with the counts and the similarity that the other calls
@@ -92,9 +98,11 @@ pub spec fn Recommender.are_best(
   basket: [Item],
   limit: Size,
   before: fn(Item, Item) -> Bool,
+  allow: fn(Item) -> Bool,
 ) -> Bool {
   any held: List<Item> {
-    @is_in_order(held, basket, before) and @are_best_for(suggestions, held, basket, limit, before)
+    @is_in_order(held, basket, before)
+      and @are_best_for(suggestions, held, basket, limit, before, allow)
   }
 }
 
@@ -118,11 +126,12 @@ spec fn Recommender.are_best_for(
   basket: [Item],
   limit: Size,
   before: fn(Item, Item) -> Bool,
+  allow: fn(Item) -> Bool,
 ) -> Bool {
   (every suggestion in suggestions { identical(suggestion.score, @score(held, suggestion.item)) })
     and every item: Item {
       if not basket.has(item)
-          and not @is_withheld(item)
+          and @may_suggest(item, allow)
           and (any chosen in basket { @similarity(chosen, item) > 0.0 }) {
         score = @score(held, item)
         (any suggestion in suggestions { suggestion.item == item })

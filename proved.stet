@@ -67,26 +67,28 @@ pub fn history_changes_no_suggestion(
   b: Recommender<Int>,
   basket: [Int],
   limit: Size,
+  allow: fn(Int) -> Bool,
 ) -> (List<Suggestion<Int>>, List<Suggestion<Int>>) {
   claim if a.holds_same_as(b) and a.withholds_same_as(b) { identical(result.0, result.1) }
 
-  from_a = a.recommend(basket, limit)
-  from_b = b.recommend(basket, limit)
+  from_a = a.recommend(basket, limit, allow)
+  from_b = b.recommend(basket, limit, allow)
   proof if a.holds_same_as(b) and a.withholds_same_as(b) {
-    together.same_answers(a, b, from_a, from_b, basket, limit, (x, y) => x < y)
+    together.same_answers(a, b, from_a, from_b, basket, limit, (x, y) => x < y, allow)
   }
 
   (from_a, from_b)
 }
 
-// This call has the claims of `recommend_with` proved for any `before`, and not just for `<`.
+// This call has the claims of `recommend_with` proved for any `before` and any `allow`.
 pub fn ties_go_by_any_rule(
   shop: Recommender<Int>,
   basket: [Int],
   before: fn(Int, Int) -> Bool,
   limit: Size,
+  allow: fn(Int) -> Bool,
 ) -> List<Suggestion<Int>> {
   claim every suggestion in result { not basket.has(suggestion.item) }
 
-  shop.recommend_with(basket, before, limit)
+  shop.recommend_with(basket, before, limit, allow)
 }

@@ -79,21 +79,25 @@ fn Recommender.score_partners(self, edit scores: Map<Id, Squares>, id: Id, chose
 type Score = F64 where it >= 0.0
 type Candidate { id: Id, score: Score }
 
-// Returns the best few candidates that aren't withheld, in order, without sorting the rest.
+// Returns the best few candidates that may be suggested, in order, without sorting the rest.
 fn Recommender.best(
   self,
   scores: Map<Id, Squares>,
   limit: Size,
   before: fn(Item, Item) -> Bool,
+  allow: fn(Item) -> Bool,
 ) -> List<Candidate> {
   proved require every id, _ in scores { @catalog.item_of(id) is not none }
   claim result.size <= limit
-  claim every candidate in result { is_scored(candidate, scores) and @is_open(candidate.id) }
+  claim every candidate in result {
+    is_scored(candidate, scores) and @is_open(candidate.id, allow)
+  }
+
   claim result.all_distinct(candidate => candidate.id)
   claim if is_order(before) { result.strictly_sorted((a, b) => @beats(a, b, before)) }
   claim if is_order(before) {
     every id, squares in scores {
-      if @is_open(id) {
+      if @is_open(id, allow) {
         @is_kept_or_beaten(id, squares.root(), result, limit, before)
       }
     }
@@ -104,19 +108,19 @@ fn Recommender.best(
     // The heap stays valid, which is what `offer` needs.
     invariant @is_shortlist(kept.items(), limit, before)
     invariant every candidate in kept.items() {
-      is_scored(candidate, scores) and @is_open(candidate.id) and not _rest.has(candidate.id)
+      is_scored(candidate, scores) and @is_open(candidate.id, allow) and not _rest.has(candidate.id)
     }
 
     invariant if is_order(before) {
       every other, total in scores {
-        if @is_open(other) and not _rest.has(other) {
+        if @is_open(other, allow) and not _rest.has(other) {
           @is_kept_or_beaten(other, total.root(), kept.items(), limit, before)
         }
       }
     }
 
     spec earlier = kept.items()
-    @offer(edit kept, Candidate { id, score: squares.root() }, limit, before)
+    @offer(edit kept, Candidate { id, score: squares.root() }, limit, before, allow)
     proof if is_order(before) {
       losers_stay_out(self, scores, earlier, kept.items(), limit, before)
     }
@@ -135,14 +139,15 @@ fn Recommender.offer(
   candidate: Candidate,
   limit: Size,
   before: fn(Item, Item) -> Bool,
+  allow: fn(Item) -> Bool,
 ) {
   proved require @is_shortlist(kept.items(), limit, before)
   proved require @catalog.item_of(candidate.id) is not none
   proved require every other in kept.items() { other.id != candidate.id }
   claim @is_shortlist(kept.items(), limit, before)
-  claim kept.size == min(old kept.size + Int(@is_open(candidate.id)), limit)
+  claim kept.size == min(old kept.size + Int(@is_open(candidate.id, allow)), limit)
   claim every now in kept.items() {
-    (identical(now, candidate) and @is_open(candidate.id))
+    (identical(now, candidate) and @is_open(candidate.id, allow))
       or any earlier in (old kept).items() { identical(now, earlier) }
   }
 
@@ -150,7 +155,7 @@ fn Recommender.offer(
     @only_improves((old kept).items(), kept.items(), limit, before)
   }
 
-  claim if is_order(before) and @is_open(candidate.id) {
+  claim if is_order(before) and @is_open(candidate.id, allow) {
     @is_kept_or_beaten(candidate.id, candidate.score, kept.items(), limit, before)
   }
 
@@ -160,13 +165,14 @@ fn Recommender.offer(
     prove is_heap(kept.items(), (a, b) => @outranks(b, a, before))
   }
 
-  // Most candidates stop here, which saves looking up their items.
+  // Most candidates stop here, which saves looking up their items and running the caller's test.
   has_room = kept.size < limit
   if not (has_room or (kept.peek() is some(worst) and @outranks(candidate, worst, before))) {
     return
   }
 
-  if @is_withheld(@item(candidate.id)) { return }
+  item = @item(candidate.id)
+  if @is_withheld(item) or not allow(item) { return }
 
   if has_room {
     kept.push(candidate, (a, b) => @outranks(b, a, before))

@@ -250,23 +250,27 @@ pub fn Recommender.similarity(self, first: Item, second: Item) -> F64 {
 }
 
 // Returns up to `limit` items to add to a basket, with the best first. Ties go in the items' own
-// order. The basket needn't have been added, and may have items that have never been seen. A
-// withheld item is left out, and uses up none of the limit.
+// order. The basket needn't have been added, and may have items that have never been seen.
+//
+// An item that's withheld, or that `allow` returns false for, is left out and uses up none of the
+// limit. `allow` is only asked about some items, and in no particular order, so its answer for one
+// shouldn't depend on which others it has seen.
 pub fn Recommender.recommend<Item: Key + Ordered + Copy + Owned>(
   self,
   basket: [Item],
   limit: Size = 10,
+  allow: fn(Item) -> Bool = allow_all,
 ) -> List<Suggestion<Item>> {
   claim result.size <= limit
   claim every suggestion in result { not basket.has(suggestion.item) }
-  claim every suggestion in result { not @is_withheld(suggestion.item) }
+  claim every suggestion in result { @may_suggest(suggestion.item, allow) }
   claim every suggestion in result { @has_true_supports(suggestion, basket) }
   claim every suggestion in result { @has_all_supports(suggestion, basket) }
   claim result.all_distinct(suggestion => suggestion.item)
   claim is_ranked(result, (a, b) => a < b)
-  claim @are_best(result, basket, limit, (a, b) => a < b)
+  claim @are_best(result, basket, limit, (a, b) => a < b, allow)
 
-  @recommend_with(basket, (a, b) => a < b, limit)
+  @recommend_with(basket, (a, b) => a < b, limit, allow)
 }
 
 // Like `recommend`, for items that have no `<`, such as a variant's cases. `before(a, b)` says
@@ -276,20 +280,21 @@ pub fn Recommender.recommend_with(
   basket: [Item],
   before: fn(Item, Item) -> Bool,
   limit: Size = 10,
+  allow: fn(Item) -> Bool = allow_all,
 ) -> List<Suggestion<Item>> {
   claim result.size <= limit
   claim every suggestion in result { not basket.has(suggestion.item) }
-  claim every suggestion in result { not @is_withheld(suggestion.item) }
+  claim every suggestion in result { @may_suggest(suggestion.item, allow) }
   claim every suggestion in result { @has_true_supports(suggestion, basket) }
   claim every suggestion in result { @has_all_supports(suggestion, basket) }
   claim result.all_distinct(suggestion => suggestion.item)
   claim if is_order(before) {
-    is_ranked(result, before) and @are_best(result, basket, limit, before)
+    is_ranked(result, before) and @are_best(result, basket, limit, before, allow)
   }
 
   chosen = @known_ids(basket, before)
   scores = @scores(chosen)
-  best = @best(scores, limit, before)
+  best = @best(scores, limit, before, allow)
   suggestions = best.map(candidate => Suggestion {
     item: @item(candidate.id),
     score: candidate.score,
@@ -303,11 +308,14 @@ pub fn Recommender.recommend_with(
   }
 
   proof if is_order(before) {
-    best_ids_give_best_items(self, basket, chosen, scores, best, suggestions, limit, before)
+    best_ids_give_best_items(self, basket, chosen, scores, best, suggestions, limit, before, allow)
   }
 
   suggestions
 }
+
+// The test for a request that gives none.
+pub fn allow_all<Item>(_item: Item) -> Bool { true }
 
 // The claims are written in terms of these definitions, which are never compiled.
 

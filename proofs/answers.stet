@@ -10,26 +10,27 @@ internal proof fn same_answers<Item: Key + Copy + Owned>(
   basket: [Item],
   limit: Size,
   before: fn(Item, Item) -> Bool,
+  allow: fn(Item) -> Bool,
 ) {
   require a.holds_same_as(b),
     a.withholds_same_as(b),
-    a.is_answer(from_a, basket, limit, before),
-    b.is_answer(from_b, basket, limit, before)
+    a.is_answer(from_a, basket, limit, before, allow),
+    b.is_answer(from_b, basket, limit, before, allow)
   require every x: Item, y: Item { not (before(x, y) and before(y, x)) }
   claim identical(from_a, from_b)
 
   prove are_alike(a, b) by { same_baskets_are_alike(a, b) }
   prove every held_a: List<Item>, held_b: List<Item> {
     if a.is_in_order(held_a, basket, before)
-        and a.are_best_for(from_a, held_a, basket, limit, before)
+        and a.are_best_for(from_a, held_a, basket, limit, before, allow)
         and b.is_in_order(held_b, basket, before)
-        and b.are_best_for(from_b, held_b, basket, limit, before) {
+        and b.are_best_for(from_b, held_b, basket, limit, before, allow) {
       identical(from_a, from_b)
     }
   } by {
     same_order(a, b, held_a, held_b, basket, before)
-    winners_are_kept(a, b, from_a, from_b, held_a, basket, limit, before)
-    winners_are_kept(b, a, from_b, from_a, held_a, basket, limit, before)
+    winners_are_kept(a, b, from_a, from_b, held_a, basket, limit, before, allow)
+    winners_are_kept(b, a, from_b, from_a, held_a, basket, limit, before, allow)
     prove every at in 0..min(from_a.size, from_b.size) {
       if from_a[at].item == from_b[at].item { identical(from_a[at], from_b[at]) }
     } by {
@@ -128,10 +129,11 @@ proof fn winners_are_kept<Item: Key + Copy + Owned>(
   basket: [Item],
   limit: Size,
   before: fn(Item, Item) -> Bool,
+  allow: fn(Item) -> Bool,
 ) {
-  require are_alike(a, b), a.withholds_same_as(b), a.is_answer(from_a, basket, limit, before)
-  require a.are_best_for(from_a, held, basket, limit, before),
-    b.are_best_for(from_b, held, basket, limit, before)
+  require are_alike(a, b), a.withholds_same_as(b), a.is_answer(from_a, basket, limit, before, allow)
+  require a.are_best_for(from_a, held, basket, limit, before, allow),
+    b.are_best_for(from_b, held, basket, limit, before, allow)
   claim are_kept_or_beaten(from_a, from_b, limit, before)
 
   prove every suggestion in from_a { identical(suggestion.score, b.score(held, suggestion.item)) }

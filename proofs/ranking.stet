@@ -81,8 +81,8 @@ spec fn Recommender.is_before(self, first: Id, second: Id, before: fn(Item, Item
 }
 
 // Whether the id's item may be suggested.
-spec fn Recommender.is_open(self, id: Id) -> Bool {
-  @catalog.item_of(id) is some(item) and not @is_withheld(item)
+spec fn Recommender.is_open(self, id: Id, allow: fn(Item) -> Bool) -> Bool {
+  @catalog.item_of(id) is some(item) and @may_suggest(item, allow)
 }
 
 spec fn is_scored(candidate: Candidate, scores: Map<Id, Squares>) -> Bool {
@@ -214,13 +214,14 @@ proof fn best_ids_give_best_items<Item: Key + Copy + Owned>(
   suggestions: [Suggestion<Item>],
   limit: Size,
   before: fn(Item, Item) -> Bool,
+  allow: fn(Item) -> Bool,
 ) {
   require is_order(before),
     shop.are_known_ids(chosen, basket, before),
     shop.are_scores(scores, chosen)
   require every candidate in best { is_scored(candidate, scores) }
   require every id, squares in scores {
-    if shop.is_open(id) {
+    if shop.is_open(id, allow) {
       shop.is_kept_or_beaten(id, squares.root(), best, limit, before)
     }
   }
@@ -231,7 +232,7 @@ proof fn best_ids_give_best_items<Item: Key + Copy + Owned>(
       and identical(suggestion.score, best[at].score)
   }
 
-  claim shop.are_best(suggestions, basket, limit, before)
+  claim shop.are_best(suggestions, basket, limit, before, allow)
 
   held = chosen.map(id => shop.item(id))
   prove shop.catalog.are_ids_of(chosen, held)
@@ -246,7 +247,7 @@ proof fn best_ids_give_best_items<Item: Key + Copy + Owned>(
 
   prove every item: Item {
     if not basket.has(item)
-        and not shop.is_withheld(item)
+        and shop.may_suggest(item, allow)
         and (any other in basket { shop.similarity(other, item) > 0.0 }) {
       shop.catalog.id_of(item) is some(id)
         and scores.has(id)
@@ -254,7 +255,7 @@ proof fn best_ids_give_best_items<Item: Key + Copy + Owned>(
     }
   }
 
-  prove shop.are_best_for(suggestions, held, basket, limit, before)
+  prove shop.are_best_for(suggestions, held, basket, limit, before, allow)
 }
 
 // Candidates can be ranked, and the top of the heap is the worst.

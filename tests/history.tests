@@ -1,4 +1,5 @@
-// The same baskets give the same answers, whatever was added and removed along the way.
+// The same baskets and withheld items give the same answers, whatever was added, removed, withheld
+// and released along the way.
 
 import random
 import together { Recommender, Settings }
@@ -56,4 +57,43 @@ test "a shop with a long history answers as a new one with its baskets does" {
   }
 
   expect compared >= 500
+}
+
+test "items that were withheld and released along the way leave no trace" {
+  var rng = random.new(each(0..3))
+  var used = Recommender<Text>.new(), held = List<List<Text>>(), withheld = Set<Text>()
+  for _ in 0..2 {
+    for _ in 0..products {
+      item = "product {rng.below(products)}"
+      if rng.below(2) == 0 {
+        used.withhold(item)
+        withheld.add(item)
+      } else {
+        used.release(item)
+        withheld.swap_remove(item)
+      }
+    }
+
+    held.append(churn(edit used, edit rng))
+  }
+
+  var open = Recommender<Text>.new()
+  for basket in held.sorted() { open.add(basket) }
+  var fresh = open
+  for item in withheld.keys().sorted() { fresh.withhold(item) }
+
+  var taken_out = 0
+  for orders in 1..=30 {
+    cart = List.filled_by(orders, _ => order(edit rng)).flatten()
+    full = open.recommend_with(cart, (a, b) => a > b, products)
+    left = full.filter(it => not withheld.has(it.item) and not it.item.contains("7"))
+    for shop in [used, fresh] {
+      expect shop.recommend_with(cart, (a, b) => a > b, 5, item => not item.contains("7"))
+        == left.first_items(5)
+    }
+
+    taken_out += full.size - left.size
+  }
+
+  expect taken_out >= 500
 }

@@ -169,6 +169,19 @@ fn expect_explained(suggestion: Suggestion<Int>, model: Model, basket: [Int]) {
   expect is_close(suggestion.score, squares.sqrt())
 }
 
+// A test only takes items out of the answer. Each bit of `refused` stands for every third item.
+fn expect_same_when_refusing(real: Recommender<Int>, basket: [Int], all: [Suggestion<Int>]) {
+  for refused in 0..8 {
+    left = all.filter(suggestion => is_allowed(suggestion.item, refused))
+    for limit in 0..=all.size {
+      expect real.recommend(basket, limit, item => is_allowed(item, refused))
+        == left.first_items(limit)
+    }
+  }
+}
+
+fn is_allowed(item: Int, refused: Int) -> Bool { ((refused >> (item % 3)) & 1) == 0 }
+
 // Returns how many suggestions were compared.
 fn expect_same_suggestions(real: Recommender<Int>, model: Model, basket: [Int]) -> Int {
   all = real.recommend(basket, model.item_count)
@@ -189,6 +202,7 @@ fn expect_same_suggestions(real: Recommender<Int>, model: Model, basket: [Int]) 
 
   for suggestion in all { expect_explained(suggestion, model, basket) }
   for limit in 0..all.size { expect real.recommend(basket, limit) == all[..limit] }
+  expect_same_when_refusing(real, basket, all)
 
   // Another history that leads to the same baskets gives the same answer, to the last bit.
   // Its limit takes them all, and makes no difference either.

@@ -95,3 +95,26 @@ test "an item that's in no basket can be withheld, which doesn't count it" {
   shop.release("truffle")
   expect items(shop.recommend(["pasta"], limit: 1)) == "truffle"
 }
+
+test "a test reaches an item however far down it is, and affects only its own request" {
+  shop = pasta_shop()
+  answer = shop.recommend(["pasta"], limit: 1, allow: item => item == "soap")
+  expect scores(answer) == "soap 0.0008" and supporters(answer[0]) == "pasta"
+  expect shop.recommend(["pasta"], limit: 1, allow: _ => false).is_empty()
+  expect items(shop.recommend(["pasta"], limit: 1)) == "sauce"
+}
+
+test "a test can't bring back a withheld item, and doesn't apply to supports" {
+  var shop = pasta_shop()
+  shop.withhold("cheese")
+  dismissed = basket("sauce wine")
+  answer = shop.recommend(["pasta", "wine"], limit: 2, allow: item => not dismissed.has(item))
+  expect items(answer) == "pesto basil" and supporters(answer[0]) == "pasta wine"
+}
+
+test "a test works with the caller's own order" {
+  var shop = pasta_shop()
+  shop.withhold("cheese")
+  answer = shop.recommend_with(["pasta"], (a, b) => a > b, allow: item => item != "sauce")
+  expect items(answer) == "pesto basil soap"
+}
