@@ -67,7 +67,7 @@ fn Recommender.score_partners(self, edit scores: Map<Id, Squares>, id: Id, chose
       )
     }
 
-    strength = @strength(id, partner, together)
+    strength = @rating(id, partner, together).similarity
     if strength > 0.0 and not chosen.has(partner) {
       edit squares = scores.get_or_insert(partner, Squares {})
       squares = squares.plus(strength)
@@ -221,9 +221,14 @@ fn Recommender.supports(
     }
 
     counts = @pair_counts(id, suggested, @tally.together(id, suggested))
-    strength = @strength(id, suggested, counts.together)
-    if strength > 0.0 {
-      supports.push(Support { item: @item(id), similarity: strength, counts })
+    rating = @rating(id, suggested, counts.together)
+    if rating.similarity > 0.0 {
+      supports.push(Support {
+        item: @item(id),
+        similarity: rating.similarity,
+        counts,
+        believed: rating.believed,
+      })
     }
   }
 
@@ -234,14 +239,17 @@ fn Recommender.supports(
   supports
 }
 
-// The similarity of two items that are together in this many baskets.
-fn Recommender.strength(self, first: Id, second: Id, together: Size) -> F64 {
-  claim if together == @tally.together(first, second) { identical(result, @link(first, second)) }
+// Rates two items that are together in this many baskets.
+fn Recommender.rating(self, first: Id, second: Id, together: Size) -> similarity.Rating {
+  claim if together == @tally.together(first, second) {
+    identical(result.similarity, @link(first, second))
+      and result.believed == @is_believed_link(first, second)
+  }
 
   // Most pairs stop here, which saves looking at their baskets' sizes.
-  if together < @settings.min_together { return 0.0 }
+  if together < @settings.min_together { return similarity.unrelated }
   counts = @pair_counts(first, second, together)
-  if similarity.beyond_count(counts) <= 0 { return 0.0 }
+  if similarity.beyond_count(counts) <= 0 { return similarity.unrelated }
   similarity.of_counts(counts, @chance(first, second), @settings)
 }
 

@@ -26,36 +26,43 @@ pub data Settings {
   max_basket_size: SizeLimit = 2000,
 }
 
-// Returns a number from 0 to 1. It's the correlation between the two items being chosen (the phi
+// A pair's similarity, and whether it's believed.
+internal data Rating { similarity: F64, believed: Bool }
+
+internal const unrelated = Rating { similarity: 0.0, believed: false }
+
+// The similarity is from 0 to 1. It's the correlation between the two items being chosen (the phi
 // coefficient, less what the baskets' sizes explain), shrunk toward 0 when most of their meetings
 // are by chance, when few baskets bear it out, and when it may well be luck.
-internal fn of_counts(counts: Counts, by_size: Chance, settings: Settings) -> F64 {
-  claim if result > 0.0 {
+internal fn of_counts(counts: Counts, by_size: Chance, settings: Settings) -> Rating {
+  claim if result.similarity > 0.0 {
     is_evidence(counts, settings) and is_beyond_sizes(counts, by_size)
   }
 
   claim if are_realistic(counts)
       and max(by_size.scale, settings.shrinkage) <= billion
       and exp_decays() {
-    0.0 <= result <= 1.0
+    0.0 <= result.similarity <= 1.0
   }
 
-  if counts.together < settings.min_together { return 0.0 }
+  if counts.together < settings.min_together { return unrelated }
 
-  scaled_excess = beyond_chance(counts, by_size) else return 0.0
+  scaled_excess = beyond_chance(counts, by_size) else return unrelated
 
   // An item that nearly everyone takes can correlate well with another, though chance explains
   // nearly all of their meetings.
   surprise = scaled_excess / F64(i128(counts.together) * counts.baskets)
   excess = scaled_excess / F64(counts.baskets)
   correlation = correlation_of(counts, scaled_excess)
-  trust = trust_in(counts, excess, surprise, settings.shrinkage)
+  doubt = doubt_in(counts, excess, surprise, settings.shrinkage)
+  trust = trust_in(excess, doubt, settings.shrinkage)
   proof if is_excess(scaled_excess, counts) and settings.shrinkage <= billion and exp_decays() {
     excess_is_bounded(counts, scaled_excess)
     product_is_bounded(correlation, surprise, trust)
   }
 
-  correlation * surprise * trust
+  similarity = correlation * surprise * trust
+  Rating { similarity, believed: similarity > 0.0 and doubt < 1.0 }
 }
 
 fn correlation_of(counts: Counts, scaled_excess: F64) -> F64 {
@@ -68,11 +75,20 @@ fn correlation_of(counts: Counts, scaled_excess: F64) -> F64 {
   scaled_excess / spreads.sqrt()
 }
 
-fn trust_in(counts: Counts, excess: F64, surprise: F64, shrinkage: Size) -> F64 {
+// A pair is believed while this is below 1.
+fn doubt_in(counts: Counts, excess: F64, surprise: F64, shrinkage: Size) -> F64 {
   claim if fits_kinds(excess, counts)
       and 0.0 <= surprise <= 1.0
       and shrinkage <= billion
       and exp_decays() {
+    0.0 <= result <= 1e28
+  }
+
+  F64(shrinkage).powi(2) * luck(counts, excess, surprise)
+}
+
+fn trust_in(excess: F64, doubt: F64, shrinkage: Size) -> F64 {
+  claim if 4e-10 <= excess <= 1e10 and 0.0 <= doubt <= 1e28 and shrinkage <= billion {
     0.0 <= result <= 1.0
   }
 
@@ -82,7 +98,7 @@ fn trust_in(counts: Counts, excess: F64, surprise: F64, shrinkage: Size) -> F64 
   thinness = (F64(shrinkage) / excess).powi(3)
 
   // A popular companion has a low correlation and surprise, and a lucky item can beat it on both.
-  1.0 / (1.0 + thinness + F64(shrinkage).powi(2) * luck(counts, excess, surprise))
+  1.0 / (1.0 + thinness + doubt)
 }
 
 // A rough measure of how readily luck would give some pair this excess. The more baskets there are,
@@ -158,6 +174,15 @@ internal fn beyond_count(counts: Counts) -> i128 {
 
 // The variance of whether a basket holds the item, times the square of the number of baskets.
 fn spread(count: Size, baskets: Size) -> F64 { F64(i128(count) * (baskets - count)) }
+
+// Whether a pair has a similarity, and its luck times the square of the shrinkage is below 1.
+internal spec fn is_believed(counts: Counts, by_size: Chance, settings: Settings) -> Bool {
+  scaled_excess = beyond_chance(counts, by_size) else return false
+  surprise = scaled_excess / F64(i128(counts.together) * counts.baskets)
+  excess = scaled_excess / F64(counts.baskets)
+  of_counts(counts, by_size, settings).similarity > 0.0
+    and F64(settings.shrinkage).powi(2) * luck(counts, excess, surprise) < 1.0
+}
 
 // Whether a pair has met the minimum number of times, and more often than chance predicts.
 internal spec fn is_evidence(counts: Counts, settings: Settings) -> Bool {

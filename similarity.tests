@@ -5,7 +5,7 @@ fn one_size(counts: Counts) -> Chance {
 
 fn score(together: Size, first: Size, second: Size, baskets: Size) -> F64 {
   counts = Counts { together, first, second, baskets }
-  of_counts(counts, one_size(counts), Settings { min_together: 1 })
+  of_counts(counts, one_size(counts), Settings { min_together: 1 }).similarity
 }
 
 test "a case that was worked out by hand" {
@@ -23,11 +23,23 @@ test "a perfect match that happened twice may be luck, however unlikely chance m
   expect luck(counts, 2.0, 1.0) == F64(counts.baskets) * (-6.0).exp()
 }
 
+test "a pair is believed while its luck is below 1 over the square of the shrinkage" {
+  // As worked out above, the luck of these counts is 100 * (4/9) / e^(56/17), or about 1.6.
+  lucky = Counts { together: 15, first: 20, second: 50, baskets: 100 }
+  expect of_counts(lucky, one_size(lucky), Settings { shrinkage: 0 }).believed
+  expect not of_counts(lucky, one_size(lucky), Settings { shrinkage: 1 }).believed
+
+  // Three times the evidence makes it 300 * (4/9) / e^(168/17), which is about 1 / 12.1².
+  steady = Counts { together: 45, first: 60, second: 150, baskets: 300 }
+  expect of_counts(steady, one_size(steady), Settings { shrinkage: 12 }).believed
+  expect not of_counts(steady, one_size(steady), Settings { shrinkage: 13 }).believed
+}
+
 test "a pair counts from the minimum on" {
   counts = Counts { together: 3, first: 3, second: 3, baskets: 9 }
-  expect of_counts(counts, one_size(counts), Settings { min_together: 4 }) == 0.0
+  expect of_counts(counts, one_size(counts), Settings { min_together: 4 }) == unrelated
   expect of_counts(counts, one_size(counts), Settings { min_together: 3, shrinkage: 0 })
-    == 2.0 / 3.0
+    == Rating { similarity: 2.0 / 3.0, believed: true }
 }
 
 test "meeting no more often than chance is no similarity" {
@@ -76,7 +88,7 @@ test "a similarity is symmetric, and from 0 to 1" (
   for by_size in [drawn, one_size(counts)] {
     forward = of_counts(counts, by_size, settings)
     backward = of_counts(Counts { ..counts, first: second, second: first }, by_size, settings)
-    expect forward == backward and 0.0 <= forward <= 1.0
+    expect forward == backward and 0.0 <= forward.similarity <= 1.0
   }
 }
 

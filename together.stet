@@ -35,7 +35,15 @@ pub data Suggestion<Item: Owned> { item: Item, score: F64, supports: List<Suppor
 
 // An item in the basket that's similar to a suggested one. In the counts, this item is the first,
 // and the suggested item is the second.
-pub data Support<Item: Owned> { item: Item, similarity: F64, counts: Counts }
+pub data Support<Item: Owned> {
+  item: Item,
+  similarity: F64,
+  counts: Counts,
+
+  // Whether the pair's luck, times the square of the shrinkage, is below 1. The default is for
+  // callers that build a Support from just the other fields.
+  believed: Bool = false,
+}
 
 // The basket has `size` different items, which is more than `limit`, the `max_basket_size` setting.
 pub data BasketTooLarge { size: Size, limit: SizeLimit }
@@ -246,7 +254,7 @@ pub fn Recommender.similarity(self, first: Item, second: Item) -> F64 {
   proof tally.pairs_fit_in_baskets(@tally)
   first_id = @catalog.id_of(first) else return 0.0
   second_id = @catalog.id_of(second) else return 0.0
-  @strength(first_id, second_id, @tally.together(first_id, second_id))
+  @rating(first_id, second_id, @tally.together(first_id, second_id)).similarity
 }
 
 // Returns up to `limit` items to add to a basket, with the best first. Ties go in the items' own
@@ -339,6 +347,13 @@ pub spec fn Recommender.times_held(self, basket: [Item]) -> Int {
 // Whether the second item is in a larger share of the first one's baskets than of all baskets.
 pub spec fn Recommender.is_beyond_chance(self, first: Item, second: Item) -> Bool {
   @count_together(first, second) * @basket_count() > @count(second) * @count(first)
+}
+
+// Whether two items have a similarity, and their luck times the square of the shrinkage is below 1.
+pub spec fn Recommender.is_believed(self, first: Item, second: Item) -> Bool {
+  first_id = @catalog.id_of(first) else return false
+  second_id = @catalog.id_of(second) else return false
+  @is_believed_link(first_id, second_id)
 }
 
 // How far the proof about a similarity's range goes. The package has no such limit.

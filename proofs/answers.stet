@@ -45,6 +45,7 @@ spec fn are_alike<Item: Key + Copy + Owned>(a: Recommender<Item>, b: Recommender
   every first: Item, second: Item {
     a.counts(first, second) == b.counts(first, second)
       and identical(a.similarity(first, second), b.similarity(first, second))
+      and a.is_believed(first, second) == b.is_believed(first, second)
   }
 }
 
@@ -56,6 +57,7 @@ proof fn same_baskets_are_alike<Item: Key + Copy + Owned>(
   claim every first: Item, second: Item {
     a.counts(first, second) == b.counts(first, second)
       and identical(a.similarity(first, second), b.similarity(first, second))
+      and a.is_believed(first, second) == b.is_believed(first, second)
   } by {
     same_similarity(a, b, first, second)
   }

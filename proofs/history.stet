@@ -161,6 +161,7 @@ internal proof fn same_similarity<Item: Key + Copy + Owned>(
   require a.holds_same_as(b)
   claim a.counts(first, second) == b.counts(first, second)
   claim identical(a.similarity(first, second), b.similarity(first, second))
+  claim a.is_believed(first, second) == b.is_believed(first, second)
 
   same_counts(a, b, first, second)
   same_counts(a, b, first, first)

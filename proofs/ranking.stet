@@ -37,6 +37,7 @@ spec fn Recommender.are_supports(
       and support.counts == @pair_counts(id, suggested, @tally.together(id, suggested))
       and identical(support.similarity, @link(id, suggested))
       and support.similarity > 0.0
+      and support.believed == @is_believed_link(id, suggested)
   })
     and every id in chosen {
       if @link(id, suggested) > 0.0 {
@@ -58,6 +59,16 @@ spec fn Recommender.link(self, first: Id, second: Id) -> F64 {
   }
 
   similarity.of_counts(
+    @pair_counts(first, second, @tally.together(first, second)),
+    @chance(first, second),
+    @settings,
+  ).similarity
+}
+
+spec fn Recommender.is_believed_link(self, first: Id, second: Id) -> Bool {
+  opaque
+
+  similarity.is_believed(
     @pair_counts(first, second, @tally.together(first, second)),
     @chance(first, second),
     @settings,

@@ -131,8 +131,8 @@ proof fn factors_can_swap(
     correlation_of(swapped(counts), scaled_excess),
   )
   claim identical(
-    trust_in(counts, excess, surprise, shrinkage),
-    trust_in(swapped(counts), excess, surprise, shrinkage),
+    doubt_in(counts, excess, surprise, shrinkage),
+    doubt_in(swapped(counts), excess, surprise, shrinkage),
   )
 
   floats_can_swap(spread(counts.first, counts.baskets), spread(counts.second, counts.baskets))
@@ -144,4 +144,8 @@ proof fn factors_can_swap(
 
 proof fn floats_can_swap(a: F64, b: F64) {
   claim identical(a + b, b + a) and identical(a * b, b * a)
+}
+
+internal proof fn rating_tells_belief(counts: Counts, by_size: Chance, settings: Settings) {
+  claim of_counts(counts, by_size, settings).believed == is_believed(counts, by_size, settings)
 }

@@ -80,18 +80,19 @@ fn Model.beyond_landings(self, a: Int, b: Int) -> Int {
 }
 
 // The textbook phi coefficient of a two by two table, less the part that the baskets' sizes
-// explain, and discounted as the README says.
-fn Model.similarity(self, a: Int, b: Int) -> F64 {
+// explain, and discounted as the README says. It comes with the pair's luck, and is none if the
+// pair has no similarity.
+fn Model.similarity_and_luck(self, a: Int, b: Int) -> (F64, F64)? {
   both = @baskets.count(held => held.has(a) and held.has(b))
   only_a = @baskets.count(held => held.has(a) and not held.has(b))
   only_b = @baskets.count(held => held.has(b) and not held.has(a))
   neither = @baskets.count(held => not held.has(a) and not held.has(b))
-  if both < @settings.min_together or both * neither <= only_a * only_b { return 0.0 }
+  if both < @settings.min_together or both * neither <= only_a * only_b { return none }
   margins = (both + only_a) * (both + only_b) * (neither + only_a) * (neither + only_b)
   phi = F64(both * neither - only_a * only_b) / F64(margins).sqrt()
   by_count = F64(both * neither - only_a * only_b) / F64(@baskets.size)
   excess = min(by_count, F64(@beyond_landings(a, b)) / F64(volume(@baskets)))
-  if excess <= 0.0 { return 0.0 }
+  if excess <= 0.0 { return none }
   correlation = phi * excess / by_count
   chance = F64(both) - excess
   var mismatch = 0.0
@@ -100,7 +101,17 @@ fn Model.similarity(self, a: Int, b: Int) -> F64 {
   luck = F64(@baskets.size) / min(mismatch + 2.0 * (F64(both) / chance).ln(), 3.0 * excess).exp()
   shrinkage = F64(@settings.shrinkage)
   doubt = (shrinkage / excess).powi(3) + shrinkage * shrinkage * luck
-  correlation * (excess / F64(both)) / (1.0 + doubt)
+  (correlation * (excess / F64(both)) / (1.0 + doubt), luck)
+}
+
+fn Model.similarity(self, a: Int, b: Int) -> F64 {
+  (similarity, _) = @similarity_and_luck(a, b) else return 0.0
+  similarity
+}
+
+fn Model.is_believed(self, a: Int, b: Int) -> Bool {
+  (_, luck) = @similarity_and_luck(a, b) else return false
+  luck * F64(@settings.shrinkage * @settings.shrinkage) < 1.0
 }
 
 fn Model.supporters(self, basket: [Int], item: Int) -> List<Int> {
@@ -163,6 +174,7 @@ fn expect_explained(suggestion: Suggestion<Int>, model: Model, basket: [Int]) {
   for support in supports {
     expect support.counts == model.counts(support.item, suggestion.item)
     expect is_close(support.similarity, model.similarity(support.item, suggestion.item))
+    expect support.believed == model.is_believed(support.item, suggestion.item)
     squares += support.similarity.powi(2)
   }
 

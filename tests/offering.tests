@@ -1,4 +1,4 @@
-// A shop is only suggested what it can offer.
+// A shop is only suggested what it can offer, and can tell which pairs are believed.
 
 import together { Counts, Recommender, Suggestion }
 
@@ -117,4 +117,16 @@ test "a test works with the caller's own order" {
   shop.withhold("cheese")
   answer = shop.recommend_with(["pasta"], (a, b) => a > b, allow: item => item != "sauce")
   expect items(answer) == "pesto basil soap"
+}
+
+fn beliefs(answer: [Suggestion<Text>]) -> List<Bool> {
+  answer.flat_map(suggestion => suggestion.supports.map(support => support.believed))
+}
+
+test "each support says whether its pair is believed" {
+  shop = pasta_shop()
+  expect beliefs(shop.recommend(["pasta"])) == [true, true, true, true, false]
+
+  pesto = shop.recommend(["pasta", "wine"])[2]
+  expect pesto.supports.map(it => (it.item, it.believed)) == [("pasta", true), ("wine", false)]
 }
