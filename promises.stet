@@ -42,6 +42,7 @@ pub spec fn Recommender.has_true_supports(
       and identical(support.similarity, @similarity(support.item, suggestion.item))
       and support.similarity > 0.0
       and support.believed == @is_believed(support.item, suggestion.item)
+      and (support.believed or not @settings.believed_only)
       and @count_together(support.item, suggestion.item) >= @settings.min_together
       and @is_beyond_chance(support.item, suggestion.item)
   }

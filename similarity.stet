@@ -24,6 +24,10 @@ pub data Settings {
   // `add` refuses a basket with more different items than this, since its pairs could fill the
   // memory. Nothing else depends on it, so the baskets that are already held stay as they are.
   max_basket_size: SizeLimit = 2000,
+
+  // Whether a pair that isn't believed has no similarity, like one below the minimum. A pair is
+  // believed if its luck, times the square of the shrinkage, is below 1.
+  believed_only: Bool = false,
 }
 
 // A pair's similarity, and whether it's believed.
@@ -53,8 +57,11 @@ internal fn of_counts(counts: Counts, by_size: Chance, settings: Settings) -> Ra
   // nearly all of their meetings.
   surprise = scaled_excess / F64(i128(counts.together) * counts.baskets)
   excess = scaled_excess / F64(counts.baskets)
-  correlation = correlation_of(counts, scaled_excess)
   doubt = doubt_in(counts, excess, surprise, settings.shrinkage)
+  believed = doubt < 1.0
+  if settings.believed_only and not believed { return unrelated }
+
+  correlation = correlation_of(counts, scaled_excess)
   trust = trust_in(excess, doubt, settings.shrinkage)
   proof if is_excess(scaled_excess, counts) and settings.shrinkage <= billion and exp_decays() {
     excess_is_bounded(counts, scaled_excess)
@@ -62,7 +69,7 @@ internal fn of_counts(counts: Counts, by_size: Chance, settings: Settings) -> Ra
   }
 
   similarity = correlation * surprise * trust
-  Rating { similarity, believed: similarity > 0.0 and doubt < 1.0 }
+  Rating { similarity, believed: believed and similarity > 0.0 }
 }
 
 fn correlation_of(counts: Counts, scaled_excess: F64) -> F64 {
@@ -180,7 +187,7 @@ internal spec fn is_believed(counts: Counts, by_size: Chance, settings: Settings
   scaled_excess = beyond_chance(counts, by_size) else return false
   surprise = scaled_excess / F64(i128(counts.together) * counts.baskets)
   excess = scaled_excess / F64(counts.baskets)
-  of_counts(counts, by_size, settings).similarity > 0.0
+  of_counts(counts, by_size, Settings { ..settings, believed_only: false }).similarity > 0.0
     and F64(settings.shrinkage).powi(2) * luck(counts, excess, surprise) < 1.0
 }
 

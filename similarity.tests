@@ -86,9 +86,12 @@ test "a similarity is symmetric, and from 0 to 1" (
 
   // What's drawn often leaves no excess, so baskets of one size are tried too.
   for by_size in [drawn, one_size(counts)] {
-    forward = of_counts(counts, by_size, settings)
-    backward = of_counts(Counts { ..counts, first: second, second: first }, by_size, settings)
-    expect forward == backward and 0.0 <= forward.similarity <= 1.0
+    for believed_only in [false, true] {
+      tried = Settings { ..settings, believed_only }
+      forward = of_counts(counts, by_size, tried)
+      backward = of_counts(Counts { ..counts, first: second, second: first }, by_size, tried)
+      expect forward == backward and 0.0 <= forward.similarity <= 1.0
+    }
   }
 }
 

@@ -247,6 +247,7 @@ pub fn Recommender.counts(self, first: Item, second: Item) -> Counts {
 
 // How well two items go together, from 0 to 1. It's the same in either order. It's 0 if they've met
 // fewer times than the minimum, or no more often than chance predicts for baskets of their sizes.
+// With `believed_only`, it's also 0 if the pair isn't believed.
 pub fn Recommender.similarity(self, first: Item, second: Item) -> F64 {
   claim if @is_within_a_billion() and similarity.exp_decays() { 0.0 <= result <= 1.0 }
 
@@ -366,6 +367,7 @@ pub spec fn Recommender.is_within_a_billion(self) -> Bool {
 pub spec fn Recommender.holds_same_as(self, other: Recommender<Item>) -> Bool {
   @settings.min_together == other.settings.min_together
     and @settings.shrinkage == other.settings.shrinkage
+    and @settings.believed_only == other.settings.believed_only
     and every basket: List<Item> { @times_held(basket) == other.times_held(basket) }
 }
 

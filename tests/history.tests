@@ -35,7 +35,11 @@ fn churn(edit shop: Recommender<Text>, edit rng: random.Rng) -> List<List<Text>>
 
 test "a shop with a long history answers as a new one with its baskets does" {
   var rng = random.new(each(0..5))
-  settings = each(Settings {}, Settings { min_together: 1, shrinkage: 0 })
+  settings = each(
+    Settings {},
+    Settings { min_together: 1, shrinkage: 0 },
+    Settings { shrinkage: 1, believed_only: true },
+  )
 
   // The settings that a shop had earlier leave no trace either.
   var used = Recommender<Text>.new(Settings { min_together: 9, shrinkage: 50 })
@@ -46,7 +50,7 @@ test "a shop with a long history answers as a new one with its baskets does" {
   for basket in held.sorted() { fresh.add(basket + basket) }
 
   var compared = 0
-  for orders in 1..=30 {
+  for orders in 1..=40 {
     var cart = List.filled_by(orders, _ => order(edit rng)).flatten()
     all = used.recommend(cart, products)
     rng.shuffle(edit cart)

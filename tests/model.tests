@@ -105,6 +105,7 @@ fn Model.similarity_and_luck(self, a: Int, b: Int) -> (F64, F64)? {
 }
 
 fn Model.similarity(self, a: Int, b: Int) -> F64 {
+  if @settings.believed_only and not @is_believed(a, b) { return 0.0 }
   (similarity, _) = @similarity_and_luck(a, b) else return 0.0
   similarity
 }
@@ -236,6 +237,7 @@ type Step =
   | remove_held(u8)
   | recommend(List<u8>)
   | set_limit(SmallLimit)
+  | set_believed_only(Bool)
   | withhold(FewItem)
   | release(FewItem)
 
@@ -268,6 +270,10 @@ fn compare(settings: Settings, steps: [Step]) -> Int {
       :set_limit(limit) => {
         real.settings.max_basket_size = limit
         model.settings.max_basket_size = limit
+      }
+      :set_believed_only(is_on) => {
+        real.settings.believed_only = is_on
+        model.settings.believed_only = is_on
       }
       :withhold(item) => {
         real.withhold(item)
@@ -380,6 +386,35 @@ test "it agrees with the model in a shop of many items" {
   }
 
   expect compared >= 50
+}
+
+// Each even item brings the next one with it, some more often than others. So as the baskets come
+// in, one pair after another is believed, and the rest meet by luck.
+test "it agrees with the model as pairs come to be believed" {
+  var rng = random.new(each(0..2))
+  settings = Settings { shrinkage: each(1, 5) }
+  var real = Recommender<Int>.new(settings), model = Model { item_count: 16, settings }
+  var kept = 0, dropped = 0
+  for _ in 0..10 {
+    for _ in 0..40 {
+      drawn = List.filled_by(1 + rng.below(3), _ => 2 * rng.below(8))
+      basket = drawn + drawn.filter(item => rng.below(16) < 2 + item).map(item => item + 1)
+      real.add(basket)
+      model.add(basket)
+    }
+
+    cart = List.filled_by(5, _ => rng.below(model.item_count))
+    for is_on in [false, true] {
+      real.settings.believed_only = is_on
+      model.settings.believed_only = is_on
+      expect_same_counts(real, model)
+      compared = expect_same_suggestions(real, model, cart)
+      if is_on { kept += compared }
+      dropped += if is_on { -compared } else { compared }
+    }
+  }
+
+  expect kept >= 5 and dropped >= 5
 }
 
 // Only the first few items are compared. The others fill out the large baskets, each in just one.

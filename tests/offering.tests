@@ -130,3 +130,44 @@ test "each support says whether its pair is believed" {
   pesto = shop.recommend(["pasta", "wine"])[2]
   expect pesto.supports.map(it => (it.item, it.believed)) == [("pasta", true), ("wine", false)]
 }
+
+test "with believed_only, a pair that isn't believed has no similarity, and keeps its counts" {
+  var shop = pasta_shop()
+  shop.settings.believed_only = true
+  answer = shop.recommend(["pasta", "wine"])
+  expect scores(answer) == "cheese 0.6583, sauce 0.5090, basil 0.3137, pesto 0.3137"
+  expect answer[2].score == answer[3].score and answer[2..].all(it => supporters(it) == "pasta")
+  expect items(shop.recommend_with(["pasta", "wine"], (a, b) => a > b))
+    == "cheese sauce pesto basil"
+  expect shop.recommend(["soap"]).is_empty()
+  expect shop.similarity("pasta", "soap") == 0.0 and shop.count_together("pasta", "soap") == 2
+  expect shop.similarity("pasta", "sauce") == pasta_shop().similarity("pasta", "sauce")
+
+  shop.settings.believed_only = false
+  expect shop == pasta_shop()
+}
+
+test "with a shrinkage of 0, every similar pair is believed" {
+  var shop = pasta_shop()
+  shop.settings.believed_only = true
+  shop.settings.shrinkage = 0
+  answer = shop.recommend(["pasta", "wine"])
+  expect scores(answer) == "cheese 0.6624, sauce 0.5104, pesto 0.3271, basil 0.3211, soap 0.1119"
+  expect not beliefs(answer).has(false)
+}
+
+test "with believed_only, a pair comes and goes with its evidence" {
+  var shop = pasta_shop()
+  shop.settings.believed_only = true
+  shop.add(["pasta", "soap"])
+  expect items(shop.recommend(["pasta"])) == "sauce basil pesto cheese"
+
+  shop.add(["pasta", "soap"])
+  answer = shop.recommend(["pasta"])
+  expect scores(answer[4..]) == "soap 0.0355"
+  expect answer[4].supports[0].counts
+    == Counts { together: 4, first: 114, second: 4, baskets: 1002 }
+
+  shop.remove(["pasta", "soap"])
+  expect items(shop.recommend(["pasta"])) == "sauce basil pesto cheese"
+}
