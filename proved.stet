@@ -24,6 +24,61 @@ pub fn change_limit(edit shop: Recommender<Int>, limit: SizeLimit) {
   shop.settings.max_basket_size = limit
 }
 
+// Withholding or releasing an item leaves the same baskets held. So by the laws about history
+// below, it changes no count or similarity.
+pub fn set_withheld(edit shop: Recommender<Int>, item: Int, is_withheld: Bool) {
+  claim shop.holds_same_as(old shop)
+
+  if is_withheld { shop.withhold(item) } else { shop.release(item) }
+}
+
+// An answer is the full ranking, from a shop with the same baskets that withholds nothing, with the
+// withheld and refused items taken out, and then cut to the limit.
+pub fn answer_and_full_ranking(
+  shop: Recommender<Int>,
+  open: Recommender<Int>,
+  basket: [Int],
+  before: fn(Int, Int) -> Bool,
+  limit: Size,
+  allow: fn(Int) -> Bool,
+) -> (List<Suggestion<Int>>, List<Suggestion<Int>>) {
+  proved require together.is_order(before), shop.holds_same_as(open)
+  proved require every item: Int { not open.is_withheld(item) }
+  claim identical(
+    result.0,
+    result.1.filter(it => not shop.is_withheld(it.item) and allow(it.item)).first_items(limit),
+  )
+
+  answer = shop.recommend_with(basket, before, limit, allow)
+  full = open.recommend_with(basket, before, limit: 1 << 56)
+  proof together.answer_is_cut_from_full(shop, open, answer, full, basket, limit, before, allow)
+  (answer, full)
+}
+
+// `believed_only` takes the similarity from just the pairs that aren't believed. It changes no
+// other similarity, no count, and not which pairs are believed.
+pub fn turn_on_believed_only(edit shop: Recommender<Int>, first: Int, second: Int) {
+  claim identical(
+    shop.similarity(first, second),
+    if (old shop).is_believed(first, second) { (old shop).similarity(first, second) } else { 0.0 },
+  )
+  claim shop.counts(first, second) == (old shop).counts(first, second)
+  claim shop.is_believed(first, second) == (old shop).is_believed(first, second)
+
+  shop.settings.believed_only = true
+}
+
+// No believed pair is lost, whatever the settings. With a shrinkage of 0, that's every similar
+// pair.
+pub proof fn believed_pairs_are_similar(shop: Recommender<Int>, first: Int, second: Int) {
+  claim if shop.is_believed(first, second) { shop.similarity(first, second) > 0.0 }
+  claim if shop.settings.shrinkage == 0 and shop.similarity(first, second) > 0.0 {
+    shop.is_believed(first, second)
+  }
+
+  together.no_shrinkage_believes_all(shop, first, second)
+}
+
 // An item that everyone takes is never suggested, and supports nothing.
 pub proof fn staples_are_left_out(shop: Recommender<Int>, basket: [Int], limit: Size) {
   claim every suggestion in shop.recommend(basket, limit) {

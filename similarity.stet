@@ -57,11 +57,8 @@ internal fn of_counts(counts: Counts, by_size: Chance, settings: Settings) -> Ra
   // nearly all of their meetings.
   surprise = scaled_excess / F64(i128(counts.together) * counts.baskets)
   excess = scaled_excess / F64(counts.baskets)
-  doubt = doubt_in(counts, excess, surprise, settings.shrinkage)
-  believed = doubt < 1.0
-  if settings.believed_only and not believed { return unrelated }
-
   correlation = correlation_of(counts, scaled_excess)
+  doubt = doubt_in(counts, excess, surprise, settings.shrinkage)
   trust = trust_in(excess, doubt, settings.shrinkage)
   proof if is_excess(scaled_excess, counts) and settings.shrinkage <= billion and exp_decays() {
     excess_is_bounded(counts, scaled_excess)
@@ -69,7 +66,8 @@ internal fn of_counts(counts: Counts, by_size: Chance, settings: Settings) -> Ra
   }
 
   similarity = correlation * surprise * trust
-  Rating { similarity, believed: believed and similarity > 0.0 }
+  believed = similarity > 0.0 and doubt < 1.0
+  if settings.believed_only and not believed { unrelated } else { Rating { similarity, believed } }
 }
 
 fn correlation_of(counts: Counts, scaled_excess: F64) -> F64 {

@@ -166,3 +166,47 @@ proof fn same_winners<Item: Key + Copy + Owned>(
 
   if places > 0 { same_winners(a, b, limit, before, places - 1) }
 }
+
+// What's left of the full ranking keeps all of the promises, so it's the one possible answer.
+internal proof fn answer_is_cut_from_full<Item: Key + Copy + Owned>(
+  shop: Recommender<Item>,
+  open: Recommender<Item>,
+  answer: [Suggestion<Item>],
+  full: [Suggestion<Item>],
+  basket: [Item],
+  limit: Size,
+  before: fn(Item, Item) -> Bool,
+  allow: fn(Item) -> Bool,
+) {
+  require is_order(before),
+    shop.holds_same_as(open),
+    every item: Item { not open.is_withheld(item) }
+  require shop.is_answer(answer, basket, limit, before, allow)
+  require open.is_answer(full, basket, 1 << 56, before, allow_all), full.size < 1 << 56
+  claim identical(answer, full.filter(it => shop.may_suggest(it.item, allow)).first_items(limit))
+
+  left = full.filter(it => shop.may_suggest(it.item, allow))
+  cut = left.first_items(limit)
+  prove are_alike(shop, open) by { same_baskets_are_alike(shop, open) }
+  prove is_ranked(left, before) and left.all_distinct(it => it.item)
+  prove is_ranked(cut, before) and cut.all_distinct(it => it.item)
+  prove every suggestion in cut {
+    not basket.has(suggestion.item)
+      and shop.may_suggest(suggestion.item, allow)
+      and shop.has_true_supports(suggestion, basket)
+      and shop.has_all_supports(suggestion, basket)
+  }
+
+  prove every held: List<Item> {
+    if open.is_in_order(held, basket, before)
+        and open.are_best_for(full, held, basket, 1 << 56, before, allow_all) {
+      shop.is_in_order(held, basket, before)
+        and shop.are_best_for(cut, held, basket, limit, before, allow)
+    }
+  } by {
+    prove every item: Item { identical(shop.score(held, item), open.score(held, item)) }
+    prove shop.are_best_for(left, held, basket, 1 << 56, before, allow)
+  }
+
+  same_answers(shop, shop, answer, cut, basket, limit, before, allow)
+}

@@ -149,3 +149,13 @@ proof fn floats_can_swap(a: F64, b: F64) {
 internal proof fn rating_tells_belief(counts: Counts, by_size: Chance, settings: Settings) {
   claim of_counts(counts, by_size, settings).believed == is_believed(counts, by_size, settings)
 }
+
+internal proof fn no_shrinkage_leaves_no_doubt(
+  counts: Counts,
+  by_size: Chance,
+  settings: Settings,
+) {
+  claim if settings.shrinkage == 0 and of_counts(counts, by_size, settings).similarity > 0.0 {
+    is_believed(counts, by_size, settings)
+  }
+}

@@ -149,3 +149,21 @@ internal proof fn order_of_pair_is_ignored<Item: Key + Copy + Owned>(
     )
   }
 }
+
+internal proof fn no_shrinkage_believes_all<Item: Key + Copy + Owned>(
+  shop: Recommender<Item>,
+  first: Item,
+  second: Item,
+) {
+  claim if shop.settings.shrinkage == 0 and shop.similarity(first, second) > 0.0 {
+    shop.is_believed(first, second)
+  }
+
+  if shop.catalog.id_of(first) is some(a) and shop.catalog.id_of(second) is some(b) {
+    similarity.no_shrinkage_leaves_no_doubt(
+      shop.pair_counts(a, b, shop.tally.together(a, b)),
+      shop.chance(a, b),
+      shop.settings,
+    )
+  }
+}
