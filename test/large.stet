@@ -34,6 +34,7 @@ fn run_shop() {
     }
   })
 
+  run_with_withheld(edit shop)
   timed("remove every order", () => {
     for number in 0..orders {
       shop.remove(order(number)) catch _ { panic("order {number} was refused") }
@@ -41,6 +42,28 @@ fn run_shop() {
   })
 
   if shop.basket_count() != 0 or shop.count("bag") != 0 { panic("a count was left behind") }
+}
+
+// Four products in five are withheld, and the places go to the best of the rest.
+fn run_with_withheld(edit shop: Recommender<Text>) {
+  rankings = List.filled_by(20, number => shop.recommend(order(number), products))
+  timed("withhold {products / 5 * 4} products", () => {
+    for number in 0..products {
+      if number % 5 != 0 { shop.withhold("product {number}") }
+    }
+  })
+
+  timed("recommend for 200 orders without them", () => {
+    for number in 0..200 {
+      if shop.recommend(order(number)).is_empty() { panic("order {number} lacks suggestions") }
+    }
+  })
+
+  for number, full in rankings {
+    left = full.filter(suggestion => suggestion.item.ends_with("5"))
+    best = shop.recommend(order(number), limit: 5, allow: item => not item.ends_with("0"))
+    if best != left.first_items(5) { panic("order {number} has the wrong suggestions") }
+  }
 }
 
 fn run_playlist() {
