@@ -32,10 +32,42 @@ An item can be any value that can be a Map's key, such as a Text, an Int, a tupl
 | `Recommender<Item>.new(settings)` | Starts with no baskets. The settings can be left out. |
 | `add(basket)` | Counts a basket. A repeated item counts once, and an empty basket is ignored. If it has more different items than `max_basket_size`, it fails with `BasketTooLarge`, and nothing changes. |
 | `remove(basket)` | Undoes one `add` of the same items. If no such basket is held, it fails with `UnknownBasket`. |
-| `recommend(basket, limit: 10)` | Returns suggestions, best first, with ties in the items' order. Each has an `item`, a `score` and its `supports`, strongest first. A support has an `item` from the basket, a `similarity` and `counts`. For the neighbors of one item, pass just that item. |
-| `recommend_with(basket, before, limit: 10)` | The same, for items that have no `<`. `before` breaks ties, as in `(a, b) => a.name < b.name`, and should put any two different items in an order. |
+| `recommend(basket, limit: 10, allow: test)` | Returns suggestions, best first, with ties in the items' order. Each has an `item`, a `score` and its `supports`, strongest first. A support has an `item` from the basket, a `similarity`, `counts` and whether its pair is `believed`. For the neighbors of one item, pass just that item. `allow` is your own test of whether an item may be suggested, and can be left out. |
+| `recommend_with(basket, before, limit: 10, allow: test)` | The same, for items that have no `<`. `before` breaks ties, as in `(a, b) => a.name < b.name`, and should put any two different items in an order. |
+| `withhold(item)`, `release(item)`, `is_withheld(item)` | A withheld item is never suggested until it's released, even if it's in no basket yet. Withholding twice is the same as once, and releasing an item that isn't withheld does nothing. |
 | `similarity(a, b)` | Returns a number from 0 to 1, which is the same in either order. It depends on the baskets' sizes as well as on the counts. |
 | `counts(a, b)` | Returns how many baskets hold both items (`together`), `a` (`first`) and `b` (`second`), and how many there are (`baskets`). `count_together(a, b)`, `count(a)` and `basket_count()` return one at a time. |
+
+## Filling five places
+This shop only suggests believed pairs, withholds what's sold out, and leaves out what each shopper has dismissed.
+
+```stet
+import often/together { Recommender, Settings }
+
+fn open_shop(orders: [List<Text>]) -> Recommender<Text> {
+  var shop = Recommender<Text>.new(Settings { believed_only: true })
+  for order in orders { shop.add(order) }
+  shop.withhold("bag")  // It's never worth suggesting.
+  shop
+}
+
+fn set_stock(edit shop: Recommender<Text>, item: Text, stock: Int) {
+  if stock == 0 { shop.withhold(item) } else if item != "bag" { shop.release(item) }
+}
+
+fn five_places(shop: Recommender<Text>, cart: [Text], dismissed: Set<Text>) -> List<Text> {
+  best = shop.recommend(cart, limit: 5, allow: item => not dismissed.has(item))
+  best.map(suggestion => suggestion.item)
+}
+```
+
+Ask for just the five. Items that are withheld or refused use up none of the limit, and the next best take their places, with the same scores and supports as ever.
+
+- **A withheld item** is still counted, keeps its similarities, and supports other items when it's in the cart. It stays withheld however its baskets come and go.
+- **`allow`** affects only its own request, and only the suggested items, never their supports. It can't bring back a withheld item. It's only asked about some items, and in no particular order, so it can't count them for a rule like "at most two sauces".
+- **With `believed_only`,** a pair that isn't believed has a similarity of 0, so it's no support and adds nothing to a score. The answer may then be short or empty, and isn't padded.
+
+**A real companion with too few orders isn't believed yet,** so `believed_only` leaves it out along with the luck. A new product, or a whole new shop, may get no suggestions for a while. "Where a companion can't be told from luck" says how many orders it takes. To see what you'd lose, leave the setting off and look at each support's `believed`.
 
 ## Baskets that are too large
 `BasketTooLarge` has the basket's `size`, which is how many different items it has, and the `limit`. Its message gives both. Catch it wherever your users make the baskets, since a failure that reaches `main` ends the program.
@@ -90,18 +122,21 @@ The four kinds of basket hold both items, just the first, just the second, or ne
 - `luck` is a rough measure of how readily some pair in a shop of this size would get such an excess by accident. It falls steeply as evidence builds up, so a best seller with hundreds of meetings comes ahead of an oddity with a handful.
 - `trust` holds back a pair that has met only a few times, or may just have been lucky. With few baskets, every score is small, so compare scores with one another and not with a fixed number.
 
+A pair is believed when it has a similarity, and shrinkage² × luck is below 1. With a shrinkage of 0, every similar pair is believed.
+
 A pair has no similarity if it has met fewer than `min_together` times, or has no excess. So **an item that's in every basket is never suggested, and supports nothing.** Until the baskets differ from one another, there are no suggestions.
 
-| Setting | Default | Raise it to |
+| Setting | Default | Raise it, or turn it on, to |
 |-|-|-|
 | `min_together` | 2 | Ignore pairs that have met only a few times. It's at least 1. |
 | `shrinkage` | 5 | Favor pairs with more evidence. A pair keeps at most half of its similarity if its excess is `shrinkage`, or if its luck is 1 / `shrinkage`². With 0, neither thin evidence nor luck is discounted. |
+| `believed_only` | false | Give a similarity of 0 to each pair that isn't believed. A believed pair's stays exactly as it is, and no count changes. |
 | `max_basket_size` | 2,000 | Let `add` accept baskets with more different items. It's at least 1. Doubling it lets one basket take about four times the time and memory. |
 
 Pass them as `Settings { min_together: 3 }`, or change one at any time, as in `shop.settings.shrinkage = 20`.
 
 ## Where a companion can't be told from luck
-A pair is believed once its `luck` is below 1 / `shrinkage`². By default, that takes a `mismatch` of about 13 for a best seller in 30,000 orders, or 10 in 1,000. Short of that it's still suggested, but a luckier item may come first. The more popular a companion is, the more orders it needs, since chance already explains most of its meetings.
+A pair is believed once its `luck` is below 1 / `shrinkage`². By default, that takes a `mismatch` of about 13 for a best seller in 30,000 orders, or 10 in 1,000. Short of that it's still suggested, but a luckier item may come first. With `believed_only`, it isn't suggested at all. The more popular a companion is, the more orders it needs, since chance already explains most of its meetings.
 
 Take 30,000 orders, with milk in 70% of them and in 90% of those with cereal, and soap in 40.
 - **Too few orders hide a companion.** Milk is believed from about 105 orders of cereal. With 50, it's behind soap that met the cereal twice.
@@ -120,9 +155,10 @@ Meetings in baskets of 128 items or more are only compared with other baskets of
 In a made-up grocer with orders of 2 to 40 items, 50 products each pull a best seller into six orders in ten. With 30,000 orders, that best seller is first for 48 to 50 of them. With 10,000 it's about 40, and with 3,000 about 15. A companion that's in more than nine orders in ten anyway looks like a bag, and can lose to luck even with thousands of meetings.
 
 ## Time and memory
-Everything is in memory, so add your baskets again after a restart. `add` and `remove` visit every pair in the basket, so their cost grows with the square of its size. `recommend` visits every item that has met one in the basket.
+Everything is in memory, so add your baskets and withhold your items again after a restart. `add` and `remove` visit every pair in the basket, so their cost grows with the square of its size. `recommend` visits every item that has met one in the basket.
 
-On one core, 200,000 orders of ten items from 50,000 products take about 2 seconds to add and 450 MB to hold, and a recommendation then takes about 8 ms.
+On one core, 200,000 orders of ten items from 50,000 products take about 2 seconds to add and 450 MB to hold, and a recommendation then takes about 8 ms. It's about the same with 40,000 of them withheld, since an item is only looked up, and passed to `allow`, if it would be among the best so far.
+
 A basket at the default limit, such as a playlist of 2,000 songs, takes about 0.1 seconds to add and 190 MB to hold. The limit is on each basket and not on their total, so about twenty such playlists with no songs in common fill 4 GB. If you raise the limit to 10,000, one playlist can take 3 seconds and 5 GB.
 
 A refusal's time and memory grow only with the length of the list. Refusing 100,000 items takes about 10 ms.
@@ -132,23 +168,29 @@ A refusal's time and memory grow only with the length of the list. Refusing 100,
 - Adding a basket that's accepted raises the count of each of its items and pairs by exactly one, however often it repeats them, and leaves the others alone. Removing it lowers the same counts by one, so they're restored exactly.
 - A basket that isn't empty can be removed just as many times as it was accepted, whatever the order of its items, and whatever the limit is by then. A removal that's refused changes nothing.
 - The counts and volumes that are kept for each band of sizes always equal a recount of the baskets that are held.
-- The same baskets, `min_together` and `shrinkage` give the same counts, similarities and answers from `recommend`, to the last bit, whatever the limit is, and whatever was added and removed along the way. So removing a basket that was just added restores all of those.
+- The same baskets, `min_together`, `shrinkage` and `believed_only` give the same counts and similarities. With the same items withheld, they give the same answer from `recommend` to the same request. That's to the last bit, whatever `max_basket_size` is, and whatever was added, removed, withheld and released along the way. So removing a basket that was just added restores all of those.
+- `withhold` and `release` change only whether that one item is withheld. `add` and `remove` never change which items are.
+- An item that's withheld or refused is never suggested. The answer is exactly the full ranking, from the same baskets with nothing withheld, with those items taken out and then cut to the limit.
+- Each support says truly whether its pair is believed, going by the package's own figure for its luck. With a shrinkage of 0, every similar pair is believed.
+- With `believed_only` on, a pair that isn't believed has a similarity of 0 and is never a support. Turning it on changes no count and no believed pair's similarity, which is always above 0.
 - Nothing that's in the basket is suggested, and no item is suggested twice. An item that's in every basket is never suggested, and supports nothing.
 - A suggestion's supports are exactly the items of the basket whose `similarity` to it is above 0, and there's at least one. Each has the true counts, and the number that `similarity` returns. It has met the suggested item at least the minimum number of times, and more often than `by_count` predicts.
 - Suggestions come best first and supports strongest first, with equal ones in the items' order, and no support is listed twice.
-- No suggestion is missed. An item outside the basket that's similar to one inside it is only left out if `limit` others come ahead of it. Each score is worked out from just that item's similarities to the basket's.
+- No suggestion is missed. An item outside the basket that's similar to one inside it, and is neither withheld nor refused, is only left out if `limit` others come ahead of it. Each score is worked out from just that item's similarities to the basket's.
 - A similarity is the same in either order, to the last bit, and is from 0 to 1.
 
 Where the proofs stop:
 - They cover the calls that return. Overflow, the package's own lookups, and that no score is a NaN are checked at run time.
 - They're checked for Int items, and those about one call of `add`, `remove` or `recommend` for Text items too.
-- `recommend_with` is proved for Int items and any `before`. Its order, its scores, and that nothing is missed or listed twice as a support, need a `before` that really is an order. That history makes no difference to it is only tested.
+- `recommend_with` is proved for Int items, any `before` and any `allow`. Its order, its scores, that it's cut from the full ranking, and that nothing is missed or listed twice as a support, need a `before` that really is an order. That history makes no difference to it is only tested.
+- They take `allow` to give the same answer whenever it's asked about an item.
 - That a similarity is from 0 to 1 is proved while the number of baskets, the whole volume and `shrinkage` are each at most a billion. It takes for granted that `exp` of a number that isn't positive is from 0 to 1.
-- They don't say how large a similarity is, or that it's ever above 0. The claims about scores use the package's own routine for the root of a sum of squares.
+- They don't say how large a similarity or a pair's luck is, or that any pair is ever similar or believed. The claims about scores use the package's own routine for the root of a sum of squares.
 
 ## What's only tested
 - The wording of `BasketTooLarge`'s message, and that a list of up to 3 million items can be refused, asked about or offered for removal. The times and memory above are only measured.
-- The values of similarities and scores, and so which pairs are similar at all. These are compared with a model that recounts a plain list of baskets, in shops of 6 to 48 items, in one with a few far larger baskets, and in one with a crate.
+- The values of similarities, luck and scores, and so which pairs are similar at all, and which are believed. These are compared with a model that recounts a plain list of baskets, in shops of 6 to 48 items, in one with a few far larger baskets, and in one with a crate.
 - That two items with the same evidence get exactly the same score, whichever items of the basket it comes from. The model finds those ties from whole numbers, and not from the scores. What's proved is that a sum of squares doesn't depend on their order.
+- That `believed_only` keeps the real companions and drops the luck. In two made-up grocers with 30,000 orders, all of about 800 companions keep their places, and none of about 1,700 unrelated items do. Luck can still be believed now and then.
 - That a similarity is from 0 to 1 beyond a billion, and what the proof takes for granted of `exp`.
 - That real companions outrank best sellers, nearly universal items and coincidences. The same goes for a best seller that is a real companion, which has to outrank chance meetings. This is tried on made-up grocers with orders of one size and of many, with and without a few huge ones or a crate, on generated small shops, and on playlists with planted genres, hits and flukes.
