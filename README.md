@@ -145,7 +145,7 @@ Take 30,000 orders, with milk in 70% of them and in 90% of those with cereal, an
 A few meetings can also be enough for two rare items, even if the orders are identical. In that shop, candles that are in just 4 orders, all with caviar, come before the milk for a cart of cereal and caviar.
 
 An item that goes with every product alike can still pass for a companion:
-- **A bag, if some orders never take one.** Say that a tenth of the orders are a voucher and a card, and the rest take a bag, including the three in ten with pasta. Sauce that met the pasta 20 times is ahead of the bag in 40,000 orders, but behind it in 100,000.
+- **A bag, if some orders never take one.** Say that a tenth of the orders are a voucher and a card, and the rest take a bag, including the three in ten with pasta. Sauce that met the pasta 20 times is ahead of the bag in 40,000 orders, but behind it in 100,000. Such a bag is believed, so `believed_only` keeps it, even where it drops a sauce that was ahead. Withhold the bag.
 - **A crate, if the orders are close in size.** Sizes within one band, or under 8, aren't told apart. With orders of about 17 to 30 items and a crate from 27, it's first for about 7 carts in 100 whose only companions are best sellers.
 
 If a pair's orders are larger than every other, and one of the two is also popular in small orders, they look like a crate and a best seller. Forty such orders are still believed. But take the 30,000 orders with milk, soap and 600 of cereal, each of two items. If the 540 with both cereal and milk have ten instead, milk falls behind the soap.

@@ -156,6 +156,20 @@ test "with a shrinkage of 0, every similar pair is believed" {
   expect not beliefs(answer).has(false)
 }
 
+// This is one of the README's limits. Nothing tells the bag from a companion of the pasta.
+test "believed_only keeps a bag that some orders never take, so it has to be withheld" {
+  var shop = Recommender<Text>.new()
+  add_times(edit shop, 7, "bag pasta sauce")
+  add_times(edit shop, 293, "bag pasta")
+  add_times(edit shop, 600, "bag bread")
+  add_times(edit shop, 100, "voucher card")
+  expect items(shop.recommend(["pasta"])) == "sauce bag"
+  shop.settings.believed_only = true
+  expect items(shop.recommend(["pasta"])) == "bag"
+  shop.withhold("bag")
+  expect shop.recommend(["pasta"]).is_empty()
+}
+
 test "with believed_only, a pair comes and goes with its evidence" {
   var shop = pasta_shop()
   shop.settings.believed_only = true
