@@ -1,28 +1,30 @@
 # Notes
 
 ## Open questions about the spec
-None.
+- Should an item that's in every basket be a filler? The ticket on filling gives the empty places to the items in the most baskets, and doesn't mention rule 8, which says that such an item is never suggested. Rule 8 is kept, so it's skipped. A shop whose baskets are all the same, or that has just one, therefore has no fillers.
 
 ## Rules that must always hold
 1. Removing a basket restores all counts exactly, and a removal that's refused changes nothing.
 2. An item that's repeated in a basket counts once.
 3. Nothing that's already in my basket is suggested to me.
 4. A pair seen together fewer times than the minimum never supports a suggestion.
-5. Every suggestion names the items of my basket that support it, with their true counts.
+5. Every suggestion names the items of my basket that support it, with their true counts. A filler has no supports, and a score of 0.
 6. An item that's merely popular doesn't outrank a real companion, whether my orders are of one size or of many. That includes one that only large orders take. README.md gives the limits of this rule, under "Where a companion can't be told from luck".
 7. A couple of chance meetings don't outrank a steady companion. Nor do a handful outrank a popular item that really goes with something in my basket, whether my orders are of one size or of many. README.md gives the limits of this rule, under "Where a companion can't be told from luck".
-8. An item that's in every basket is never suggested, and supports nothing.
+8. An item that's in every basket is never suggested, even as a filler, and supports nothing.
 9. A similarity is from 0 to 1, and the same in either order.
 10. The same baskets, settings and withheld items give the same answer to the same request, whatever was added, removed, withheld and released along the way.
 11. A basket is refused exactly when it has more different items than the limit, and a refusal changes nothing.
 12. A basket that was accepted can always be removed, whatever the limit is by then, and that restores all counts exactly.
-13. An item that's withheld, or that my request's test refuses, is never suggested. My answer is exactly the full ranking with those items taken out, and then cut to my limit.
+13. An item that's withheld, or that my request's test refuses, is never suggested, even as a filler. My answer is exactly the full ranking, followed by every filler if I asked for them, with those items taken out, and then cut to my limit.
 14. Withholding an item changes no count, similarity or support, and lasts until I release it, however its baskets come and go.
 15. A pair is believed when it has a similarity, and its luck times the square of the shrinkage is below 1. Each support says whether its pair is.
 16. With `believed_only` on, a pair that isn't believed has a similarity of 0 and never supports a suggestion, and a believed pair's similarity stays exactly as it is.
+17. An answer is only filled if its own request asks for that. A filled answer begins with exactly the answer that I'd get without filling, stays within my limit, and lists no item twice.
+18. No filler takes the place of another that may be suggested and is in more baskets. Ties go in the items' order, or the one that I supply. Only the baskets that are held now count, and an item that's in none isn't a filler.
 
 ## Other rules that a user would notice
-- Items in a query that have never been seen are ignored. If nothing in the basket has a similar item, the answer is empty: there's no falling back on best sellers.
+- Items in a query that have never been seen are ignored. If nothing in the basket has a similar item, the answer is empty, unless the request asks for filling.
 - Items that avoid each other count as unrelated, so an item in the basket never counts against a suggestion.
 - Two items whose supports have the same similarities tie, whichever items of the basket those are. Scores that come from different counts, and are equal only on paper, can differ in their last digit, and then the larger is first.
 - An item's similarity to itself follows the same formula as any other, so it isn't 1.
