@@ -77,7 +77,9 @@ fn Recommender.score_partners(self, edit scores: Map<Id, Squares>, id: Id, chose
 
 // A NaN would spoil the order of the other scores.
 type Score = F64 where it >= 0.0
-type Candidate { id: Id, score: Score }
+
+// The shortlist compares scores of any one type, so that whole numbers needn't be rounded.
+type Candidate<S: Ordered + Plain> { id: Id, score: S }
 
 // Returns the best few candidates that may be suggested, in order, without sorting the rest.
 fn Recommender.best(
@@ -86,7 +88,7 @@ fn Recommender.best(
   limit: Size,
   before: fn(Item, Item) -> Bool,
   allow: fn(Item) -> Bool,
-) -> List<Candidate> {
+) -> List<Candidate<Score>> {
   proved require every id, _ in scores { @catalog.item_of(id) is not none }
   claim result.size <= limit
   claim every candidate in result {
@@ -103,7 +105,7 @@ fn Recommender.best(
     }
   }
 
-  var kept = Heap<Candidate>()
+  var kept = Heap<Candidate<Score>>()
   for id, squares in scores {
     // The heap stays valid, which is what `offer` needs.
     invariant @is_shortlist(kept.items(), limit, before)
@@ -133,10 +135,10 @@ fn Recommender.best(
 
 // Keeps the candidate if it may be suggested, and is among the best so far. The worst of those is
 // at the top of the heap.
-fn Recommender.offer(
+fn Recommender.offer<Item: Key + Copy + Owned, S: Ordered + Plain>(
   self,
-  edit kept: Heap<Candidate>,
-  candidate: Candidate,
+  edit kept: Heap<Candidate<S>>,
+  candidate: Candidate<S>,
   limit: Size,
   before: fn(Item, Item) -> Bool,
   allow: fn(Item) -> Bool,
@@ -193,7 +195,12 @@ fn Recommender.offer(
   }
 }
 
-fn Recommender.outranks(self, a: Candidate, b: Candidate, before: fn(Item, Item) -> Bool) -> Bool {
+fn Recommender.outranks<Item: Key + Copy + Owned, S: Ordered + Plain>(
+  self,
+  a: Candidate<S>,
+  b: Candidate<S>,
+  before: fn(Item, Item) -> Bool,
+) -> Bool {
   if a.score == b.score { before(@item(a.id), @item(b.id)) } else { a.score > b.score }
 }
 

@@ -96,27 +96,27 @@ spec fn Recommender.is_open(self, id: Id, allow: fn(Item) -> Bool) -> Bool {
   @catalog.item_of(id) is some(item) and @may_suggest(item, allow)
 }
 
-spec fn is_scored(candidate: Candidate, scores: Map<Id, Squares>) -> Bool {
+spec fn is_scored(candidate: Candidate<Score>, scores: Map<Id, Squares>) -> Bool {
   scores.get(candidate.id) is some(squares) and identical(candidate.score, squares.root())
 }
 
 // A candidate is only left out if the list is full of better ones.
-spec fn Recommender.is_kept_or_beaten(
+spec fn Recommender.is_kept_or_beaten<Item: Key + Copy + Owned, S: Ordered + Plain>(
   self,
   id: Id,
-  score: F64,
-  kept: [Candidate],
+  score: S,
+  kept: [Candidate<S>],
   limit: Size,
   before: fn(Item, Item) -> Bool,
 ) -> Bool {
   (any candidate in kept { candidate.id == id }) or @is_beaten(id, score, kept, limit, before)
 }
 
-spec fn Recommender.is_beaten(
+spec fn Recommender.is_beaten<Item: Key + Copy + Owned, S: Ordered + Plain>(
   self,
   id: Id,
-  score: F64,
-  kept: [Candidate],
+  score: S,
+  kept: [Candidate<S>],
   limit: Size,
   before: fn(Item, Item) -> Bool,
 ) -> Bool {
@@ -126,40 +126,41 @@ spec fn Recommender.is_beaten(
 }
 
 // A candidate only drops out for better ones, and one that was beaten before still is.
-spec fn Recommender.only_improves(
+spec fn Recommender.only_improves<Item: Key + Copy + Owned, S: Ordered + Plain>(
   self,
-  earlier: [Candidate],
-  now: [Candidate],
+  earlier: [Candidate<S>],
+  now: [Candidate<S>],
   limit: Size,
   before: fn(Item, Item) -> Bool,
 ) -> Bool {
   (every candidate in earlier {
     @is_kept_or_beaten(candidate.id, candidate.score, now, limit, before)
   })
-    and every id: Id, score: F64 {
+    and every id: Id, score: S {
       if @is_beaten(id, score, earlier, limit, before) { @is_beaten(id, score, now, limit, before) }
     }
 }
 
-spec fn Recommender.beats(
+spec fn Recommender.beats<Item: Key + Copy + Owned, S: Ordered + Plain>(
   self,
-  a: Candidate,
-  b: Candidate,
+  a: Candidate<S>,
+  b: Candidate<S>,
   before: fn(Item, Item) -> Bool,
 ) -> Bool {
   a.score > b.score or (a.score == b.score and @is_before(a.id, b.id, before))
 }
 
-spec fn Recommender.is_shortlist(
+// A score that isn't equal to itself is a NaN, which has no place in an order.
+spec fn Recommender.is_shortlist<Item: Key + Copy + Owned, S: Ordered + Plain>(
   self,
-  kept: [Candidate],
+  kept: [Candidate<S>],
   limit: Size,
   before: fn(Item, Item) -> Bool,
 ) -> Bool {
   kept.size <= limit
     and kept.all_distinct(candidate => candidate.id)
     and (every candidate in kept {
-      @catalog.item_of(candidate.id) is not none and candidate.score >= 0.0
+      @catalog.item_of(candidate.id) is not none and candidate.score == candidate.score
     })
     and if is_order(before) { is_heap(kept, (a, b) => @beats(b, a, before)) }
 }
@@ -221,7 +222,7 @@ proof fn best_ids_give_best_items<Item: Key + Copy + Owned>(
   basket: [Item],
   chosen: [Id],
   scores: Map<Id, Squares>,
-  best: [Candidate],
+  best: [Candidate<Score>],
   suggestions: [Suggestion<Item>],
   limit: Size,
   before: fn(Item, Item) -> Bool,
@@ -270,10 +271,10 @@ proof fn best_ids_give_best_items<Item: Key + Copy + Owned>(
 }
 
 // Candidates can be ranked, and the top of the heap is the worst.
-proof fn shortlist_is_ordered<Item: Key + Copy + Owned>(
+proof fn shortlist_is_ordered<Item: Key + Copy + Owned, S: Ordered + Plain>(
   shop: Recommender<Item>,
-  kept: [Candidate],
-  candidate: Candidate,
+  kept: [Candidate<S>],
+  candidate: Candidate<S>,
   limit: Size,
   before: fn(Item, Item) -> Bool,
 ) {
@@ -286,8 +287,8 @@ proof fn shortlist_is_ordered<Item: Key + Copy + Owned>(
 proof fn losers_stay_out<Item: Key + Copy + Owned>(
   shop: Recommender<Item>,
   scores: Map<Id, Squares>,
-  earlier: [Candidate],
-  now: [Candidate],
+  earlier: [Candidate<Score>],
+  now: [Candidate<Score>],
   limit: Size,
   before: fn(Item, Item) -> Bool,
 ) {
@@ -300,11 +301,11 @@ proof fn losers_stay_out<Item: Key + Copy + Owned>(
   }
 }
 
-proof fn replacing_worst_improves<Item: Key + Copy + Owned>(
+proof fn replacing_worst_improves<Item: Key + Copy + Owned, S: Ordered + Plain>(
   shop: Recommender<Item>,
-  earlier: [Candidate],
-  now: [Candidate],
-  better: Candidate,
+  earlier: [Candidate<S>],
+  now: [Candidate<S>],
+  better: Candidate<S>,
   limit: Size,
   before: fn(Item, Item) -> Bool,
 ) {
@@ -318,7 +319,7 @@ proof fn replacing_worst_improves<Item: Key + Copy + Owned>(
   prove every at in 1..earlier.size { shop.beats(earlier[at], worst, before) }
 
   // Whatever the worst of the list beat, the better ones beat too.
-  prove every id: Id, score: F64 {
+  prove every id: Id, score: S {
     if shop.is_beaten(id, score, earlier, limit, before) {
       shop.is_beaten(id, score, now, limit, before)
     }
