@@ -2,6 +2,46 @@
 
 part of together
 
+// The answer without filling.
+fn Recommender.usual_answer(
+  self,
+  basket: [Item],
+  before: fn(Item, Item) -> Bool,
+  limit: Size,
+  allow: fn(Item) -> Bool,
+) -> List<Suggestion<Item>> {
+  claim result.size <= limit
+  claim every suggestion in result { not basket.has(suggestion.item) }
+  claim every suggestion in result { @may_suggest(suggestion.item, allow) }
+  claim every suggestion in result { @has_true_supports(suggestion, basket) }
+  claim every suggestion in result { @has_all_supports(suggestion, basket) }
+  claim result.all_distinct(suggestion => suggestion.item)
+  claim if is_order(before) {
+    is_ranked(result, before) and @are_best(result, basket, limit, before, allow)
+  }
+
+  chosen = @known_ids(basket, before)
+  scores = @scores(chosen)
+  best = @best(scores, limit, before, allow)
+  suggestions = best.map(candidate => Suggestion {
+    item: @item(candidate.id),
+    score: candidate.score,
+    supports: @supports(chosen, candidate.id, before),
+  })
+
+  prove every at, suggestion in suggestions {
+    @has_true_supports(suggestion, basket) and @has_all_supports(suggestion, basket)
+  } by {
+    supports_explain(self, basket, chosen, suggestion, best[at].id, before)
+  }
+
+  proof if is_order(before) {
+    best_ids_give_best_items(self, basket, chosen, scores, best, suggestions, limit, before, allow)
+  }
+
+  suggestions
+}
+
 // The ids are in the items' order, as the claims list them. No score depends on that order.
 fn Recommender.known_ids(self, basket: [Item], before: fn(Item, Item) -> Bool) -> List<Id> {
   claim @are_known_ids(result, basket, before)

@@ -39,6 +39,9 @@ pub fn Tally.new() -> Tally {
   Tally {}
 }
 
+// Every id that has a count is below this.
+pub fn Tally.id_count(self) -> Size { @rows.size }
+
 // The number of baskets that hold the item.
 pub fn Tally.count(self, id: Id) -> Size { @rows.get(id)?.baskets else 0 }
 

@@ -4,7 +4,8 @@
 
 pub module
 
-part ranking, promises, proofs/answers, proofs/history, proofs/ranking, proofs/together
+part ranking, filling, promises
+part proofs/answers, proofs/history, proofs/ranking, proofs/together
 
 import ./catalog { Catalog, Id }
 import ./proofs/multiset { Held }
@@ -29,8 +30,8 @@ pub type Recommender<Item: Key + Copy + Owned> {
   // An item has an id just while it's in a basket, so a free id has no counts to pass on.
   claim every id: Id { (@catalog.item_of(id) is none) == (@tally.count(id) == 0) }
 
-// An item to add to a basket. It has at least one support, and the strongest comes first. Its score
-// is the square root of the sum of the squares of their similarities.
+// An item to add to a basket. Its strongest support comes first, and its score is the square root
+// of the sum of the squares of their similarities. Only a filler has no supports.
 pub data Suggestion<Item: Owned> { item: Item, score: F64, supports: List<Support<Item>> }
 
 // An item in the basket that's similar to a suggested one. In the counts, this item is the first,
@@ -264,22 +265,28 @@ pub fn Recommender.similarity(self, first: Item, second: Item) -> F64 {
 // An item that's withheld, or that `allow` returns false for, is left out and uses up none of the
 // limit. `allow` is only asked about some items, and in no particular order, so its answer for one
 // shouldn't depend on which others it has seen.
+//
+// With `fill`, any places that are left go to the other items that are in the most baskets, most
+// first. Such a filler has a score of 0 and no supports. An item that's in every basket isn't one.
 pub fn Recommender.recommend<Item: Key + Ordered + Copy + Owned>(
   self,
   basket: [Item],
   limit: Size = 10,
   allow: fn(Item) -> Bool = allow_all,
+  fill: Bool = false,
 ) -> List<Suggestion<Item>> {
   claim result.size <= limit
   claim every suggestion in result { not basket.has(suggestion.item) }
   claim every suggestion in result { @may_suggest(suggestion.item, allow) }
   claim every suggestion in result { @has_true_supports(suggestion, basket) }
-  claim every suggestion in result { @has_all_supports(suggestion, basket) }
   claim result.all_distinct(suggestion => suggestion.item)
-  claim is_ranked(result, (a, b) => a < b)
-  claim @are_best(result, basket, limit, (a, b) => a < b, allow)
+  claim if not fill {
+    (every suggestion in result { @has_all_supports(suggestion, basket) })
+      and is_ranked(result, (a, b) => a < b)
+      and @are_best(result, basket, limit, (a, b) => a < b, allow)
+  }
 
-  @recommend_with(basket, (a, b) => a < b, limit, allow)
+  @recommend_with(basket, (a, b) => a < b, limit, allow, fill)
 }
 
 // Like `recommend`, for items that have no `<`, such as a variant's cases. `before(a, b)` says
@@ -290,37 +297,27 @@ pub fn Recommender.recommend_with(
   before: fn(Item, Item) -> Bool,
   limit: Size = 10,
   allow: fn(Item) -> Bool = allow_all,
+  fill: Bool = false,
 ) -> List<Suggestion<Item>> {
   claim result.size <= limit
   claim every suggestion in result { not basket.has(suggestion.item) }
   claim every suggestion in result { @may_suggest(suggestion.item, allow) }
   claim every suggestion in result { @has_true_supports(suggestion, basket) }
-  claim every suggestion in result { @has_all_supports(suggestion, basket) }
   claim result.all_distinct(suggestion => suggestion.item)
-  claim if is_order(before) {
+  claim if not fill {
+    every suggestion in result { @has_all_supports(suggestion, basket) }
+  }
+
+  claim if not fill and is_order(before) {
     is_ranked(result, before) and @are_best(result, basket, limit, before, allow)
   }
 
-  chosen = @known_ids(basket, before)
-  scores = @scores(chosen)
-  best = @best(scores, limit, before, allow)
-  suggestions = best.map(candidate => Suggestion {
-    item: @item(candidate.id),
-    score: candidate.score,
-    supports: @supports(chosen, candidate.id, before),
-  })
-
-  prove every at, suggestion in suggestions {
-    @has_true_supports(suggestion, basket) and @has_all_supports(suggestion, basket)
-  } by {
-    supports_explain(self, basket, chosen, suggestion, best[at].id, before)
+  var answer = @usual_answer(basket, before, limit, allow)
+  if fill and answer.size < limit {
+    answer.append(@fillers(basket, answer, limit - answer.size, before, allow))
   }
 
-  proof if is_order(before) {
-    best_ids_give_best_items(self, basket, chosen, scores, best, suggestions, limit, before, allow)
-  }
-
-  suggestions
+  answer
 }
 
 // The test for a request that gives none.

@@ -1,38 +1,7 @@
 // A shop is only suggested what it can offer, and can tell which pairs are believed.
 
 import together { Counts, Recommender, Suggestion }
-
-fn basket(words: Str) -> List<Text> { words.words().map(word => Text(word)) }
-
-fn add_times(edit shop: Recommender<Text>, times: Int, words: Str) {
-  for _ in 0..times { shop.add(basket(words)) }
-}
-
-// It has 1,000 baskets.
-fn pasta_shop() -> Recommender<Text> {
-  var shop = Recommender<Text>.new()
-  for (times, words) in [
-    (40, "pasta sauce"),
-    (30, "pasta cheese"),
-    (20, "pasta basil"),
-    (20, "pasta pesto"),
-    (2, "pasta soap"),
-    (30, "wine cheese"),
-    (3, "wine pesto"),
-    (3, "basil bread"),
-    (852, "bread milk"),
-  ] {
-    add_times(edit shop, times, words)
-  }
-
-  shop
-}
-
-fn items(answer: [Suggestion<Text>]) -> Text { answer.map(it => it.item).join(" ") }
-
-fn scores(answer: [Suggestion<Text>]) -> Text {
-  answer.map(it => "{it.item} {it.score.to_fixed(4)}").join(", ")
-}
+import ./pasta { add_times, basket, items, pasta_shop, scores }
 
 fn supporters(suggestion: Suggestion<Text>) -> Text {
   suggestion.supports.map(support => support.item).join(" ")
