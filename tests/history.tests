@@ -57,6 +57,8 @@ test "a shop with a long history answers as a new one with its baskets does" {
     expect fresh.recommend(cart, products) == all
     expect fresh.recommend(cart) == all.first_items(10)
     expect fresh.recommend_with(cart, (a, b) => a > b) == used.recommend_with(cart, (a, b) => a > b)
+    expect fresh.recommend_with(cart, (a, b) => a > b, all.size + 20, fill: true)
+      == used.recommend_with(cart, (a, b) => a > b, all.size + 20, fill: true)
     compared += all.size
   }
 
@@ -96,6 +98,8 @@ test "items that were withheld and released along the way leave no trace" {
         == left.first_items(5)
     }
 
+    expect used.recommend(cart, products, fill: true)
+      == open.recommend(cart, products, fill: true).filter(it => not withheld.has(it.item))
     taken_out += full.size - left.size
   }
 

@@ -126,6 +126,19 @@ fn Model.score(self, basket: [Int], item: Int) -> F64 {
   squares.sqrt()
 }
 
+// Every item that could follow these suggestions, with those in the most baskets first.
+fn Model.fillers(self, basket: [Int], suggested: [Int]) -> List<Int> {
+  @baskets
+    .flat_map(held => held.keys())
+    .group_by(item => item)
+    .filter_map((item, copies) => {
+      is_skipped = basket.has(item) or suggested.has(item) or @withheld.has(item)
+      if is_skipped or copies.size == @baskets.size { none } else { (-copies.size, item) }
+    })
+    .sorted()
+    .map(((_, item)) => item)
+}
+
 // The whole numbers that a pair's similarity depends on, in an order that's the same for both.
 fn Model.evidence(self, a: Int, b: Int) -> List<Int> {
   counts = @counts(a, b)
@@ -193,6 +206,20 @@ fn expect_same_when_refusing(real: Recommender<Int>, basket: [Int], all: [Sugges
   }
 }
 
+// A filled answer is the usual one and then the model's fillers, less what's refused, and cut to
+// the limit.
+fn expect_filled(real: Recommender<Int>, model: Model, basket: [Int], usual: [Suggestion<Int>]) {
+  fillers = model.fillers(basket, usual.map(suggestion => suggestion.item))
+  all = usual + fillers.map(item => Suggestion { item, score: 0.0, supports: [] })
+  for refused in [0, 1, 6] {
+    left = all.filter(suggestion => is_allowed(suggestion.item, refused))
+    for limit in List.filled_by(usual.size + 4, at => at) + [all.size + 1] {
+      expect real.recommend(basket, limit, item => is_allowed(item, refused), fill: true)
+        == left.first_items(limit)
+    }
+  }
+}
+
 fn is_allowed(item: Int, refused: Int) -> Bool { ((refused >> (item % 3)) & 1) == 0 }
 
 // Returns how many suggestions were compared.
@@ -216,6 +243,7 @@ fn expect_same_suggestions(real: Recommender<Int>, model: Model, basket: [Int]) 
   for suggestion in all { expect_explained(suggestion, model, basket) }
   for limit in 0..all.size { expect real.recommend(basket, limit) == all[..limit] }
   expect_same_when_refusing(real, basket, all)
+  expect_filled(real, model, basket, all)
 
   // Another history that leads to the same baskets gives the same answer, to the last bit.
   // Its limit takes them all, and makes no difference either.
