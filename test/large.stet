@@ -34,7 +34,9 @@ fn run_shop() {
     }
   })
 
+  run_filling(shop)
   run_with_withheld(edit shop)
+  run_filling(shop)
   timed("remove every order", () => {
     for number in 0..orders {
       shop.remove(order(number)) catch _ { panic("order {number} was refused") }
@@ -64,6 +66,42 @@ fn run_with_withheld(edit shop: Recommender<Text>) {
     best = shop.recommend(order(number), limit: 5, allow: item => not item.ends_with("0"))
     if best != left.first_items(5) { panic("order {number} has the wrong suggestions") }
   }
+}
+
+// An empty cart has no usual suggestions, so all of its time goes to filling. The bag is in every
+// order, so it's no filler.
+fn run_filling(shop: Recommender<Text>) {
+  best_sellers = List
+    .filled_by(products, number => "product {number}")
+    .filter(item => shop.count(item) > 0 and not shop.is_withheld(item))
+    .sorted_by(item => (-shop.count(item), item[..]))
+
+  timed("fill five places 200 times", () => {
+    for _ in 0..200 { check_fillers(shop, best_sellers[..5], 5) }
+  })
+
+  timed("fill {best_sellers.size} places", () => check_fillers(shop, best_sellers, 1 << 56))
+}
+
+fn check_fillers(shop: Recommender<Text>, expected: [Text], limit: Size) {
+  answer = shop.recommend([], limit, fill: true)
+  if answer.map(filler => filler.item) != expected { panic("the wrong fillers came") }
+}
+
+// This is the most work for the shortlist, since each product ties with all that were added before
+// it, and comes ahead of them.
+fn run_tied_shop() {
+  var shop = Recommender<Text>.new()
+  names = List.filled_by(products, number => "product {number.zero_pad(5)}")
+  for name in reverse names { shop.add([name]) }
+  timed("fill five places 200 times from {products} ties", () => {
+    for _ in 0..200 { check_fillers(shop, names[..5], 5) }
+  })
+
+  for name in names { shop.withhold(name) }
+  timed("find that they're all withheld 200 times", () => {
+    for _ in 0..200 { check_fillers(shop, [], 5) }
+  })
 }
 
 fn run_playlist() {
@@ -100,6 +138,11 @@ fn run_enormous_playlist(size: Size) {
     if before.size != 1 or radio.recommend(songs) != before { panic("the wrong songs came") }
   })
 
+  timed("fill its other places", () => {
+    answer = radio.recommend(songs, fill: true)
+    if answer.map(it => it.item) != [-1, -3, -2] { panic("the wrong fillers came") }
+  })
+
   timed("try to remove it", () => {
     radio.remove(songs) catch UnknownBasket(_) { return }
     panic("the playlist was held")
@@ -108,6 +151,7 @@ fn run_enormous_playlist(size: Size) {
 
 fn main() {
   run_shop()
+  run_tied_shop()
   run_playlist()
   for size in [100_000, 3_000_000] { run_enormous_playlist(size) }
 }
