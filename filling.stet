@@ -10,10 +10,24 @@ fn Recommender.fillers(
   before: fn(Item, Item) -> Bool,
   allow: fn(Item) -> Bool,
 ) -> List<Suggestion<Item>> {
+  claim @are_fillers(result, basket, usual, places, before, allow)
+
   var taken = Set.of(basket.filter_map(item => @catalog.id_of(item)))
   taken.extend(usual.filter_map(suggestion => @catalog.id_of(suggestion.item)))
+  prove every item: Item {
+    @may_fill(item, basket, usual, allow)
+      == (@catalog.id_of(item) is some(id) and @is_spare(id, taken, allow))
+  }
+
   best = @best_sellers(taken, places, before, allow)
-  best.map(candidate => Suggestion { item: @item(candidate.id), score: 0.0, supports: [] })
+  fillers =
+    best.map(candidate => Suggestion<Item> { item: @item(candidate.id), score: 0.0, supports: [] })
+
+  prove every at, filler in fillers {
+    @catalog.id_of(filler.item) == best[at].id and @count(filler.item) == best[at].score
+  }
+
+  fillers
 }
 
 // Returns the few items in the most baskets that may be suggested and aren't taken, in order. It
@@ -25,8 +39,38 @@ fn Recommender.best_sellers(
   before: fn(Item, Item) -> Bool,
   allow: fn(Item) -> Bool,
 ) -> List<Candidate<Size>> {
+  claim result.size <= limit
+  claim every candidate in result {
+    candidate.score == @tally.count(candidate.id) and @is_spare(candidate.id, taken, allow)
+  }
+
+  claim result.all_distinct(candidate => candidate.id)
+  claim if is_order(before) { result.strictly_sorted((a, b) => @beats(a, b, before)) }
+  claim if is_order(before) {
+    every id: Id {
+      if @is_spare(id, taken, allow) {
+        @is_kept_or_beaten(id, @tally.count(id), result, limit, before)
+      }
+    }
+  }
+
   var kept = Heap<Candidate<Size>>()
   for id in 0..@tally.id_count() {
+    invariant @is_shortlist(kept.items(), limit, before)
+    invariant every candidate in kept.items() {
+      candidate.score == @tally.count(candidate.id)
+        and @is_spare(candidate.id, taken, allow)
+        and candidate.id < id
+    }
+
+    invariant if is_order(before) {
+      every other in 0..id {
+        if @is_spare(other, taken, allow) {
+          @is_kept_or_beaten(other, @tally.count(other), kept.items(), limit, before)
+        }
+      }
+    }
+
     // An item that's in every basket is never suggested, even as a filler.
     count = @tally.count(id)
     if 0 < count < @tally.baskets and not taken.has(id) {

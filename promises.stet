@@ -154,3 +154,77 @@ spec fn Recommender.squares_of_items(self, items: [Item], suggested: Item) -> Sq
   last = items.last() else return none
   with_link(@squares_of_items(items[..items.size - 1], suggested), @similarity(last, suggested))
 }
+
+// The suggestions that come before any fillers.
+pub spec fn usual_part<Item: Key + Copy + Owned>(answer: [Suggestion<Item>]) -> [Suggestion<Item>] {
+  answer[..answer.find_where(suggestion => suggestion.supports.size == 0) else answer.size]
+}
+
+// The item is in some baskets but not in all, may be suggested, and is neither in the basket nor
+// among the usual suggestions.
+pub spec fn Recommender.may_fill(
+  self,
+  item: Item,
+  basket: [Item],
+  usual: [Suggestion<Item>],
+  allow: fn(Item) -> Bool,
+) -> Bool {
+  0 < @count(item) < @basket_count()
+    and @may_suggest(item, allow)
+    and not basket.has(item)
+    and every suggestion in usual { suggestion.item != item }
+}
+
+// The first item is in more baskets than the second, or in as many and wins the tie.
+pub spec fn Recommender.outsells(
+  self,
+  first: Item,
+  second: Item,
+  before: fn(Item, Item) -> Bool,
+) -> Bool {
+  @count(first) > @count(second) or (@count(first) == @count(second) and before(first, second))
+}
+
+// Each filler has a score of 0 and no supports, and they come in order. Any other item that may be
+// one is only left out because the places are full of items that outsell it.
+pub spec fn Recommender.are_fillers(
+  self,
+  fillers: [Suggestion<Item>],
+  basket: [Item],
+  usual: [Suggestion<Item>],
+  places: Int,
+  before: fn(Item, Item) -> Bool,
+  allow: fn(Item) -> Bool,
+) -> Bool {
+  fillers.size <= places
+    and fillers.all_distinct(filler => filler.item)
+    and (every filler in fillers {
+      identical(filler.score, 0.0)
+        and filler.supports.size == 0
+        and @may_fill(filler.item, basket, usual, allow)
+    })
+    and if is_order(before) {
+      fillers.strictly_sorted((a, b) => @outsells(a.item, b.item, before)) and every item: Item {
+        if @may_fill(item, basket, usual, allow) {
+          (any filler in fillers { filler.item == item })
+            or (fillers.size == places
+              and every filler in fillers { @outsells(filler.item, item, before) })
+        }
+      }
+    }
+}
+
+// The answer is the usual one, with fillers in the places that it leaves.
+pub spec fn Recommender.is_filled(
+  self,
+  answer: [Suggestion<Item>],
+  basket: [Item],
+  usual: [Suggestion<Item>],
+  limit: Size,
+  before: fn(Item, Item) -> Bool,
+  allow: fn(Item) -> Bool,
+) -> Bool {
+  answer.size >= usual.size
+    and identical(answer[..usual.size], usual)
+    and @are_fillers(answer[usual.size..], basket, usual, limit - usual.size, before, allow)
+}

@@ -55,6 +55,45 @@ pub fn answer_and_full_ranking(
   (answer, full)
 }
 
+// A filled answer begins with exactly the answer without filling.
+pub fn answer_with_and_without_filling(
+  shop: Recommender<Int>,
+  basket: [Int],
+  before: fn(Int, Int) -> Bool,
+  limit: Size,
+  allow: fn(Int) -> Bool,
+) -> (List<Suggestion<Int>>, List<Suggestion<Int>>) {
+  proved require together.is_order(before)
+  claim identical(result.0.first_items(result.1.size), result.1)
+
+  // No filler has a place that an item in more baskets could have had, and no place is left empty
+  // while any item could fill it.
+  claim every item: Int {
+    if 0 < shop.count(item) < shop.basket_count()
+        and not (basket.has(item) or shop.is_withheld(item) or result.0.any(it => it.item == item))
+        and allow(item) {
+      result.0.size == limit and every filler in result.0[result.1.size..] {
+        shop.count(filler.item) >= shop.count(item)
+      }
+    }
+  }
+
+  filled = shop.recommend_with(basket, before, limit, allow, fill: true)
+  usual = shop.recommend_with(basket, before, limit, allow)
+  proof together.same_answers(
+    shop,
+    shop,
+    together.usual_part(filled),
+    usual,
+    basket,
+    limit,
+    before,
+    allow,
+  )
+
+  (filled, usual)
+}
+
 // `believed_only` takes the similarity from just the pairs that aren't believed. It changes no
 // other similarity, no count, and not which pairs are believed.
 pub fn turn_on_believed_only(edit shop: Recommender<Int>, first: Int, second: Int) {
@@ -79,15 +118,17 @@ pub proof fn believed_pairs_are_similar(shop: Recommender<Int>, first: Int, seco
   together.no_shrinkage_believes_all(shop, first, second)
 }
 
-// An item that everyone takes is never suggested, and supports nothing.
-pub proof fn staples_are_left_out(shop: Recommender<Int>, basket: [Int], limit: Size) {
-  claim every suggestion in shop.recommend(basket, limit) {
+// An item that everyone takes is never suggested, even as a filler, and supports nothing.
+pub proof fn staples_are_left_out(shop: Recommender<Int>, basket: [Int], limit: Size, fill: Bool) {
+  claim every suggestion in shop.recommend(basket, limit, fill: fill) {
     shop.count(suggestion.item) < shop.basket_count()
   } by {
-    together.counts_are_consistent(shop, suggestion.supports[0].item, suggestion.item)
+    if suggestion.supports.size > 0 {
+      together.counts_are_consistent(shop, suggestion.supports[0].item, suggestion.item)
+    }
   }
 
-  claim every suggestion in shop.recommend(basket, limit) {
+  claim every suggestion in shop.recommend(basket, limit, fill: fill) {
     every support in suggestion.supports { shop.count(support.item) < shop.basket_count() }
   } by {
     together.counts_are_consistent(shop, support.item, suggestion.item)
@@ -115,21 +156,27 @@ pub proof fn history_leaves_no_count(
   together.same_similarity(a, b, first, second)
 }
 
-// With the same items withheld, they give the same suggestions too, in the same order and to the
-// last bit.
+// With the same items withheld, they give the same suggestions too, filled or not, in the same
+// order and to the last bit.
 pub fn history_changes_no_suggestion(
   a: Recommender<Int>,
   b: Recommender<Int>,
   basket: [Int],
   limit: Size,
   allow: fn(Int) -> Bool,
+  fill: Bool,
 ) -> (List<Suggestion<Int>>, List<Suggestion<Int>>) {
   claim if a.holds_same_as(b) and a.withholds_same_as(b) { identical(result.0, result.1) }
 
-  from_a = a.recommend(basket, limit, allow)
-  from_b = b.recommend(basket, limit, allow)
+  from_a = a.recommend(basket, limit, allow, fill)
+  from_b = b.recommend(basket, limit, allow, fill)
   proof if a.holds_same_as(b) and a.withholds_same_as(b) {
-    together.same_answers(a, b, from_a, from_b, basket, limit, (x, y) => x < y, allow)
+    usual_a = together.usual_part(from_a)
+    usual_b = together.usual_part(from_b)
+    together.same_answers(a, b, usual_a, usual_b, basket, limit, (x, y) => x < y, allow)
+    if fill {
+      together.same_filling(a, b, from_a, from_b, usual_a, basket, limit, (x, y) => x < y, allow)
+    }
   }
 
   (from_a, from_b)
@@ -142,8 +189,9 @@ pub fn ties_go_by_any_rule(
   before: fn(Int, Int) -> Bool,
   limit: Size,
   allow: fn(Int) -> Bool,
+  fill: Bool,
 ) -> List<Suggestion<Int>> {
   claim every suggestion in result { not basket.has(suggestion.item) }
 
-  shop.recommend_with(basket, before, limit, allow)
+  shop.recommend_with(basket, before, limit, allow, fill)
 }

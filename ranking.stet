@@ -115,11 +115,9 @@ fn Recommender.score_partners(self, edit scores: Map<Id, Squares>, id: Id, chose
   }
 }
 
-// A NaN would spoil the order of the other scores.
-type Score = F64 where it >= 0.0
-
-// The shortlist compares scores of any one type, so that whole numbers needn't be rounded.
-type Candidate<S: Ordered + Plain> { id: Id, score: S }
+// A score is a float, or for a filler a count. One that isn't equal to itself is a NaN, which would
+// spoil the order of the others.
+type Candidate<S: Ordered + Plain> { id: Id, score: S } where score == score
 
 // Returns the best few candidates that may be suggested, in order, without sorting the rest.
 fn Recommender.best(
@@ -128,7 +126,7 @@ fn Recommender.best(
   limit: Size,
   before: fn(Item, Item) -> Bool,
   allow: fn(Item) -> Bool,
-) -> List<Candidate<Score>> {
+) -> List<Candidate<F64>> {
   proved require every id, _ in scores { @catalog.item_of(id) is not none }
   claim result.size <= limit
   claim every candidate in result {
@@ -145,7 +143,7 @@ fn Recommender.best(
     }
   }
 
-  var kept = Heap<Candidate<Score>>()
+  var kept = Heap<Candidate<F64>>()
   for id, squares in scores {
     // The heap stays valid, which is what `offer` needs.
     invariant @is_shortlist(kept.items(), limit, before)

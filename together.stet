@@ -280,10 +280,16 @@ pub fn Recommender.recommend<Item: Key + Ordered + Copy + Owned>(
   claim every suggestion in result { @may_suggest(suggestion.item, allow) }
   claim every suggestion in result { @has_true_supports(suggestion, basket) }
   claim result.all_distinct(suggestion => suggestion.item)
-  claim if not fill {
-    (every suggestion in result { @has_all_supports(suggestion, basket) })
-      and is_ranked(result, (a, b) => a < b)
-      and @are_best(result, basket, limit, (a, b) => a < b, allow)
+
+  spec usual = usual_part(result)
+
+  claim every suggestion in usual { @has_all_supports(suggestion, basket) }
+  claim is_ranked(usual, (a, b) => a < b)
+  claim @are_best(usual, basket, limit, (a, b) => a < b, allow)
+  claim if fill {
+    @is_filled(result, basket, usual, limit, (a, b) => a < b, allow)
+  } else {
+    identical(result, usual)
   }
 
   @recommend_with(basket, (a, b) => a < b, limit, allow, fill)
@@ -304,19 +310,27 @@ pub fn Recommender.recommend_with(
   claim every suggestion in result { @may_suggest(suggestion.item, allow) }
   claim every suggestion in result { @has_true_supports(suggestion, basket) }
   claim result.all_distinct(suggestion => suggestion.item)
-  claim if not fill {
-    every suggestion in result { @has_all_supports(suggestion, basket) }
+
+  spec usual = usual_part(result)
+
+  claim every suggestion in usual { @has_all_supports(suggestion, basket) }
+  claim if is_order(before) {
+    is_ranked(usual, before) and @are_best(usual, basket, limit, before, allow)
   }
 
-  claim if not fill and is_order(before) {
-    is_ranked(result, before) and @are_best(result, basket, limit, before, allow)
+  claim if fill {
+    @is_filled(result, basket, usual, limit, before, allow)
+  } else {
+    identical(result, usual)
   }
 
   var answer = @usual_answer(basket, before, limit, allow)
+  spec unfilled = answer
   if fill and answer.size < limit {
     answer.append(@fillers(basket, answer, limit - answer.size, before, allow))
   }
 
+  prove identical(usual_part(answer), unfilled)
   answer
 }
 

@@ -210,3 +210,67 @@ internal proof fn answer_is_cut_from_full<Item: Key + Copy + Owned>(
 
   same_answers(shop, shop, answer, cut, basket, limit, before, allow)
 }
+
+// The same usual answer can be filled in just one way.
+internal proof fn same_filling<Item: Key + Copy + Owned>(
+  a: Recommender<Item>,
+  b: Recommender<Item>,
+  from_a: [Suggestion<Item>],
+  from_b: [Suggestion<Item>],
+  usual: [Suggestion<Item>],
+  basket: [Item],
+  limit: Size,
+  before: fn(Item, Item) -> Bool,
+  allow: fn(Item) -> Bool,
+) {
+  require is_order(before), a.holds_same_as(b), a.withholds_same_as(b)
+  require a.is_filled(from_a, basket, usual, limit, before, allow),
+    b.is_filled(from_b, basket, usual, limit, before, allow)
+  claim identical(from_a, from_b)
+
+  fillers_a = from_a[usual.size..]
+  fillers_b = from_b[usual.size..]
+  places = limit - usual.size
+  prove every item: Item { a.counts(item, item) == b.counts(item, item) } by {
+    same_similarity(a, b, item, item)
+  }
+
+  prove a.are_fillers(fillers_b, basket, usual, places, before, allow)
+  same_fillers(
+    a,
+    fillers_a,
+    fillers_b,
+    usual,
+    basket,
+    places,
+    before,
+    allow,
+    min(fillers_a.size, fillers_b.size),
+  )
+
+  prove identical(fillers_a, fillers_b)
+}
+
+// At the first place where two such lists differed, each one's item would outsell the other's.
+proof fn same_fillers<Item: Key + Copy + Owned>(
+  shop: Recommender<Item>,
+  a: [Suggestion<Item>],
+  b: [Suggestion<Item>],
+  usual: [Suggestion<Item>],
+  basket: [Item],
+  places: Int,
+  before: fn(Item, Item) -> Bool,
+  allow: fn(Item) -> Bool,
+  compared: Int,
+) {
+  require is_order(before), 0 <= compared <= min(a.size, b.size)
+  require shop.are_fillers(a, basket, usual, places, before, allow),
+    shop.are_fillers(b, basket, usual, places, before, allow)
+  decreases compared
+  claim every at in 0..compared { a[at].item == b[at].item }
+  claim if compared == min(a.size, b.size) { a.size == b.size }
+
+  if compared > 0 {
+    same_fillers(shop, a, b, usual, basket, places, before, allow, compared - 1)
+  }
+}

@@ -96,7 +96,12 @@ spec fn Recommender.is_open(self, id: Id, allow: fn(Item) -> Bool) -> Bool {
   @catalog.item_of(id) is some(item) and @may_suggest(item, allow)
 }
 
-spec fn is_scored(candidate: Candidate<Score>, scores: Map<Id, Squares>) -> Bool {
+// Whether the id's item may be a filler.
+spec fn Recommender.is_spare(self, id: Id, taken: Set<Id>, allow: fn(Item) -> Bool) -> Bool {
+  0 < @tally.count(id) < @tally.baskets and not taken.has(id) and @is_open(id, allow)
+}
+
+spec fn is_scored(candidate: Candidate<F64>, scores: Map<Id, Squares>) -> Bool {
   scores.get(candidate.id) is some(squares) and identical(candidate.score, squares.root())
 }
 
@@ -150,7 +155,6 @@ spec fn Recommender.beats<Item: Key + Copy + Owned, S: Ordered + Plain>(
   a.score > b.score or (a.score == b.score and @is_before(a.id, b.id, before))
 }
 
-// A score that isn't equal to itself is a NaN, which has no place in an order.
 spec fn Recommender.is_shortlist<Item: Key + Copy + Owned, S: Ordered + Plain>(
   self,
   kept: [Candidate<S>],
@@ -159,9 +163,7 @@ spec fn Recommender.is_shortlist<Item: Key + Copy + Owned, S: Ordered + Plain>(
 ) -> Bool {
   kept.size <= limit
     and kept.all_distinct(candidate => candidate.id)
-    and (every candidate in kept {
-      @catalog.item_of(candidate.id) is not none and candidate.score == candidate.score
-    })
+    and (every candidate in kept { @catalog.item_of(candidate.id) is not none })
     and if is_order(before) { is_heap(kept, (a, b) => @beats(b, a, before)) }
 }
 
@@ -222,7 +224,7 @@ proof fn best_ids_give_best_items<Item: Key + Copy + Owned>(
   basket: [Item],
   chosen: [Id],
   scores: Map<Id, Squares>,
-  best: [Candidate<Score>],
+  best: [Candidate<F64>],
   suggestions: [Suggestion<Item>],
   limit: Size,
   before: fn(Item, Item) -> Bool,
@@ -287,8 +289,8 @@ proof fn shortlist_is_ordered<Item: Key + Copy + Owned, S: Ordered + Plain>(
 proof fn losers_stay_out<Item: Key + Copy + Owned>(
   shop: Recommender<Item>,
   scores: Map<Id, Squares>,
-  earlier: [Candidate<Score>],
-  now: [Candidate<Score>],
+  earlier: [Candidate<F64>],
+  now: [Candidate<F64>],
   limit: Size,
   before: fn(Item, Item) -> Bool,
 ) {
