@@ -32,14 +32,14 @@ An item can be any value that can be a Map's key, such as a Text, an Int, a tupl
 | `Recommender<Item>.new(settings)` | Starts with no baskets. The settings can be left out. |
 | `add(basket)` | Counts a basket. A repeated item counts once, and an empty basket is ignored. If it has more different items than `max_basket_size`, it fails with `BasketTooLarge`, and nothing changes. |
 | `remove(basket)` | Undoes one `add` of the same items. If no such basket is held, it fails with `UnknownBasket`. |
-| `recommend(basket, limit: 10, allow: test)` | Returns suggestions, best first, with ties in the items' order. Each has an `item`, a `score` and its `supports`, strongest first. A support has an `item` from the basket, a `similarity`, `counts` and whether its pair is `believed`. For the neighbors of one item, pass just that item. `allow` is your own test of whether an item may be suggested, and can be left out. |
-| `recommend_with(basket, before, limit: 10, allow: test)` | The same, for items that have no `<`. `before` breaks ties, as in `(a, b) => a.name < b.name`, and should put any two different items in an order. |
+| `recommend(basket, limit: 10, allow: test, fill: false)` | Returns suggestions, best first, with ties in the items' order. Each has an `item`, a `score` and its `supports`, strongest first. A support has an `item` from the basket, a `similarity`, `counts` and whether its pair is `believed`. For the neighbors of one item, pass just that item. `allow` is your own test of whether an item may be suggested, and can be left out. With `fill: true`, best sellers take any places that are left. |
+| `recommend_with(basket, before, limit: 10, allow: test, fill: false)` | The same, for items that have no `<`. `before` breaks ties, as in `(a, b) => a.name < b.name`, and should put any two different items in an order. |
 | `withhold(item)`, `release(item)`, `is_withheld(item)` | A withheld item is never suggested until it's released, even if it's in no basket yet. Withholding twice is the same as once, and releasing an item that isn't withheld does nothing. |
 | `similarity(a, b)` | Returns a number from 0 to 1, which is the same in either order. It depends on the baskets' sizes as well as on the counts. |
 | `counts(a, b)` | Returns how many baskets hold both items (`together`), `a` (`first`) and `b` (`second`), and how many there are (`baskets`). `count_together(a, b)`, `count(a)` and `basket_count()` return one at a time. |
 
 ## Filling five places
-This shop only suggests believed pairs, withholds what's sold out, and leaves out what each shopper has dismissed.
+This shop only suggests believed pairs, withholds what's sold out, and leaves out what each shopper has dismissed. It fills any empty places with best sellers, and labels them.
 
 ```stet
 import often/together { Recommender, Settings }
@@ -56,8 +56,8 @@ fn set_stock(edit shop: Recommender<Text>, item: Text, stock: Int) {
 }
 
 fn five_places(shop: Recommender<Text>, cart: [Text], dismissed: Set<Text>) -> List<Text> {
-  best = shop.recommend(cart, limit: 5, allow: item => not dismissed.has(item))
-  best.map(suggestion => suggestion.item)
+  best = shop.recommend(cart, limit: 5, allow: item => not dismissed.has(item), fill: true)
+  best.map(it => if it.supports.is_empty() { "{it.item} (Popular)" } else { it.item })
 }
 ```
 
@@ -65,9 +65,13 @@ Ask for just the five. Items that are withheld or refused use up none of the lim
 
 - **A withheld item** is still counted, keeps its similarities, and supports other items when it's in the cart. It stays withheld however its baskets come and go.
 - **`allow`** affects only its own request, and only the suggested items, never their supports. It can't bring back a withheld item. It's only asked about some items, and in no particular order, so it can't count them for a rule like "at most two sauces".
-- **With `believed_only`,** a pair that isn't believed has a similarity of 0, so it's no support and adds nothing to a score. The answer may then be short or empty, and isn't padded.
+- **With `believed_only`,** a pair that isn't believed has a similarity of 0, so it's no support and adds nothing to a score. The answer may then be short or empty, unless you ask for filling.
+- **`fill: true`** affects only its own request. The usual suggestions come first, exactly as they would without it. The rest of the limit goes to the items that are in the most baskets now, most first, with ties in the items' order or by `before`. So an empty cart, or one with only a new product, gets your best sellers.
+- **A filler** has a score of 0 and no supports, and only a filler has no supports. It needn't have met anything in the cart, and no setting stops an item from being one. An item that's in the cart, already in the answer, withheld or refused is skipped, and uses up no place. The answer is only short if the items run out.
 
-**A real companion with too few orders isn't believed yet,** so `believed_only` leaves it out along with the luck. A new product, or a whole new shop, may get no suggestions for a while. "Where a companion can't be told from luck" says how many orders it takes. To see what you'd lose, leave the setting off and look at each support's `believed`.
+**An item that's in every basket isn't a filler,** since it's never suggested. A bag that's in all but one would be the first filler, so withhold it.
+
+**A real companion with too few orders isn't believed yet,** so `believed_only` leaves it out along with the luck. A new product, or a whole new shop, may get only fillers for a while. "Where a companion can't be told from luck" says how many orders it takes. To see what you'd lose, leave the setting off and look at each support's `believed`.
 
 ## Baskets that are too large
 `BasketTooLarge` has the basket's `size`, which is how many different items it has, and the `limit`. Its message gives both. Catch it wherever your users make the baskets, since a failure that reaches `main` ends the program.
@@ -159,6 +163,8 @@ Everything is in memory, so add your baskets and withhold your items again after
 
 On one core, 200,000 orders of ten items from 50,000 products take about 2 seconds to add and 450 MB to hold, and a recommendation then takes about 8 ms. It's about the same with 40,000 of them withheld, since an item is only looked up, and passed to `allow`, if it would be among the best so far.
 
+Filling looks at every product's count, and only when there's a place to fill. With 50,000 products, filling five places adds about 0.5 ms. That rises to about 1.5 ms if all are withheld, or 3 ms if all tie and were added in reverse order, plus the time that your `allow` takes. Listing all 50,000 as fillers takes about 20 ms.
+
 A basket at the default limit, such as a playlist of 2,000 songs, takes about 0.1 seconds to add and 190 MB to hold. The limit is on each basket and not on their total, so about twenty such playlists with no songs in common fill 4 GB. If you raise the limit to 10,000, one playlist can take 3 seconds and 5 GB.
 
 A refusal's time and memory grow only with the length of the list. Refusing 100,000 items takes about 10 ms.
@@ -168,21 +174,23 @@ A refusal's time and memory grow only with the length of the list. Refusing 100,
 - Adding a basket that's accepted raises the count of each of its items and pairs by exactly one, however often it repeats them, and leaves the others alone. Removing it lowers the same counts by one, so they're restored exactly.
 - A basket that isn't empty can be removed just as many times as it was accepted, whatever the order of its items, and whatever the limit is by then. A removal that's refused changes nothing.
 - The counts and volumes that are kept for each band of sizes always equal a recount of the baskets that are held.
-- The same baskets, `min_together`, `shrinkage` and `believed_only` give the same counts and similarities. With the same items withheld, they give the same answer from `recommend` to the same request. That's to the last bit, whatever `max_basket_size` is, and whatever was added, removed, withheld and released along the way. So removing a basket that was just added restores all of those.
+- The same baskets, `min_together`, `shrinkage` and `believed_only` give the same counts and similarities. With the same items withheld, they give the same answer from `recommend` to the same request, filled or not. That's to the last bit, whatever `max_basket_size` is, and whatever was added, removed, withheld and released along the way. So removing a basket that was just added restores all of those.
 - `withhold` and `release` change only whether that one item is withheld. `add` and `remove` never change which items are.
-- An item that's withheld or refused is never suggested. The answer is exactly the full ranking, from the same baskets with nothing withheld, with those items taken out and then cut to the limit.
+- An item that's withheld or refused is never suggested, even as a filler. Without filling, the answer is exactly the full ranking, from the same baskets with nothing withheld, with those items taken out and then cut to the limit.
 - Each support says truly whether its pair is believed, going by the package's own figure for its luck. With a shrinkage of 0, every similar pair is believed.
 - With `believed_only` on, a pair that isn't believed has a similarity of 0 and is never a support. Turning it on changes no count and no believed pair's similarity, which is always above 0.
-- Nothing that's in the basket is suggested, and no item is suggested twice. An item that's in every basket is never suggested, and supports nothing.
-- A suggestion's supports are exactly the items of the basket whose `similarity` to it is above 0, and there's at least one. Each has the true counts, and the number that `similarity` returns. It has met the suggested item at least the minimum number of times, and more often than `by_count` predicts.
-- Suggestions come best first and supports strongest first, with equal ones in the items' order, and no support is listed twice.
-- No suggestion is missed. An item outside the basket that's similar to one inside it, and is neither withheld nor refused, is only left out if `limit` others come ahead of it. Each score is worked out from just that item's similarities to the basket's.
+- Nothing that's in the basket is suggested, and no item is suggested twice. An item that's in every basket is never suggested, and supports nothing. All of that goes for fillers too.
+- A usual suggestion's supports are exactly the items of the basket whose `similarity` to it is above 0, and there's at least one. Each has the true counts, and the number that `similarity` returns. It has met the suggested item at least the minimum number of times, and more often than `by_count` predicts.
+- The usual suggestions come best first and supports strongest first, with equal ones in the items' order, and no support is listed twice.
+- No usual suggestion is missed. An item outside the basket that's similar to one inside it, and is neither withheld nor refused, is only left out if `limit` others come ahead of it. Each score is worked out from just that item's similarities to the basket's.
+- A filled answer begins with exactly the answer without filling, and stays within the limit. The rest are fillers, each with a score of 0 and no supports, and each in at least one basket that's held. A request that doesn't ask for filling gets none.
+- Fillers come with the most baskets first, and equal ones in the items' order. An item that could be a filler is only left out if every place is taken, and every filler is in more baskets or wins the tie.
 - A similarity is the same in either order, to the last bit, and is from 0 to 1.
 
 Where the proofs stop:
 - They cover the calls that return. Overflow, the package's own lookups, and that no score is a NaN are checked at run time.
 - They're checked for Int items, and those about one call of `add`, `remove` or `recommend` for Text items too.
-- `recommend_with` is proved for Int items, any `before` and any `allow`. Its order, its scores, that it's cut from the full ranking, and that nothing is missed or listed twice as a support, need a `before` that really is an order. That history makes no difference to it is only tested.
+- `recommend_with` is proved for Int items, any `before` and any `allow`. Its order, its scores, that it's cut from the full ranking, that filling leaves the usual answer as it is, and that nothing is missed or listed twice as a support, need a `before` that really is an order. That history makes no difference to it is only tested.
 - They take `allow` to give the same answer whenever it's asked about an item.
 - That a similarity is from 0 to 1 is proved while the number of baskets, the whole volume and `shrinkage` are each at most a billion. It takes for granted that `exp` of a number that isn't positive is from 0 to 1.
 - They don't say how large a similarity or a pair's luck is, or that any pair is ever similar or believed. The claims about scores use the package's own routine for the root of a sum of squares.
@@ -190,6 +198,7 @@ Where the proofs stop:
 ## What's only tested
 - The wording of `BasketTooLarge`'s message, and that a list of up to 3 million items can be refused, asked about or offered for removal. The times and memory above are only measured.
 - The values of similarities, luck and scores, and so which pairs are similar at all, and which are believed. These are compared with a model that recounts a plain list of baskets, in shops of 6 to 48 items, in one with a few far larger baskets, and in one with a crate.
+- That a filled answer is the full ranking and then every filler, with the withheld and refused items taken out, and cut to the limit. This is compared with the same model.
 - That two items with the same evidence get exactly the same score, whichever items of the basket it comes from. The model finds those ties from whole numbers, and not from the scores. What's proved is that a sum of squares doesn't depend on their order.
 - That `believed_only` keeps the real companions and drops the luck. In two made-up grocers with 30,000 orders, all of about 800 companions keep their places, and none of about 1,700 unrelated items do. Luck can still be believed now and then.
 - That a similarity is from 0 to 1 beyond a billion, and what the proof takes for granted of `exp`.

@@ -1,4 +1,5 @@
-// The README's shop fills its five places with what it can offer, and with no luck.
+// The README's shop fills its five places with what it can offer, and with best sellers rather than
+// luck.
 
 import together { Recommender, Settings }
 
@@ -14,11 +15,11 @@ fn set_stock(edit shop: Recommender<Text>, item: Text, stock: Int) {
 }
 
 fn five_places(shop: Recommender<Text>, cart: [Text], dismissed: Set<Text>) -> List<Text> {
-  best = shop.recommend(cart, limit: 5, allow: item => not dismissed.has(item))
-  best.map(suggestion => suggestion.item)
+  best = shop.recommend(cart, limit: 5, allow: item => not dismissed.has(item), fill: true)
+  best.map(it => if it.supports.is_empty() { "{it.item} (Popular)" } else { it.item })
 }
 
-test "the next best take the places, and a place that only luck could fill stays empty" {
+test "the next best take the places, and a place that only luck could fill gets a best seller" {
   var orders = List<List<Text>>()
   for (times, item) in [
     (50, "bag"),
@@ -43,8 +44,13 @@ test "the next best take the places, and a place that only luck could fill stays
   expect five_places(shop, ["pasta"], dismissed).join(" ") == "cheese pesto oil garlic olives"
 
   dismissed.add("oil")
-  expect five_places(shop, ["pasta"], dismissed).join(" ") == "cheese pesto garlic olives"
+  expect five_places(shop, ["pasta"], dismissed).join(" ")
+    == "cheese pesto garlic olives bread (Popular)"
 
   for item in ["sauce", "bag"] { set_stock(edit shop, item, 12) }
   expect five_places(shop, ["pasta"], dismissed).join(" ") == "sauce cheese pesto garlic olives"
+
+  // The bag would be next after the pasta, but it's withheld.
+  expect five_places(shop, [], dismissed)
+    == ["bread", "milk", "pasta", "sauce", "cheese"].map(item => "{item} (Popular)")
 }
