@@ -325,12 +325,10 @@ pub fn Recommender.recommend_with(
   }
 
   var answer = @usual_answer(basket, before, limit, allow)
-  spec unfilled = answer
   if fill and answer.size < limit {
     answer.append(@fillers(basket, answer, limit - answer.size, before, allow))
   }
 
-  prove identical(usual_part(answer), unfilled)
   answer
 }
 

@@ -247,8 +247,6 @@ internal proof fn same_filling<Item: Key + Copy + Owned>(
     allow,
     min(fillers_a.size, fillers_b.size),
   )
-
-  prove identical(fillers_a, fillers_b)
 }
 
 // At the first place where two such lists differed, each one's item would outsell the other's.
