@@ -38,7 +38,7 @@ fn Recommender.best_sellers(
   limit: Size,
   before: fn(Item, Item) -> Bool,
   allow: fn(Item) -> Bool,
-) -> List<Candidate<Size>> {
+) -> List<Candidate<Int>> {
   claim result.size <= limit
   claim every candidate in result {
     candidate.score == @tally.count(candidate.id) and @is_spare(candidate.id, taken, allow)
@@ -54,7 +54,7 @@ fn Recommender.best_sellers(
     }
   }
 
-  var kept = Heap<Candidate<Size>>()
+  var kept = Heap<Candidate<Int>>()
   for id in 0..@tally.id_count() {
     invariant @is_shortlist(kept.items(), limit, before)
     invariant every candidate in kept.items() {

@@ -115,9 +115,8 @@ fn Recommender.score_partners(self, edit scores: Map<Id, Squares>, id: Id, chose
   }
 }
 
-// A score is a float, or for a filler a count. One that isn't equal to itself is a NaN, which would
-// spoil the order of the others.
-type Candidate<S: Ordered + Plain> { id: Id, score: S } where score == score
+// A score is a float, or for a filler a count. A NaN would spoil the order of the others.
+type Candidate<S: Number> { id: Id, score: S } where score >= 0
 
 // Returns the best few candidates that may be suggested, in order, without sorting the rest.
 fn Recommender.best(
@@ -173,7 +172,7 @@ fn Recommender.best(
 
 // Keeps the candidate if it may be suggested, and is among the best so far. The worst of those is
 // at the top of the heap.
-fn Recommender.offer<Item: Key + Copy + Owned, S: Ordered + Plain>(
+fn Recommender.offer<Item: Key + Copy + Owned, S: Number>(
   self,
   edit kept: Heap<Candidate<S>>,
   candidate: Candidate<S>,
@@ -233,7 +232,7 @@ fn Recommender.offer<Item: Key + Copy + Owned, S: Ordered + Plain>(
   }
 }
 
-fn Recommender.outranks<Item: Key + Copy + Owned, S: Ordered + Plain>(
+fn Recommender.outranks<Item: Key + Copy + Owned, S: Number>(
   self,
   a: Candidate<S>,
   b: Candidate<S>,

@@ -106,7 +106,7 @@ spec fn is_scored(candidate: Candidate<F64>, scores: Map<Id, Squares>) -> Bool {
 }
 
 // A candidate is only left out if the list is full of better ones.
-spec fn Recommender.is_kept_or_beaten<Item: Key + Copy + Owned, S: Ordered + Plain>(
+spec fn Recommender.is_kept_or_beaten<Item: Key + Copy + Owned, S: Number>(
   self,
   id: Id,
   score: S,
@@ -117,7 +117,7 @@ spec fn Recommender.is_kept_or_beaten<Item: Key + Copy + Owned, S: Ordered + Pla
   (any candidate in kept { candidate.id == id }) or @is_beaten(id, score, kept, limit, before)
 }
 
-spec fn Recommender.is_beaten<Item: Key + Copy + Owned, S: Ordered + Plain>(
+spec fn Recommender.is_beaten<Item: Key + Copy + Owned, S: Number>(
   self,
   id: Id,
   score: S,
@@ -131,7 +131,7 @@ spec fn Recommender.is_beaten<Item: Key + Copy + Owned, S: Ordered + Plain>(
 }
 
 // A candidate only drops out for better ones, and one that was beaten before still is.
-spec fn Recommender.only_improves<Item: Key + Copy + Owned, S: Ordered + Plain>(
+spec fn Recommender.only_improves<Item: Key + Copy + Owned, S: Number>(
   self,
   earlier: [Candidate<S>],
   now: [Candidate<S>],
@@ -146,7 +146,7 @@ spec fn Recommender.only_improves<Item: Key + Copy + Owned, S: Ordered + Plain>(
     }
 }
 
-spec fn Recommender.beats<Item: Key + Copy + Owned, S: Ordered + Plain>(
+spec fn Recommender.beats<Item: Key + Copy + Owned, S: Number>(
   self,
   a: Candidate<S>,
   b: Candidate<S>,
@@ -155,7 +155,7 @@ spec fn Recommender.beats<Item: Key + Copy + Owned, S: Ordered + Plain>(
   a.score > b.score or (a.score == b.score and @is_before(a.id, b.id, before))
 }
 
-spec fn Recommender.is_shortlist<Item: Key + Copy + Owned, S: Ordered + Plain>(
+spec fn Recommender.is_shortlist<Item: Key + Copy + Owned, S: Number>(
   self,
   kept: [Candidate<S>],
   limit: Size,
@@ -273,7 +273,7 @@ proof fn best_ids_give_best_items<Item: Key + Copy + Owned>(
 }
 
 // Candidates can be ranked, and the top of the heap is the worst.
-proof fn shortlist_is_ordered<Item: Key + Copy + Owned, S: Ordered + Plain>(
+proof fn shortlist_is_ordered<Item: Key + Copy + Owned, S: Number>(
   shop: Recommender<Item>,
   kept: [Candidate<S>],
   candidate: Candidate<S>,
@@ -303,7 +303,7 @@ proof fn losers_stay_out<Item: Key + Copy + Owned>(
   }
 }
 
-proof fn replacing_worst_improves<Item: Key + Copy + Owned, S: Ordered + Plain>(
+proof fn replacing_worst_improves<Item: Key + Copy + Owned, S: Number>(
   shop: Recommender<Item>,
   earlier: [Candidate<S>],
   now: [Candidate<S>],
