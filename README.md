@@ -170,30 +170,47 @@ A basket at the default limit, such as a playlist of 2,000 songs, takes about 0.
 A refusal's time and memory grow only with the length of the list. Refusing 100,000 items takes about 10 ms.
 
 ## What's proved
-- `add` refuses a basket exactly when it has more different items than the limit, and the failure has those two numbers. A refusal changes nothing, and no call changes the counts of more items than the limit.
-- Adding a basket that's accepted raises the count of each of its items and pairs by exactly one, however often it repeats them, and leaves the others alone. Removing it lowers the same counts by one, so they're restored exactly.
-- A basket that isn't empty can be removed just as many times as it was accepted, whatever the order of its items, and whatever the limit is by then. A removal that's refused changes nothing.
-- The counts and volumes that are kept for each band of sizes always equal a recount of the baskets that are held.
-- The same baskets, `min_together`, `shrinkage` and `believed_only` give the same counts and similarities. With the same items withheld, they give the same answer from `recommend` to the same request, filled or not. That's to the last bit, whatever `max_basket_size` is, and whatever was added, removed, withheld and released along the way. So removing a basket that was just added restores all of those.
-- `withhold` and `release` change only whether that one item is withheld. `add` and `remove` never change which items are.
-- An item that's withheld or refused is never suggested, even as a filler. Without filling, the answer is exactly the full ranking, from the same baskets with nothing withheld, with those items taken out and then cut to the limit.
-- Each support says truly whether its pair is believed, going by the package's own figure for its luck. With a shrinkage of 0, every similar pair is believed.
-- With `believed_only` on, a pair that isn't believed has a similarity of 0 and is never a support. Turning it on changes no count and no believed pair's similarity, which is always above 0.
-- Nothing that's in the basket is suggested, and no item is suggested twice. An item that's in every basket is never suggested, and supports nothing. All of that goes for fillers too.
-- A usual suggestion's supports are exactly the items of the basket whose `similarity` to it is above 0, and there's at least one. Each has the true counts, and the number that `similarity` returns. It has met the suggested item at least the minimum number of times, and more often than `by_count` predicts.
-- The usual suggestions come best first and supports strongest first, with equal ones in the items' order, and no support is listed twice.
-- No usual suggestion is missed. An item outside the basket that's similar to one inside it, and is neither withheld nor refused, is only left out if `limit` others come ahead of it. Each score is worked out from just that item's similarities to the basket's.
-- A filled answer begins with exactly the answer without filling, and stays within the limit. The rest are fillers, each with a score of 0 and no supports, and each in at least one basket that's held. A request that doesn't ask for filling gets none.
-- Fillers come with the most baskets first, and equal ones in the items' order. An item that could be a filler is only left out if every place is taken, and every filler is in more baskets or wins the tie.
-- A similarity is the same in either order, to the last bit, and is from 0 to 1.
+**Adding and removing**
+- `add` refuses a basket exactly when it has more different items than the limit, and the failure has those two numbers. So one `add` never changes the counts of more items than the limit.
+- Adding a basket raises the count of each of its items and pairs by exactly one, however often it repeats them. Removing it lowers the same counts by one. No other item's or pair's count changes.
+- A basket that isn't empty can be removed just as many times as it was accepted, with its items in any order, and whatever the limit is by then.
+- An `add` or a `remove` that's refused changes nothing.
+- What the package records about the baskets' sizes always equals a recount of the baskets that are held.
+- History makes no difference. The same baskets, settings and withheld items give exactly the same counts, similarities and answers from `recommend`, filled or not. So removing a basket that was just added restores them all. `max_basket_size` affects none of them.
 
-Where the proofs stop:
-- They cover the calls that return. Overflow, the package's own lookups, and that no score is a NaN are checked at run time.
+**Every answer, including its fillers**
+- It stays within your limit, and lists no item twice.
+- It has no item that's in your basket, withheld, or refused by `allow`.
+- An item that's in every basket is never suggested, and supports nothing.
+
+**The usual suggestions,** which are those before any fillers
+- They come best first, and their supports strongest first. Ties go in the items' order.
+- None is missed. An item that's similar to one in your basket, and may be suggested, is only left out if `limit` others come ahead of it.
+- A suggestion's supports are exactly the items of your basket whose `similarity` to it is above 0, each listed once. There's at least one, and the score comes from those similarities alone.
+- Each support has the true counts, and the number that `similarity` returns. Its pair has met at least `min_together` times, and more often than `by_count` predicts.
+
+**Withholding**
+- `withhold` and `release` change only whether that one item is withheld. `add` and `remove` never change which items are.
+- The usual suggestions are exactly the full ranking, with the withheld and refused items taken out, and then cut to your limit.
+
+**Filling**
+- Only a request that asks for filling gets it. A filled answer begins with exactly the answer without filling.
+- Each filler has a score of 0 and no supports, and is in at least one basket that's held.
+- The filler that's in the most baskets comes first. Ties go in the items' order.
+- No best seller is missed. Unless a rule above keeps it out, an item is only left out if every place is taken, and every filler is in more baskets or wins the tie.
+
+**Similarity and belief**
+- A similarity is exactly the same in either order, and is from 0 to 1.
+- Each support says truly whether its pair is believed. With a shrinkage of 0, every similar pair is.
+- With `believed_only` on, a pair that isn't believed has a similarity of 0 and is never a support. Turning it on changes no count, and no believed pair's similarity, which is always above 0.
+
+**Where the proofs stop**
+- They don't say that the suggestions are good ones. They take the package's own figures for similarity, luck and scores as given, and would hold even if no pair were ever similar or believed. Those figures are only tested.
+- They say nothing of time or memory, and only cover calls that return. Overflow, the package's own lookups, and that no score is a NaN are checked at run time.
 - They're checked for Int items, and those about one call of `add`, `remove` or `recommend` for Text items too.
-- `recommend_with` is proved for Int items, any `before` and any `allow`. Its order, its scores, that it's cut from the full ranking, that filling leaves the usual answer as it is, and that nothing is missed or listed twice as a support, need a `before` that really is an order. That history makes no difference to it is only tested.
-- They take `allow` to give the same answer whenever it's asked about an item.
-- That a similarity is from 0 to 1 is proved while the number of baskets, the whole volume and `shrinkage` are each at most a billion. It takes for granted that `exp` of a number that isn't positive is from 0 to 1.
-- They don't say how large a similarity or a pair's luck is, or that any pair is ever similar or believed. The claims about scores use the package's own routine for the root of a sum of squares.
+- They assume that `allow` always gives the same answer for an item.
+- For `recommend_with`, they assume that `before` puts any two different items in an order, with no circles. That history makes no difference to `recommend_with` is only tested.
+- That a similarity is from 0 to 1 is proved while the number of baskets, the sum of their sizes and `shrinkage` are each at most a billion. It assumes that `exp` of a number that isn't positive is from 0 to 1.
 
 ## What's only tested
 - The wording of `BasketTooLarge`'s message, and that a list of up to 3 million items can be refused, asked about or offered for removal. The times and memory above are only measured.
