@@ -49,3 +49,61 @@ README.md or NOTES.md names each of these. Each was tried, and could hurt a user
 - Optional, variant, tuple, list, record and extreme Int items, a copied shop, and a `before` that isn't an order.
 - The limit on a basket's size, at 2,000 and 2,001 items, with a million repeats, and lowered before a removal.
 - Planted companions that aren't best sellers, in eight shops of 20,000 to 200,000 baskets, with up to 900 draws in each, and with a bag for larger orders in two. One was first for all 1,200 carts.
+
+## 2027-01-07, second review, at efdd711
+Three more bugs were found, with the default settings, in optimized builds. The code hasn't changed since the review above, so bugs 1 and 2 are still open.
+
+### Bug 3: removed playlists keep their memory, until it runs out
+**Input.** A catalog of 200,000 songs is held as 20,000 albums of ten. Then playlists at the default limit are added, and each is removed at once.
+
+```stet
+var radio = Recommender<Int>.new()
+for a in 0..20_000 { radio.add(List.filled_by(10, at => 10 * a + at)) }
+for r in 0..50 {
+  songs = List.filled_by(2000, at => 2000 * r + at)
+  radio.add(songs)
+  radio.remove(songs)
+}
+```
+
+**Right answer.** A peak of about 365 MB, however many playlists come and go. The albums take 175 MB, README.md gives 190 MB "to hold" such a playlist, and no more than one is ever held. Without the albums, the same 50 playlists peak at 188 MB.
+
+**What it did.** It took 9.5 GB, with only the albums held at the end. Each removed playlist added about 190 MB: the peak was 363 MB after one, 2.0 GB after 10 and 3.9 GB after 20.
+
+Smaller playlists do it too. With songs drawn at random from the catalog, 1,000 playlists of 500 took 4.5 GB, and 10,000 of 100 took 1.3 GB. This isn't the known gap that memory has no total limit, since a caller that limits how many playlists it holds still runs out.
+
+### Bug 4: a small menu's main pair has no similarity, and two chance meetings win
+**Input.** Add 500 of `burger fries`, 200 of `burger`, 100 of `fries`, 100 of `coffee`, 20 of `coffee cake`, 100 of `tea scone jam cream butter` and 2 of `burger soap`. Then call `recommend(["burger"])`.
+
+**Right answer.** Fries are first. They're in 71% of the orders with a burger, and in 31% of the others. Rule 7 in NOTES.md says that a couple of chance meetings don't outrank a steady companion. None of README.md's limits fits: the pair has 500 meetings, its orders aren't larger than every other, and fries are in 59% of all orders, which is far from nine in ten.
+
+**What it did.** The only suggestion is soap (0.0000015). `similarity("burger", "fries")` is 0, and `recommend(["fries"])` is empty. It stays 0 with `shrinkage: 0` and `min_together: 1`. With 100 times as many of every order but the soap's, and so 50,000 meetings, the answers are still just soap, and nothing.
+
+A meal of three does it too. With 1,000 of `burger fries cola` in place of the 500, and 100 of `burger`, a burger gets cola and soap, but no fries.
+
+### Bug 5: with long playlists, a handful of chance meetings outrank a believed companion
+**Input.** This uses tests/grocer.stet. There are 20,000 playlists of 10 to 120 draws from 50,000 songs. Song 80 pulls hit 3 into six playlists in ten.
+
+```stet
+var store = Grocer.new(1, 50_000, best_selling_companions(List.filled_by(50, at => 15 + 5 * at)))
+shop = store.shop(20_000, List.filled_by(111, at => at + 10))
+best = shop.recommend([80], limit: 2)
+```
+
+**Right answer.** Item 3 is first. It's in 1,281 of song 80's 1,320 playlists (97%, against 82% of all), and the pair is believed. Rule 7 says that a handful of chance meetings don't outrank "a popular item that really goes with something in my basket". README.md excepts a companion that isn't believed or is in over nine orders in ten, two rare items, and enough luck. The last is the nearest, but its example is luck of less than once in a million. This is about once in 50,000, and the package itself doesn't believe it.
+
+**What it did.** Item 28672 is first (0.0043), and item 3 is second (0.0039). Item 28672 goes with nothing, and met song 80 in its only 4 playlists. `believed_only` puts it right.
+
+**How often.** For seeds 1 to 3, of the 44 or 45 songs whose companion is believed, 7, 7 and 5 get an item first that met them 4 to 6 times and isn't believed. It didn't happen with 30,000 orders of 2 to 40 draws from the same catalog.
+
+### Known gaps, for the owner to decide
+- **Any best seller can act as the bag that some orders never take.** Take `Grocer.new(1, 2000, ties)`, where product p of 15, 20, … 260 pulls `7 + p / 5 % 5` into a quarter of its orders. Add 30,000 orders of 2 to 7 draws, and 100,000 of just item 0, as at a fuel station. The cart `[2, 150]` gets the unrelated best seller 1 (0.0424, believed) ahead of the believed companion 7 (0.0365). For seeds 1 to 3, that happens to 9, 15 and 18 of about 46 carts `[2, p]`, and to none with 30,000 single orders. README.md's cure, which is to withhold the bag, would hide the shop's best sellers.
+- **Filling is as slow as the catalog has ever been large.** After 2 million items were added and removed, filling five places from 50,000 products took 14 ms. The ticket asks for a few. README.md says only that filling "looks at every product's count".
+
+### What was tried and held
+- A new project added the package by `stet add`, ran README.md's three examples and record and variant items, and passed `stet release`.
+- A window of 5,000 orders slid over 100,000, with products coming and going. It gave the same 300 filled answers, to the last digit, as a new shop with the last 5,000 in reverse order.
+- Companions that are in no other order were first for all 1,500 carts, in five shops: with mostly single items, with small orders, with a few orders of 60, with playlists of 150 to 400, and with a long tail of sizes.
+- A large order that was repeated twice didn't outrank a steady companion, with 10 to 200 items in it, and half or nearly all of them in the cart.
+- The largest `shrinkage` and `min_together`.
+- Filling five places from 50,000 tied, long URLs took 2.6 ms, and 1.5 ms with all of them withheld.
