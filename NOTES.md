@@ -22,6 +22,7 @@
 16. With `believed_only` on, a pair that isn't believed has a similarity of 0 and never supports a suggestion, and a believed pair's similarity stays exactly as it is.
 17. An answer is only filled if its own request asks for that. A filled answer begins with exactly the answer that I'd get without filling, stays within my limit, and lists no item twice.
 18. No filler takes the place of another that may be suggested and is in more baskets. Ties go in the items' order, or the one that I supply. Only the baskets that are held now count, and an item that's in none isn't a filler.
+19. The memory in use follows the most that I've held at one time, and not how many baskets have come and gone.
 
 ## Other rules that a user would notice
 - Items in a query that have never been seen are ignored. If nothing in the basket has a similar item, the answer is empty, unless the request asks for filling.

@@ -167,6 +167,8 @@ Filling looks at every product's count, and only when there's a place to fill. W
 
 A basket at the default limit, such as a playlist of 2,000 songs, takes about 0.1 seconds to add and 190 MB to hold. The limit is on each basket and not on their total, so about twenty such playlists with no songs in common fill 4 GB. If you raise the limit to 10,000, one playlist can take 3 seconds and 5 GB.
 
+Memory follows the most that you hold at one time, however many baskets come and go. A catalog of 200,000 songs in albums of ten takes about 185 MB. Adding a playlist of 2,000 and removing it again peaks at about 385 MB, and so does doing that fifty times. What's freed is used for later baskets, and may not go back to the system.
+
 A refusal's time and memory grow only with the length of the list. Refusing 100,000 items takes about 10 ms.
 
 ## What's proved
@@ -214,6 +216,7 @@ A refusal's time and memory grow only with the length of the list. Refusing 100,
 
 ## What's only tested
 - The wording of `BasketTooLarge`'s message, and that a list of up to 3 million items can be refused, asked about or offered for removal. The times and memory above are only measured.
+- That memory follows the most that's held at one time. This is tried on generated histories under a memory limit, and on the catalog of 200,000 songs.
 - The values of similarities, luck and scores, and so which pairs are similar at all, and which are believed. These are compared with a model that recounts a plain list of baskets, in shops of 6 to 48 items, in one with a few far larger baskets, and in one with a crate.
 - That a filled answer is the full ranking and then every filler, with the withheld and refused items taken out, and cut to the limit. This is compared with the same model.
 - That two items with the same evidence get exactly the same score, whichever items of the basket it comes from. The model finds those ties from whole numbers, and not from the scores. What's proved is that a sum of squares doesn't depend on their order.

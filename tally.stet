@@ -6,7 +6,14 @@ import ./catalog { Id }
 import ./sizes { Band, Sizes, is_in_band }
 
 // One item's counts. `partners` has an entry for each other item that shares a basket with it.
-type Row { baskets: Size = 0, sizes: Sizes = Sizes.new(), partners: Map<Id, Size> = Map() }
+type Row {
+  baskets: Size = 0,
+  sizes: Sizes = Sizes.new(),
+  partners: Map<Id, Size> = Map(),
+
+  // How many partners have left since the map last gave back its spare room.
+  departed: Size = 0,
+}
 
 // `rows` is indexed by id. `copies` says how many times each basket is held, so that one which was
 // never added can't be subtracted from the others' counts.
@@ -176,12 +183,18 @@ fn Row.remove(edit self, own_id: Id, basket: [Id]) {
 
   @baskets -= 1
   @sizes.remove(basket.size)
+  partner_count = @partners.size
   for id in basket {
     if id != own_id { decrement(edit @partners, id) }
   }
 
-  // The id's next owner shouldn't inherit a table that was sized for a popular item.
-  if @partners.is_empty() { @partners = Map() }
+  // A map keeps the room of the entries that leave it. Giving that back visits each one that's
+  // left, so it waits until as many have gone.
+  @departed += partner_count - @partners.size
+  if @departed >= @partners.size {
+    @partners.shrink_to_fit()
+    @departed = 0
+  }
 }
 
 // The one spelling that all baskets with these ids share.
