@@ -23,6 +23,7 @@
 17. An answer is only filled if its own request asks for that. A filled answer begins with exactly the answer that I'd get without filling, stays within my limit, and lists no item twice.
 18. No filler takes the place of another that may be suggested and is in more baskets. Ties go in the items' order, or the one that I supply. Only the baskets that are held now count, and an item that's in none isn't a filler.
 19. The memory in use follows the most that I've held at one time, and not how many baskets have come and gone.
+20. The time to explain a ranking grows with the meetings of my basket's items, and not with my basket's size times the number of suggestions.
 
 ## Other rules that a user would notice
 - Items in a query that have never been seen are ignored. If nothing in the basket has a similar item, the answer is empty, unless the request asks for filling.

@@ -64,7 +64,7 @@ fn five_places(shop: Recommender<Text>, cart: [Text], dismissed: Set<Text>) -> L
 Ask for just the five. Items that are withheld or refused use up none of the limit, and the next best take their places, with the same scores and supports as ever.
 
 - **A withheld item** is still counted, keeps its similarities, and supports other items when it's in the cart. It stays withheld however its baskets come and go.
-- **`allow`** affects only its own request, and only the suggested items, never their supports. It can't bring back a withheld item. It's only asked about some items, and in no particular order, so it can't count them for a rule like "at most two sauces".
+- **`allow`** affects only its own request, and only the suggested items, never their supports. It can't bring back a withheld item. It's only asked about some items, and in no particular order, so it can't count them for a rule like "at most two sauces". For that, ask for the full ranking with a large `limit`, and cut it yourself.
 - **With `believed_only`,** a pair that isn't believed has a similarity of 0, so it's no support and adds nothing to a score. The answer may then be short or empty, unless you ask for filling.
 - **`fill: true`** affects only its own request. The usual suggestions come first, exactly as they would without it. The rest of the limit goes to the items that are in the most baskets now, most first, with ties in the items' order or by `before`. So an empty cart, or one with only a new product, gets your best sellers.
 - **A filler** has a score of 0 and no supports, and only a filler has no supports. It needn't have met anything in the cart, and no setting stops an item from being one. An item that's in the cart, already in the answer, withheld or refused is skipped, and uses up no place. The answer is only short if the items run out.
@@ -163,6 +163,8 @@ Everything is in memory, so add your baskets and withhold your items again after
 
 On one core, 200,000 orders of ten items from 50,000 products take about 2 seconds to add and 450 MB to hold, and a recommendation then takes about 8 ms. It's about the same with 40,000 of them withheld, since an item is only looked up, and passed to `allow`, if it would be among the best so far.
 
+Finding the supports visits those meetings at most once more, so you can ask for the full ranking. For a library of 20,000 songs, all 180,000 suggestions take about 0.2 seconds.
+
 Filling looks at every product's count, and only when there's a place to fill. With 50,000 products, filling five places adds about 0.5 ms. That rises to about 1.5 ms if all are withheld, or 3 ms if all tie and were added in reverse order, plus the time that your `allow` takes. Listing all 50,000 as fillers takes about 20 ms.
 
 A basket at the default limit, such as a playlist of 2,000 songs, takes about 0.1 seconds to add and 190 MB to hold. The limit is on each basket and not on their total, so about twenty such playlists with no songs in common fill 4 GB. If you raise the limit to 10,000, one playlist can take 3 seconds and 5 GB.
@@ -216,6 +218,7 @@ A refusal's time and memory grow only with the length of the list. Refusing 100,
 
 ## What's only tested
 - The wording of `BasketTooLarge`'s message, and that a list of up to 3 million items can be refused, asked about or offered for removal. The times and memory above are only measured.
+- That the time for a full ranking follows the meetings of your basket's items. This is tried on generated libraries of thousands of songs, against asking about each song alone.
 - That memory follows the most that's held at one time. This is tried on generated histories under a memory limit, and on the catalog of 200,000 songs.
 - The values of similarities, luck and scores, and so which pairs are similar at all, and which are believed. These are compared with a model that recounts a plain list of baskets, in shops of 6 to 48 items, in one with a few far larger baskets, and in one with a crate.
 - That a filled answer is the full ranking and then every filler, with the withheld and refused items taken out, and cut to the limit. This is compared with the same model.

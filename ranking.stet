@@ -23,10 +23,11 @@ fn Recommender.usual_answer(
   chosen = @known_ids(basket, before)
   scores = @scores(chosen)
   best = @best(scores, limit, before, allow)
+  met = @met_by(chosen, Set.of(best.map(candidate => candidate.id)))
   suggestions = best.map(candidate => Suggestion {
     item: @item(candidate.id),
     score: candidate.score,
-    supports: @supports(chosen, candidate.id, before),
+    supports: @supports(met[candidate.id], candidate.id, before),
   })
 
   prove every at, suggestion in suggestions {
@@ -239,6 +240,17 @@ fn Recommender.outranks<Item: Key + Copy + Owned, S: Number>(
   before: fn(Item, Item) -> Bool,
 ) -> Bool {
   if a.score == b.score { before(@item(a.id), @item(b.id)) } else { a.score > b.score }
+}
+
+// For each winner, the chosen items that it has met. Trying every chosen item with every winner
+// would take minutes for a large basket's full ranking.
+fn Recommender.met_by(self, chosen: [Id], winners: Set<Id>) -> Map<Id, List<Id>> {
+  var met = Map<Id, List<Id>>()
+  for id in chosen {
+    for winner in @tally.partners_among(id, winners) { met.get_or_insert(winner, []).push(id) }
+  }
+
+  met
 }
 
 // Explains a score. It's a second pass, so that only the winners' supports are built.

@@ -73,6 +73,16 @@ pub fn Tally.chance_meetings(self, first: Id, second: Id) -> i128 {
 // to have been in a basket.
 pub fn Tally.partners(self, id: Id) -> read Map<Id, Size> { @rows[id].partners }
 
+// Those of its partners that are wanted. It goes through whichever of the two are fewer.
+pub fn Tally.partners_among(self, id: Id, wanted: Set<Id>) -> List<Id> {
+  partners = @partners(id)
+  if wanted.size < partners.size {
+    wanted.keys().filter(other => partners.has(other))
+  } else {
+    partners.keys().filter(other => wanted.has(other))
+  }
+}
+
 // Adds a basket, whose ids may come in any order and be repeated.
 pub fn Tally.add(edit self, ids: [Id]) {
   claim @baskets == old @baskets + 1

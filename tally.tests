@@ -27,6 +27,14 @@ test "removing every basket leaves no entry behind" (baskets: List<List<SmallId>
   expect tally.rows.all(row => row == Row {})
 }
 
+test "an item's wanted partners are found, whether more or fewer are wanted than it has" {
+  var tally = Tally.new()
+  tally.add([0, 1, 2, 3])
+  tally.add([4, 5])
+  expect tally.partners_among(0, Set.of([2, 4])) == [2]
+  expect tally.partners_among(0, Set.of([0, 1, 3, 4, 5])).sorted() == [1, 3]
+}
+
 // The volume of all the baskets, and of those with the items 0 and 1.
 fn volumes(tally: Tally) -> List<Int> {
   [tally.sizes.total.volume, tally.rows[0].sizes.total.volume, tally.rows[1].sizes.total.volume]
