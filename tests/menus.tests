@@ -66,3 +66,76 @@ test "fries that are as common without a burger as with one don't go with it" {
 
   expect shop.similarity("burger", "fries") == 0.0 and shop.recommend(["burger"]).is_empty()
 }
+
+type Meals = Int where 100 <= it <= 600
+type Percent = Int where 0 <= it <= 100
+type Sides = Int where 0 <= it <= 5
+type Count = Int where 0 <= it <= 600
+type SmallSize = Int where 1 <= it <= 7
+type LargeSize = Int where 8 <= it <= 40
+type FewOrders = Int where 0 <= it <= 10
+
+// Some orders of one kind, whose number is a share of the meals'.
+type Orders { share: Percent, sides: Sides }
+type Trade = List<(Count, SmallSize)> where it.size <= 3
+type Catering { orders: FewOrders, size: LargeSize, has_burger: Bool, has_fries: Bool }
+
+// The words, and this many more items whose names begin with the label.
+fn padded(words: Str, label: Str, count: Int) -> Text {
+  "{words} {List.filled_by(count, at => "{label}{at}").join(" ")}"
+}
+
+fn expect_fries_before_soap(take shop: Recommender<Text>) {
+  add_times(edit shop, 2, "burger soap")
+  ranking = shop.recommend(["burger"], limit: 1000).map(suggestion => suggestion.item)
+  place = ranking.find("fries") else panic("the fries are left out")
+  expect not ranking[..place].has("soap")
+}
+
+// Each of the two is in about two thirds of the other's orders or more, and a third of the rest or
+// fewer.
+test "two chance meetings don't outrank a steady companion, whatever share of the trade it is" (
+  meals: Meals,
+  with_sides: Orders,
+  burgers: Orders,
+  fries: Orders,
+  other_size: SmallSize,
+  trade: Trade,
+  catering: Catering,
+) {
+  set_time_limit(120s)
+  var shop = Recommender<Text>.new()
+  larger = meals * with_sides.share / 100
+  add_times(edit shop, larger, padded("burger fries", "side", with_sides.sides))
+  add_times(edit shop, meals - larger, "burger fries")
+  add_times(edit shop, meals * burgers.share / 200, padded("burger", "side", burgers.sides))
+  add_times(edit shop, meals * fries.share / 200, padded("fries", "dip", fries.sides))
+
+  others = 40 + meals * max(burgers.share, fries.share) / 100
+  add_times(edit shop, others, padded("", "cake", other_size))
+  for (count, size) in trade { add_times(edit shop, count, padded("", "tea", size)) }
+
+  burger = if catering.has_burger { "burger" } else { "" }
+  both = if catering.has_fries { "{burger} fries" } else { burger }
+  add_times(edit shop, catering.orders, padded(both, "tray", catering.size))
+  expect_fries_before_soap(shop)
+}
+
+// Here most burgers may be sold alone, and most fries too.
+test "nor do they where orders have one or two items, and fries are 25 points likelier with a burger" (
+  meals: Meals,
+  burgers: Count,
+  fries: Count,
+  coffees: Count,
+) {
+  set_time_limit(120s)
+  with_burger = 100 * meals / (meals + burgers)
+  if with_burger < 25 or 100 * fries >= (with_burger - 25) * (fries + coffees + 100) { return }
+
+  var shop = Recommender<Text>.new()
+  add_times(edit shop, meals, "burger fries")
+  add_times(edit shop, burgers, "burger")
+  add_times(edit shop, fries, "fries")
+  add_times(edit shop, coffees + 100, "coffee")
+  expect_fries_before_soap(shop)
+}
