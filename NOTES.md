@@ -10,7 +10,7 @@
 4. A pair seen together fewer times than the minimum never supports a suggestion.
 5. Every suggestion names the items of my basket that support it, with their true counts. A filler has no supports, and a score of 0.
 6. An item that's merely popular doesn't outrank a real companion, whether my orders are of one size or of many. That includes one that only large orders take. README.md gives the limits of this rule, under "Where a companion can't be told from luck".
-7. A couple of chance meetings don't outrank a steady companion. Nor do a handful outrank a popular item that really goes with something in my basket, whether my orders are of one size or of many. README.md gives the limits of this rule, under "Where a companion can't be told from luck".
+7. A couple of chance meetings don't outrank a steady companion, even where that pair makes up much of a small shop's trade. Nor do a handful outrank a popular item that really goes with something in my basket, whether my orders are of one size or of many. README.md gives the limits of this rule, under "Where a companion can't be told from luck".
 8. An item that's in every basket is never suggested, even as a filler, and supports nothing.
 9. A similarity is from 0 to 1, and the same in either order.
 10. The same baskets, settings and withheld items give the same answer to the same request, whatever was added, removed, withheld and released along the way.

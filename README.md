@@ -100,7 +100,7 @@ The limit only decides what `add` accepts. If you lower it, larger baskets that 
     by_count    = first × second / baskets
     fewest      = min(first × second's volume, second × first's volume) / the whole volume
     most        = the same, with max
-    by_volume   = fewest, adjusted for each band of sizes as below
+    by_volume   = fewest, adjusted for each band of sizes as below, or 0 for two mainstays
     excess      = together - max(by_count, by_volume)      the meetings beyond chance
     correlation = excess × baskets / √(first × (baskets - first) × second × (baskets - second))
     surprise    = excess / together
@@ -112,7 +112,9 @@ The limit only decides what `add` accepts. If you lower it, larger baskets that 
 
 An item's volume is the sum of the sizes of the baskets that hold it, and the whole volume is that of all the baskets. A basket's size is how many different items it has.
 
-Baskets are also counted in bands of size 1, 2 to 3, 4 to 7 and so on. `by_volume` starts at 0, and takes in each band that has any baskets, from the smallest. Below, the group is that band and all the smaller ones, and the `fewest` or `most` of a band or a group uses just its own counts and volumes. The first of these that fits applies:
+A basket is small if it has under 8 items. An item is a **mainstay** if most of its baskets are small, and it makes up much of the small baskets' volume: either its count in them is at least an eighth of that volume, or its volume in them is at least half.
+
+Baskets are also counted in bands of size 1, 2 to 3, 4 to 7 and so on. Unless both items are mainstays, `by_volume` starts at 0, and takes in each band that has any baskets, from the smallest. Below, the group is that band and all the smaller ones, and the `fewest` or `most` of a band or a group uses just its own counts and volumes. The first of these that fits applies:
 1. The band's baskets have 128 items or more, or even the rarer item is sure to land in them, since its count in the group × the band's mean size is at least the group's volume. The band's `fewest` is added, with its whole volume raised by its smallest size.
 2. Its baskets have 8 items or more. The band's `fewest` is added, with its whole volume raised by 32 times its smallest size, and by one for each basket. The sum is then kept between the group's `fewest` and `most`.
 3. Otherwise `by_volume` becomes the group's `fewest`.
@@ -121,7 +123,7 @@ Each figure is rounded up to a multiple of 1 / the volume of all the baskets.
 
 The four kinds of basket hold both items, just the first, just the second, or neither. `seen` is how many there are of a kind. `predicted` is that less the excess for both and neither, and that plus the excess for the other two.
 
-- `by_count` and `by_volume` are how often chance would have the two items meet. `by_volume` allows for large orders, where best sellers meet everything. Step 1 keeps a few wholesale orders, or playlists of a whole library, from swamping the rest. Step 2 holds back an item that only large orders take, such as a crate or a free gift. If all the baskets are one size, `by_count` decides.
+- `by_count` and `by_volume` are how often chance would have the two items meet. `by_volume` allows for large orders, where best sellers meet everything. Step 1 keeps a few wholesale orders, or playlists of a whole library, from swamping the rest. Step 2 holds back an item that only large orders take, such as a crate or a free gift. If all the baskets are one size, `by_count` decides. So it does for two mainstays, such as a burger and fries on a small menu, since their orders are larger just because they hold both.
 - `surprise` is the share of the meetings that chance doesn't explain. It holds back an item that nearly everyone takes.
 - `luck` is a rough measure of how readily some pair in a shop of this size would get such an excess by accident. It falls steeply as evidence builds up, so a best seller with hundreds of meetings comes ahead of an oddity with a handful.
 - `trust` holds back a pair that has met only a few times, or may just have been lucky. With few baskets, every score is small, so compare scores with one another and not with a fixed number.
@@ -153,6 +155,8 @@ An item that goes with every product alike can still pass for a companion:
 - **A crate, if the orders are close in size.** Sizes within one band, or under 8, aren't told apart. With orders of about 17 to 30 items and a crate from 27, it's first for about 7 carts in 100 whose only companions are best sellers.
 
 If a pair's orders are larger than every other, and one of the two is also popular in small orders, they look like a crate and a best seller. Forty such orders are still believed. But take the 30,000 orders with milk, soap and 600 of cereal, each of two items. If the 540 with both cereal and milk have ten instead, milk falls behind the soap.
+
+A pair that makes up much of a small shop's trade is safe from that if both are mainstays. If they aren't, and nearly every order of some size holds both, that size explains their meetings, and two chance meetings can come first. That happens to a burger and fries whose meal has 8 items or more, though not 7. It also happens if they only meet in a meal of five, which is the largest order and about a fifth of them all, while half of the burgers are sold without fries.
 
 Meetings in baskets of 128 items or more are only compared with other baskets of about that size. So if one such basket is repeated and there's no other like it, it isn't taken for a bundle. Its items are still suggested for one another, but behind nearly everything else.
 
@@ -225,4 +229,4 @@ A refusal's time and memory grow only with the length of the list. Refusing 100,
 - That two items with the same evidence get exactly the same score, whichever items of the basket it comes from. The model finds those ties from whole numbers, and not from the scores. What's proved is that a sum of squares doesn't depend on their order.
 - That `believed_only` keeps the real companions and drops the luck. In two made-up grocers with 30,000 orders, all of about 800 companions keep their places, and none of about 1,700 unrelated items do. Luck can still be believed now and then.
 - That a similarity is from 0 to 1 beyond a billion, and what the proof takes for granted of `exp`.
-- That real companions outrank best sellers, nearly universal items and coincidences. The same goes for a best seller that is a real companion, which has to outrank chance meetings. This is tried on made-up grocers with orders of one size and of many, with and without a few huge ones or a crate, on generated small shops, and on playlists with planted genres, hits and flukes.
+- That real companions outrank best sellers, nearly universal items and coincidences. The same goes for a best seller that is a real companion, which has to outrank chance meetings. This is tried on made-up grocers with orders of one size and of many, with and without a few huge ones or a crate, on generated small shops and menus, and on playlists with planted genres, hits and flukes.

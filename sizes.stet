@@ -48,13 +48,31 @@ pub fn Sizes.remove(edit self, size: Size) {
 }
 
 // Returns how often two items would meet if they fell into baskets at random, times the whole
-// volume. It's given the sizes of the baskets that hold each item, and of all baskets.
+// volume. It's given the sizes of the baskets that hold each item, and of all baskets. For two
+// mainstays it returns 0, since the sizes say nothing about them.
 pub fn chance_meetings(first: Sizes, second: Sizes, all: Sizes) -> i128 {
   claim never panics except ["deep recursion"]
   claim result >= 0
 
+  if is_mainstay(second, all) and is_mainstay(first, all) { return 0 }
   whole = Group { first: first.total, second: second.total, all: all.total }
   meetings_below(all.bands.size, whole, first, second, all)
+}
+
+// Whether the item is mostly in small baskets, and makes up much of them: it's an eighth of what
+// they hold, or its own hold half. Two such items set those baskets' sizes themselves, since an
+// order has two items because it has a burger and fries. So allowing for size would explain their
+// meetings away.
+fn is_mainstay(item: Sizes, all: Sizes) -> Bool {
+  own = item.small()
+  max(8 * own.baskets, 2 * own.volume) >= all.small().volume
+    and 2 * own.baskets > item.total.baskets
+}
+
+// The baskets of the bands below `first_large_band`.
+fn Sizes.small(self) -> Band {
+  bands = @bands.first_items(first_large_band)
+  Band { baskets: bands.sum(band => band.baskets), volume: bands.sum(band => band.volume) }
 }
 
 // The baskets of one or more bands: those that hold each item of a pair, and all of them.

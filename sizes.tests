@@ -70,3 +70,22 @@ test "the bands below size 8 don't raise it" {
   expect chance_meetings(crate, sizes_of([(30, 7), (30, 2)]), sizes_of([(600, 7), (2100, 2)]))
     == 600 * 270
 }
+
+test "a mainstay is an eighth of the small baskets' volume, or its baskets are half of it" {
+  all = sizes_of([(72, 1), (24, 7), (500, 8)])
+  expect is_mainstay(sizes_of([(30, 1)]), all) and not is_mainstay(sizes_of([(29, 1)]), all)
+  expect is_mainstay(sizes_of([(1, 1), (17, 7)]), all) and not is_mainstay(sizes_of([(17, 7)]), all)
+}
+
+test "most of a mainstay's baskets are small" {
+  all = sizes_of([(50, 7), (500, 8)])
+  expect is_mainstay(sizes_of([(50, 7), (49, 8)]), all)
+  expect not is_mainstay(sizes_of([(50, 7), (50, 8)]), all)
+}
+
+test "the sizes are only set aside if both items are mainstays" {
+  all = sizes_of([(120, 2)])
+  mainstay = sizes_of([(30, 2)])
+  expect chance_meetings(mainstay, mainstay, all) == 0
+  expect chance_meetings(mainstay, sizes_of([(29, 2)]), all) == 29 * 60
+}

@@ -52,11 +52,17 @@ test "a similarity follows the baskets and the settings" {
   expect shop.similarity("tea", "milk") == 0.0
   shop.add(basket("tea milk"))
 
-  // The pair's baskets hold 4 of the 6 items, so chance predicts 4/3 meetings and 2/3 are beyond
-  // it. The correlation is 2/3, the surprise is 1/3, the thinness is 27/8, and the mismatch is 8/5.
-  // The luck is at its floor, since e^-2 is more than 4/9 of e^-8/5.
-  trust = 1.0 / (1.0 + 27.0 / 8.0 + 4.0 * (-2.0).exp())
-  expect shop.similarity("tea", "milk").to_fixed(12) == (2.0 / 9.0 * trust).to_fixed(12)
+  // Both are mainstays, so chance predicts 2 * 2 / 4 meetings and 1 is beyond it. The correlation
+  // is 1, the surprise is 1/2, the thinness is 1, and the mismatch is 8/3. The luck is at its
+  // floor, since e^-3 is more than 1/4 of e^-8/3.
+  expect shop.similarity("tea", "milk").to_fixed(12)
+    == (0.5 / (2.0 + 4.0 * (-3.0).exp())).to_fixed(12)
+
+  // Now they aren't. The pair's baskets hold 4 of the 20 items, so chance predicts 0.4 meetings and
+  // 1.6 are beyond it. The correlation is 0.9, the surprise is 0.8, and the luck is at its floor.
+  for _ in 0..14 { shop.add(["jam"]) }
+  trust = 1.0 / (1.0 + (1.0 / 1.6).powi(3) + 18.0 * (-4.8).exp())
+  expect shop.similarity("tea", "milk").to_fixed(12) == (0.72 * trust).to_fixed(12)
   expect shop.similarity("milk", "tea") == shop.similarity("tea", "milk")
   shop.settings.min_together = 3
   expect shop.similarity("tea", "milk") == 0.0

@@ -2,18 +2,7 @@
 
 import together { Counts, Recommender }
 import ./grocer { Grocer, best_selling_companions, crate, neighboring_companions, own_companions }
-
-// Each basket is written as words, after the number of times that it's added.
-fn shop_of(baskets: [(Int, Str)]) -> Recommender<Text> {
-  var shop = Recommender<Text>.new()
-  for (times, words) in baskets {
-    for _ in 0..times { shop.add(basket(words)) }
-  }
-
-  shop
-}
-
-fn basket(words: Str) -> List<Text> { words.words().map(word => Text(word)) }
+import ./pasta { basket, shop_of }
 
 fn first_for(shop: Recommender<Text>, cart: Str) -> Text { shop.recommend(basket(cart))[0].item }
 
@@ -165,6 +154,14 @@ test "an item that goes with an order's size, and with no product, doesn't outra
     place = best.find(store.companions([product])[0]) else panic("the companion is left out")
     expect not best[..place].has(crate)
   }
+}
+
+// No order here is large, so this fails if small orders are all taken to be of one size.
+test "best sellers don't go together just because some small orders are larger than others" {
+  var store = Grocer.new(each(1, 2), 200, own_companions([]))
+  var shop = store.shop(10_000, [1, 7])
+  shop.settings.believed_only = true
+  expect shop.recommend([each(1, 2, 3)]).is_empty()
 }
 
 type Steady = Int where 15 <= it <= 60

@@ -1,7 +1,7 @@
 // A small shop's main pair goes together, though it makes up much of the trade.
 
 import together { Counts, Recommender }
-import ./pasta { add_times, items }
+import ./pasta { add_times, items, shop_of }
 
 // It has this many times of every order but the soap's.
 fn diner(meal: Str, meals: Int, burgers: Int, times: Int = 1) -> Recommender<Text> {
@@ -43,27 +43,20 @@ test "a burger gets the rest of a meal of three" {
 }
 
 test "a coffee gets the croissant before the gum that met it twice" {
-  var shop = Recommender<Text>.new()
-  for (times, words) in [
+  shop = shop_of([
     (400, "coffee croissant"),
     (300, "coffee"),
     (100, "croissant"),
     (200, "tea"),
     (2, "coffee gum"),
-  ] {
-    add_times(edit shop, times, words)
-  }
+  ])
 
   best = shop.recommend(["coffee"])[0]
   expect best.item == "croissant" and best.supports[0].believed
 }
 
 test "fries that are as common without a burger as with one don't go with it" {
-  var shop = Recommender<Text>.new()
-  for (times, words) in [(420, "burger fries"), (280, "burger"), (180, "fries"), (120, "coffee")] {
-    add_times(edit shop, times, words)
-  }
-
+  shop = shop_of([(420, "burger fries"), (280, "burger"), (180, "fries"), (120, "coffee")])
   expect shop.similarity("burger", "fries") == 0.0 and shop.recommend(["burger"]).is_empty()
 }
 
@@ -138,4 +131,29 @@ test "nor do they where orders have one or two items, and fries are 25 points li
   add_times(edit shop, fries, "fries")
   add_times(edit shop, coffees + 100, "coffee")
   expect_fries_before_soap(shop)
+}
+
+// A long search with the test above found this one.
+test "nor where each of the two is in under a third of the orders" {
+  shop = shop_of([(100, "burger fries"), (99, "burger"), (105, "fries"), (316, "coffee")])
+  expect_fries_before_soap(shop)
+}
+
+test "a meal is too large for its items to be mainstays at the size that the README says" {
+  size = each(7, 8)
+  shop = diner(padded("burger fries", "side", size - 2), meals: 500, burgers: 200)
+  expect (shop.similarity("burger", "fries") > shop.similarity("burger", "soap")) == (size < 8)
+}
+
+test "a pair that only meets in the largest small orders is lost where the README says" {
+  shop = shop_of([
+    (280, "burger fries cola salad pie"),
+    (270, "burger beans tea"),
+    (130, "fries dip"),
+    (210, "coffee"),
+    (370, "coffee cake"),
+    (2, "burger soap"),
+  ])
+
+  expect shop.similarity("burger", "fries") < shop.similarity("burger", "soap")
 }

@@ -54,11 +54,21 @@ fn landings(baskets: [Set<Int>], a: Int, b: Int, places: Int, parts: Int) -> Lis
 
 fn volume(baskets: [Set<Int>]) -> Int { baskets.sum(held => held.size) }
 
+// Whether most of the item's baskets have under 8 items, and either the item is an eighth of the
+// volume of all such baskets, or its own are half of it.
+fn Model.is_mainstay(self, item: Int) -> Bool {
+  small = @baskets.filter(held => held.size < 8)
+  own = small.filter(held => held.has(item))
+  own.size > @baskets.count(held => held.size >= 8 and held.has(item))
+    and (own.size >= volume(small).ceil_div(8) or volume(own) >= volume(small) - volume(own))
+}
+
 // The meetings beyond those that the baskets' sizes explain, with the bands taken as the README
 // says. They're times the whole volume, since a small difference of floats would lose its
 // precision.
 fn Model.beyond_landings(self, a: Int, b: Int) -> Int {
   parts = volume(@baskets)
+  if @is_mainstay(a) and @is_mainstay(b) { return @counts(a, b).together * parts }
   var by_volume = 0
   for least in [1, 2, 4, 8, 16, 32, 64, 128, 256] {
     group = @baskets.filter(held => held.size < 2 * least)

@@ -8,10 +8,16 @@ pub fn add_times(edit shop: Recommender<Text>, times: Int, words: Str) {
   for _ in 0..times { shop.add(basket(words)) }
 }
 
+// Each basket is written as words, after the number of times that it's added.
+pub fn shop_of(baskets: [(Int, Str)]) -> Recommender<Text> {
+  var shop = Recommender<Text>.new()
+  for (times, words) in baskets { add_times(edit shop, times, words) }
+  shop
+}
+
 // It has 1,000 baskets.
 pub fn pasta_shop() -> Recommender<Text> {
-  var shop = Recommender<Text>.new()
-  for (times, words) in [
+  shop_of([
     (40, "pasta sauce"),
     (30, "pasta cheese"),
     (20, "pasta basil"),
@@ -21,11 +27,7 @@ pub fn pasta_shop() -> Recommender<Text> {
     (3, "wine pesto"),
     (3, "basil bread"),
     (852, "bread milk"),
-  ] {
-    add_times(edit shop, times, words)
-  }
-
-  shop
+  ])
 }
 
 pub fn items(answer: [Suggestion<Text>]) -> Text { answer.map(it => it.item).join(" ") }
