@@ -100,7 +100,7 @@ The limit only decides what `add` accepts. If you lower it, larger baskets that 
     by_count    = first × second / baskets
     fewest      = min(first × second's volume, second × first's volume) / the whole volume
     most        = the same, with max
-    by_volume   = fewest, adjusted for each band of sizes as below, or 0 for two mainstays
+    by_volume   = fewest, adjusted for each band of sizes, and for two mainstays, as below
     excess      = together - max(by_count, by_volume)      the meetings beyond chance
     correlation = excess × baskets / √(first × (baskets - first) × second × (baskets - second))
     surprise    = excess / together
@@ -112,18 +112,18 @@ The limit only decides what `add` accepts. If you lower it, larger baskets that 
 
 An item's volume is the sum of the sizes of the baskets that hold it, and the whole volume is that of all the baskets. A basket's size is how many different items it has.
 
-A basket is small if it has under 8 items. An item is a **mainstay** if most of its baskets are small, and it makes up much of the small baskets' volume: either its count in them is at least an eighth of that volume, or its volume in them is at least half.
-
-Baskets are also counted in bands of size 1, 2 to 3, 4 to 7 and so on. Unless both items are mainstays, `by_volume` starts at 0, and takes in each band that has any baskets, from the smallest. Below, the group is that band and all the smaller ones, and the `fewest` or `most` of a band or a group uses just its own counts and volumes. The first of these that fits applies:
+Baskets are also counted in bands of size 1, 2 to 3, 4 to 7 and so on. `by_volume` starts at 0, and takes in each band that has any baskets, from the smallest. Below, the group is that band and all the smaller ones, and the `fewest` or `most` of a band or a group uses just its own counts and volumes. The first of these that fits applies:
 1. The band's baskets have 128 items or more, or even the rarer item is sure to land in them, since its count in the group × the band's mean size is at least the group's volume. The band's `fewest` is added, with its whole volume raised by its smallest size.
 2. Its baskets have 8 items or more. The band's `fewest` is added, with its whole volume raised by 32 times its smallest size, and by one for each basket. The sum is then kept between the group's `fewest` and `most`.
 3. Otherwise `by_volume` becomes the group's `fewest`.
+
+A basket is small if it has under 8 items. An item is a **mainstay** if most of its baskets are small, and it makes up much of the small baskets' volume: either its count in them is at least an eighth of that volume, or its volume in them is at least half. For two mainstays, whatever `by_volume` has over `by_count` is then multiplied by 1 - share, where share is the lower of their two volumes in small baskets, over that of all small baskets. If either item's small baskets average three items or fewer, share is 1.
 
 Each figure is rounded up to a multiple of 1 / the volume of all the baskets.
 
 The four kinds of basket hold both items, just the first, just the second, or neither. `seen` is how many there are of a kind. `predicted` is that less the excess for both and neither, and that plus the excess for the other two.
 
-- `by_count` and `by_volume` are how often chance would have the two items meet. `by_volume` allows for large orders, where best sellers meet everything. Step 1 keeps a few wholesale orders, or playlists of a whole library, from swamping the rest. Step 2 holds back an item that only large orders take, such as a crate or a free gift. If all the baskets are one size, `by_count` decides. So it does for two mainstays, such as a burger and fries on a small menu, since their orders are larger just because they hold both.
+- `by_count` and `by_volume` are how often chance would have the two items meet. `by_volume` allows for large orders, where best sellers meet everything. Step 1 keeps a few wholesale orders, or playlists of a whole library, from swamping the rest. Step 2 holds back an item that only large orders take, such as a crate or a free gift. If all the baskets are one size, `by_count` decides. Sizes count for less with two mainstays, such as a burger and fries on a small menu, since their orders are larger just because they hold both.
 - `surprise` is the share of the meetings that chance doesn't explain. It holds back an item that nearly everyone takes.
 - `luck` is a rough measure of how readily some pair in a shop of this size would get such an excess by accident. It falls steeply as evidence builds up, so a best seller with hundreds of meetings comes ahead of an oddity with a handful.
 - `trust` holds back a pair that has met only a few times, or may just have been lucky. With few baskets, every score is small, so compare scores with one another and not with a fixed number.
@@ -156,7 +156,7 @@ An item that goes with every product alike can still pass for a companion:
 
 If a pair's orders are larger than every other, and one of the two is also popular in small orders, they look like a crate and a best seller. Forty such orders are still believed. But take the 30,000 orders with milk, soap and 600 of cereal, each of two items. If the 540 with both cereal and milk have ten instead, milk falls behind the soap.
 
-A pair that makes up much of a small shop's trade is safe from that if both are mainstays. If they aren't, and nearly every order of some size holds both, that size explains their meetings, and two chance meetings can come first. That happens to a burger and fries whose meal has 8 items or more, though not 7. It also happens if they only meet in a meal of five, which is the largest order and about a fifth of them all, while half of the burgers are sold without fries.
+A pair that makes up much of a small shop's trade is found if both are mainstays, unless it's only a little more common than the orders' sizes predict. If they aren't both mainstays, and nearly every order of some size holds both, that size explains their meetings, and two chance meetings can come first. That happens to a burger and fries whose meal has 8 items or more, though not 7. It also happens if they only meet in a meal of five, which is the largest order and about a fifth of them all, while half of the burgers are sold without fries.
 
 Meetings in baskets of 128 items or more are only compared with other baskets of about that size. So if one such basket is repeated and there's no other like it, it isn't taken for a bundle. Its items are still suggested for one another, but behind nearly everything else.
 

@@ -48,26 +48,45 @@ pub fn Sizes.remove(edit self, size: Size) {
 }
 
 // Returns how often two items would meet if they fell into baskets at random, times the whole
-// volume. It's given the sizes of the baskets that hold each item, and of all baskets. For two
-// mainstays it returns 0, since the sizes say nothing about them.
+// volume. It's given the sizes of the baskets that hold each item, and of all baskets.
 pub fn chance_meetings(first: Sizes, second: Sizes, all: Sizes) -> i128 {
   claim never panics except ["deep recursion"]
   claim result >= 0
 
-  if is_mainstay(second, all) and is_mainstay(first, all) { return 0 }
   whole = Group { first: first.total, second: second.total, all: all.total }
-  meetings_below(all.bands.size, whole, first, second, all)
+  by_size = meetings_below(all.bands.size, whole, first, second, all)
+  if not (is_mainstay(second, all) and is_mainstay(first, all)) { return by_size }
+  small = Group { first: first.small(), second: second.small(), all: all.small() }
+  for_mainstays(by_size, whole, small)
 }
 
 // Whether the item is mostly in small baskets, and makes up much of them: it's an eighth of what
-// they hold, or its own hold half. Two such items set those baskets' sizes themselves, since an
-// order has two items because it has a burger and fries. So allowing for size would explain their
-// meetings away.
+// they hold, or its own hold half.
 fn is_mainstay(item: Sizes, all: Sizes) -> Bool {
   own = item.small()
   max(8 * own.baskets, 2 * own.volume) >= all.small().volume
     and 2 * own.baskets > item.total.baskets
 }
+
+// Two mainstays set the small baskets' sizes themselves, since an order has two items because it
+// has a burger and fries. So what the sizes add to the plain counts' figure is cut by the pair's
+// share of those baskets. If they hold little else, none of it is kept.
+fn for_mainstays(by_size: i128, whole: Group, small: Group) -> i128 {
+  proved require 0 <= by_size <= i128(1) << 120
+  claim never panics
+  claim result >= 0
+
+  hit_count = i128(whole.first.baskets) * whole.second.baskets
+  by_count = whole.landings(hit_count, whole.all.baskets, whole.all.volume)
+  if by_size <= by_count { return by_size }
+
+  others = small.all.volume - min(small.first.volume, small.second.volume)
+  if others <= 0 or small.first.is_tiny() or small.second.is_tiny() { return by_count }
+  by_count + scaled(by_size - by_count, others, small.all.volume)
+}
+
+// Whether the baskets average three items or fewer.
+fn Band.is_tiny(self) -> Bool { @volume <= 3 * @baskets }
 
 // The baskets of the bands below `first_large_band`.
 fn Sizes.small(self) -> Band {
@@ -165,9 +184,13 @@ fn Group.landings(self, hit_count: Hits, room: Room, scale: Size) -> i128 {
   rarer = i128(@rarer())
   if hit_count >= rarer * room { return rarer * scale }
   if room == scale { return hit_count }
+  scaled(hit_count, scale, room)
+}
 
-  // The whole meetings are taken out first, so that no product can overflow.
-  hit_count / room * scale + (hit_count % room * scale + room - 1) / room
+// Returns amount * part / whole, rounded up. The whole multiples are taken out first, so that no
+// product is larger than the result or than part * whole.
+fn scaled(amount: i128, part: Size, whole: Room) -> i128 {
+  amount / whole * part + (amount % whole * part + whole - 1) / whole
 }
 
 type Hits = i128 where 0 <= it <= i128(1) << 112

@@ -83,9 +83,15 @@ test "most of a mainstay's baskets are small" {
   expect not is_mainstay(sizes_of([(50, 7), (50, 8)]), all)
 }
 
-test "the sizes are only set aside if both items are mainstays" {
-  all = sizes_of([(120, 2)])
-  mainstay = sizes_of([(30, 2)])
-  expect chance_meetings(mainstay, mainstay, all) == 0
-  expect chance_meetings(mainstay, sizes_of([(29, 2)]), all) == 29 * 60
+test "the sizes add nothing for two mainstays whose baskets average three items or fewer" {
+  all = sizes_of([(30, 3), (150, 1)])
+  mainstay = sizes_of([(30, 3)])
+  expect chance_meetings(mainstay, mainstay, all) == 30 * 30 * 240 / 180
+  expect chance_meetings(mainstay, sizes_of([(29, 3)]), all) == 29 * 90
+}
+
+test "for other mainstays, what the sizes add is cut by the pair's share of the small baskets" {
+  // The plain counts give 30 * 30 / 150 = 6 meetings, and the sizes 30 * 120 / 240 = 15.
+  mainstay = sizes_of([(30, 4)])
+  expect chance_meetings(mainstay, mainstay, sizes_of([(30, 4), (120, 1)])) == 6 * 240 + 9 * 120
 }

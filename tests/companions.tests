@@ -1,7 +1,9 @@
 // A real companion comes first, ahead of items that are merely popular and of chance meetings.
 
 import together { Counts, Recommender }
-import ./grocer { Grocer, best_selling_companions, crate, neighboring_companions, own_companions }
+import ./grocer {
+  Grocer, best_selling_companions, crate, neighboring_companions, own_companions, weak_companions,
+}
 import ./pasta { basket, shop_of }
 
 fn first_for(shop: Recommender<Text>, cart: Str) -> Text { shop.recommend(basket(cart))[0].item }
@@ -162,6 +164,16 @@ test "best sellers don't go together just because some small orders are larger t
   var shop = store.shop(10_000, [1, 7])
   shop.settings.believed_only = true
   expect shop.recommend([each(1, 2, 3)]).is_empty()
+}
+
+// With so few products, the best sellers 1 and 2 are both mainstays, and meet in the larger orders.
+test "one mainstay doesn't outrank a companion just because it shares larger orders with another" {
+  products = List.filled_by(19, at => 12 + at)
+  var store = Grocer.new(each(1, 2, 3), 30, weak_companions(products))
+  shop = store.shop(30_000, [1, each(5, 7)])
+  for product in products {
+    expect shop.recommend([2, product], limit: 1).map(it => it.item) == store.companions([product])
+  }
 }
 
 type Steady = Int where 15 <= it <= 60

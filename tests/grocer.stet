@@ -17,6 +17,11 @@ pub fn best_selling_companions(products: [Int]) -> Ties {
   Ties { companion_of: Map.of(products, product => (product, 2 + product / 5 % 5)), percent: 60 }
 }
 
+// The companions are the lesser best sellers 7 to 11, and join fewer orders.
+pub fn weak_companions(products: [Int]) -> Ties {
+  Ties { companion_of: Map.of(products, product => (product, 7 + product / 5 % 5)), percent: 25 }
+}
+
 // The companion of product k is product k + 1, which is about as popular.
 pub fn neighboring_companions(products: [Int]) -> Ties {
   Ties { companion_of: Map.of(products, product => (product, product + 1)), percent: 50 }

@@ -68,7 +68,6 @@ fn Model.is_mainstay(self, item: Int) -> Bool {
 // precision.
 fn Model.beyond_landings(self, a: Int, b: Int) -> Int {
   parts = volume(@baskets)
-  if @is_mainstay(a) and @is_mainstay(b) { return @counts(a, b).together * parts }
   var by_volume = 0
   for least in [1, 2, 4, 8, 16, 32, 64, 128, 256] {
     group = @baskets.filter(held => held.size < 2 * least)
@@ -86,7 +85,17 @@ fn Model.beyond_landings(self, a: Int, b: Int) -> Int {
     }
   }
 
-  @counts(a, b).together * parts - by_volume
+  counts = @counts(a, b)
+  if @is_mainstay(a) and @is_mainstay(b) {
+    small = @baskets.filter(held => held.size < 8)
+    own = [a, b].map(item => small.filter(held => held.has(item)))
+    others = volume(small) - min(volume(own[0]), volume(own[1]))
+    kept = if own.all(baskets => volume(baskets) > 3 * baskets.size) { others } else { 0 }
+    by_count = (counts.first * counts.second * parts).ceil_div(counts.baskets)
+    by_volume = min(by_volume, by_count + ((by_volume - by_count) * kept).ceil_div(volume(small)))
+  }
+
+  counts.together * parts - by_volume
 }
 
 // The textbook phi coefficient of a two by two table, less the part that the baskets' sizes
