@@ -1,7 +1,7 @@
 # Notes
 
 ## Open questions about the spec
-- Should an item that's in every basket be a filler? The ticket on filling gives the empty places to the items in the most baskets, and doesn't mention rule 8, which says that such an item is never suggested. Rule 8 is kept, so it's skipped. A shop whose baskets are all the same, or that has just one, therefore has no fillers.
+- Should a small shop's main pair be found if its meal has 8 items or more? Rule 7 asks for a pair that makes up much of the trade, but by the counts that one looks just like two best sellers in large orders, which rule 6 holds back. Rule 6 is kept, so two chance meetings can outrank it. README.md lists this among the limits.
 
 ## Rules that must always hold
 1. Removing a basket restores all counts exactly, and a removal that's refused changes nothing.
@@ -9,8 +9,8 @@
 3. Nothing that's already in my basket is suggested to me.
 4. A pair seen together fewer times than the minimum never supports a suggestion.
 5. Every suggestion names the items of my basket that support it, with their true counts. A filler has no supports, and a score of 0.
-6. An item that's merely popular doesn't outrank a real companion, whether my orders are of one size or of many. That includes one that only large orders take. README.md gives the limits of this rule, under "Where a companion can't be told from luck".
-7. A couple of chance meetings don't outrank a steady companion, even where that pair makes up much of a small shop's trade. Nor do a handful outrank a popular item that really goes with something in my basket, whether my orders are of one size or of many. README.md gives the limits of this rule, under "Where a companion can't be told from luck".
+6. An item that's merely popular doesn't outrank a real companion, whether my orders are of one size or of many, unless the counts can't tell them apart. That's known to happen in three ways. A crate that only large orders take can outrank a companion that's a best seller, whatever the orders' sizes, unless I withhold it. A bag that some orders never take can outrank a very rare companion, unless I withhold it. And where most orders are one unrelated item, any best seller can outrank a weak companion. README.md says when and how often, under "Where a companion can't be told from luck".
+7. A couple of chance meetings don't outrank a steady companion, even where that pair makes up much of a small shop's trade. That doesn't cover a companion with too few orders to be believed, or one whose meetings the orders' sizes or its own popularity nearly all explain. A handful of chance meetings can outrank even a believed companion that's a best seller, and often do with long playlists from a large catalog. With `believed_only` on, only luck that's strong enough to be believed can. README.md says when and how often, in the same section.
 8. An item that's in every basket is never suggested, even as a filler, and supports nothing.
 9. A similarity is from 0 to 1, and the same in either order.
 10. The same baskets, settings and withheld items give the same answer to the same request, whatever was added, removed, withheld and released along the way.

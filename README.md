@@ -144,19 +144,30 @@ Pass them as `Settings { min_together: 3 }`, or change one at any time, as in `s
 ## Where a companion can't be told from luck
 A pair is believed once its `luck` is below 1 / `shrinkage`². By default, that takes a `mismatch` of about 13 for a best seller in 30,000 orders, or 10 in 1,000. Short of that it's still suggested, but a luckier item may come first. With `believed_only`, it isn't suggested at all. The more popular a companion is, the more orders it needs, since chance already explains most of its meetings.
 
+**Being believed doesn't put a companion first.** One that's a best seller anyway has a low score, so it can be outranked in the ways below. There are two remedies: withhold a crate or a bag, and turn `believed_only` on to keep luck out.
+
 Take 30,000 orders, with milk in 70% of them and in 90% of those with cereal, and soap in 40.
 - **Too few orders hide a companion.** Milk is believed from about 105 orders of cereal. With 50, it's behind soap that met the cereal twice.
 - **Enough luck passes for a companion.** With 600 orders of cereal, milk is ahead of soap that met it 8 times. At 9, which chance gives less than once in a million, soap is first. So is a soap that met it in 6 of just 12 orders.
+
+**With long playlists and a large catalog, luck often beats a believed hit.** Each song then meets thousands of rare ones, and some of those meet it in nearly all of their few playlists. Take 20,000 playlists of 10 to 120 draws from 50,000 songs, where 50 songs each pull a hit into six playlists in ten.
+- **How often.** Luck is first for one to three in ten of the songs whose hit is believed. It has mostly met the song 4 to 6 times. For one song, a song that met it in its only 4 playlists is ahead of the hit that met it 1,281 times.
+- **When.** It was 2 to 4 songs in 100 with up to 80 draws, none with up to 40, and none with a catalog of 2,000. Twice the playlists left it at about one in ten. It didn't happen to companions that aren't hits.
+- **The remedy.** Turn `believed_only` on. That leaves up to 5 songs in 100 whose luck was strong enough to be believed too.
 
 A few meetings can also be enough for two rare items, even if the orders are identical. In that shop, candles that are in just 4 orders, all with caviar, come before the milk for a cart of cereal and caviar.
 
 An item that goes with every product alike can still pass for a companion:
 - **A bag, if some orders never take one.** Say that a tenth of the orders are a voucher and a card, and the rest take a bag, including the three in ten with pasta. Sauce that met the pasta 20 times is ahead of the bag in 40,000 orders, but behind it in 100,000. Such a bag is believed, so `believed_only` keeps it, even where it drops a sauce that was ahead. Withhold the bag.
-- **A crate, if the orders are close in size.** Sizes within one band, or under 8, aren't told apart. With orders of about 17 to 30 items and a crate from 27, it's first for about 7 carts in 100 whose only companions are best sellers.
+- **A crate that only large orders take, whether the orders are close in size or not.** Sizes within one band, or under 8, aren't told apart. So if only the larger orders of a band take a crate, it's a little similar to every common product, and that adds up over a cart.
+  - **How often.** Take 30,000 orders of 2 to 40 draws from 2,000 products, with a crate in each of 25 items or more, where the companions are best sellers. The crate is first for about one small cart in ten (2 to 14 in 100). It's ahead of a believed companion for 5 to 10 carts in 100 with two draws, 13 to 21 with four, and about 30 with sixteen. More orders don't help.
+  - **When.** It's worst if the crate starts in the middle of a band, such as 16 to 31. With four draws, it was ahead for 6 to 9 carts in 100 if it started at 20 items, up to 4 at 16, and none at 32. With orders that are all of about 17 to 30 items, it also happens to carts of one product. It didn't happen to companions that aren't best sellers.
+  - **The remedy.** Withhold the crate. It's believed, so `believed_only` keeps it.
+- **Any best seller, if most orders are one unrelated item,** as at a fuel station. The other products then all seem to go together. With 30,000 orders of 2 to 7 draws and 100,000 of just fuel, an unrelated best seller is ahead of a weak but believed companion for two to four in ten of the carts that hold another best seller. With 30,000 of fuel, it's none. `believed_only` doesn't help, so don't add the orders of just fuel.
 
 If a pair's orders are larger than every other, and one of the two is also popular in small orders, they look like a crate and a best seller. Forty such orders are still believed. But take the 30,000 orders with milk, soap and 600 of cereal, each of two items. If the 540 with both cereal and milk have ten instead, milk falls behind the soap.
 
-A pair that makes up much of a small shop's trade is found if both are mainstays, unless it's only a little more common than the orders' sizes predict. If they aren't both mainstays, and nearly every order of some size holds both, that size explains their meetings, and two chance meetings can come first. That happens to a burger and fries whose meal has 8 items or more, though not 7. It also happens if they only meet in a meal of five, which is the largest order and about a fifth of them all, while half of the burgers are sold without fries.
+A pair that makes up much of a small shop's trade is found if both are mainstays, unless the orders' sizes explain nearly all of its meetings. The price is that two unrelated mainstays, which just share the larger orders, can be believed too, with a low score. If they aren't both mainstays, and nearly every order of some size holds both, that size explains their meetings, and two chance meetings can come first. That happens to a burger and fries whose meal has 8 items or more, though not 7. It also happens if they only meet in a meal of five, which is the largest order and about a fifth of them all, while half of the burgers are sold without fries.
 
 Meetings in baskets of 128 items or more are only compared with other baskets of about that size. So if one such basket is repeated and there's no other like it, it isn't taken for a bundle. Its items are still suggested for one another, but behind nearly everything else.
 
@@ -169,7 +180,7 @@ On one core, 200,000 orders of ten items from 50,000 products take about 2 secon
 
 Finding the supports visits those meetings at most once more, so you can ask for the full ranking. For a library of 20,000 songs, all 180,000 suggestions take about 0.2 seconds.
 
-Filling looks at every product's count, and only when there's a place to fill. With 50,000 products, filling five places adds about 0.5 ms. That rises to about 1.5 ms if all are withheld, or 3 ms if all tie and were added in reverse order, plus the time that your `allow` takes. Listing all 50,000 as fillers takes about 20 ms.
+Filling looks at every product's count, and only when there's a place to fill. It takes as long as for the most products that you've held at one time. With 50,000 products, filling five places adds about 0.5 ms. That rises to about 1.5 ms if all are withheld, or 3 ms if all tie and were added in reverse order, plus the time that your `allow` takes. Listing all 50,000 as fillers takes about 20 ms.
 
 A basket at the default limit, such as a playlist of 2,000 songs, takes about 0.1 seconds to add and 190 MB to hold. The limit is on each basket and not on their total, so about twenty such playlists with no songs in common fill 4 GB. If you raise the limit to 10,000, one playlist can take 3 seconds and 5 GB.
 
@@ -229,4 +240,4 @@ A refusal's time and memory grow only with the length of the list. Refusing 100,
 - That two items with the same evidence get exactly the same score, whichever items of the basket it comes from. The model finds those ties from whole numbers, and not from the scores. What's proved is that a sum of squares doesn't depend on their order.
 - That `believed_only` keeps the real companions and drops the luck. In two made-up grocers with 30,000 orders, all of about 800 companions keep their places, and none of about 1,700 unrelated items do. Luck can still be believed now and then.
 - That a similarity is from 0 to 1 beyond a billion, and what the proof takes for granted of `exp`.
-- That real companions outrank best sellers, nearly universal items and coincidences. The same goes for a best seller that is a real companion, which has to outrank chance meetings. This is tried on made-up grocers with orders of one size and of many, with and without a few huge ones or a crate, on generated small shops and menus, and on playlists with planted genres, hits and flukes.
+- That real companions outrank best sellers, nearly universal items and coincidences. The same goes for a best seller that is a real companion, which has to outrank chance meetings. This is tried on made-up grocers with orders of one size and of many, with and without a few huge ones or a crate, on generated small shops and menus, and on playlists with planted genres, hits and flukes. It has the limits under "Where a companion can't be told from luck". Their main examples are tested too, and the other figures there were only measured.
