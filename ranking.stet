@@ -23,7 +23,8 @@ fn Recommender.usual_answer(
   chosen = @known_ids(basket, before)
   scores = @scores(chosen)
   best = @best(scores, limit, before, allow)
-  met = @met_by(chosen, Set.of(best.map(candidate => candidate.id)))
+  winners = Set.of(best.map(candidate => candidate.id))
+  met = @met_by(chosen, winners)
   suggestions = best.map(candidate => Suggestion {
     item: @item(candidate.id),
     score: candidate.score,
@@ -33,6 +34,7 @@ fn Recommender.usual_answer(
   prove every at, suggestion in suggestions {
     @has_true_supports(suggestion, basket) and @has_all_supports(suggestion, basket)
   } by {
+    meetings_hold_supports(self, met, chosen, winners, suggestion.supports, best[at].id)
     supports_explain(self, basket, chosen, suggestion, best[at].id, before)
   }
 
@@ -245,12 +247,38 @@ fn Recommender.outranks<Item: Key + Copy + Owned, S: Number>(
 // For each winner, the chosen items that it has met. Trying every chosen item with every winner
 // would take minutes for a large basket's full ranking.
 fn Recommender.met_by(self, chosen: [Id], winners: Set<Id>) -> Map<Id, List<Id>> {
+  proved require chosen.all_distinct(id => id)
+  claim @are_meetings(result, chosen, winners)
+
   var met = Map<Id, List<Id>>()
-  for id in chosen {
-    for winner in @tally.partners_among(id, winners) { met.get_or_insert(winner, []).push(id) }
+  for at, id in chosen {
+    invariant @are_meetings(met, chosen[..at], winners)
+
+    add_to_each(edit met, @tally.partners_among(id, winners), id)
   }
 
   met
+}
+
+fn add_to_each(edit lists: Map<Id, List<Id>>, keys: [Id], id: Id) {
+  proved require keys.all_distinct(key => key)
+  claim every key: Id {
+    list_at(lists, key)
+      == if keys.has(key) { list_at(old lists, key) + [id] } else { list_at(old lists, key) }
+  }
+
+  for at, next in keys {
+    invariant every key: Id {
+      list_at(lists, key)
+        == if keys[..at].has(key) {
+          list_at(old lists, key) + [id]
+        } else {
+          list_at(old lists, key)
+        }
+    }
+
+    lists.get_or_insert(next, []).push(id)
+  }
 }
 
 // Explains a score. It's a second pass, so that only the winners' supports are built.

@@ -90,8 +90,16 @@ fn Band.is_tiny(self) -> Bool { @volume <= 3 * @baskets }
 
 // The baskets of the bands below `first_large_band`.
 fn Sizes.small(self) -> Band {
-  bands = @bands.first_items(first_large_band)
-  Band { baskets: bands.sum(band => band.baskets), volume: bands.sum(band => band.volume) }
+  var small = Band {}
+  for at in 0..min(first_large_band, @bands.size) {
+    invariant small.baskets == @bands[..at].sum(band => band.baskets)
+    invariant small.volume == @bands[..at].sum(band => band.volume)
+
+    small.baskets += @bands[at].baskets
+    small.volume += @bands[at].volume
+  }
+
+  small
 }
 
 // The baskets of one or more bands: those that hold each item of a pair, and all of them.

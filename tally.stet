@@ -75,6 +75,11 @@ pub fn Tally.partners(self, id: Id) -> read Map<Id, Size> { @rows[id].partners }
 
 // Those of its partners that are wanted. It goes through whichever of the two are fewer.
 pub fn Tally.partners_among(self, id: Id, wanted: Set<Id>) -> List<Id> {
+  claim result.all_distinct(other => other)
+  claim every other: Id {
+    result.has(other) == (wanted.has(other) and @partners(id).has(other))
+  }
+
   partners = @partners(id)
   if wanted.size < partners.size {
     wanted.keys().filter(other => partners.has(other))
