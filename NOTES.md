@@ -9,7 +9,7 @@
 3. Nothing that's already in my basket is suggested to me.
 4. A pair seen together fewer times than the minimum never supports a suggestion.
 5. Every suggestion names the items of my basket that support it, with their true counts. A filler has no supports, and a score of 0.
-6. An item that's merely popular doesn't outrank a real companion, whether my orders are of one size or of many, unless the counts can't tell them apart. That's known to happen in three ways. A crate that only large orders take can outrank a companion that's a best seller, whatever the orders' sizes, unless I withhold it. A bag that some orders never take can outrank a very rare companion, unless I withhold it. And where most orders are one unrelated item, any best seller can outrank a weak companion. README.md says when and how often, under "Where a companion can't be told from luck".
+6. An item that's merely popular doesn't outrank a real companion, whether my orders are of one size or of many, unless the counts can't tell them apart. That's known to happen in three ways. A crate that only large orders take can outrank a companion that's a best seller, whatever the orders' sizes, unless I withhold it. A bag that some orders never take can outrank a companion that's in only a small share of my item's orders, unless I withhold it. And where most orders are one unrelated item, any best seller can outrank a weak companion. README.md says when and how often, under "Where a companion can't be told from luck".
 7. A couple of chance meetings don't outrank a steady companion, even where that pair makes up much of a small shop's trade. That doesn't cover a companion with too few orders to be believed, or one whose meetings the orders' sizes or its own popularity nearly all explain. A handful of chance meetings can outrank even a believed companion that's a best seller, and often do with long playlists from a large catalog. With `believed_only` on, only luck that's strong enough to be believed can. README.md says when and how often, in the same section.
 8. An item that's in every basket is never suggested, even as a filler, and supports nothing.
 9. A similarity is from 0 to 1, and the same in either order.

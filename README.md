@@ -100,7 +100,7 @@ The limit only decides what `add` accepts. If you lower it, larger baskets that 
     by_count    = first × second / baskets
     fewest      = min(first × second's volume, second × first's volume) / the whole volume
     most        = the same, with max
-    by_volume   = fewest, adjusted for each band of sizes, and for two mainstays, as below
+    by_volume   = fewest, adjusted for each band of sizes, and for a main pair, as below
     excess      = together - max(by_count, by_volume)      the meetings beyond chance
     correlation = excess × baskets / √(first × (baskets - first) × second × (baskets - second))
     surprise    = excess / together
@@ -117,13 +117,13 @@ Baskets are also counted in bands of size 1, 2 to 3, 4 to 7 and so on. `by_volum
 2. Its baskets have 8 items or more. The band's `fewest` is added, with its whole volume raised by 32 times its smallest size, and by one for each basket. The sum is then kept between the group's `fewest` and `most`.
 3. Otherwise `by_volume` becomes the group's `fewest`.
 
-A basket is small if it has under 8 items. An item is a **mainstay** if most of its baskets are small, and it makes up much of the small baskets' volume: either its count in them is at least an eighth of that volume, or its volume in them is at least half. For two mainstays, whatever `by_volume` has over `by_count` is then multiplied by 1 - share, where share is the lower of their two volumes in small baskets, over that of all small baskets. If either item's small baskets average three items or fewer, share is 1.
+A basket is small if it has under 8 items. An item is a **mainstay** if most of its baskets are small, and it makes up much of the small baskets' volume: either its count in them is at least an eighth of that volume, or its volume in them is at least half. Two mainstays are a **main pair** if neither is in more than twice as many baskets as the other. For those, whatever `by_volume` has over `by_count` is then multiplied by 1 - share, where share is the lower of their two volumes in small baskets, over that of all small baskets. If either item's small baskets average three items or fewer, share is 1.
 
 Each figure is rounded up to a multiple of 1 / the volume of all the baskets.
 
 The four kinds of basket hold both items, just the first, just the second, or neither. `seen` is how many there are of a kind. `predicted` is that less the excess for both and neither, and that plus the excess for the other two.
 
-- `by_count` and `by_volume` are how often chance would have the two items meet. `by_volume` allows for large orders, where best sellers meet everything. Step 1 keeps a few wholesale orders, or playlists of a whole library, from swamping the rest. Step 2 holds back an item that only large orders take, such as a crate or a free gift. If all the baskets are one size, `by_count` decides. Sizes count for less with two mainstays, such as a burger and fries on a small menu, since their orders are larger just because they hold both.
+- `by_count` and `by_volume` are how often chance would have the two items meet. `by_volume` allows for large orders, where best sellers meet everything. Step 1 keeps a few wholesale orders, or playlists of a whole library, from swamping the rest. Step 2 holds back an item that only large orders take, such as a crate or a free gift. If all the baskets are one size, `by_count` decides. Sizes count for less with a main pair, such as a burger and fries on a small menu, since their orders are larger just because they hold both.
 - `surprise` is the share of the meetings that chance doesn't explain. It holds back an item that nearly everyone takes.
 - `luck` is a rough measure of how readily some pair in a shop of this size would get such an excess by accident. It falls steeply as evidence builds up, so a best seller with hundreds of meetings comes ahead of an oddity with a handful.
 - `trust` holds back a pair that has met only a few times, or may just have been lucky. With few baskets, every score is small, so compare scores with one another and not with a fixed number.
@@ -152,22 +152,22 @@ Take 30,000 orders, with milk in 70% of them and in 90% of those with cereal, an
 
 **With long playlists and a large catalog, luck often beats a believed hit.** Each song then meets thousands of rare ones, and some of those meet it in nearly all of their few playlists. Take 20,000 playlists of 10 to 120 draws from 50,000 songs, where 50 songs each pull a hit into six playlists in ten.
 - **How often.** Luck is first for one to three in ten of the songs whose hit is believed. It has mostly met the song 4 to 6 times. For one song, a song that met it in its only 4 playlists is ahead of the hit that met it 1,281 times.
-- **When.** It was 2 to 4 songs in 100 with up to 80 draws, none with up to 40, and none with a catalog of 2,000. Twice the playlists left it at about one in ten. It didn't happen to companions that aren't hits.
+- **When.** It was 2 to 4 songs in 100 with up to 80 draws, none in 30,000 orders of 2 to 40 draws, and none with a catalog of 2,000. Twice the playlists left it at about one in ten. It didn't happen to companions that aren't hits.
 - **The remedy.** Turn `believed_only` on. That leaves up to 5 songs in 100 whose luck was strong enough to be believed too.
 
 A few meetings can also be enough for two rare items, even if the orders are identical. In that shop, candles that are in just 4 orders, all with caviar, come before the milk for a cart of cereal and caviar.
 
 An item that goes with every product alike can still pass for a companion:
-- **A bag, if some orders never take one.** Say that a tenth of the orders are a voucher and a card, and the rest take a bag, including the three in ten with pasta. Sauce that met the pasta 20 times is ahead of the bag in 40,000 orders, but behind it in 100,000. Such a bag is believed, so `believed_only` keeps it, even where it drops a sauce that was ahead. Withhold the bag.
+- **A bag, if some orders never take one.** Say that a tenth of the orders are a voucher and a card, and the rest take a bag, including the three in ten with pasta. Sauce that met the pasta 20 times is ahead of the bag in 40,000 orders, but behind it in 100,000. If the pasta is in six orders in ten, it and the bag look like a small shop's main pair, and the bag is ahead even in 1,000. Such a bag is believed, so `believed_only` keeps it, even where it drops a sauce that was ahead. Withhold the bag.
 - **A crate that only large orders take, whether the orders are close in size or not.** Sizes within one band, or under 8, aren't told apart. So if only the larger orders of a band take a crate, it's a little similar to every common product, and that adds up over a cart.
   - **How often.** Take 30,000 orders of 2 to 40 draws from 2,000 products, with a crate in each of 25 items or more, where the companions are best sellers. The crate is first for about one small cart in ten (2 to 14 in 100). It's ahead of a believed companion for 5 to 10 carts in 100 with two draws, 13 to 21 with four, and about 30 with sixteen. More orders don't help.
-  - **When.** It's worst if the crate starts in the middle of a band, such as 16 to 31. With four draws, it was ahead for 6 to 9 carts in 100 if it started at 20 items, up to 4 at 16, and none at 32. With orders that are all of about 17 to 30 items, it also happens to carts of one product. It didn't happen to companions that aren't best sellers.
+  - **When.** It's worst if the crate starts in the middle of a band, as 25 is in that of 16 to 31. With four draws, it was ahead for 6 to 9 carts in 100 if it started at 20 items, up to 4 at 16, and none at 32. With orders that are all of about 17 to 30 items, it also happens to carts of one product. It didn't happen to companions that aren't best sellers.
   - **The remedy.** Withhold the crate. It's believed, so `believed_only` keeps it.
 - **Any best seller, if most orders are one unrelated item,** as at a fuel station. The other products then all seem to go together. With 30,000 orders of 2 to 7 draws and 100,000 of just fuel, an unrelated best seller is ahead of a weak but believed companion for two to four in ten of the carts that hold another best seller. With 30,000 of fuel, it's none. `believed_only` doesn't help, so don't add the orders of just fuel.
 
 If a pair's orders are larger than every other, and one of the two is also popular in small orders, they look like a crate and a best seller. Forty such orders are still believed. But take the 30,000 orders with milk, soap and 600 of cereal, each of two items. If the 540 with both cereal and milk have ten instead, milk falls behind the soap.
 
-A pair that makes up much of a small shop's trade is found if both are mainstays, unless the orders' sizes explain nearly all of its meetings. The price is that two unrelated mainstays, which just share the larger orders, can be believed too, with a low score. If they aren't both mainstays, and nearly every order of some size holds both, that size explains their meetings, and two chance meetings can come first. That happens to a burger and fries whose meal has 8 items or more, though not 7. It also happens if they only meet in a meal of five, which is the largest order and about a fifth of them all, while half of the burgers are sold without fries.
+A pair that makes up much of a small shop's trade is found if it's a main pair, unless the orders' sizes explain nearly all of its meetings. The price is that two unrelated mainstays, which just share the larger orders, can be believed too, with a low score. If it isn't a main pair, and nearly every order of some size holds both, that size explains their meetings, and two chance meetings can come first. That happens to a burger and fries whose meal has 8 items or more, though not 7. It also happens if they only meet in a meal of five, which is the largest order and about a fifth of them all, while half of the burgers are sold without fries.
 
 Meetings in baskets of 128 items or more are only compared with other baskets of about that size. So if one such basket is repeated and there's no other like it, it isn't taken for a bundle. Its items are still suggested for one another, but behind nearly everything else.
 

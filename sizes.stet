@@ -55,9 +55,12 @@ pub fn chance_meetings(first: Sizes, second: Sizes, all: Sizes) -> i128 {
 
   whole = Group { first: first.total, second: second.total, all: all.total }
   by_size = meetings_below(all.bands.size, whole, first, second, all)
-  if not (is_mainstay(second, all) and is_mainstay(first, all)) { return by_size }
+
+  // An item that's far more common than the other may be a bag, which the sizes help to hold back.
+  is_even = max(first.total.baskets, second.total.baskets) <= 2 * whole.rarer()
+  if not (is_even and is_mainstay(second, all) and is_mainstay(first, all)) { return by_size }
   small = Group { first: first.small(), second: second.small(), all: all.small() }
-  for_mainstays(by_size, whole, small)
+  for_main_pair(by_size, whole, small)
 }
 
 // Whether the item is mostly in small baskets, and makes up much of them: it's an eighth of what
@@ -71,7 +74,7 @@ fn is_mainstay(item: Sizes, all: Sizes) -> Bool {
 // Two mainstays set the small baskets' sizes themselves, since an order has two items because it
 // has a burger and fries. So what the sizes add to the plain counts' figure is cut by the pair's
 // share of those baskets. If they hold little else, none of it is kept.
-fn for_mainstays(by_size: i128, whole: Group, small: Group) -> i128 {
+fn for_main_pair(by_size: i128, whole: Group, small: Group) -> i128 {
   proved require 0 <= by_size <= i128(1) << 120
   claim never panics
   claim result >= 0

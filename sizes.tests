@@ -95,3 +95,10 @@ test "for other mainstays, what the sizes add is cut by the pair's share of the 
   mainstay = sizes_of([(30, 4)])
   expect chance_meetings(mainstay, mainstay, sizes_of([(30, 4), (120, 1)])) == 6 * 240 + 9 * 120
 }
+
+test "nothing is cut if one mainstay is in more than twice as many baskets as the other" {
+  all = sizes_of([(61, 2), (39, 1)])
+  rarer = sizes_of([(30, 2)])
+  expect chance_meetings(sizes_of([(60, 2)]), rarer, all) == 60 * 30 * 161 / 100
+  expect chance_meetings(sizes_of([(61, 2)]), rarer, all) == 61 * 60
+}

@@ -383,14 +383,27 @@ test "two rare items pass for companions where the README says" {
 
 test "the bag passes for a companion where the README says" {
   thousands = each(40, 100)
+  bagless = each("voucher", "voucher card")
   shop = shop_of([
     (20, "bag pasta sauce"),
     (300 * thousands - 20, "bag pasta"),
     (600 * thousands, "bag bread"),
-    (100 * thousands, "voucher card"),
+    (100 * thousands, bagless),
   ])
 
-  expect first_for(shop, "pasta") == if thousands == 40 { "sauce" } else { "bag" }
+  is_bag_first = thousands == 100 and bagless == "voucher card"
+  expect first_for(shop, "pasta") == if is_bag_first { "bag" } else { "sauce" }
+}
+
+test "the bag and the pasta pass for a main pair where the README says" {
+  pasta = each(400, 600)
+  shop = shop_of([
+    (20, "bag pasta sauce"),
+    (pasta - 20, "bag pasta"),
+    (900 - pasta, "bag bread"),
+    (100, "voucher"),
+  ])
+  expect first_for(shop, "pasta") == if pasta == 400 { "sauce" } else { "bag" }
 }
 
 test "a companion that's only met in the largest orders is lost where the README says" {

@@ -86,7 +86,8 @@ fn Model.beyond_landings(self, a: Int, b: Int) -> Int {
   }
 
   counts = @counts(a, b)
-  if @is_mainstay(a) and @is_mainstay(b) {
+  is_even = counts.first <= 2 * counts.second and counts.second <= 2 * counts.first
+  if is_even and @is_mainstay(a) and @is_mainstay(b) {
     small = @baskets.filter(held => held.size < 8)
     own = [a, b].map(item => small.filter(held => held.has(item)))
     others = volume(small) - min(volume(own[0]), volume(own[1]))
