@@ -1,20 +1,13 @@
-// Makes a recommender from baskets that are written as words, such as "tea milk".
-fn shop_of(baskets: [Str], settings: Settings = Settings {}) -> Recommender<Text> {
-  var shop = Recommender<Text>.new(settings)
-  for words in baskets { shop.add(basket(words)) }
-  shop
-}
-
-fn basket(words: Str) -> List<Text> { words.words().map(word => Text(word)) }
+import ./tests/words { add_times, basket, items, shop_of, supporters }
 
 test "repeats within a basket count once" {
-  shop = shop_of(["tea tea milk tea milk", "tea", "jam"])
+  shop = shop_of([(1, "tea tea milk tea milk"), (1, "tea"), (1, "jam")])
   expect shop.counts("tea", "milk") == Counts { together: 1, first: 2, second: 1, baskets: 3 }
   expect shop.counts("tea", "soap") == Counts { together: 0, first: 2, second: 0, baskets: 3 }
 }
 
 test "a basket is removed by its items, in any order, once for each time that it was added" {
-  var shop = shop_of(["tea milk", "milk tea", "tea jam"])
+  var shop = shop_of([(1, "tea milk"), (1, "milk tea"), (1, "tea jam")])
   shop.remove(basket("milk milk tea"))
   expect shop.counts("tea", "milk") == Counts { together: 1, first: 2, second: 1, baskets: 2 }
   shop.remove(basket("tea milk"))
@@ -23,7 +16,7 @@ test "a basket is removed by its items, in any order, once for each time that it
 }
 
 test "a removal is refused, and changes nothing, unless that very basket is held" {
-  var shop = shop_of(["tea milk jam", "bread"])
+  var shop = shop_of([(1, "tea milk jam"), (1, "bread")])
   before = shop
   unknown = each("tea milk", "tea milk jam bread", "tea milk jam soap", "soap")
   expect shop.remove(basket(unknown)) fails UnknownBasket {}
@@ -31,7 +24,7 @@ test "a removal is refused, and changes nothing, unless that very basket is held
 }
 
 test "an empty basket is ignored" {
-  var shop = shop_of(["", "tea"])
+  var shop = shop_of([(1, ""), (1, "tea")])
   expect shop.basket_count() == 1
   shop.remove([])
   shop.remove([])
@@ -39,7 +32,7 @@ test "an empty basket is ignored" {
 }
 
 test "an item that has gone is forgotten, and a new one inherits none of its counts" {
-  var shop = shop_of(["tea milk", "tea"])
+  var shop = shop_of([(1, "tea milk"), (1, "tea")])
   milk = shop.catalog.id_of("milk")
   shop.remove(basket("tea milk milk"))
   shop.add(basket("soap"))
@@ -48,7 +41,7 @@ test "an item that has gone is forgotten, and a new one inherits none of its cou
 }
 
 test "a similarity follows the baskets and the settings" {
-  var shop = shop_of(["tea milk", "jam", "soap"], Settings { shrinkage: 1 })
+  var shop = shop_of([(1, "tea milk"), (1, "jam"), (1, "soap")], Settings { shrinkage: 1 })
   expect shop.similarity("tea", "milk") == 0.0
   shop.add(basket("tea milk"))
 
@@ -68,29 +61,22 @@ test "a similarity follows the baskets and the settings" {
   expect shop.similarity("tea", "milk") == 0.0
 }
 
-fn suggested(shop: Recommender<Text>, words: Str, limit: Size = 10) -> Text {
-  shop.recommend(basket(words), limit).map(suggestion => suggestion.item).join(" ")
-}
-
 // Everyone takes a bag, and pasta has met soap just once.
 fn grocer() -> Recommender<Text> {
   shop_of([
-    "bag pasta sauce cheese",
-    "bag pasta sauce cheese",
-    "bag pasta sauce soap",
-    "bag wine cheese",
-    "bag wine cheese",
-    "bag tea milk",
-    "bag tea milk",
-    "bag tea",
-    "bag milk",
-    "bag",
+    (2, "bag pasta sauce cheese"),
+    (1, "bag pasta sauce soap"),
+    (2, "bag wine cheese"),
+    (2, "bag tea milk"),
+    (1, "bag tea"),
+    (1, "bag milk"),
+    (1, "bag"),
   ])
 }
 
 test "companions are suggested, but not the bag or the coincidence" {
-  expect suggested(grocer(), "pasta") == "sauce cheese"
-  expect suggested(grocer(), "bag") == ""
+  expect items(grocer().recommend(["pasta"])) == "sauce cheese"
+  expect items(grocer().recommend(["bag"])) == ""
 }
 
 test "a suggestion has its supports, strongest first, with their counts" {
@@ -115,30 +101,32 @@ test "a suggestion has its supports, strongest first, with their counts" {
 }
 
 test "nothing that's in the basket is suggested" {
-  expect suggested(grocer(), "pasta sauce") == "cheese"
-  expect suggested(grocer(), "pasta sauce cheese wine") == ""
+  expect items(grocer().recommend(basket("pasta sauce"))) == "cheese"
+  expect items(grocer().recommend(basket("pasta sauce cheese wine"))) == ""
 }
 
 test "a pair below the minimum adds nothing, even to an item that's suggested anyway" {
   var shop = grocer()
   expect shop.recommend(basket("pasta soap")) == shop.recommend(basket("pasta"))
   shop.settings.min_together = 1
-  expect shop.recommend(basket("pasta soap"))[0].supports.map(it => it.item) == ["pasta", "soap"]
+  expect supporters(shop.recommend(basket("pasta soap"))[0]) == "pasta soap"
   shop.settings.min_together = 3
-  expect suggested(shop, "pasta") == "sauce"
+  expect items(shop.recommend(["pasta"])) == "sauce"
 }
 
 test "repeats and unknown items in the basket change nothing" {
   shop = grocer()
   expect shop.recommend(basket("wine caviar pasta wine")) == shop.recommend(basket("pasta wine"))
-  expect suggested(shop, "caviar") == "" and suggested(shop, "") == ""
-  expect suggested(shop_of([]), "pasta") == ""
+  expect items(shop.recommend(["caviar"])) == ""
+  expect items(shop.recommend([])) == ""
+  expect items(shop_of([]).recommend(["pasta"])) == ""
 }
 
 test "the limit keeps the best, and ties go in the items' order" {
-  shop = shop_of(["tea z m a", "tea z m a", "soap"])
-  expect suggested(shop, "tea", 0) == "" and suggested(shop, "tea", 2) == "a m"
-  expect suggested(shop, "tea", 1 << 56) == "a m z"
+  shop = shop_of([(2, "tea z m a"), (1, "soap")])
+  expect items(shop.recommend(["tea"], limit: 0)) == ""
+  expect items(shop.recommend(["tea"], limit: 2)) == "a m"
+  expect items(shop.recommend(["tea"], limit: 1 << 56)) == "a m z"
 }
 
 type Herb = thyme | basil | sage | mint | dill
@@ -154,7 +142,12 @@ test "items with no order of their own have their ties broken by the caller" {
 }
 
 test "the README's example suggests just the sauce" {
-  var shop = shop_of(["bag pasta sauce", "bag pasta sauce soap", "bag tea milk", "bag tea"])
+  var shop = shop_of([
+    (1, "bag pasta sauce"),
+    (1, "bag pasta sauce soap"),
+    (1, "bag tea milk"),
+    (1, "bag tea"),
+  ])
   shop.remove(basket("tea bag"))
   [sauce] = shop.recommend(["pasta"]) else panic("there's one suggestion")
   expect sauce.item == "sauce"
@@ -165,14 +158,15 @@ test "the README's example suggests just the sauce" {
 // different one of them most often. A float's sum depends on its order, which mustn't show.
 test "items with the same evidence tie, whichever items of the basket it comes from" {
   meetings = [each(2..5), each(5..8), each(8..11)]
-  var shop = shop_of(List.filled(200, "bread milk"))
+  var shop = shop_of([(200, "bread milk")])
   for row, chosen in ["a", "b", "c"] {
     for column, other in ["x", "y", "z"] {
-      for _ in 0..meetings[(row + column) % 3] { shop.add([Text(chosen), Text(other)]) }
+      add_times(edit shop, meetings[(row + column) % 3], "{chosen} {other}")
     }
   }
 
-  expect suggested(shop, "a b c") == "x y z" and suggested(shop, "a b c", 1) == "x"
+  expect items(shop.recommend(basket("a b c"))) == "x y z"
+  expect items(shop.recommend(basket("a b c"), limit: 1)) == "x"
   best = shop.recommend(basket("a b c"))
   expect best.all(suggestion => suggestion.score == best[0].score)
 }
@@ -180,14 +174,15 @@ test "items with the same evidence tie, whichever items of the basket it comes f
 // Three meetings are barely beyond chance here, so one support is about 1e-16 of the others.
 test "items with the same evidence tie, even if some of it is very faint" {
   meetings = [3, 25, 17, 17]
-  var shop = shop_of(List.filled(1035, "bread milk"))
+  var shop = shop_of([(1035, "bread milk")])
   for row, chosen in ["a", "b", "c", "d"] {
     for column, other in ["w", "x", "y", "z"] {
-      for _ in 0..meetings[(row + column) % 4] { shop.add([Text(chosen), Text(other)]) }
+      add_times(edit shop, meetings[(row + column) % 4], "{chosen} {other}")
     }
   }
 
-  expect suggested(shop, "a b c d") == "w x y z" and suggested(shop, "a b c d", 1) == "w"
+  expect items(shop.recommend(basket("a b c d"))) == "w x y z"
+  expect items(shop.recommend(basket("a b c d"), limit: 1)) == "w"
 }
 
 fn songs_up_to(last: Size) -> List<Int> { List.filled_by(last, at => at + 1) }
@@ -206,7 +201,7 @@ test "a higher limit lets a longer playlist in" {
 }
 
 test "repeats don't count toward the limit, and nothing of a refused basket is remembered" {
-  var shop = shop_of(["a b c a b c a"], Settings { max_basket_size: 3 })
+  var shop = shop_of([(1, "a b c a b c a")], Settings { max_basket_size: 3 })
   before = shop
   expect shop.add(basket("a b c d d")) fails BasketTooLarge { size: 4, limit: 3 }
   expect shop.count_together("a", "b") == 1 and shop.count("d") == 0
@@ -215,7 +210,7 @@ test "repeats don't count toward the limit, and nothing of a refused basket is r
 }
 
 test "with a limit of 1, only empty baskets and single items get through" {
-  var shop = shop_of(["", "a a"], Settings { max_basket_size: 1 })
+  var shop = shop_of([(1, ""), (1, "a a")], Settings { max_basket_size: 1 })
   expect shop.add(basket("a b")) fails BasketTooLarge { size: 2, limit: 1 }
   expect shop.basket_count() == 1
 }
@@ -227,22 +222,23 @@ test "a refusal's message has the size and the limit" {
 }
 
 test "an enormous basket is refused, and the suggestions stay as they were" {
-  var shop = shop_of(["bag pasta sauce", "bag pasta sauce soap", "bag tea milk"])
+  var shop = shop_of([(1, "bag pasta sauce"), (1, "bag pasta sauce soap"), (1, "bag tea milk")])
   before = shop.recommend(["pasta"])
   enormous = basket("pasta sauce") + List.filled_by(99_998, at => "item {at}")
   expect shop.add(enormous) fails BasketTooLarge { size: 100_000, limit: 2000 }
-  expect shop.recommend(["pasta"]) == before and suggested(shop, "pasta") == "sauce"
+  expect shop.recommend(["pasta"]) == before and items(shop.recommend(["pasta"])) == "sauce"
   expect before[0].supports.map(support => support.counts)
     == [Counts { together: 2, first: 2, second: 2, baskets: 3 }]
 }
 
 test "a basket that's over a lowered limit still counts, and can be asked about and removed" {
-  var shop = shop_of(["a b c d e", "a b c d e", "x", "x", "x"], Settings { max_basket_size: 5 })
+  var shop = shop_of([(2, "a b c d e"), (3, "x")], Settings { max_basket_size: 5 })
   before = shop.recommend(basket("a b c d"))
   counts = Counts { together: 2, first: 2, second: 2, baskets: 5 }
   shop.settings.max_basket_size = 2
-  expect shop.recommend(basket("a b c d")) == before and suggested(shop, "a b c d") == "e"
-  expect before[0].supports.map(support => support.item) == basket("a b c d")
+  expect shop.recommend(basket("a b c d")) == before
+  expect items(shop.recommend(basket("a b c d"))) == "e"
+  expect supporters(before[0]) == "a b c d"
   expect before[0].supports.all(support => support.counts == counts)
 
   shop.remove(basket("e d c b a"))

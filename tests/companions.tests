@@ -4,9 +4,8 @@ import together { Counts, Recommender }
 import ./grocer {
   Grocer, best_selling_companions, crate, neighboring_companions, own_companions, weak_companions,
 }
-import ./pasta { basket, shop_of }
-
-fn first_for(shop: Recommender<Text>, cart: Str) -> Text { shop.recommend(basket(cart))[0].item }
+import ./shops { dairy }
+import ./words { basket, first_for, outranks, padded, shop_of }
 
 test "the sauce comes before the bag that nine orders in ten take" {
   bagless = each("voucher", "voucher card")
@@ -31,15 +30,7 @@ test "a popular item that's a real companion keeps its place" {
 }
 
 test "the milk that most orders take comes before the soap that met the cereal six times" {
-  shop = shop_of([
-    (540, "cereal milk"),
-    (6, "cereal soap"),
-    (54, "cereal bread"),
-    (34, "soap bread"),
-    (20_460, "milk bread"),
-    (8906, "bread eggs"),
-  ])
-
+  shop = dairy(cereal: 600, soap: 40, cereal_and_soap: 6)
   best = shop.recommend(["cereal"])[0]
   expect best.item == "milk"
   expect best.supports.map(support => support.item) == ["cereal"]
@@ -61,9 +52,6 @@ test "the sauce comes before the soap that's only ever been seen with the caviar
   expect first_for(shop, "pasta caviar") == "sauce"
 }
 
-// This many items, which are in no order but those with the same label.
-fn stock(label: Str, count: Int) -> Text { List.filled_by(count, at => "{label}{at}").join(" ") }
-
 test "the sauce is still first after one order of a thousand items takes it and the pasta" {
   shop = shop_of([
     (30, "pasta sauce"),
@@ -71,17 +59,10 @@ test "the sauce is still first after one order of a thousand items takes it and 
     (68, "pasta"),
     (30, "sauce"),
     (870, "bread"),
-    (1, "pasta sauce {stock("tin", 998)}"),
+    (1, padded("pasta sauce", "tin", 998)),
   ])
 
   expect first_for(shop, "pasta") == "sauce"
-}
-
-// Whether the companion is suggested, and the rival is either behind it or left out.
-fn outranks(shop: Recommender<Text>, cart: Str, companion: Str, rival: Str) -> Bool {
-  items = shop.recommend(basket(cart)).map(suggestion => suggestion.item)
-  place = items.find(Text(companion)) else return false
-  not items[..place].has(Text(rival))
 }
 
 type Draws = Int where 1 <= it <= 40
@@ -234,7 +215,7 @@ test "a few orders of any size, whatever they take, don't cost a steady companio
   ])
 
   for at, order in bulk {
-    var items = basket(stock("aisle{at}-", order.others))
+    var items = basket(padded("", "aisle{at}-", order.others))
     if order.has_pasta { items.push("pasta") }
     if order.has_sauce { items.push("sauce") }
     shop.add(items)
@@ -280,7 +261,7 @@ test "meetings in orders of the whole catalog don't outrank a companion" (
 // An album is only ever bought whole, but two of its songs are also bought alone.
 test "a bundle that's larger than every other order is still evidence" {
   shop = shop_of([
-    (40, "hit single {stock("song", each(6, 14, 30, 100))}"),
+    (40, padded("hit single", "song", each(6, 14, 30, 100))),
     (10, "hit"),
     (10, "single"),
     (2, "hit soap"),
@@ -301,7 +282,7 @@ test "a large bundle outranks chance meetings, however popular one of its items 
 ) {
   set_time_limit(120s)
   shop = shop_of([
-    (40, "hit {stock("song", size - 1)}"),
+    (40, padded("hit", "song", size - 1)),
     (plays, "hit bread"),
     (2, "hit soap"),
     (5000, "bread milk"),
@@ -352,19 +333,6 @@ test "a popular companion outranks a handful of chance meetings with anything in
   expect first_for(shop, "cereal caviar") == "milk"
 }
 
-// Milk is in 70% of 30,000 orders, and in 90% of those with cereal.
-fn dairy(cereal: Int, soap: Int, cereal_and_soap: Int) -> Recommender<Text> {
-  with_milk = cereal * 9 / 10
-  shop_of([
-    (with_milk, "cereal milk"),
-    (cereal_and_soap, "cereal soap"),
-    (cereal - with_milk - cereal_and_soap, "cereal bread"),
-    (soap - cereal_and_soap, "soap bread"),
-    (21_000 - with_milk, "milk bread"),
-    (9000 - (cereal - with_milk) - (soap - cereal_and_soap), "bread eggs"),
-  ])
-}
-
 test "the limit between a companion and luck lies where the README says" {
   expect first_for(dairy(cereal: 50, soap: 40, cereal_and_soap: 2), "cereal") == "soap"
   expect first_for(dairy(cereal: 110, soap: 40, cereal_and_soap: 2), "cereal") == "milk"
@@ -408,21 +376,13 @@ test "the bag and the pasta pass for a main pair where the README says" {
 
 test "a companion that's only met in the largest orders is lost where the README says" {
   extras = each(0, 8)
-  shop = shop_of([
-    (540, "cereal milk {stock("extra", extras)}"),
-    (6, "cereal soap"),
-    (54, "cereal bread"),
-    (34, "soap bread"),
-    (20_460, "milk bread"),
-    (8906, "bread eggs"),
-  ])
-
+  shop = dairy(cereal: 600, soap: 40, cereal_and_soap: 6, extras)
   expect outranks(shop, "cereal", "milk", "soap") == (extras == 0)
 }
 
 test "a repeated basket stops being a bundle at the size that the README says" {
   size = each(127, 128)
-  shop = shop_of([(40, "hit {stock("song", size - 1)}"), (2, "hit soap"), (5000, "bread milk")])
+  shop = shop_of([(40, padded("hit", "song", size - 1)), (2, "hit soap"), (5000, "bread milk")])
   expect first_for(shop, "hit") == if size < 128 { "song0" } else { "soap" }
   expect shop.recommend(["hit"], limit: 200).size == size
 }

@@ -2,28 +2,15 @@
 // baskets, milk in 852, pasta in 112, cheese in 60, sauce in 40, wine in 33, basil and pesto in 23
 // each, and soap in 2.
 
-import together { Recommender, Suggestion }
-import ./pasta { add_times, basket, pasta_shop }
-
-// Only a filler is shown without its score.
-fn shown(answer: [Suggestion<Text>]) -> Text {
-  answer
-    .map(it => {
-      is_filler = it.score == 0.0 and it.supports.is_empty()
-      if is_filler { it.item } else { "{it.item} {it.score.to_fixed(4)}" }
-    })
-    .join(", ")
-}
-
-fn filled(shop: Recommender<Text>, words: Str, limit: Size) -> Text {
-  shown(shop.recommend(basket(words), limit, fill: true))
-}
+import together { Recommender }
+import ./shops { pasta_shop }
+import ./words { add_times, basket, filled, scores }
 
 test "an empty cart or a new product gets the best sellers, but only if the request asks" {
   shop = pasta_shop()
-  words = each("", "truffle")
-  expect filled(shop, words, 3) == "bread, milk, pasta"
-  expect shop.recommend(basket(words), limit: 3).is_empty()
+  cart = each("", "truffle")
+  expect filled(shop, cart, 3) == "bread, milk, pasta"
+  expect shop.recommend(basket(cart), limit: 3).is_empty()
 }
 
 test "fillers follow the usual suggestions, and a pair that isn't believed doesn't stop one" {
@@ -46,7 +33,7 @@ test "a full answer is left as it is, and a longer one stops when the items run 
 test "fillers that tie go in the items' order, or in the caller's" {
   shop = pasta_shop()
   expect filled(shop, "", 7) == "bread, milk, pasta, cheese, sauce, wine, basil"
-  expect shown(shop.recommend_with([], (a, b) => a > b, limit: 7, fill: true))
+  expect scores(shop.recommend_with([], (a, b) => a > b, limit: 7, fill: true))
     == "bread, milk, pasta, cheese, sauce, wine, pesto"
 }
 
@@ -59,7 +46,7 @@ test "nor does one that's withheld or refused" {
   shop.withhold("bread")
   refused = basket("milk cheese")
   answer = shop.recommend(["wine"], limit: 3, allow: item => not refused.has(item), fill: true)
-  expect shown(answer) == "pesto 0.0002, pasta, sauce"
+  expect scores(answer) == "pesto 0.0002, pasta, sauce"
 }
 
 test "fillers follow the baskets as they come and go, and a repeat counts once" {

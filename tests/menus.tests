@@ -1,25 +1,8 @@
 // A small shop's main pair goes together, though it makes up much of the trade.
 
 import together { Counts, Recommender }
-import ./pasta { add_times, items, shop_of }
-
-// It has this many times of every order but the soap's.
-fn diner(meal: Str, meals: Int, burgers: Int, times: Int = 1) -> Recommender<Text> {
-  var shop = Recommender<Text>.new()
-  for (count, words) in [
-    (meals, meal),
-    (burgers, "burger"),
-    (100, "fries"),
-    (100, "coffee"),
-    (20, "coffee cake"),
-    (100, "tea scone jam cream butter"),
-  ] {
-    add_times(edit shop, count * times, words)
-  }
-
-  add_times(edit shop, 2, "burger soap")
-  shop
-}
+import ./shops { diner }
+import ./words { add_times, items, outranks, padded, shop_of }
 
 test "a burger gets fries before the soap that met it twice, however long the shop has traded" {
   times = each(1, 100)
@@ -73,18 +56,6 @@ type Orders { share: Percent, sides: Sides }
 type Trade = List<(Count, SmallSize)> where it.size <= 3
 type Catering { orders: FewOrders, size: LargeSize, has_burger: Bool, has_fries: Bool }
 
-// The words, and this many more items whose names begin with the label.
-fn padded(words: Str, label: Str, count: Int) -> Text {
-  "{words} {List.filled_by(count, at => "{label}{at}").join(" ")}"
-}
-
-fn expect_fries_before_soap(take shop: Recommender<Text>) {
-  add_times(edit shop, 2, "burger soap")
-  ranking = shop.recommend(["burger"], limit: 1000).map(suggestion => suggestion.item)
-  place = ranking.find("fries") else panic("the fries are left out")
-  expect not ranking[..place].has("soap")
-}
-
 // Each of the two is in about two thirds of the other's orders or more, and a third of the rest or
 // fewer.
 test "two chance meetings don't outrank a steady companion, whatever share of the trade it is" (
@@ -111,7 +82,8 @@ test "two chance meetings don't outrank a steady companion, whatever share of th
   burger = if catering.has_burger { "burger" } else { "" }
   both = if catering.has_fries { "{burger} fries" } else { burger }
   add_times(edit shop, catering.orders, padded(both, "tray", catering.size))
-  expect_fries_before_soap(shop)
+  add_times(edit shop, 2, "burger soap")
+  expect outranks(shop, "burger", "fries", "soap", limit: 1000)
 }
 
 // Here most burgers may be sold alone, and most fries too.
@@ -125,18 +97,28 @@ test "nor do they where orders have one or two items, and fries are 25 points li
   with_burger = 100 * meals / (meals + burgers)
   if with_burger < 25 or 100 * fries >= (with_burger - 25) * (fries + coffees + 100) { return }
 
-  var shop = Recommender<Text>.new()
-  add_times(edit shop, meals, "burger fries")
-  add_times(edit shop, burgers, "burger")
-  add_times(edit shop, fries, "fries")
-  add_times(edit shop, coffees + 100, "coffee")
-  expect_fries_before_soap(shop)
+  shop = shop_of([
+    (meals, "burger fries"),
+    (burgers, "burger"),
+    (fries, "fries"),
+    (coffees + 100, "coffee"),
+    (2, "burger soap"),
+  ])
+
+  expect outranks(shop, "burger", "fries", "soap", limit: 1000)
 }
 
 // A long search with the test above found this one.
 test "nor where each of the two is in under a third of the orders" {
-  shop = shop_of([(100, "burger fries"), (99, "burger"), (105, "fries"), (316, "coffee")])
-  expect_fries_before_soap(shop)
+  shop = shop_of([
+    (100, "burger fries"),
+    (99, "burger"),
+    (105, "fries"),
+    (316, "coffee"),
+    (2, "burger soap"),
+  ])
+
+  expect outranks(shop, "burger", "fries", "soap", limit: 1000)
 }
 
 test "a meal is too large for its items to be mainstays at the size that the README says" {

@@ -1,11 +1,8 @@
 // A shop is only suggested what it can offer, and can tell which pairs are believed.
 
 import together { Counts, Recommender, Suggestion }
-import ./pasta { add_times, basket, items, pasta_shop, scores }
-
-fn supporters(suggestion: Suggestion<Text>) -> Text {
-  suggestion.supports.map(support => support.item).join(" ")
-}
+import ./shops { pasta_shop }
+import ./words { add_times, basket, items, scores, supporters }
 
 test "with nothing withheld, the answer has every similar item" {
   shop = pasta_shop()
