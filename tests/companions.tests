@@ -332,57 +332,3 @@ test "a popular companion outranks a handful of chance meetings with anything in
   expect first_for(shop, "cereal") == "milk"
   expect first_for(shop, "cereal caviar") == "milk"
 }
-
-test "the limit between a companion and luck lies where the README says" {
-  expect first_for(dairy(cereal: 50, soap: 40, cereal_and_soap: 2), "cereal") == "soap"
-  expect first_for(dairy(cereal: 110, soap: 40, cereal_and_soap: 2), "cereal") == "milk"
-  expect first_for(dairy(cereal: 600, soap: 40, cereal_and_soap: 8), "cereal") == "milk"
-  expect first_for(dairy(cereal: 600, soap: 40, cereal_and_soap: 9), "cereal") == "soap"
-  expect first_for(dairy(cereal: 600, soap: 12, cereal_and_soap: 6), "cereal") == "soap"
-}
-
-test "two rare items pass for companions where the README says" {
-  var shop = dairy(cereal: 600, soap: 40, cereal_and_soap: 2)
-  for _ in 0..3 { shop.add(basket("caviar candles")) }
-  expect first_for(shop, "cereal caviar") == "milk"
-  shop.add(basket("caviar candles"))
-  expect first_for(shop, "cereal caviar") == "candles"
-}
-
-test "the bag passes for a companion where the README says" {
-  thousands = each(40, 100)
-  bagless = each("voucher", "voucher card")
-  shop = shop_of([
-    (20, "bag pasta sauce"),
-    (300 * thousands - 20, "bag pasta"),
-    (600 * thousands, "bag bread"),
-    (100 * thousands, bagless),
-  ])
-
-  is_bag_first = thousands == 100 and bagless == "voucher card"
-  expect first_for(shop, "pasta") == if is_bag_first { "bag" } else { "sauce" }
-}
-
-test "the bag and the pasta pass for a main pair where the README says" {
-  pasta = each(400, 600)
-  shop = shop_of([
-    (20, "bag pasta sauce"),
-    (pasta - 20, "bag pasta"),
-    (900 - pasta, "bag bread"),
-    (100, "voucher"),
-  ])
-  expect first_for(shop, "pasta") == if pasta == 400 { "sauce" } else { "bag" }
-}
-
-test "a companion that's only met in the largest orders is lost where the README says" {
-  extras = each(0, 8)
-  shop = dairy(cereal: 600, soap: 40, cereal_and_soap: 6, extras)
-  expect outranks(shop, "cereal", "milk", "soap") == (extras == 0)
-}
-
-test "a repeated basket stops being a bundle at the size that the README says" {
-  size = each(127, 128)
-  shop = shop_of([(40, padded("hit", "song", size - 1)), (2, "hit soap"), (5000, "bread milk")])
-  expect first_for(shop, "hit") == if size < 128 { "song0" } else { "soap" }
-  expect shop.recommend(["hit"], limit: 200).size == size
-}

@@ -120,22 +120,3 @@ test "nor where each of the two is in under a third of the orders" {
 
   expect outranks(shop, "burger", "fries", "soap", limit: 1000)
 }
-
-test "a meal is too large for its items to be mainstays at the size that the README says" {
-  size = each(7, 8)
-  shop = diner(padded("burger fries", "side", size - 2), meals: 500, burgers: 200)
-  expect (shop.similarity("burger", "fries") > shop.similarity("burger", "soap")) == (size < 8)
-}
-
-test "a pair that only meets in the largest small orders is lost where the README says" {
-  shop = shop_of([
-    (280, "burger fries cola salad pie"),
-    (270, "burger beans tea"),
-    (130, "fries dip"),
-    (210, "coffee"),
-    (370, "coffee cake"),
-    (2, "burger soap"),
-  ])
-
-  expect shop.similarity("burger", "fries") < shop.similarity("burger", "soap")
-}

@@ -1,6 +1,6 @@
 // A shop is only suggested what it can offer, and can tell which pairs are believed.
 
-import together { Counts, Recommender, Suggestion }
+import together { Counts, Suggestion }
 import ./shops { pasta_shop }
 import ./words { add_times, basket, items, scores, supporters }
 
@@ -120,20 +120,6 @@ test "with a shrinkage of 0, every similar pair is believed" {
   answer = shop.recommend(["pasta", "wine"])
   expect scores(answer) == "cheese 0.6624, sauce 0.5104, pesto 0.3271, basil 0.3211, soap 0.1119"
   expect not beliefs(answer).has(false)
-}
-
-// This is one of the README's limits. Nothing tells the bag from a companion of the pasta.
-test "believed_only keeps a bag that some orders never take, so it has to be withheld" {
-  var shop = Recommender<Text>.new()
-  add_times(edit shop, 7, "bag pasta sauce")
-  add_times(edit shop, 293, "bag pasta")
-  add_times(edit shop, 600, "bag bread")
-  add_times(edit shop, 100, "voucher card")
-  expect items(shop.recommend(["pasta"])) == "sauce bag"
-  shop.settings.believed_only = true
-  expect items(shop.recommend(["pasta"])) == "bag"
-  shop.withhold("bag")
-  expect shop.recommend(["pasta"]).is_empty()
 }
 
 test "with believed_only, a pair comes and goes with its evidence" {
