@@ -49,7 +49,7 @@ fn is_companion_beaten(trial: Trial, cart: [Int]) -> Bool {
 
 fn with_crates(take ties: Ties) -> Trial {
   var store = Grocer.new(1, 2000, ties)
-  shop = store.shop_with_crates(30_000, from_to(2, 40), crate_from: 25)
+  shop = store.shop(30_000, from_to(2, 40), crate_from: 25)
   Trial { store, shop, carts: [] }
 }
 

@@ -116,7 +116,7 @@ test "a weak best-selling companion is among the first three, even beside very l
 
 test "a companion comes before the crate that every large order takes" {
   var store = Grocer.new(1, 500, best_selling_companions([15, 20]))
-  shop = store.shop_with_crates(6000, [2, 4, 8, 16, 40], crate_from: 20)
+  shop = store.shop(6000, [2, 4, 8, 16, 40], crate_from: 20)
   cart = [10, 15, 30, 40]
   expect shop.recommend(cart, limit: 1).map(it => it.item) == store.companions(cart)
 }
@@ -131,7 +131,7 @@ test "an item that goes with an order's size, and with no product, doesn't outra
   set_time_limit(120s)
   products = [15, 20]
   var store = Grocer.new(seed, 500, best_selling_companions(products))
-  shop = store.shop_with_crates(6000, other_sizes + [2, 4, 8, 16, 40], crate_from)
+  shop = store.shop(6000, other_sizes + [2, 4, 8, 16, 40], crate_from)
   for product in products {
     best = shop.recommend([product, 10, 30, 40]).map(suggestion => suggestion.item)
     place = best.find(store.companions([product])[0]) else panic("the companion is left out")

@@ -40,32 +40,21 @@ pub fn Grocer.new(seed: Int, products: Size, take ties: Ties) -> Grocer {
   Grocer { rng: random.new(seed), running_weights, ties }
 }
 
-// Each order has one of these numbers of draws.
-pub fn Grocer.shop(edit self, orders: Size, sizes: [Int]) -> Recommender<Int> {
-  var shop = Recommender<Int>.new()
-  for _ in 0..orders {
-    size = sizes[@rng.below(sizes.size)]
-    shop.add(@order(size))
-  }
-
-  shop
-}
-
 // An item that says nothing about an order but that it's large.
 pub const crate = 0
 
-// Like `shop`, but an order of at least `crate_from` items also takes a crate.
-pub fn Grocer.shop_with_crates(
+// Each order has one of these numbers of draws. One of at least `crate_from` items takes a crate.
+pub fn Grocer.shop(
   edit self,
   orders: Size,
   sizes: [Int],
-  crate_from: Int,
+  crate_from: Int? = none,
 ) -> Recommender<Int> {
   var shop = Recommender<Int>.new()
   for _ in 0..orders {
     size = sizes[@rng.below(sizes.size)]
     var order = @order(size)
-    if Set.of(order).size >= crate_from { order.push(crate) }
+    if crate_from is some(least) and Set.of(order).size >= least { order.push(crate) }
     shop.add(order)
   }
 
