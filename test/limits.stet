@@ -2,34 +2,29 @@
 // limits. It panics if that's not as often as the README says, or if the README's remedy doesn't
 // work.
 
-import together { Recommender }
 import ../tests/grocer {
   Grocer, Ties, best_selling_companions, crate, own_companions, weak_companions,
 }
+import ../tests/trial { Trial }
 
 fn from_to(low: Int, high: Int) -> List<Int> { List.filled_by(high - low + 1, at => low + at) }
 
 // Products 15, 20 and so on to 260 have companions.
 fn products() -> List<Int> { List.filled_by(50, at => 15 + 5 * at) }
 
-// A shop that the store has filled, and the carts to ask it about.
-type Trial { store: Grocer, shop: Recommender<Int>, carts: List<List<Int>> }
-
-fn Trial.best(self, cart: [Int], limit: Size) -> List<Int> {
-  @shop.recommend(cart, limit).map(suggestion => suggestion.item)
-}
-
 // Whether a companion of one of the cart's products is suggested, and believed to go with it.
-fn Trial.has_believed_companion(self, cart: [Int]) -> Bool {
-  @shop.recommend(cart, cart.size, item => @store.companions(cart).has(item)).any(suggestion => {
-    suggestion.supports.any(it => it.believed and @store.companions([it.item]).has(suggestion.item))
+fn has_believed_companion(trial: Trial, cart: [Int]) -> Bool {
+  store = trial.store
+  answer = trial.shop.recommend(cart, cart.size, item => store.companions(cart).has(item))
+  answer.any(suggestion => {
+    suggestion.supports.any(it => it.believed and store.companions([it.item]).has(suggestion.item))
   })
 }
 
 // Only the carts that have a believed companion count, and the range is in 100 of those.
-fn Trial.check(self, what: Str, range: (Int, Int), happens: fn(Trial, [Int]) -> Bool) {
-  carts = @carts.filter(cart => @has_believed_companion(cart))
-  count = carts.count(cart => happens(self, cart))
+fn check(trial: Trial, what: Str, range: (Int, Int), happens: fn(Trial, [Int]) -> Bool) {
+  carts = trial.carts.filter(cart => has_believed_companion(trial, cart))
+  count = carts.count(cart => happens(trial, cart))
   Console.print("{what}: {count} of {carts.size} carts")
   if carts.size < 30 or not (range.0 * carts.size <= 100 * count <= range.1 * carts.size) {
     panic("a limit isn't where the README says")
@@ -43,26 +38,20 @@ fn is_crate_ahead(trial: Trial, cart: [Int]) -> Bool {
   trial.shop.recommend(cart, 1, item => rivals.has(item))[0].item == crate
 }
 
-fn is_companion_beaten(trial: Trial, cart: [Int]) -> Bool {
-  not trial.store.companions(cart).has(trial.best(cart, 1)[0])
-}
+fn is_companion_beaten(trial: Trial, cart: [Int]) -> Bool { not trial.is_companion_first(cart) }
 
 fn with_crates(take ties: Ties) -> Trial {
   var store = Grocer.new(1, 2000, ties)
   shop = store.shop(30_000, from_to(2, 40), crate_from: 25)
-  Trial { store, shop, carts: [] }
-}
-
-fn Trial.draw_carts(edit self, draws: Size) {
-  @carts = List.filled_by(400, _ => @store.cart(draws))
+  Trial { store, shop }
 }
 
 fn check_crate() {
   var trial = with_crates(best_selling_companions(products()))
   for (draws, range) in [(2, (5, 10)), (4, (13, 21)), (16, (27, 31))] {
-    trial.draw_carts(Size(draws))
-    trial.check("a crate is ahead for {draws} draws", range, is_crate_ahead)
-    trial.check("and is first", (2, 14), is_crate_first)
+    trial.draw_carts(400, Size(draws))
+    check(trial, "a crate is ahead for {draws} draws", range, is_crate_ahead)
+    check(trial, "and is first", (2, 14), is_crate_first)
   }
 
   for is_on in [true, false] {
@@ -76,19 +65,19 @@ fn check_crate() {
 
 fn check_crate_beside_own_companions() {
   var trial = with_crates(own_companions(products()))
-  trial.draw_carts(16)
-  trial.check("a crate is ahead of a companion that's no best seller", (0, 0), is_crate_ahead)
+  trial.draw_carts(400, draws: 16)
+  check(trial, "a crate is ahead of a companion that's no best seller", (0, 0), is_crate_ahead)
 }
 
 fn check_long_playlists() {
   var store = Grocer.new(1, 50_000, best_selling_companions(products()))
   shop = store.shop(20_000, from_to(10, 120))
   var trial = Trial { store, shop, carts: products().map(song => [song]) }
-  trial.check("luck is first", (10, 30), is_companion_beaten)
+  check(trial, "luck is first", (10, 30), is_companion_beaten)
   if trial.best([80], 2) != [28_672, 3] { panic("luck isn't first for song 80") }
 
   trial.shop.settings.believed_only = true
-  trial.check("and is believed", (0, 5), is_companion_beaten)
+  check(trial, "and is believed", (0, 5), is_companion_beaten)
   if trial.best([80], 1) != [3] { panic("believed_only doesn't keep the luck out") }
 }
 
@@ -99,7 +88,7 @@ fn check_fuel_station() {
   var trial = Trial { store, shop, carts: products().map(product => [2, product]) }
   for (fuel, range) in [(30_000, (0, 0)), (100_000, (19, 40))] {
     while trial.shop.count(0) < fuel { trial.shop.add([0]) }
-    trial.check("a best seller is first beside {fuel} of fuel", range, is_companion_beaten)
+    check(trial, "a best seller is first beside {fuel} of fuel", range, is_companion_beaten)
   }
 }
 
