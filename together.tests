@@ -1,4 +1,5 @@
-import ./tests/words { add_times, basket, items, shop_of, supporters }
+import ./tests/shops { pasta_shop }
+import ./tests/words { add_times, basket, items, scores, shop_of, supporters }
 
 test "repeats within a basket count once" {
   shop = shop_of([(1, "tea tea milk tea milk"), (1, "tea"), (1, "jam")])
@@ -38,6 +39,29 @@ test "an item that has gone is forgotten, and a new one inherits none of its cou
   shop.add(basket("soap"))
   expect shop.catalog.id_of("milk") is none and shop.catalog.id_of("soap") == milk
   expect shop.counts("tea", "soap") == Counts { together: 0, first: 1, second: 1, baskets: 2 }
+}
+
+test "an item that loses most of those it has met keeps its counts, and can meet them again" {
+  var shop = shop_of([(3, "hit a"), (20, "x"), (1, "hit b c d e f g"), (1, "hit b")])
+  shop.remove(basket("hit b c d e f g"))
+  expect basket("a b c").map(item => shop.count_together("hit", item)) == [3, 1, 0]
+  expect shop.count("hit") == 4 and shop.basket_count() == 24
+
+  add_times(edit shop, 2, "hit c")
+  answer = shop.recommend(["hit"])
+  expect scores(answer) == "a 0.0143, c 0.0033"
+  expect answer[1].supports[0].counts == Counts { together: 2, first: 6, second: 2, baskets: 26 }
+}
+
+test "a copy has baskets, settings and withheld items of its own" {
+  original = shop_of([(3, "tea milk"), (7, "bread")])
+  var changed = copy original
+  changed.withhold("milk")
+  changed.remove(["bread"])
+  changed.settings.min_together = 4
+  expect changed.basket_count() == 9 and changed.recommend(["tea"]).is_empty()
+  expect original.basket_count() == 10 and original.settings.min_together == 2
+  expect not original.is_withheld("milk") and scores(original.recommend(["tea"])) == "milk 0.0443"
 }
 
 test "a similarity follows the baskets and the settings" {
@@ -122,6 +146,33 @@ test "repeats and unknown items in the basket change nothing" {
   expect items(shop_of([]).recommend(["pasta"])) == ""
 }
 
+test "the basket's order changes nothing, and the order for ties changes no score" {
+  shop = shop_of([(10, "a x"), (10, "b x"), (10, "c x"), (20, "d x"), (100, "bread milk")])
+  answer = shop.recommend(basket("c a d b"))
+  expect scores(answer) == "x 0.4652" and supporters(answer[0]) == "d a b c"
+  expect answer[0].supports.map(support => support.similarity.to_fixed(4))
+    == basket("0.3513 0.1761 0.1761 0.1761")
+  expect shop.recommend(basket("b d b a c zz")) == answer
+
+  [reversed] = shop.recommend_with(basket("c a d b"), (a, b) => a > b) else panic("there's one")
+  expect reversed.score == answer[0].score and supporters(reversed) == "d c b a"
+}
+
+test "an item of the basket that has never met a suggestion doesn't support it" {
+  shop = pasta_shop()
+  answer = shop.recommend(basket("pasta bread"), limit: 3)
+  expect shop.count_together("bread", "sauce") == 0
+  expect answer == shop.recommend(["pasta"], limit: 3)
+  expect scores(answer) == "sauce 0.5090, basil 0.3137, pesto 0.3137"
+  expect answer.all(suggestion => supporters(suggestion) == "pasta")
+}
+
+test "an item's similarity to itself follows the same formula as any other" {
+  shop = pasta_shop()
+  expect shop.similarity("sauce", "sauce").to_fixed(4) == "0.9579"
+  expect shop.similarity("bread", "bread").to_fixed(4) == "0.1450"
+}
+
 test "the limit keeps the best, and ties go in the items' order" {
   shop = shop_of([(2, "tea z m a"), (1, "soap")])
   expect items(shop.recommend(["tea"], limit: 0)) == ""
@@ -139,6 +190,20 @@ test "items with no order of their own have their ties broken by the caller" {
   expect best.map(suggestion => suggestion.item.name).join(" ") == "basil sage"
   expect best[0].supports.map(support => support.item.name).join(" ") == "mint thyme"
   expect kitchen.recommend_with([:mint], (a, b) => a.name > b.name, limit: 1)[0].item == :thyme
+}
+
+test "items can be tuples, which tie in their own order" {
+  var shop = Recommender<(Text, Int)>.new()
+  for _ in 0..2 {
+    shop.add([("shirt", 2), ("sock", 10), ("sock", 9), ("belt", 30)])
+  }
+
+  for _ in 0..3 { shop.add([("shirt", 3)]) }
+  answer = shop.recommend([("shirt", 2)], fill: true)
+  expect answer.map(it => it.item) == [("belt", 30), ("sock", 9), ("sock", 10), ("shirt", 3)]
+  expect answer[0].score.to_fixed(4) == "0.0032"
+  expect answer[..3].all(it => it.score == answer[0].score)
+  expect answer[3].score == 0.0 and answer[3].supports.is_empty()
 }
 
 test "the README's example suggests just the sauce" {

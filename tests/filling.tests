@@ -3,7 +3,7 @@
 // each, and soap in 2.
 
 import together { Recommender }
-import ./shops { pasta_shop }
+import ./shops { diner, pasta_shop }
 import ./words { add_times, basket, filled, scores }
 
 test "an empty cart or a new product gets the best sellers, but only if the request asks" {
@@ -49,6 +49,17 @@ test "nor does one that's withheld or refused" {
   expect scores(answer) == "pesto 0.0002, pasta, sauce"
 }
 
+test "a withheld half of a main pair gives its place to a filler, and still gets the other half" {
+  var shop = diner("burger fries", meals: 500, burgers: 200)
+  shop.settings.believed_only = true
+  expect filled(shop, "burger", 4) == "fries 0.0662, coffee, butter, cream"
+  shop.withhold("fries")
+  expect filled(shop, "burger", 4) == "coffee, butter, cream, jam"
+  expect filled(shop, "fries", 4) == "burger 0.0662, coffee, butter, cream"
+  expect scores(shop.recommend_with(["fries"], (a, b) => a > b, limit: 4, fill: true))
+    == "burger 0.0662, coffee, tea, scone"
+}
+
 test "fillers follow the baskets as they come and go, and a repeat counts once" {
   var shop = pasta_shop()
   add_times(edit shop, 3, "milk milk")
@@ -65,6 +76,16 @@ test "an item that's in no basket any more isn't a filler" {
   expect filled(shop, "", 20) == "bread, milk, pasta, cheese, sauce, wine, basil, pesto, soap"
   shop.remove(["pasta", "soap"])
   expect filled(shop, "", 20) == "bread, milk, pasta, cheese, sauce, wine, basil, pesto"
+}
+
+test "fillers take the places of the pairs that fall below the minimum" {
+  var shop = pasta_shop()
+  shop.settings.min_together = 30
+  expect filled(shop, "pasta", 3) == "sauce 0.5090, cheese 0.2388, bread"
+  shop.settings.min_together = 31
+  expect filled(shop, "pasta", 3) == "sauce 0.5090, bread, milk"
+  shop.settings.min_together = 41
+  expect filled(shop, "pasta", 3) == "bread, milk, cheese"
 }
 
 test "no setting stops an item from being a filler" {

@@ -43,6 +43,16 @@ test "fries that are as common without a burger as with one don't go with it" {
   expect shop.similarity("burger", "fries") == 0.0 and shop.recommend(["burger"]).is_empty()
 }
 
+test "a pair is a main pair until one is in more than twice as many baskets as the other" {
+  var shop = shop_of([(300, "burger fries"), (300, "burger"), (200, "coffee")])
+  as_main_pair = shop.similarity("burger", "fries")
+  expect as_main_pair.to_fixed(4) == "0.1118"
+  shop.add(["burger"])
+  expect shop.similarity("burger", "fries").to_fixed(4) == "0.0589"
+  shop.remove(["burger"])
+  expect shop.similarity("burger", "fries") == as_main_pair
+}
+
 type Meals = Int where 100 <= it <= 600
 type Percent = Int where 0 <= it <= 100
 type Sides = Int where 0 <= it <= 5
