@@ -92,8 +92,8 @@ pub spec fn are_ranked<Item: Key + Copy + Owned>(
     )
 }
 
-// The suggestions are the best ones, by scores that are added up in the order of the basket's
-// items.
+// Each suggestion has its own score. Any other item that's similar to one in the basket, and may be
+// suggested, is only left out because the list is full of better ones.
 pub spec fn Recommender.are_best(
   self,
   suggestions: [Suggestion<Item>],
@@ -102,40 +102,12 @@ pub spec fn Recommender.are_best(
   before: fn(Item, Item) -> Bool,
   allow: fn(Item) -> Bool,
 ) -> Bool {
-  any held: List<Item> {
-    @is_in_order(held, basket, before)
-      and @are_best_for(suggestions, held, basket, limit, before, allow)
-  }
-}
-
-// `held` has the items of the basket that have been seen, once each and in order.
-spec fn Recommender.is_in_order(
-  self,
-  held: [Item],
-  basket: [Item],
-  before: fn(Item, Item) -> Bool,
-) -> Bool {
-  held.strictly_sorted(before)
-    and every item: Item { held.has(item) == (basket.has(item) and @count(item) > 0) }
-}
-
-// Each suggestion has its own score. Any other item that's similar to one in the basket, and may be
-// suggested, is only left out because the list is full of better ones.
-spec fn Recommender.are_best_for(
-  self,
-  suggestions: [Suggestion<Item>],
-  held: [Item],
-  basket: [Item],
-  limit: Size,
-  before: fn(Item, Item) -> Bool,
-  allow: fn(Item) -> Bool,
-) -> Bool {
-  (every suggestion in suggestions { identical(suggestion.score, @score(held, suggestion.item)) })
+  (every suggestion in suggestions { identical(suggestion.score, @score(basket, suggestion.item)) })
     and every item: Item {
       if not basket.has(item)
           and @may_suggest(item, allow)
           and (any chosen in basket { @similarity(chosen, item) > 0.0 }) {
-        score = @score(held, item)
+        score = @score(basket, item)
         (any suggestion in suggestions { suggestion.item == item })
           or (suggestions.size == limit and every suggestion in suggestions {
             suggestion.score > score
@@ -145,9 +117,10 @@ spec fn Recommender.are_best_for(
     }
 }
 
-// The root of the sum of the squares of an item's similarities to these.
-spec fn Recommender.score(self, items: [Item], suggested: Item) -> F64 {
-  (@squares_of_items(items, suggested) else Squares {}).root()
+// The root of the sum of the squares of an item's similarities to those of the basket. Their order
+// makes no difference (proofs/scores.stet).
+spec fn Recommender.score(self, basket: [Item], suggested: Item) -> F64 {
+  (@squares_of_items(different_items(basket), suggested) else Squares {}).root()
 }
 
 spec fn Recommender.squares_of_items(self, items: [Item], suggested: Item) -> Squares? {

@@ -182,6 +182,25 @@ pub fn history_changes_no_suggestion(
   (from_a, from_b)
 }
 
+// The order of a request's items makes no difference, to the last bit, and nor do repeats.
+pub fn order_changes_no_suggestion(
+  shop: Recommender<Int>,
+  a: [Int],
+  b: [Int],
+  before: fn(Int, Int) -> Bool,
+  limit: Size,
+  allow: fn(Int) -> Bool,
+) -> (List<Suggestion<Int>>, List<Suggestion<Int>>) {
+  proved require together.is_order(before), every item: Int { a.has(item) == b.has(item) }
+  claim identical(result.0, result.1)
+
+  for_a = shop.recommend_with(a, before, limit, allow)
+  for_b = shop.recommend_with(b, before, limit, allow)
+  proof together.same_items_give_same_scores(shop, a, b)
+  proof together.same_answers(shop, shop, for_a, for_b, a, limit, before, allow)
+  (for_a, for_b)
+}
+
 // This call has the claims of `recommend_with` proved for any `before` and any `allow`.
 pub fn ties_go_by_any_rule(
   shop: Recommender<Int>,

@@ -20,7 +20,7 @@ fn Recommender.usual_answer(
     is_ranked(result, before) and @are_best(result, basket, limit, before, allow)
   }
 
-  chosen = @known_ids(basket, before)
+  chosen = @known_ids(basket)
   scores = @scores(chosen)
   best = @best(scores, limit, before, allow)
   winners = Set.of(best.map(candidate => candidate.id))
@@ -35,7 +35,7 @@ fn Recommender.usual_answer(
     @has_true_supports(suggestion, basket) and @has_all_supports(suggestion, basket)
   } by {
     meetings_hold_supports(self, met, chosen, winners, suggestion.supports, best[at].id)
-    supports_explain(self, basket, chosen, suggestion, best[at].id, before)
+    supports_explain(self, basket, chosen, suggestion, best[at].id)
   }
 
   proof if is_order(before) {
@@ -45,18 +45,16 @@ fn Recommender.usual_answer(
   suggestions
 }
 
-// The ids are in the items' order, as the claims list them. No score depends on that order.
-fn Recommender.known_ids(self, basket: [Item], before: fn(Item, Item) -> Bool) -> List<Id> {
-  claim @are_known_ids(result, basket, before)
+// The id of each item of the basket that has one, without repeats.
+fn Recommender.known_ids(self, basket: [Item]) -> List<Id> {
+  claim @are_known_ids(result, basket)
 
   known = basket.filter_map(item => @catalog.id_of(item))
   prove every item: Item {
     if @catalog.id_of(item) is some(id) { known.has(id) == basket.has(item) }
   }
 
-  var ids = Set.of(known).keys()
-  prove every id: Id { ids.has(id) == known.has(id) }
-  ids.sort_with((a, b) => before(@item(a), @item(b)))
+  ids = Set.of(known).keys()
   prove every id: Id { ids.has(id) == known.has(id) }
   ids
 }

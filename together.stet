@@ -5,7 +5,7 @@
 pub module
 
 part ranking, filling, promises
-part proofs/answers, proofs/history, proofs/ranking, proofs/together
+part proofs/answers, proofs/history, proofs/ranking, proofs/scores, proofs/together
 
 import ./catalog { Catalog, Id }
 import ./proofs/multiset { Held }

@@ -20,25 +20,16 @@ internal proof fn same_answers<Item: Key + Copy + Owned>(
   claim identical(from_a, from_b)
 
   prove are_alike(a, b) by { same_baskets_are_alike(a, b) }
-  prove every held_a: List<Item>, held_b: List<Item> {
-    if a.is_in_order(held_a, basket, before)
-        and a.are_best_for(from_a, held_a, basket, limit, before, allow)
-        and b.is_in_order(held_b, basket, before)
-        and b.are_best_for(from_b, held_b, basket, limit, before, allow) {
-      identical(from_a, from_b)
-    }
-  } by {
-    same_order(a, b, held_a, held_b, basket, before)
-    winners_are_kept(a, b, from_a, from_b, held_a, basket, limit, before, allow)
-    winners_are_kept(b, a, from_b, from_a, held_a, basket, limit, before, allow)
-    prove every at in 0..min(from_a.size, from_b.size) {
-      if from_a[at].item == from_b[at].item { identical(from_a[at], from_b[at]) }
-    } by {
-      same_supports(a, b, from_a[at], from_b[at], basket, before)
-    }
 
-    same_winners(from_a, from_b, limit, before, min(from_a.size, from_b.size))
+  winners_are_kept(a, b, from_a, from_b, basket, limit, before, allow)
+  winners_are_kept(b, a, from_b, from_a, basket, limit, before, allow)
+  prove every at in 0..min(from_a.size, from_b.size) {
+    if from_a[at].item == from_b[at].item { identical(from_a[at], from_b[at]) }
+  } by {
+    same_supports(a, b, from_a[at], from_b[at], basket, before)
   }
+
+  same_winners(from_a, from_b, limit, before, min(from_a.size, from_b.size))
 }
 
 spec fn are_alike<Item: Key + Copy + Owned>(a: Recommender<Item>, b: Recommender<Item>) -> Bool {
@@ -61,22 +52,6 @@ proof fn same_baskets_are_alike<Item: Key + Copy + Owned>(
   } by {
     same_similarity(a, b, first, second)
   }
-}
-
-proof fn same_order<Item: Key + Copy + Owned>(
-  a: Recommender<Item>,
-  b: Recommender<Item>,
-  held_a: [Item],
-  held_b: [Item],
-  basket: [Item],
-  before: fn(Item, Item) -> Bool,
-) {
-  require are_alike(a, b),
-    a.is_in_order(held_a, basket, before),
-    b.is_in_order(held_b, basket, before)
-  claim identical(held_a, held_b)
-
-  same_members_sorted(held_a, held_b, before)
 }
 
 proof fn same_supports<Item: Key + Copy + Owned>(
@@ -127,18 +102,18 @@ proof fn winners_are_kept<Item: Key + Copy + Owned>(
   b: Recommender<Item>,
   from_a: [Suggestion<Item>],
   from_b: [Suggestion<Item>],
-  held: [Item],
   basket: [Item],
   limit: Size,
   before: fn(Item, Item) -> Bool,
   allow: fn(Item) -> Bool,
 ) {
   require are_alike(a, b), a.withholds_same_as(b), a.is_answer(from_a, basket, limit, before, allow)
-  require a.are_best_for(from_a, held, basket, limit, before, allow),
-    b.are_best_for(from_b, held, basket, limit, before, allow)
+  require b.are_best(from_b, basket, limit, before, allow)
   claim are_kept_or_beaten(from_a, from_b, limit, before)
 
-  prove every suggestion in from_a { identical(suggestion.score, b.score(held, suggestion.item)) }
+  prove every suggestion in from_a {
+    identical(suggestion.score, b.score(basket, suggestion.item))
+  }
 
   prove every suggestion in from_a {
     any chosen in basket { b.similarity(chosen, suggestion.item) > 0.0 }
@@ -197,17 +172,12 @@ internal proof fn answer_is_cut_from_full<Item: Key + Copy + Owned>(
       and shop.has_all_supports(suggestion, basket)
   }
 
-  prove every held: List<Item> {
-    if open.is_in_order(held, basket, before)
-        and open.are_best_for(full, held, basket, 1 << 56, before, allow_all) {
-      shop.is_in_order(held, basket, before)
-        and shop.are_best_for(cut, held, basket, limit, before, allow)
-    }
-  } by {
-    prove every item: Item { identical(shop.score(held, item), open.score(held, item)) }
-    prove shop.are_best_for(left, held, basket, 1 << 56, before, allow)
+  prove every item: Item {
+    identical(shop.score(basket, item), open.score(basket, item))
   }
 
+  prove shop.are_best(left, basket, 1 << 56, before, allow)
+  prove shop.are_best(cut, basket, limit, before, allow)
   same_answers(shop, shop, answer, cut, basket, limit, before, allow)
 }
 

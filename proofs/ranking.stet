@@ -3,19 +3,13 @@
 
 part of together
 
-// The ids are those of the basket's items that have been seen, once each and in order.
-spec fn Recommender.are_known_ids(
-  self,
-  ids: [Id],
-  basket: [Item],
-  before: fn(Item, Item) -> Bool,
-) -> Bool {
+// The ids are those of the basket's items that have been seen, once each.
+spec fn Recommender.are_known_ids(self, ids: [Id], basket: [Item]) -> Bool {
   (every item: Item {
     if @catalog.id_of(item) is some(id) { ids.has(id) == basket.has(item) }
   })
     and (every id in ids { @catalog.item_of(id) is not none })
     and ids.all_distinct(id => id)
-    and if is_order(before) { ids.strictly_sorted((a, b) => @is_before(a, b, before)) }
 }
 
 spec fn Recommender.are_scores(self, scores: Map<Id, Squares>, chosen: [Id]) -> Bool {
@@ -97,7 +91,7 @@ spec fn Recommender.is_believed_link(self, first: Id, second: Id) -> Bool {
   )
 }
 
-// The squares of an item's similarities to these, added in order, or none if they're all 0.
+// The squares of an item's similarities to these, or none if they're all 0.
 spec fn Recommender.squares(self, ids: [Id], suggested: Id) -> Squares? {
   claim (result is not none) == any id in ids { @link(id, suggested) > 0.0 }
 
@@ -189,23 +183,6 @@ spec fn Recommender.is_shortlist<Item: Key + Copy + Owned, S: Number>(
     and if is_order(before) { is_heap(kept, (a, b) => @beats(b, a, before)) }
 }
 
-// A score is the same whether it's added up over ids or over their items.
-proof fn squares_agree<Item: Key + Copy + Owned>(
-  shop: Recommender<Item>,
-  ids: [Id],
-  items: [Item],
-  suggested: Item,
-) {
-  require shop.catalog.are_ids_of(ids, items)
-  claim if shop.catalog.id_of(suggested) is some(id) {
-    identical(shop.squares(ids, id), shop.squares_of_items(items, suggested))
-  }
-
-  if ids.size > 0 {
-    squares_agree(shop, ids[..ids.size - 1], items[..ids.size - 1], suggested)
-  }
-}
-
 proof fn similarities_are_links<Item: Key + Copy + Owned>(shop: Recommender<Item>) {
   claim every first: Item, second: Item {
     identical(
@@ -239,9 +216,8 @@ proof fn supports_explain<Item: Key + Copy + Owned>(
   chosen: [Id],
   suggestion: Suggestion<Item>,
   id: Id,
-  before: fn(Item, Item) -> Bool,
 ) {
-  require shop.are_known_ids(chosen, basket, before), shop.catalog.id_of(suggestion.item) == id
+  require shop.are_known_ids(chosen, basket), shop.catalog.id_of(suggestion.item) == id
   require shop.are_supports(suggestion.supports, chosen, id), shop.squares(chosen, id) is not none
   claim shop.has_true_supports(suggestion, basket)
   claim shop.has_all_supports(suggestion, basket)
@@ -266,9 +242,7 @@ proof fn best_ids_give_best_items<Item: Key + Copy + Owned>(
   before: fn(Item, Item) -> Bool,
   allow: fn(Item) -> Bool,
 ) {
-  require is_order(before),
-    shop.are_known_ids(chosen, basket, before),
-    shop.are_scores(scores, chosen)
+  require is_order(before), shop.are_known_ids(chosen, basket), shop.are_scores(scores, chosen)
   require every candidate in best { is_scored(candidate, scores) }
   require every id, squares in scores {
     if shop.is_open(id, allow) {
@@ -284,15 +258,12 @@ proof fn best_ids_give_best_items<Item: Key + Copy + Owned>(
 
   claim shop.are_best(suggestions, basket, limit, before, allow)
 
-  held = chosen.map(id => shop.item(id))
-  prove shop.catalog.are_ids_of(chosen, held)
-  prove shop.is_in_order(held, basket, before)
   prove every item: Item {
     if shop.catalog.id_of(item) is some(id) {
-      identical(shop.squares(chosen, id), shop.squares_of_items(held, item))
+      identical(shop.squares(chosen, id), shop.squares_of_items(different_items(basket), item))
     }
   } by {
-    squares_agree(shop, chosen, held, item)
+    known_ids_give_squares(shop, basket, chosen, item)
   }
 
   prove every item: Item {
@@ -301,11 +272,9 @@ proof fn best_ids_give_best_items<Item: Key + Copy + Owned>(
         and (any other in basket { shop.similarity(other, item) > 0.0 }) {
       shop.catalog.id_of(item) is some(id)
         and scores.has(id)
-        and shop.is_kept_or_beaten(id, shop.score(held, item), best, limit, before)
+        and shop.is_kept_or_beaten(id, shop.score(basket, item), best, limit, before)
     }
   }
-
-  prove shop.are_best_for(suggestions, held, basket, limit, before, allow)
 }
 
 // Candidates can be ranked, and the top of the heap is the worst.
