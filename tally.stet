@@ -3,6 +3,7 @@
 part proofs/tally
 
 import ./catalog { Id }
+import ./chance
 import ./sizes { Band, Sizes, is_in_band }
 
 // One item's counts. `partners` has an entry for each other item that shares a basket with it.
@@ -66,7 +67,7 @@ pub fn Tally.chance_meetings(self, first: Id, second: Id) -> i128 {
 
   first_row = @rows.get(first) else return 0
   second_row = @rows.get(second) else return 0
-  sizes.chance_meetings(first_row.sizes, second_row.sizes, @sizes)
+  chance.chance_meetings(first_row.sizes, second_row.sizes, @sizes)
 }
 
 // The other items that share a basket with this one, and how many baskets each shares. The item has

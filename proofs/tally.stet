@@ -75,7 +75,7 @@ pub proof fn chance_is_mutual(tally: Tally, first: Id, second: Id) {
   claim tally.chance_meetings(first, second) == tally.chance_meetings(second, first)
 
   if first < tally.rows.size and second < tally.rows.size {
-    sizes.items_can_swap(tally.rows[first].sizes, tally.rows[second].sizes, tally.sizes)
+    chance.items_can_swap(tally.rows[first].sizes, tally.rows[second].sizes, tally.sizes)
   }
 }
 

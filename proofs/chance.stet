@@ -1,21 +1,16 @@
-// Shows that what chance predicts depends only on the bands, and not on the order of the two items.
+// Shows that what chance predicts doesn't depend on the order of the two items.
 
-part of sizes
-
-pub proof fn bands_decide(a: Sizes, b: Sizes) {
-  require every at: Size { a.band(at) == b.band(at) }
-  claim identical(a, b)
-}
+part of chance
 
 pub proof fn items_can_swap(first: Sizes, second: Sizes, all: Sizes) {
   claim chance_meetings(first, second, all) == chance_meetings(second, first, all)
 
   whole = Group { first: first.total, second: second.total, all: all.total }
-  bands_can_swap(all.bands.size, whole, first, second, all)
+  bands_can_swap(all.band_count(), whole, first, second, all)
 }
 
 proof fn bands_can_swap(end: Size, group: Group, first: Sizes, second: Sizes, all: Sizes) {
-  require end <= all.bands.size and all.is_below(end, group.all)
+  require end <= all.band_count() and all.is_below(end, group.all)
   require first.is_below(end, group.first) and second.is_below(end, group.second)
   decreases end
 
