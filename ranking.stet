@@ -24,17 +24,17 @@ fn Recommender.usual_answer(
   scores = @scores(chosen)
   best = @best(scores, limit, before, allow)
   winners = Set.of(best.map(candidate => candidate.id))
-  met = @met_by(chosen, winners)
+  meetings = @met_by(chosen, winners)
   suggestions = best.map(candidate => Suggestion {
     item: @item(candidate.id),
     score: candidate.score,
-    supports: @supports(met[candidate.id], candidate.id, before),
+    supports: @supports(meetings[candidate.id], candidate.id, before),
   })
 
   prove every at, suggestion in suggestions {
     @has_true_supports(suggestion, basket) and @has_all_supports(suggestion, basket)
   } by {
-    meetings_hold_supports(self, met, chosen, winners, suggestion.supports, best[at].id)
+    meetings_hold_supports(self, meetings, chosen, winners, suggestion.supports, best[at].id)
     supports_explain(self, basket, chosen, suggestion, best[at].id)
   }
 
@@ -248,14 +248,14 @@ fn Recommender.met_by(self, chosen: [Id], winners: Set<Id>) -> Map<Id, List<Id>>
   proved require chosen.all_distinct(id => id)
   claim @are_meetings(result, chosen, winners)
 
-  var met = Map<Id, List<Id>>()
+  var meetings = Map<Id, List<Id>>()
   for at, id in chosen {
-    invariant @are_meetings(met, chosen[..at], winners)
+    invariant @are_meetings(meetings, chosen[..at], winners)
 
-    add_to_each(edit met, @tally.partners_among(id, winners), id)
+    add_to_each(edit meetings, @tally.partners_among(id, winners), id)
   }
 
-  met
+  meetings
 }
 
 fn add_to_each(edit lists: Map<Id, List<Id>>, keys: [Id], id: Id) {
@@ -279,24 +279,25 @@ fn add_to_each(edit lists: Map<Id, List<Id>>, keys: [Id], id: Id) {
   }
 }
 
-// Explains a score. It's a second pass, so that only the winners' supports are built.
+// Explains a score from the chosen items that the suggested one has met. It's a second pass, so
+// that only the winners' supports are built.
 fn Recommender.supports(
   self,
-  chosen: [Id],
+  met: [Id],
   suggested: Id,
   before: fn(Item, Item) -> Bool,
 ) -> List<Support<Item>> {
-  claim @are_supports(result, chosen, suggested)
-  claim if is_order(before) and chosen.all_distinct(id => id) { are_ranked(result, before) }
+  claim @are_supports(result, met, suggested)
+  claim if is_order(before) and met.all_distinct(id => id) { are_ranked(result, before) }
 
   var supports = List<Support<Item>>()
-  for at, id in chosen {
-    invariant if chosen.all_distinct(id => id) { supports.all_distinct(support => support.item) }
+  for at, id in met {
+    invariant if met.all_distinct(id => id) { supports.all_distinct(support => support.item) }
     invariant every support in supports {
-      @catalog.id_of(support.item) is some(other) and chosen[..at].has(other)
+      @catalog.id_of(support.item) is some(other) and met[..at].has(other)
     }
 
-    invariant every other in chosen[..at] {
+    invariant every other in met[..at] {
       if @link(other, suggested) > 0.0 {
         any support in supports { @catalog.id_of(support.item) == other }
       }
@@ -319,38 +320,4 @@ fn Recommender.supports(
   })
 
   supports
-}
-
-// Rates two items that are together in this many baskets.
-fn Recommender.rating(self, first: Id, second: Id, together: Size) -> similarity.Rating {
-  claim if together == @tally.together(first, second) {
-    identical(result.similarity, @link(first, second))
-      and result.believed == @is_believed_link(first, second)
-  }
-
-  // Most pairs stop here, which saves looking at their baskets' sizes.
-  if together < @settings.min_together { return similarity.unrelated }
-  counts = @pair_counts(first, second, together)
-  if similarity.beyond_count(counts) <= 0 { return similarity.unrelated }
-  similarity.of_counts(counts, @chance(first, second), @settings)
-}
-
-fn Recommender.chance(self, first: Id, second: Id) -> similarity.Chance {
-  similarity.Chance {
-    meetings: @tally.chance_meetings(first, second),
-    scale: @tally.sizes.total.volume,
-  }
-}
-
-fn Recommender.pair_counts(self, first: Id, second: Id, together: Size) -> Counts {
-  Counts {
-    together,
-    first: @tally.count(first),
-    second: @tally.count(second),
-    baskets: @tally.baskets,
-  }
-}
-
-fn Recommender.item(self, id: Id) -> read Item {
-  @catalog.item_of(id) else panic("an id that has counts belongs to an item")
 }

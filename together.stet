@@ -4,7 +4,7 @@
 
 pub module
 
-part ranking, filling, promises
+part rating, ranking, filling, promises
 part proofs/answers, proofs/history, proofs/ranking, proofs/scores, proofs/together
 
 import ./catalog { Catalog, Id }
@@ -334,6 +334,10 @@ pub fn Recommender.recommend_with(
 
 // The test for a request that gives none.
 pub fn allow_all<Item>(_item: Item) -> Bool { true }
+
+fn Recommender.item(self, id: Id) -> read Item {
+  @catalog.item_of(id) else panic("an id that has counts belongs to an item")
+}
 
 // The claims are written in terms of these definitions, which are never compiled.
 

@@ -21,16 +21,16 @@ spec fn Recommender.are_scores(self, scores: Map<Id, Squares>, chosen: [Id]) -> 
 // Each winner's list has chosen ids, once each, and lacks none that it has met.
 spec fn Recommender.are_meetings(
   self,
-  met: Map<Id, List<Id>>,
+  meetings: Map<Id, List<Id>>,
   chosen: [Id],
   winners: Set<Id>,
 ) -> Bool {
   every winner: Id {
-    list_at(met, winner).all_distinct(id => id)
-      and (every id in list_at(met, winner) { chosen.has(id) })
+    list_at(meetings, winner).all_distinct(id => id)
+      and (every id in list_at(meetings, winner) { chosen.has(id) })
       and every id in chosen {
         if winners.has(winner) and id != winner and @tally.together(id, winner) > 0 {
-          list_at(met, winner).has(id)
+          list_at(meetings, winner).has(id)
         }
       }
   }
@@ -40,22 +40,22 @@ spec fn list_at(lists: Map<Id, List<Id>>, key: Id) -> [Id] {
   if lists.get(key) is some(list) { list } else { [] }
 }
 
-// There's a support for each chosen id that's similar to the suggested one, and for no other.
+// There's a support for each of the ids that's similar to the suggested one, and for no other.
 spec fn Recommender.are_supports(
   self,
   supports: [Support<Item>],
-  chosen: [Id],
+  ids: [Id],
   suggested: Id,
 ) -> Bool {
   (every support in supports {
     @catalog.id_of(support.item) is some(id)
-      and chosen.has(id)
+      and ids.has(id)
       and support.counts == @pair_counts(id, suggested, @tally.together(id, suggested))
       and identical(support.similarity, @link(id, suggested))
       and support.similarity > 0.0
       and support.believed == @is_believed_link(id, suggested)
   })
-    and every id in chosen {
+    and every id in ids {
       if @link(id, suggested) > 0.0 {
         any support in supports { @catalog.id_of(support.item) == id }
       }
@@ -199,14 +199,14 @@ proof fn similarities_are_links<Item: Key + Copy + Owned>(shop: Recommender<Item
 // An id that never met the winner doesn't support it, so nothing is lost by leaving those out.
 proof fn meetings_hold_supports<Item: Key + Copy + Owned>(
   shop: Recommender<Item>,
-  met: Map<Id, List<Id>>,
+  meetings: Map<Id, List<Id>>,
   chosen: [Id],
   winners: Set<Id>,
   supports: [Support<Item>],
   id: Id,
 ) {
-  require shop.are_meetings(met, chosen, winners), winners.has(id), not chosen.has(id)
-  require shop.are_supports(supports, list_at(met, id), id)
+  require shop.are_meetings(meetings, chosen, winners), winners.has(id), not chosen.has(id)
+  require shop.are_supports(supports, list_at(meetings, id), id)
   claim shop.are_supports(supports, chosen, id)
 }
 
