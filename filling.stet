@@ -54,31 +54,12 @@ fn Recommender.best_sellers(
     }
   }
 
-  var kept = Heap<Candidate<Int>>()
-  for id in 0..@tally.id_count() {
-    invariant @is_shortlist(kept.items(), limit, before)
-    invariant every candidate in kept.items() {
-      candidate.score == @tally.count(candidate.id)
-        and @is_spare(candidate.id, taken, allow)
-        and candidate.id < id
-    }
+  @shortlist(@tally.id_count(), id => @as_filler(id, taken), limit, before, allow)
+}
 
-    invariant if is_order(before) {
-      every other in 0..id {
-        if @is_spare(other, taken, allow) {
-          @is_kept_or_beaten(other, @tally.count(other), kept.items(), limit, before)
-        }
-      }
-    }
-
-    // An item that's in every basket is never suggested, even as a filler.
-    count = @tally.count(id)
-    if 0 < count < @tally.baskets and not taken.has(id) {
-      @offer(edit kept, Candidate { id, score: count }, limit, before, allow)
-    }
-  }
-
-  var best = kept.into_list()
-  best.sort_with((a, b) => @outranks(a, b, before))
-  best
+// The id and its count, unless it's taken, in no basket or in every one. An item that's in every
+// basket is never suggested, even as a filler. This is inline since it runs for every id.
+inline fn Recommender.as_filler(self, id: Id, taken: Set<Id>) -> (Id, Int)? {
+  count = @tally.count(id)
+  if 0 < count < @tally.baskets and not taken.has(id) { (id, count) } else { none }
 }

@@ -116,10 +116,7 @@ fn Recommender.score_partners(self, edit scores: Map<Id, Squares>, id: Id, chose
   }
 }
 
-// A score is a float, or for a filler a count. A NaN would spoil the order of the others.
-type Candidate<S: Number> { id: Id, score: S } where score >= 0
-
-// Returns the best few candidates that may be suggested, in order, without sorting the rest.
+// Returns the best few candidates that may be suggested, in order.
 fn Recommender.best(
   self,
   scores: Map<Id, Squares>,
@@ -143,103 +140,12 @@ fn Recommender.best(
     }
   }
 
-  var kept = Heap<Candidate<F64>>()
-  for id, squares in scores {
-    // The heap stays valid, which is what `offer` needs.
-    invariant @is_shortlist(kept.items(), limit, before)
-    invariant every candidate in kept.items() {
-      is_scored(candidate, scores) and @is_open(candidate.id, allow) and not _rest.has(candidate.id)
-    }
-
-    invariant if is_order(before) {
-      every other, total in scores {
-        if @is_open(other, allow) and not _rest.has(other) {
-          @is_kept_or_beaten(other, total.root(), kept.items(), limit, before)
-        }
-      }
-    }
-
-    spec earlier = kept.items()
-    @offer(edit kept, Candidate { id, score: squares.root() }, limit, before, allow)
-    proof if is_order(before) {
-      losers_stay_out(self, scores, earlier, kept.items(), limit, before)
-    }
-  }
-
-  var best = kept.into_list()
-  best.sort_with((a, b) => @outranks(a, b, before))
-  best
+  @shortlist(scores.size, at => scored_at(scores, at), limit, before, allow)
 }
 
-// Keeps the candidate if it may be suggested, and is among the best so far. The worst of those is
-// at the top of the heap.
-fn Recommender.offer<Item: Key + Copy + Owned, S: Number>(
-  self,
-  edit kept: Heap<Candidate<S>>,
-  candidate: Candidate<S>,
-  limit: Size,
-  before: fn(Item, Item) -> Bool,
-  allow: fn(Item) -> Bool,
-) {
-  proved require @is_shortlist(kept.items(), limit, before)
-  proved require @catalog.item_of(candidate.id) is not none
-  proved require every other in kept.items() { other.id != candidate.id }
-  claim @is_shortlist(kept.items(), limit, before)
-  claim kept.size == min(old kept.size + Int(@is_open(candidate.id, allow)), limit)
-  claim every now in kept.items() {
-    (identical(now, candidate) and @is_open(candidate.id, allow))
-      or any earlier in (old kept).items() { identical(now, earlier) }
-  }
-
-  claim if is_order(before) {
-    @only_improves((old kept).items(), kept.items(), limit, before)
-  }
-
-  claim if is_order(before) and @is_open(candidate.id, allow) {
-    @is_kept_or_beaten(candidate.id, candidate.score, kept.items(), limit, before)
-  }
-
-  proof if is_order(before) {
-    shortlist_is_ordered(self, kept.items(), candidate, limit, before)
-    prove is_strict_weak_order(kept.items() + [candidate], (a, b) => @outranks(b, a, before))
-    prove is_heap(kept.items(), (a, b) => @outranks(b, a, before))
-  }
-
-  // Most candidates stop here, which saves looking up their items and running the caller's test.
-  has_room = kept.size < limit
-  if not (has_room or (kept.peek() is some(worst) and @outranks(candidate, worst, before))) {
-    return
-  }
-
-  item = @item(candidate.id)
-  if @is_withheld(item) or not allow(item) { return }
-
-  if has_room {
-    kept.push(candidate, (a, b) => @outranks(b, a, before))
-    prove if is_order(before) { is_heap(kept.items(), (a, b) => @outranks(b, a, before)) }
-  } else {
-    prove if is_order(before) {
-      is_strict_weak_order(
-        kept.items().with_item_at(0, candidate),
-        (a, b) => @outranks(b, a, before),
-      )
-    }
-
-    kept.replace_first(candidate, (a, b) => @outranks(b, a, before))
-    proof if is_order(before) {
-      prove is_heap(kept.items(), (a, b) => @outranks(b, a, before))
-      replacing_worst_improves(self, (old kept).items(), kept.items(), candidate, limit, before)
-    }
-  }
-}
-
-fn Recommender.outranks<Item: Key + Copy + Owned, S: Number>(
-  self,
-  a: Candidate<S>,
-  b: Candidate<S>,
-  before: fn(Item, Item) -> Bool,
-) -> Bool {
-  if a.score == b.score { before(@item(a.id), @item(b.id)) } else { a.score > b.score }
+// The id and the score at this position, if there's one.
+inline fn scored_at(scores: Map<Id, Squares>, at: Size) -> (Id, F64)? {
+  if at < scores.size { (scores.key_at(at), scores.value_at(at).root()) } else { none }
 }
 
 // For each winner, the chosen items that it has met. Trying every chosen item with every winner

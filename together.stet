@@ -4,8 +4,13 @@
 
 pub module
 
-part rating, ranking, filling, promises
-part proofs/answers, proofs/history, proofs/ranking, proofs/scores, proofs/together
+part rating, ranking, filling, shortlist, promises
+part proofs/answers
+part proofs/history
+part proofs/ranking
+part proofs/scores
+part proofs/shortlist
+part proofs/together
 
 import ./catalog { Catalog, Id }
 import ./proofs/multiset { Held }
