@@ -74,7 +74,7 @@ pub fn Catalog.register(edit self, item: Item) -> Id {
 }
 
 // Forgets the item that has this id, if any does, so that the id can go to another.
-pub fn Catalog.release(edit self, id: Id) {
+pub fn Catalog.forget(edit self, id: Id) {
   claim @item_of(id) is none
   claim every item: Item {
     @id_of(item) == if (old self).id_of(item) == id { none } else { (old self).id_of(item) }

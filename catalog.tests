@@ -7,11 +7,11 @@ test "an item keeps its id, and the id leads back to it" {
   expect catalog.id_of("jam") is none
 }
 
-test "a released id goes to just one new item, even if it's released twice" {
+test "a forgotten item's id goes to just one new item, even if it's forgotten twice" {
   var catalog = Catalog<Text>.new()
   tea = catalog.register("tea")
-  catalog.release(tea)
-  catalog.release(tea)
+  catalog.forget(tea)
+  catalog.forget(tea)
   expect catalog.id_of("tea") is none and catalog.item_of(tea) is none
   expect catalog.register("jam") == tea
   expect catalog.register("milk") != tea

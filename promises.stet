@@ -125,7 +125,10 @@ spec fn Recommender.score(self, basket: [Item], suggested: Item) -> F64 {
 
 spec fn Recommender.squares_of_items(self, items: [Item], suggested: Item) -> Squares? {
   last = items.last() else return none
-  with_link(@squares_of_items(items[..items.size - 1], suggested), @similarity(last, suggested))
+  with_similarity(
+    @squares_of_items(items[..items.size - 1], suggested),
+    @similarity(last, suggested),
+  )
 }
 
 // The suggestions that come before any fillers.

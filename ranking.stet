@@ -90,7 +90,7 @@ fn Recommender.score_partners(self, edit scores: Map<Id, Squares>, id: Id, chose
       if chosen.has(other) {
         (old scores).get(other)
       } else {
-        with_link((old scores).get(other), @link(id, other))
+        with_similarity((old scores).get(other), @similarity_by_ids(id, other))
       },
     )
   }
@@ -103,15 +103,15 @@ fn Recommender.score_partners(self, edit scores: Map<Id, Squares>, id: Id, chose
         if chosen.has(other) or _rest.has(other) {
           (old scores).get(other)
         } else {
-          with_link((old scores).get(other), @link(id, other))
+          with_similarity((old scores).get(other), @similarity_by_ids(id, other))
         },
       )
     }
 
-    strength = @rating(id, partner, together).similarity
-    if strength > 0.0 and not chosen.has(partner) {
+    rating = @rating(id, partner, together)
+    if rating.similarity > 0.0 and not chosen.has(partner) {
       edit squares = scores.get_or_insert(partner, Squares {})
-      squares = squares.plus(strength)
+      squares = squares.plus(rating.similarity)
     }
   }
 }
@@ -204,7 +204,7 @@ fn Recommender.supports(
     }
 
     invariant every other in met[..at] {
-      if @link(other, suggested) > 0.0 {
+      if @similarity_by_ids(other, suggested) > 0.0 {
         any support in supports { @catalog.id_of(support.item) == other }
       }
     }

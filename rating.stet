@@ -5,8 +5,8 @@ part of together
 // Rates two items that are together in this many baskets.
 fn Recommender.rating(self, first: Id, second: Id, together: Size) -> similarity.Rating {
   claim if together == @tally.together(first, second) {
-    identical(result.similarity, @link(first, second))
-      and result.believed == @is_believed_link(first, second)
+    identical(result.similarity, @similarity_by_ids(first, second))
+      and result.believed == @is_believed_by_ids(first, second)
   }
 
   // Most pairs stop here, which saves looking at their baskets' sizes.

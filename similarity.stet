@@ -38,20 +38,20 @@ internal const unrelated = Rating { similarity: 0.0, believed: false }
 // The similarity is from 0 to 1. It's the correlation between the two items being chosen (the phi
 // coefficient, less what the baskets' sizes explain), shrunk toward 0 when most of their meetings
 // are by chance, when few baskets bear it out, and when it may well be luck.
-internal fn of_counts(counts: Counts, by_size: Chance, settings: Settings) -> Rating {
+internal fn of_counts(counts: Counts, by_volume: Chance, settings: Settings) -> Rating {
   claim if result.similarity > 0.0 {
-    is_evidence(counts, settings) and is_beyond_sizes(counts, by_size)
+    is_evidence(counts, settings) and is_beyond_sizes(counts, by_volume)
   }
 
   claim if are_realistic(counts)
-      and max(by_size.scale, settings.shrinkage) <= billion
+      and max(by_volume.scale, settings.shrinkage) <= billion
       and exp_decays() {
     0.0 <= result.similarity <= 1.0
   }
 
   if counts.together < settings.min_together { return unrelated }
 
-  scaled_excess = beyond_chance(counts, by_size) else return unrelated
+  scaled_excess = beyond_chance(counts, by_volume) else return unrelated
 
   // An item that nearly everyone takes can correlate well with another, though chance explains
   // nearly all of their meetings.
@@ -152,27 +152,28 @@ fn deviation(seen: Int, surplus: F64) -> F64 {
 // The meetings beyond chance, times the number of baskets, or none if there aren't any. Chance is
 // worked out in two ways, and the pair has to beat both. The differences are exact, so that
 // rounding can't make a pair that meets only by chance look related.
-fn beyond_chance(counts: Counts, by_size: Chance) -> F64? {
-  claim (result is not none) == (count_excess(counts) > 0 and is_beyond_sizes(counts, by_size))
-  claim if result is some(scaled_excess) and are_realistic(counts) and by_size.scale <= billion {
+fn beyond_chance(counts: Counts, by_volume: Chance) -> F64? {
+  claim (result is not none) == (count_excess(counts) > 0 and is_beyond_sizes(counts, by_volume))
+  claim if result is some(scaled_excess) and are_realistic(counts) and by_volume.scale <= billion {
     is_excess(scaled_excess, counts)
   }
 
-  by_count = beyond_count(counts)
-  if by_count <= 0 { return none }
+  over_count = beyond_count(counts)
+  if over_count <= 0 { return none }
 
   // Here an item is likelier to land in a large basket, which is where unrelated items meet.
-  by_volume = i128(counts.together) * by_size.scale - by_size.meetings
-  if by_volume <= 0 { return none }
+  over_volume = i128(counts.together) * by_volume.scale - by_volume.meetings
+  if over_volume <= 0 { return none }
 
-  proof if are_realistic(counts) and by_size.scale <= billion {
-    excess_is_not_tiny(Int(by_count), Int(by_volume), counts.baskets, by_size.scale)
+  proof if are_realistic(counts) and by_volume.scale <= billion {
+    excess_is_not_tiny(Int(over_count), Int(over_volume), counts.baskets, by_volume.scale)
   }
 
-  min(F64(by_count), F64(by_volume) * F64(counts.baskets) / F64(by_size.scale))
+  min(F64(over_count), F64(over_volume) * F64(counts.baskets) / F64(by_volume.scale))
 }
 
-// The same, if an item is as likely to land in one basket as in another. It may be negative.
+// The meetings beyond chance, times the number of baskets, if an item is as likely to land in one
+// basket as in another. It may be negative.
 internal fn beyond_count(counts: Counts) -> i128 {
   i128(counts.together) * counts.baskets - i128(counts.first) * counts.second
 }
@@ -181,11 +182,11 @@ internal fn beyond_count(counts: Counts) -> i128 {
 fn spread(count: Size, baskets: Size) -> F64 { F64(i128(count) * (baskets - count)) }
 
 // Whether a pair has a similarity, and its luck times the square of the shrinkage is below 1.
-internal spec fn is_believed(counts: Counts, by_size: Chance, settings: Settings) -> Bool {
-  scaled_excess = beyond_chance(counts, by_size) else return false
+internal spec fn is_believed(counts: Counts, by_volume: Chance, settings: Settings) -> Bool {
+  scaled_excess = beyond_chance(counts, by_volume) else return false
   surprise = scaled_excess / F64(i128(counts.together) * counts.baskets)
   excess = scaled_excess / F64(counts.baskets)
-  of_counts(counts, by_size, Settings { ..settings, believed_only: false }).similarity > 0.0
+  of_counts(counts, by_volume, Settings { ..settings, believed_only: false }).similarity > 0.0
     and F64(settings.shrinkage).powi(2) * luck(counts, excess, surprise) < 1.0
 }
 
@@ -196,8 +197,8 @@ internal spec fn is_evidence(counts: Counts, settings: Settings) -> Bool {
 }
 
 // Whether a pair has met more often than chance predicts for baskets of their sizes.
-internal spec fn is_beyond_sizes(counts: Counts, by_size: Chance) -> Bool {
-  counts.together * by_size.scale > by_size.meetings
+internal spec fn is_beyond_sizes(counts: Counts, by_volume: Chance) -> Bool {
+  counts.together * by_volume.scale > by_volume.meetings
 }
 
 // The prover only follows the rounding of products that fit in an Int, so the claims about a

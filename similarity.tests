@@ -85,11 +85,11 @@ test "a similarity is symmetric, and from 0 to 1" (
   counts = Counts { together: both, first, second, baskets }
 
   // What's drawn often leaves no excess, so baskets of one size are tried too.
-  for by_size in [drawn, one_size(counts)] {
+  for by_volume in [drawn, one_size(counts)] {
     for believed_only in [false, true] {
       tried = Settings { ..settings, believed_only }
-      forward = of_counts(counts, by_size, tried)
-      backward = of_counts(Counts { ..counts, first: second, second: first }, by_size, tried)
+      forward = of_counts(counts, by_volume, tried)
+      backward = of_counts(Counts { ..counts, first: second, second: first }, by_volume, tried)
       expect forward == backward and 0.0 <= forward.similarity <= 1.0
     }
   }

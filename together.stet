@@ -194,7 +194,7 @@ pub fn Recommender.remove(edit self, basket: [Item]) fails UnknownBasket {
       if @catalog.item_of(other) is none { @tally.count(other) == 0 }
     }
 
-    if @tally.count(id) == 0 { @catalog.release(id) }
+    if @tally.count(id) == 0 { @catalog.forget(id) }
   }
 
   proof idle_items_change_nothing(@catalog, old @catalog, @tally)
@@ -372,7 +372,7 @@ pub spec fn Recommender.is_beyond_chance(self, first: Item, second: Item) -> Boo
 pub spec fn Recommender.is_believed(self, first: Item, second: Item) -> Bool {
   first_id = @catalog.id_of(first) else return false
   second_id = @catalog.id_of(second) else return false
-  @is_believed_link(first_id, second_id)
+  @is_believed_by_ids(first_id, second_id)
 }
 
 // How far the proof about a similarity's range goes. The package has no such limit.

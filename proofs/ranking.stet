@@ -51,19 +51,19 @@ spec fn Recommender.are_supports(
     @catalog.id_of(support.item) is some(id)
       and ids.has(id)
       and support.counts == @pair_counts(id, suggested, @tally.together(id, suggested))
-      and identical(support.similarity, @link(id, suggested))
+      and identical(support.similarity, @similarity_by_ids(id, suggested))
       and support.similarity > 0.0
-      and support.believed == @is_believed_link(id, suggested)
+      and support.believed == @is_believed_by_ids(id, suggested)
   })
     and every id in ids {
-      if @link(id, suggested) > 0.0 {
+      if @similarity_by_ids(id, suggested) > 0.0 {
         any support in supports { @catalog.id_of(support.item) == id }
       }
     }
 }
 
 // The similarity of two ids. Few proofs need to look at the formula.
-spec fn Recommender.link(self, first: Id, second: Id) -> F64 {
+spec fn Recommender.similarity_by_ids(self, first: Id, second: Id) -> F64 {
   opaque
 
   claim if result > 0.0 { @catalog.item_of(second) is not none } by {
@@ -81,7 +81,7 @@ spec fn Recommender.link(self, first: Id, second: Id) -> F64 {
   ).similarity
 }
 
-spec fn Recommender.is_believed_link(self, first: Id, second: Id) -> Bool {
+spec fn Recommender.is_believed_by_ids(self, first: Id, second: Id) -> Bool {
   opaque
 
   similarity.is_believed(
@@ -93,14 +93,15 @@ spec fn Recommender.is_believed_link(self, first: Id, second: Id) -> Bool {
 
 // The squares of an item's similarities to these, or none if they're all 0.
 spec fn Recommender.squares(self, ids: [Id], suggested: Id) -> Squares? {
-  claim (result is not none) == any id in ids { @link(id, suggested) > 0.0 }
+  claim (result is not none) == any id in ids { @similarity_by_ids(id, suggested) > 0.0 }
 
   last = ids.last() else return none
-  with_link(@squares(ids[..ids.size - 1], suggested), @link(last, suggested))
+  with_similarity(@squares(ids[..ids.size - 1], suggested), @similarity_by_ids(last, suggested))
 }
 
-spec fn with_link(squares: Squares?, strength: F64) -> Squares? {
-  if strength > 0.0 { (squares else Squares {}).plus(strength) } else { squares }
+// The total with one more similarity's square, unless that's 0.
+spec fn with_similarity(squares: Squares?, next: F64) -> Squares? {
+  if next > 0.0 { (squares else Squares {}).plus(next) } else { squares }
 }
 
 // Whether the id's item may be a filler.
@@ -112,12 +113,12 @@ spec fn is_scored(candidate: Candidate<F64>, scores: Map<Id, Squares>) -> Bool {
   scores.get(candidate.id) is some(squares) and identical(candidate.score, squares.root())
 }
 
-proof fn similarities_are_links<Item: Key + Copy + Owned>(shop: Recommender<Item>) {
+proof fn similarities_agree<Item: Key + Copy + Owned>(shop: Recommender<Item>) {
   claim every first: Item, second: Item {
     identical(
       shop.similarity(first, second),
       if shop.catalog.id_of(first) is some(a) and shop.catalog.id_of(second) is some(b) {
-        shop.link(a, b)
+        shop.similarity_by_ids(a, b)
       } else {
         0.0
       },
@@ -151,10 +152,12 @@ proof fn supports_explain<Item: Key + Copy + Owned>(
   claim shop.has_true_supports(suggestion, basket)
   claim shop.has_all_supports(suggestion, basket)
 
-  similarities_are_links(shop)
+  similarities_agree(shop)
   prove every item in basket {
     if shop.similarity(item, suggestion.item) > 0.0 {
-      shop.catalog.id_of(item) is some(other) and chosen.has(other) and shop.link(other, id) > 0.0
+      shop.catalog.id_of(item) is some(other)
+        and chosen.has(other)
+        and shop.similarity_by_ids(other, id) > 0.0
     }
   }
 }

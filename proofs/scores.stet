@@ -87,7 +87,7 @@ proof fn any_item_can_go_last<Item: Key + Copy + Owned>(
   decreases items.size
   claim identical(
     shop.squares_of_items(items, suggested),
-    with_link(
+    with_similarity(
       shop.squares_of_items(items.without(at), suggested),
       shop.similarity(items[at], suggested),
     ),

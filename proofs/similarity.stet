@@ -23,11 +23,11 @@ spec fn fits_kinds(excess: F64, counts: Counts) -> Bool {
     and excess <= 1.5 * F64(neither)
 }
 
-proof fn excess_is_not_tiny(by_count: Int, by_volume: Int, baskets: Int, volume: Int) {
-  require 1 <= by_count <= billion * billion, 1 <= by_volume <= billion * billion
+proof fn excess_is_not_tiny(over_count: Int, over_volume: Int, baskets: Int, volume: Int) {
+  require 1 <= over_count <= billion * billion, 1 <= over_volume <= billion * billion
   require 1 <= baskets <= billion, 1 <= volume <= billion
-  claim 5e-10 * F64(baskets) <= F64(by_count)
-  claim 5e-10 * F64(baskets) <= F64(by_volume) * F64(baskets) / F64(volume)
+  claim 5e-10 * F64(baskets) <= F64(over_count)
+  claim 5e-10 * F64(baskets) <= F64(over_volume) * F64(baskets) / F64(volume)
 }
 
 // Chance always explains at least one meeting in a billion, which leaves room for rounding.
@@ -106,13 +106,13 @@ spec fn swapped(counts: Counts) -> Counts {
 }
 
 // Every step rounds the same way for the items in either order.
-internal proof fn sides_can_swap(counts: Counts, by_size: Chance, settings: Settings) {
+internal proof fn sides_can_swap(counts: Counts, by_volume: Chance, settings: Settings) {
   claim identical(
-    of_counts(counts, by_size, settings),
-    of_counts(swapped(counts), by_size, settings),
+    of_counts(counts, by_volume, settings),
+    of_counts(swapped(counts), by_volume, settings),
   )
 
-  if beyond_chance(counts, by_size) is some(scaled_excess) {
+  if beyond_chance(counts, by_volume) is some(scaled_excess) {
     excess = scaled_excess / F64(counts.baskets)
     surprise = scaled_excess / F64(i128(counts.together) * counts.baskets)
     factors_can_swap(counts, scaled_excess, excess, surprise, settings.shrinkage)
@@ -146,16 +146,16 @@ proof fn floats_can_swap(a: F64, b: F64) {
   claim identical(a + b, b + a) and identical(a * b, b * a)
 }
 
-internal proof fn rating_tells_belief(counts: Counts, by_size: Chance, settings: Settings) {
-  claim of_counts(counts, by_size, settings).believed == is_believed(counts, by_size, settings)
+internal proof fn rating_tells_belief(counts: Counts, by_volume: Chance, settings: Settings) {
+  claim of_counts(counts, by_volume, settings).believed == is_believed(counts, by_volume, settings)
 }
 
 internal proof fn no_shrinkage_leaves_no_doubt(
   counts: Counts,
-  by_size: Chance,
+  by_volume: Chance,
   settings: Settings,
 ) {
-  claim if settings.shrinkage == 0 and of_counts(counts, by_size, settings).similarity > 0.0 {
-    is_believed(counts, by_size, settings)
+  claim if settings.shrinkage == 0 and of_counts(counts, by_volume, settings).similarity > 0.0 {
+    is_believed(counts, by_volume, settings)
   }
 }

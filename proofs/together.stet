@@ -60,7 +60,7 @@ proof fn idle_items_hold_nothing<Item: Key + Copy + Owned>(
   tally.baskets_need_items(counted, ids_for(more, basket))
 }
 
-// So giving out or releasing the ids of such items changes no answer.
+// So registering or forgetting such items changes no answer.
 proof fn idle_items_change_nothing<Item: Key + Copy + Owned>(
   fewer: Catalog<Item>,
   more: Catalog<Item>,

@@ -86,8 +86,8 @@ fn Model.beyond_landings(self, a: Int, b: Int) -> Int {
   }
 
   counts = @counts(a, b)
-  is_even = counts.first <= 2 * counts.second and counts.second <= 2 * counts.first
-  if is_even and @is_mainstay(a) and @is_mainstay(b) {
+  are_similarly_common = counts.first <= 2 * counts.second and counts.second <= 2 * counts.first
+  if are_similarly_common and @is_mainstay(a) and @is_mainstay(b) {
     small = @baskets.filter(held => held.size < 8)
     own = [a, b].map(item => small.filter(held => held.has(item)))
     others = volume(small) - min(volume(own[0]), volume(own[1]))
@@ -110,10 +110,10 @@ fn Model.similarity_and_luck(self, a: Int, b: Int) -> (F64, F64)? {
   if both < @settings.min_together or both * neither <= only_a * only_b { return none }
   margins = (both + only_a) * (both + only_b) * (neither + only_a) * (neither + only_b)
   phi = F64(both * neither - only_a * only_b) / F64(margins).sqrt()
-  by_count = F64(both * neither - only_a * only_b) / F64(@baskets.size)
-  excess = min(by_count, F64(@beyond_landings(a, b)) / F64(volume(@baskets)))
+  over_count = F64(both * neither - only_a * only_b) / F64(@baskets.size)
+  excess = min(over_count, F64(@beyond_landings(a, b)) / F64(volume(@baskets)))
   if excess <= 0.0 { return none }
-  correlation = phi * excess / by_count
+  correlation = phi * excess / over_count
   chance = F64(both) - excess
   var mismatch = 0.0
   for seen in [both, neither] { mismatch += excess.powi(2) / (2.0 * F64(seen) - excess) }
