@@ -18,7 +18,7 @@
 15. The time to explain a ranking grows with the meetings of my basket's items, and not with my basket's size times the number of suggestions.
 
 ## Other rules that a user would notice
-- Items in a query that have never been seen are ignored. If nothing in the basket has a similar item, the answer is empty, unless the request asks for filling.
+- Items in a query that have never been seen are ignored.
 - Items that avoid each other count as unrelated, so an item in the basket never counts against a suggestion.
 - Two items whose supports have the same similarities tie, whichever items of the basket those are. Scores that come from different counts, and are equal only on paper, can differ in their last digit, and then the larger is first.
 - An item's similarity to itself follows the same formula as any other, so it isn't 1.

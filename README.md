@@ -1,8 +1,18 @@
 # Often Chosen Together
 
-A Stet package that suggests what goes with the things already chosen, for a shop, a playlist editor or a recipe planner. You add and remove baskets, and it counts which items occur together. Given a basket, it returns ranked additions, each with the items that support it and the counts behind them.
+This Stet package suggests what goes with the things already chosen, for a shop, a playlist editor or a recipe planner. You add and remove baskets, and it counts which items occur together. Given a basket, it returns ranked additions, each with the items that support it and the counts behind them. It holds back items that are merely popular, and pairs that met by coincidence.
 
-Add it to your project with `stet add DIR often/together`, where DIR is this folder.
+## Try it
+From this folder, make a new program and add the package to it:
+
+```sh
+package=$PWD
+stet new ../shop tool empty
+cd ../shop
+stet add "$package" often/together
+```
+
+Put this in src/main.stet:
 
 ```stet
 import often/together { Recommender }
@@ -23,23 +33,23 @@ fn main() {
 }
 ```
 
-This prints `sauce: 2 times with pasta`. Everyone takes a bag, and the soap was a coincidence. demo/main.stet is a longer example.
+Then `stet run` prints:
 
-An item can be any value that can be a Map's key, such as a Text, an Int, a tuple, or your own record or variant. A basket is a list of items, in any order.
+```text
+sauce: 2 times with pasta
+```
 
-| Call | What it does |
-|-|-|
-| `Recommender<Item>.new(settings)` | Starts with no baskets. The settings can be left out. |
-| `add(basket)` | Counts a basket. A repeated item counts once, and an empty basket is ignored. If it has more different items than `max_basket_size`, it fails with `BasketTooLarge`, and nothing changes. |
-| `remove(basket)` | Undoes one `add` of the same items. If no such basket is held, it fails with `UnknownBasket`. |
-| `recommend(basket, limit: 10, allow: test, fill: false)` | Returns suggestions, best first, with ties in the items' order. Each has an `item`, a `score` and its `supports`, strongest first. A support has an `item` from the basket, a `similarity`, `counts` and whether its pair is `believed`. For the neighbors of one item, pass just that item. `allow` is your own test of whether an item may be suggested, and can be left out. With `fill: true`, best sellers take any places that are left. |
-| `recommend_with(basket, before, limit: 10, allow: test, fill: false)` | The same, for items that have no `<`. `before` breaks ties, as in `(a, b) => a.name < b.name`, and should put any two different items in an order. |
-| `withhold(item)`, `release(item)`, `is_withheld(item)` | A withheld item is never suggested until it's released, even if it's in no basket yet. Withholding twice is the same as once, and releasing an item that isn't withheld does nothing. |
-| `similarity(a, b)` | Returns a number from 0 to 1, which is the same in either order. It depends on the baskets' sizes as well as on the counts. |
-| `counts(a, b)` | Returns how many baskets hold both items (`together`), `a` (`first`) and `b` (`second`), and how many there are (`baskets`). `count_together(a, b)`, `count(a)` and `basket_count()` return one at a time. |
+The bag isn't suggested because everyone takes one, and the soap met the pasta only once. For a longer example, run `stet run demo/main.stet` in this folder.
 
-## Filling five places
-This shop only suggests believed pairs, withholds what's sold out, and leaves out what each shopper has dismissed. It fills any empty places with best sellers, and labels them.
+## What you have to do
+- **Withhold bags, crates and free gifts.** An item that's in every basket is never suggested, and supports nothing. But one that some orders lack can outrank a companion, which is an item that really goes with yours. It can also be the first best seller to fill an empty place.
+- **Turn `believed_only` on to keep luck out,** above all with long playlists and a large catalog. A pair is believed when it has met too often for luck to be a likely cause. A real pair with few orders isn't believed yet, so a new product or a new shop may get no suggestions for a while. To see what you'd lose, leave the setting off and look at each support's `believed`.
+- **Ask for filling if you have places to fill.** Otherwise an answer can be short or empty.
+- **Don't add the orders of just one unrelated item if they're most of your trade,** as fuel is at a fuel station.
+- **Catch `BasketTooLarge` wherever your users make the baskets,** since a failure that reaches `main` ends the program. Limit how many large baskets they can add too, since the package only limits each one.
+- **Add your baskets and withhold your items again after a restart,** since everything is in memory.
+
+This shop fills five places. It only suggests believed pairs, withholds what's sold out, leaves out what each shopper has dismissed, and labels the best sellers that take any empty places.
 
 ```stet
 import often/together { Recommender, Settings }
@@ -61,22 +71,7 @@ fn five_places(shop: Recommender<Text>, cart: [Text], dismissed: Set<Text>) -> L
 }
 ```
 
-Ask for just the five. Items that are withheld or refused use up none of the limit, and the next best take their places, with the same scores and supports as ever.
-
-- **A withheld item** is still counted, keeps its similarities, and supports other items when it's in the cart. It stays withheld however its baskets come and go.
-- **`allow`** affects only its own request, and only the suggested items, never their supports. It can't bring back a withheld item. It's only asked about some items, and in no particular order, so it can't count them for a rule like "at most two sauces". For that, ask for the full ranking with a large `limit`, and cut it yourself.
-- **With `believed_only`,** a pair that isn't believed has a similarity of 0, so it's no support and adds nothing to a score. The answer may then be short or empty, unless you ask for filling.
-- **`fill: true`** affects only its own request. The usual suggestions come first, exactly as they would without it. The rest of the limit goes to the items that are in the most baskets now, most first, with ties in the items' order or by `before`. So an empty cart, or one with only a new product, gets your best sellers.
-- **A filler** has a score of 0 and no supports, and only a filler has no supports. It needn't have met anything in the cart, and no setting stops an item from being one. An item that's in the cart, already in the answer, withheld or refused is skipped, and uses up no place. The answer is only short if the items run out.
-
-**An item that's in every basket isn't a filler,** since it's never suggested. A bag that's in all but one would be the first filler, so withhold it.
-
-**A real companion with too few orders isn't believed yet,** so `believed_only` leaves it out along with the luck. A new product, or a whole new shop, may get only fillers for a while. "Where a companion can't be told from luck" says how many orders it takes. To see what you'd lose, leave the setting off and look at each support's `believed`.
-
-## Baskets that are too large
-`BasketTooLarge` has the basket's `size`, which is how many different items it has, and the `limit`. Its message gives both. Catch it wherever your users make the baskets, since a failure that reaches `main` ends the program.
-
-To edit a basket, add the new one first, and only then remove the old one. If the new one is refused, the old one still counts.
+To edit a basket, add the new one before you remove the old one. If the new one is refused, the old one still counts, and is still the one to remove later.
 
 ```stet
 import often/together { BasketTooLarge, Recommender }
@@ -92,9 +87,66 @@ fn edit_playlist(edit radio: Recommender<Text>, before: [Text], after: [Text]) -
 }
 ```
 
-If that returns false, keep `before`, since it's still the basket to remove later.
+## The calls
+An item can be any value that can be a Map's key, such as a Text, an Int, a tuple, or your own record or variant. A basket is a list of items in any order, and a repeated item counts once.
 
-The limit only decides what `add` accepts. If you lower it, larger baskets that are already held still count, and can still be removed. A basket that you ask about, or try to remove, can be of any size.
+| Call | What it does |
+|-|-|
+| `Recommender<Item>.new(settings)` | Starts with no baskets. The settings can be left out. |
+| `add(basket)` | Counts a basket, and ignores an empty one. One with more different items than `max_basket_size` fails with `BasketTooLarge`, whose fields and message give its `size` and the `limit`. |
+| `remove(basket)` | Undoes one `add` of the same items. If no such basket is held, it fails with `UnknownBasket`. |
+| `recommend(basket, limit: 10, allow: test, fill: false)` | Returns suggestions, best first. Each has an `item`, a `score` and its `supports`, most similar first. Ties go in the items' order. A support has an `item` from the basket, a `similarity`, `counts` and whether its pair is `believed`. Only the basket has to be given. |
+| `recommend_with(basket, before, limit: 10, allow: test, fill: false)` | Does the same for items that have no `<`. `before` breaks ties, as in `(a, b) => a.name < b.name`, and should put any two different items in an order. |
+| `withhold(item)`, `release(item)`, `is_withheld(item)` | Keep an item from being suggested until it's released, even if it's in no basket. It's still counted, and still supports others. Withholding twice is the same as once, and releasing an item that isn't withheld does nothing. |
+| `similarity(a, b)` | Returns how well two items go together, from 0 to 1. |
+| `counts(a, b)` | Returns how many baskets hold both items (`together`), `a` (`first`) and `b` (`second`), and how many there are (`baskets`). `count_together(a, b)`, `count(a)` and `basket_count()` return one at a time. |
+
+**`allow`** is your own test of whether an item may be suggested in this request. It doesn't apply to supports, and can't bring back a withheld item. Refused and withheld items use up none of the limit. It's only asked about some items, and in no particular order, so it can't count them for a rule like "at most two sauces". For that, ask for the full ranking with a large `limit`, and cut it yourself.
+
+**`fill: true`** gives the places that the usual suggestions leave to the items that are in the most baskets now, so even an empty cart gets your best sellers. Such a filler has a score of 0, and is the only kind of suggestion with no supports. It needn't have met anything in the cart, and no setting stops an item from being one.
+
+Pass settings as `Settings { min_together: 3 }`, or change one at any time, as in `shop.settings.shrinkage = 20`.
+
+| Setting | Default | What it does |
+|-|-|-|
+| `min_together` | 2 | A pair that has met fewer times has no similarity. It's at least 1. |
+| `shrinkage` | 5 | A higher one favors pairs with more evidence. With 0, neither thin evidence nor luck is discounted. |
+| `believed_only` | false | A pair that isn't believed has no similarity. |
+| `max_basket_size` | 2,000 | `add` refuses a basket with more different items. It's at least 1. Larger baskets that are already held still count, and one that you ask about or remove can be of any size. |
+
+## What's proved
+The proofs cover the counts, and how an answer follows from the similarities. **They don't say that the suggestions are good ones.** They take the package's own figures for similarity, luck and scores as given, and would hold even if no pair were ever similar or believed.
+
+**Adding and removing**
+- `add` refuses a basket exactly when it has more different items than the limit, and the failure has those two numbers. An `add` or a `remove` that's refused changes nothing.
+- Adding a basket raises the count of each of its items and pairs by exactly one, and removing it lowers them by one. No other item's or pair's count changes, and the record of the baskets' sizes always equals a recount.
+- A basket that isn't empty can be removed just as many times as it was accepted, whatever the limit is by then.
+- The same baskets, settings and withheld items give exactly the same counts, similarities and answers from `recommend`, whatever came before. `max_basket_size` affects none of them.
+- `withhold` and `release` change only whether that one item is withheld, and `add` and `remove` never change which items are.
+
+**Answers**
+- An answer stays within your limit, and lists no item twice. It has no item that's in your basket, withheld or refused. An item that's in every basket is neither a suggestion nor a support.
+- Without filling, it's exactly the full ranking, less the withheld and refused items, and cut to your limit. That ranking has every other item that's similar to one in your basket, in the order given above. The order of your basket's items makes no difference, and nor do repeats.
+- A suggestion's supports are exactly the items of your basket whose `similarity` to it is above 0, and its score comes from those similarities alone. Each has the true counts and similarity. Its pair has met at least `min_together` times, and more often than `by_count`, below, predicts.
+- Only a request that asks for filling gets it, and a filled answer begins with exactly the answer without it. Each filler has a score of 0 and no supports, and is in a basket that's held. They come in order of their counts, and then of the items. An item that may be one is only left out if every place is taken, and every filler comes ahead of it.
+
+**Similarity and belief**
+- A similarity is exactly the same in either order, and is from 0 to 1.
+- Each support says truly whether its pair is believed. With a shrinkage of 0, every similar pair is.
+- With `believed_only` on, a pair that isn't believed has a similarity of 0 and is never a support. Turning it on changes no count, and no believed pair's similarity, which is always above 0.
+
+**Where the proofs stop**
+- They only cover calls that return. Overflow, the package's own lookups, and that no score is a NaN are checked at run time.
+- They're checked for Int items, and those about one call of `add`, `remove` or `recommend` for Text items too.
+- They assume that `allow` always gives the same answer for an item, and that `before` puts any two different items in an order, with no circles.
+- A similarity's range is proved while the number of baskets, the sum of their sizes and `shrinkage` are each at most a billion. That proof assumes that `exp` of a number that isn't positive is from 0 to 1.
+
+## What's only tested
+- **The figures.** Similarities, luck and scores, and so which pairs are similar or believed, are compared with a model that recounts a plain list of baskets. So are whole answers, filled or not, and ties between items with the same evidence. Its shops have 6 to 48 items, and some have a crate or a few far larger baskets.
+- **That the suggestions are good.** Real companions outrank best sellers, nearly universal items and coincidences in made-up grocers, small shops, menus and playlists, apart from the limits below. The main examples of those limits are tested too, and their other figures were only measured.
+- **That `believed_only` keeps the companions and drops the luck.** In each of two grocers with 30,000 orders, all of about 800 companions keep their places, and none of about 1,700 unrelated items do.
+- **Time and memory.** Tests check that a full ranking's time follows the meetings of your basket's items, that memory follows the most that's held at one time, and that a list of 3 million items can be refused, asked about or offered for removal. The figures below are only measured.
+- **The edges of the proofs.** Tests check that history makes no difference to `recommend_with`, a similarity's range beyond a billion, what's assumed of `exp`, and the wording of `BasketTooLarge`'s message.
 
 ## How it scores
     by_count    = first × second / baskets
@@ -110,7 +162,14 @@ The limit only decides what `add` accepts. If you lower it, larger baskets that 
     similarity  = correlation × surprise × trust
     score       = √(the sum of the squares of the supports' similarities)
 
-An item's volume is the sum of the sizes of the baskets that hold it, and the whole volume is that of all the baskets. A basket's size is how many different items it has.
+A pair has no similarity if it has met fewer than `min_together` times, or has no excess. It's believed when it has a similarity, and shrinkage² × luck is below 1. With few baskets every score is small, so compare scores with one another and not with a fixed number.
+
+- `by_count` and `by_volume` are how often chance would have the two items meet. `by_volume` allows for large orders, where best sellers meet everything.
+- `surprise` is the share of the meetings that chance doesn't explain. It holds back an item that nearly everyone takes.
+- The four kinds of basket hold both items, just the first, just the second, or neither. `seen` is how many there are of a kind. `predicted` is that less the excess for both and neither, and that plus the excess for the other two.
+- `luck` is a rough measure of how readily some pair in a shop of this size would get such an excess by accident, and `trust` holds back a pair that has met only a few times or may have been lucky.
+
+A basket's size is how many different items it has. An item's volume is the sum of the sizes of the baskets that hold it, and the whole volume is that of all the baskets.
 
 Baskets are also counted in bands of size 1, 2 to 3, 4 to 7 and so on. `by_volume` starts at 0, and takes in each band that has any baskets, from the smallest. Below, the group is that band and all the smaller ones, and the `fewest` or `most` of a band or a group uses just its own counts and volumes. The first of these that fits applies:
 1. The band's baskets have 128 items or more, or even the rarer item is sure to land in them, since its count in the group × the band's mean size is at least the group's volume. The band's `fewest` is added, with its whole volume raised by its smallest size.
@@ -119,125 +178,47 @@ Baskets are also counted in bands of size 1, 2 to 3, 4 to 7 and so on. `by_volum
 
 A basket is small if it has under 8 items. An item is a **mainstay** if most of its baskets are small, and it makes up much of the small baskets' volume: either its count in them is at least an eighth of that volume, or its volume in them is at least half. Two mainstays are a **main pair** if neither is in more than twice as many baskets as the other. For those, whatever `by_volume` has over `by_count` is then multiplied by 1 - share, where share is the lower of their two volumes in small baskets, over that of all small baskets. If either item's small baskets average three items or fewer, share is 1.
 
-Each figure is rounded up to a multiple of 1 / the volume of all the baskets.
+Each figure for `by_volume` is rounded up to a multiple of 1 / the volume of all the baskets.
 
-The four kinds of basket hold both items, just the first, just the second, or neither. `seen` is how many there are of a kind. `predicted` is that less the excess for both and neither, and that plus the excess for the other two.
-
-- `by_count` and `by_volume` are how often chance would have the two items meet. `by_volume` allows for large orders, where best sellers meet everything. Step 1 keeps a few wholesale orders, or playlists of a whole library, from swamping the rest. Step 2 holds back an item that only large orders take, such as a crate or a free gift. If all the baskets are one size, `by_count` decides. Sizes count for less with a main pair, such as a burger and fries on a small menu, since their orders are larger just because they hold both.
-- `surprise` is the share of the meetings that chance doesn't explain. It holds back an item that nearly everyone takes.
-- `luck` is a rough measure of how readily some pair in a shop of this size would get such an excess by accident. It falls steeply as evidence builds up, so a best seller with hundreds of meetings comes ahead of an oddity with a handful.
-- `trust` holds back a pair that has met only a few times, or may just have been lucky. With few baskets, every score is small, so compare scores with one another and not with a fixed number.
-
-A pair is believed when it has a similarity, and shrinkage² × luck is below 1. With a shrinkage of 0, every similar pair is believed.
-
-A pair has no similarity if it has met fewer than `min_together` times, or has no excess. So **an item that's in every basket is never suggested, and supports nothing.** Until the baskets differ from one another, there are no suggestions.
-
-| Setting | Default | Raise it, or turn it on, to |
-|-|-|-|
-| `min_together` | 2 | Ignore pairs that have met only a few times. It's at least 1. |
-| `shrinkage` | 5 | Favor pairs with more evidence. A pair keeps at most half of its similarity if its excess is `shrinkage`, or if its luck is 1 / `shrinkage`². With 0, neither thin evidence nor luck is discounted. |
-| `believed_only` | false | Give a similarity of 0 to each pair that isn't believed. A believed pair's stays exactly as it is, and no count changes. |
-| `max_basket_size` | 2,000 | Let `add` accept baskets with more different items. It's at least 1. Doubling it lets one basket take about four times the time and memory. |
-
-Pass them as `Settings { min_together: 3 }`, or change one at any time, as in `shop.settings.shrinkage = 20`.
+Step 1 keeps a few wholesale orders from swamping the rest, and step 2 holds back an item that only large orders take. Sizes count for less with a main pair, such as a burger and fries on a small menu, since their orders are larger just because they hold both.
 
 ## Where a companion can't be told from luck
-A pair is believed once its `luck` is below 1 / `shrinkage`². By default, that takes a `mismatch` of about 13 for a best seller in 30,000 orders, or 10 in 1,000. Short of that it's still suggested, but a luckier item may come first. With `believed_only`, it isn't suggested at all. The more popular a companion is, the more orders it needs, since chance already explains most of its meetings.
+Being believed doesn't put a companion first. One that's a best seller anyway has a low score, since chance explains most of its meetings, so it's the likeliest to be outranked. Several examples here use a dairy with 30,000 orders of two items, where milk is in 70% of all orders and 90% of the 600 with cereal, and soap is in 40.
 
-**Being believed doesn't put a companion first.** One that's a best seller anyway has a low score, so it can be outranked in the ways below. There are two remedies: withhold a crate or a bag, and turn `believed_only` on to keep luck out.
+**Luck can come first.** The remedy is to turn `believed_only` on, which leaves only the luck that's strong enough to be believed.
+- **A companion has too few orders.** The dairy's milk is believed from about 105 orders of cereal. With 50, it's behind soap that met the cereal twice, and `believed_only` drops both. In a grocer with orders of 2 to 40 items, where 50 products each pull a best seller into six orders in ten, that best seller is first for 48 to 50 of them with 30,000 orders, about 40 with 10,000, and about 15 with 3,000.
+- **A companion is in more than nine orders in ten anyway.** It looks like a bag, and can lose to luck even with thousands of meetings.
+- **A rival is very lucky.** The dairy's milk is ahead of soap that met the cereal 8 times, but not 9, which chance gives less than once in a million. It's also behind a soap that met the cereal in 6 of just 12 orders.
+- **Two rare items meet a few times,** even in identical orders. Candles that are in just 4 orders, all with caviar, come before the milk for a cart of cereal and caviar.
+- **Playlists are long and the catalog is large.** Take 20,000 playlists of 10 to 120 draws from 50,000 songs, where 50 songs each pull a hit into six playlists in ten. A rare song, mostly with just 4 to 6 meetings, is first for one to three in ten of the songs whose hit is believed, and for up to 5 in 100 with `believed_only`. Without that setting it was 2 to 4 in 100 with up to 80 draws, and didn't happen in 30,000 orders of 2 to 40 draws, with a catalog of 2,000, or to companions that aren't hits.
 
-Take 30,000 orders, with milk in 70% of them and in 90% of those with cereal, and soap in 40.
-- **Too few orders hide a companion.** Milk is believed from about 105 orders of cereal. With 50, it's behind soap that met the cereal twice.
-- **Enough luck passes for a companion.** With 600 orders of cereal, milk is ahead of soap that met it 8 times. At 9, which chance gives less than once in a million, soap is first. So is a soap that met it in 6 of just 12 orders.
+**An item that goes with every product alike can come first.** It's believed, so `believed_only` doesn't help.
+- **Some orders never take a bag.** Say that a tenth of the orders are a voucher and a card, and the rest take a bag, including the three in ten with pasta. Sauce that met the pasta 20 times is ahead of the bag in 40,000 orders, but behind it in 100,000. If the pasta is in six orders in ten, it and the bag look like a main pair, and the bag is ahead even in 1,000. `believed_only` can even drop a sauce that was ahead, and keep the bag. Withhold the bag.
+- **Only large orders take a crate,** whether the orders are close in size or not. Sizes within one band, or under 8, aren't told apart, so it's worst if the crate starts in the middle of a band. Take 30,000 orders of 2 to 40 draws from 2,000 products, with a crate in each of 25 items or more. The crate is first for 2 to 14 carts in 100. It's ahead of a believed best-selling companion for 5 to 10 carts in 100 with two draws, 13 to 21 with four, and about 30 with sixteen. More orders don't help, though it didn't happen to companions that aren't best sellers. Withhold the crate.
+- **Most orders are one unrelated item,** so the other products all seem to go together. Take 30,000 orders of 2 to 7 draws, and 100,000 of just fuel. An unrelated best seller is ahead of a weak but believed companion for two to four in ten of the carts that hold another best seller. With 30,000 of fuel, it's none. Don't add the orders of just fuel.
 
-**With long playlists and a large catalog, luck often beats a believed hit.** Each song then meets thousands of rare ones, and some of those meet it in nearly all of their few playlists. Take 20,000 playlists of 10 to 120 draws from 50,000 songs, where 50 songs each pull a hit into six playlists in ten.
-- **How often.** Luck is first for one to three in ten of the songs whose hit is believed. It has mostly met the song 4 to 6 times. For one song, a song that met it in its only 4 playlists is ahead of the hit that met it 1,281 times.
-- **When.** It was 2 to 4 songs in 100 with up to 80 draws, none in 30,000 orders of 2 to 40 draws, and none with a catalog of 2,000. Twice the playlists left it at about one in ten. It didn't happen to companions that aren't hits.
-- **The remedy.** Turn `believed_only` on. That leaves up to 5 songs in 100 whose luck was strong enough to be believed too.
-
-A few meetings can also be enough for two rare items, even if the orders are identical. In that shop, candles that are in just 4 orders, all with caviar, come before the milk for a cart of cereal and caviar.
-
-An item that goes with every product alike can still pass for a companion:
-- **A bag, if some orders never take one.** Say that a tenth of the orders are a voucher and a card, and the rest take a bag, including the three in ten with pasta. Sauce that met the pasta 20 times is ahead of the bag in 40,000 orders, but behind it in 100,000. If the pasta is in six orders in ten, it and the bag look like a small shop's main pair, and the bag is ahead even in 1,000. Such a bag is believed, so `believed_only` keeps it, even where it drops a sauce that was ahead. Withhold the bag.
-- **A crate that only large orders take, whether the orders are close in size or not.** Sizes within one band, or under 8, aren't told apart. So if only the larger orders of a band take a crate, it's a little similar to every common product, and that adds up over a cart.
-  - **How often.** Take 30,000 orders of 2 to 40 draws from 2,000 products, with a crate in each of 25 items or more, where the companions are best sellers. The crate is first for about one small cart in ten (2 to 14 in 100). It's ahead of a believed companion for 5 to 10 carts in 100 with two draws, 13 to 21 with four, and about 30 with sixteen. More orders don't help.
-  - **When.** It's worst if the crate starts in the middle of a band, as 25 is in that of 16 to 31. With four draws, it was ahead for 6 to 9 carts in 100 if it started at 20 items, up to 4 at 16, and none at 32. With orders that are all of about 17 to 30 items, it also happens to carts of one product. It didn't happen to companions that aren't best sellers.
-  - **The remedy.** Withhold the crate. It's believed, so `believed_only` keeps it.
-- **Any best seller, if most orders are one unrelated item,** as at a fuel station. The other products then all seem to go together. With 30,000 orders of 2 to 7 draws and 100,000 of just fuel, an unrelated best seller is ahead of a weak but believed companion for two to four in ten of the carts that hold another best seller. With 30,000 of fuel, it's none. `believed_only` doesn't help, so don't add the orders of just fuel.
-
-If a pair's orders are larger than every other, and one of the two is also popular in small orders, they look like a crate and a best seller. Forty such orders are still believed. But take the 30,000 orders with milk, soap and 600 of cereal, each of two items. If the 540 with both cereal and milk have ten instead, milk falls behind the soap.
-
-A pair that makes up much of a small shop's trade is found if it's a main pair, unless the orders' sizes explain nearly all of its meetings. The price is that two unrelated mainstays, which just share the larger orders, can be believed too, with a low score. If it isn't a main pair, and nearly every order of some size holds both, that size explains their meetings, and two chance meetings can come first. That happens to a burger and fries whose meal has 8 items or more, though not 7. It also happens if they only meet in a meal of five, which is the largest order and about a fifth of them all, while half of the burgers are sold without fries.
-
-Meetings in baskets of 128 items or more are only compared with other baskets of about that size. So if one such basket is repeated and there's no other like it, it isn't taken for a bundle. Its items are still suggested for one another, but behind nearly everything else.
-
-In a made-up grocer with orders of 2 to 40 items, 50 products each pull a best seller into six orders in ten. With 30,000 orders, that best seller is first for 48 to 50 of them. With 10,000 it's about 40, and with 3,000 about 15. A companion that's in more than nine orders in ten anyway looks like a bag, and can lose to luck even with thousands of meetings.
+**The orders' sizes can explain a real pair away,** and then a couple of chance meetings can come first. `believed_only` keeps those out, but no setting brings the pair back.
+- **A pair's orders are larger than every other,** and one of the two is also popular in small orders, so they look like a crate and a best seller. Forty such orders are still believed. But if the dairy's 540 orders with both cereal and milk have ten items, milk falls behind the soap.
+- **Nearly every order of some size holds both.** A small shop's burger and fries are found if their meal has 7 items, but not if it has 8 or more. They're also lost if they only meet in a meal of five, which is the largest order and about a fifth of them all, while half of the burgers are sold without fries. The price of finding a main pair at all is that two unrelated mainstays, which just share the larger orders, can be believed too, with a low score.
+- **A bundle has 128 items or more.** Its meetings are only compared with other baskets of about that size. So if there's no other like it, its items are suggested for one another, but behind nearly everything else.
 
 ## Time and memory
-Everything is in memory, so add your baskets and withhold your items again after a restart. `add` and `remove` visit every pair in the basket, so their cost grows with the square of its size. `recommend` visits every item that has met one in the basket.
+`add` and `remove` visit every pair in the basket, so doubling its size takes about four times the time and memory. A refusal's cost grows only with the length of the list. `recommend` visits every item that has met one in the basket, and at most once more to find the supports. Filling looks at every product's count, and takes as long as for the most products that you've held at one time.
 
-On one core, 200,000 orders of ten items from 50,000 products take about 2 seconds to add and 450 MB to hold, and a recommendation then takes about 8 ms. It's about the same with 40,000 of them withheld, since an item is only looked up, and passed to `allow`, if it would be among the best so far.
+These figures are for one core, and vary with the machine. The large shop has 200,000 orders of ten items from 50,000 products.
 
-Finding the supports visits those meetings at most once more, so you can ask for the full ranking. For a library of 20,000 songs, all 180,000 suggestions take about 0.2 seconds.
+| Job | Time | Memory |
+|-|-|-|
+| Adding the large shop's orders | 2 s | 450 MB |
+| One recommendation there, with or without 40,000 products withheld | 10 to 14 ms | |
+| Filling five places from 50,000 products | 0.3 ms, or 1 ms if all are withheld, or 2 ms if all tie | |
+| Listing all 50,000 as fillers | 20 ms | |
+| Ranking all 180,000 suggestions for a library of 20,000 songs | 0.2 s | |
+| Adding a playlist of 2,000 songs | 0.1 s | 195 MB |
+| Adding a playlist of 10,000, with the limit raised | 3 s | 5 GB |
+| Refusing a playlist of 100,000 | 2 ms | |
 
-Filling looks at every product's count, and only when there's a place to fill. It takes as long as for the most products that you've held at one time. With 50,000 products, filling five places adds about 0.5 ms. That rises to about 1.5 ms if all are withheld, or 3 ms if all tie and were added in reverse order, plus the time that your `allow` takes. Listing all 50,000 as fillers takes about 20 ms.
+About twenty playlists of 2,000 with no songs in common fill 4 GB. Memory follows the most that you hold at one time, however many baskets come and go. A catalog of 200,000 songs in albums of ten takes about 185 MB, and peaks at about 385 MB when a playlist of 2,000 is added and removed, whether once or fifty times. What's freed is used for later baskets, and may not go back to the system.
 
-A basket at the default limit, such as a playlist of 2,000 songs, takes about 0.1 seconds to add and 190 MB to hold. The limit is on each basket and not on their total, so about twenty such playlists with no songs in common fill 4 GB. If you raise the limit to 10,000, one playlist can take 3 seconds and 5 GB.
-
-Memory follows the most that you hold at one time, however many baskets come and go. A catalog of 200,000 songs in albums of ten takes about 185 MB. Adding a playlist of 2,000 and removing it again peaks at about 385 MB, and so does doing that fifty times. What's freed is used for later baskets, and may not go back to the system.
-
-A refusal's time and memory grow only with the length of the list. Refusing 100,000 items takes about 10 ms.
-
-## What's proved
-**Adding and removing**
-- `add` refuses a basket exactly when it has more different items than the limit, and the failure has those two numbers. So one `add` never changes the counts of more items than the limit.
-- Adding a basket raises the count of each of its items and pairs by exactly one, however often it repeats them. Removing it lowers the same counts by one. No other item's or pair's count changes.
-- A basket that isn't empty can be removed just as many times as it was accepted, with its items in any order, and whatever the limit is by then.
-- An `add` or a `remove` that's refused changes nothing.
-- What the package records about the baskets' sizes always equals a recount of the baskets that are held.
-- History makes no difference. The same baskets, settings and withheld items give exactly the same counts, similarities and answers from `recommend`, filled or not. So removing a basket that was just added restores them all. `max_basket_size` affects none of them.
-
-**Every answer, including its fillers**
-- It stays within your limit, and lists no item twice.
-- It has no item that's in your basket, withheld, or refused by `allow`.
-- An item that's in every basket is never suggested, and supports nothing.
-
-**The usual suggestions,** which are those before any fillers
-- They come best first, and their supports strongest first. Ties go in the items' order.
-- None is missed. An item that's similar to one in your basket, and may be suggested, is only left out if `limit` others come ahead of it.
-- A suggestion's supports are exactly the items of your basket whose `similarity` to it is above 0, each listed once. There's at least one, and the score comes from those similarities alone.
-- Each support has the true counts, and the number that `similarity` returns. Its pair has met at least `min_together` times, and more often than `by_count` predicts.
-
-**Withholding**
-- `withhold` and `release` change only whether that one item is withheld. `add` and `remove` never change which items are.
-- The usual suggestions are exactly the full ranking, with the withheld and refused items taken out, and then cut to your limit.
-
-**Filling**
-- Only a request that asks for filling gets it. A filled answer begins with exactly the answer without filling.
-- Each filler has a score of 0 and no supports, and is in at least one basket that's held.
-- The filler that's in the most baskets comes first. Ties go in the items' order.
-- No best seller is missed. Unless a rule above keeps it out, an item is only left out if every place is taken, and every filler is in more baskets or wins the tie.
-
-**Similarity and belief**
-- A similarity is exactly the same in either order, and is from 0 to 1.
-- Each support says truly whether its pair is believed. With a shrinkage of 0, every similar pair is.
-- With `believed_only` on, a pair that isn't believed has a similarity of 0 and is never a support. Turning it on changes no count, and no believed pair's similarity, which is always above 0.
-
-**Where the proofs stop**
-- They don't say that the suggestions are good ones. They take the package's own figures for similarity, luck and scores as given, and would hold even if no pair were ever similar or believed. Those figures are only tested.
-- They say nothing of time or memory, and only cover calls that return. Overflow, the package's own lookups, and that no score is a NaN are checked at run time.
-- They're checked for Int items, and those about one call of `add`, `remove` or `recommend` for Text items too.
-- They assume that `allow` always gives the same answer for an item.
-- For `recommend_with`, they assume that `before` puts any two different items in an order, with no circles. That history makes no difference to `recommend_with` is only tested.
-- That a similarity is from 0 to 1 is proved while the number of baskets, the sum of their sizes and `shrinkage` are each at most a billion. It assumes that `exp` of a number that isn't positive is from 0 to 1.
-
-## What's only tested
-- The wording of `BasketTooLarge`'s message, and that a list of up to 3 million items can be refused, asked about or offered for removal. The times and memory above are only measured.
-- That the time for a full ranking follows the meetings of your basket's items. This is tried on generated libraries of thousands of songs, against asking about each song alone.
-- That memory follows the most that's held at one time. This is tried on generated histories under a memory limit, and on the catalog of 200,000 songs.
-- The values of similarities, luck and scores, and so which pairs are similar at all, and which are believed. These are compared with a model that recounts a plain list of baskets, in shops of 6 to 48 items, in one with a few far larger baskets, and in one with a crate.
-- That a filled answer is the full ranking and then every filler, with the withheld and refused items taken out, and cut to the limit. This is compared with the same model.
-- That two items with the same evidence get exactly the same score, whichever items of the basket it comes from. The model finds those ties from whole numbers, and not from the scores. What's proved is that a sum of squares doesn't depend on their order.
-- That `believed_only` keeps the real companions and drops the luck. In two made-up grocers with 30,000 orders, all of about 800 companions keep their places, and none of about 1,700 unrelated items do. Luck can still be believed now and then.
-- That a similarity is from 0 to 1 beyond a billion, and what the proof takes for granted of `exp`.
-- That real companions outrank best sellers, nearly universal items and coincidences. The same goes for a best seller that is a real companion, which has to outrank chance meetings. This is tried on made-up grocers with orders of one size and of many, with and without a few huge ones or a crate, on generated small shops and menus, and on playlists with planted genres, hits and flukes. It has the limits under "Where a companion can't be told from luck". Their main examples are tested too, and the other figures there were only measured.
+## Changing the package
+Start from together.stet, which has the calls and their claims, and from NOTES.md, which has the rules that must always hold. `stet prove` checks the proofs, and `stet test --scripts` runs the tests and the full-sized shops in test/. test/large.stet and test/full_ranking.stet print most of the times above.
