@@ -50,10 +50,6 @@ fn Recommender.known_ids(self, basket: [Item]) -> List<Id> {
   claim @are_known_ids(result, basket)
 
   known = basket.filter_map(item => @catalog.id_of(item))
-  prove every item: Item {
-    if @catalog.id_of(item) is some(id) { known.has(id) == basket.has(item) }
-  }
-
   ids = Set.of(known).keys()
   prove every id: Id { ids.has(id) == known.has(id) }
   ids

@@ -94,11 +94,8 @@ proof fn any_item_can_go_last<Item: Key + Copy + Owned>(
   )
 
   end = items.size - 1
-  if at == end {
-    prove identical(items.without(at), items[..end])
-  } else {
+  if at < end {
     any_item_can_go_last(shop, items[..end], at, suggested)
-    prove identical(items.without(at)[..end - 1], items[..end].without(at))
     squares.order_is_ignored(
       shop.squares_of_items(items[..end].without(at), suggested) else Squares {},
       shop.similarity(items[at], suggested),
