@@ -38,7 +38,9 @@ fn is_crate_ahead(trial: Trial, cart: [Int]) -> Bool {
   trial.shop.recommend(cart, 1, item => rivals.has(item))[0].item == crate
 }
 
-fn is_companion_beaten(trial: Trial, cart: [Int]) -> Bool { not trial.is_companion_first(cart) }
+fn is_companion_beaten(trial: Trial, cart: [Int]) -> Bool {
+  not trial.store.companions(cart).has(trial.best(cart, 1)[0])
+}
 
 fn with_crates(take ties: Ties) -> Trial {
   var store = Grocer.new(1, 2000, ties)

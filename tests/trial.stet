@@ -12,7 +12,3 @@ pub fn Trial.draw_carts(edit self, count: Size, draws: Size) {
 pub fn Trial.best(self, cart: [Int], limit: Size) -> List<Int> {
   @shop.recommend(cart, limit).map(suggestion => suggestion.item)
 }
-
-pub fn Trial.is_companion_first(self, cart: [Int]) -> Bool {
-  @store.companions(cart).has(@best(cart, 1)[0])
-}
