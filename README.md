@@ -221,4 +221,4 @@ These figures are for one core, and vary with the machine. The large shop has 20
 About twenty playlists of 2,000 with no songs in common fill 4 GB. Memory follows the most that you hold at one time, however many baskets come and go. A catalog of 200,000 songs in albums of ten takes about 185 MB, and peaks at about 385 MB when a playlist of 2,000 is added and removed, whether once or fifty times. What's freed is used for later baskets, and may not go back to the system.
 
 ## Changing the package
-Start from together.stet, which has the calls and their claims, and from NOTES.md, which has the rules that must always hold. `stet prove` checks the proofs, and `stet test --scripts` runs the tests and the full-sized shops in test/. test/large.stet and test/full_ranking.stet print most of the times above.
+Start from together.stet, which has the calls and their claims, and from NOTES.md, which has the rules that must always hold. `stet prove` checks the proofs, and `stet test --scripts` runs the tests and the full-sized shops. Built with `stet build`, test/large.stet and test/full_ranking.stet print most of the times above.

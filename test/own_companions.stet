@@ -21,14 +21,17 @@ fn check_believed_only(edit trial: Trial, off: Places) {
   if on.lucky > 0 { panic("a lucky item was believed") }
 }
 
+fn check(seed: Int, sizes: [Int]) {
+  var trial = open_grocer(seed, sizes, own_companions(products(190)))
+  trial.draw_carts(500, draws: 16)
+  places = five_places(trial)
+  check_first_places(places, at_least: 495)
+  if seed == 1 { check_believed_only(edit trial, off: places) }
+}
+
 fn main() {
   for seed in 1..=3 {
-    for sizes in [one_size, many_sizes] {
-      var trial = open_grocer(seed, sizes, own_companions(products(190)))
-      trial.draw_carts(500, draws: 16)
-      places = five_places(trial)
-      check_first_places(places, at_least: 495)
-      if seed == 1 { check_believed_only(edit trial, off: places) }
-    }
+    check(seed, one_size)
+    check(seed, many_sizes)
   }
 }
